@@ -1,0 +1,22 @@
+# Notes
+
+## Open questions about the spec
+- **How long is "briefly"?** Only kept keys are remembered, so a parent that was dropped looks like
+  one that is still to come. A row therefore waits until its parent is kept or its table's rows end.
+  A fixed window would use less memory, but would drop or blank rows whose parent is kept.
+- **What about tables that refer to each other,** such as `customers.last_order_id` and
+  `orders.customer_id`? Parents can't come first there, so such a dump is refused.
+- **Are keys of several columns needed?** The spec speaks of columns that refer to tables, so a
+  reference is one column.
+- **Should a sampled customer bring in a required parent that wasn't sampled?** No: the spec says
+  that the row is dropped, so the sample can be smaller than was asked for.
+
+## Rules that must always hold
+1. Every reference in my small dump points to a row that is also in it.
+2. A row is dropped when any of its required parents was dropped. A required reference is never
+   blanked to save it.
+3. Apart from blanked optional references, my values are copied exactly, with their quoting.
+4. Nothing else is lost: a row is dropped only if it isn't in the sample or lacks a required parent,
+   and a reference is blanked only if its row isn't in the output. No row is written twice.
+5. The dump streams through: memory grows with what is kept, and not with what is dropped.
+6. A dump that can't be slimmed safely is refused. I never get a wrong dump with exit code 0.
