@@ -20,3 +20,7 @@
    and a reference is blanked only if its row isn't in the output. No row is written twice.
 5. The dump streams through: memory grows with what is kept, and not with what is dropped.
 6. A dump that can't be slimmed safely is refused. I never get a wrong dump with exit code 0.
+
+## Other rules
+- A column that others refer to can't be an optional reference itself, since blanking it would take
+  their key away. Such a description is refused.

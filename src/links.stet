@@ -1,0 +1,87 @@
+// The description of which columns refer to which tables. It has three kinds of line:
+//
+//     orders.customer_id -> customers.id
+//     orders.coupon_id -> coupons.id optional
+//     orders (id, customer_id, coupon_id)
+//
+// Its names are kept in lower case.
+import ./cursor { Cursor, TableName }
+
+pub data Column { table: TableName, name: Text }
+pub data Link { from: Column, to: Column, is_optional: Bool }
+
+pub type Description {
+  pub readonly links: List<Link> = [],
+  pub readonly column_orders: Map<TableName, List<Text>> = Map(),
+}
+
+pub table Mistake | message: Str {
+  syntax          | "expected `table.column -> table.column`, or `table (column, ...)`"
+  linked_twice    | "this column already refers to a table"
+  listed_twice    | "this table's columns are already listed"
+  optional_key    | "a column that others refer to can't be an optional reference"
+}
+
+pub data BadLine { line: Int, mistake: Mistake }
+
+pub fn Column.text(self) -> Text { "{@table.text()}.{@name}" }
+
+// Reads a name such as customers.id.
+pub fn parse_column(text: Str) -> Column? {
+  lower = text.lower_ascii()
+  var cursor = Cursor(lower, :postgres)
+  column = try as_column(try cursor.eat_table_name())
+  if cursor.is_at_end() { column } else { none }
+}
+
+pub fn parse(text: Str) -> Description {
+  var description = Description {}
+  lower = text.trim_prefix("\u{feff}").lower_ascii()
+  for index, line in lower.lines() {
+    description.add_line(Cursor(line, :postgres)) catch mistake {
+      fail BadLine { line: index + 1, mistake }
+    }
+  }
+
+  description
+}
+
+fn Description.add_line(edit self, take cursor: Cursor) {
+  if is_line_end(cursor) { return }
+  name = cursor.eat_table_name() else fail Mistake.syntax
+  if cursor.symbol() == '(' {
+    columns = cursor.eat_column_list() else fail Mistake.syntax
+    if @column_orders.has(name) { fail Mistake.listed_twice }
+    @column_orders[name] = columns
+  } else {
+    @add_link(read_link(name, edit cursor) else fail Mistake.syntax)
+  }
+
+  if not is_line_end(cursor) { fail Mistake.syntax }
+}
+
+fn Description.add_link(edit self, take link: Link) {
+  if @links.any(other => other.from == link.from) { fail Mistake.linked_twice }
+  @links.push(link)
+
+  // Blanking such a column would take its key away from the rows that refer to it.
+  if @links.any(a => a.is_optional and @links.any(b => b.to == a.from)) {
+    fail Mistake.optional_key
+  }
+}
+
+fn read_link(from: TableName, edit cursor: Cursor) -> Link? {
+  if not (cursor.eat_symbol('-') and cursor.eat_symbol('>')) { return none }
+  to = try cursor.eat_table_name()
+  is_optional = cursor.eat_keyword("optional")
+  if not is_optional { cursor.eat_keyword("required") }
+  Link { from: try as_column(from), to: try as_column(to), is_optional }
+}
+
+fn as_column(name: TableName) -> Column? {
+  last = name.parts.size - 1
+  if last == 0 { return none }
+  Column { table: TableName { parts: name.parts[..last] }, name: name.parts[last] }
+}
+
+fn is_line_end(cursor: Cursor) -> Bool { cursor.is_at_end() or cursor.symbol() == '#' }

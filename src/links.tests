@@ -1,0 +1,40 @@
+fn describe(link: Link) -> Text {
+  "{link.from.text()} {if link.is_optional { "may" } else { "must" }} {link.to.text()}"
+}
+
+test "a description has links, column orders and comments" {
+  description = parse("""
+    # The shop's tables
+    Orders.customer_id -> public.customers.id
+
+    orders."Coupon #"->coupons.code OPTIONAL  # It's often NULL.
+    items.order_id -> orders.id required
+    orders (id, customer_id, "Coupon #")
+    """)
+
+  expect description.links.map(describe) == [
+    "orders.customer_id must public.customers.id",
+    "orders.coupon # may coupons.code",
+    "items.order_id must orders.id",
+  ]
+
+  expect description.column_orders.get(TableName { parts: ["orders"] })
+    == ["id", "customer_id", "coupon #"]
+}
+
+test "a line that can't be read is named" {
+  line = each("a.b", "a -> b.c", "a.b -> c", "a.b -> c.d maybe", "a (b", "a (b) c", `"a.b -> c.d`)
+  expect parse("\n{line}") fails BadLine { line: 2, mistake: :syntax }
+}
+
+test "lines that contradict each other are refused" {
+  expect parse("a.b -> c.d\nA.B -> e.f") fails BadLine { line: 2, mistake: :linked_twice }
+  expect parse("a (b)\na (c)") fails BadLine { line: 2, mistake: :listed_twice }
+  expect parse("a.b -> c.d optional\ne.f -> a.b") fails BadLine { line: 2, mistake: :optional_key }
+  expect parse("e.f -> a.b\na.b -> c.d optional") fails BadLine { line: 2, mistake: :optional_key }
+}
+
+test "a column is named with its table" {
+  expect parse_column("Shop.Customers.ID")?.text() == "shop.customers.id"
+  expect parse_column(each("customers", "customers.id x", "")) is none
+}
