@@ -1,0 +1,66 @@
+// A row of the dump, with the keys that it offers and the references that it makes.
+import ./inserts { Span }
+import ./values { Value }
+
+// `column` numbers the columns that the description refers to.
+pub data Key { column: Size, value: Value }
+
+// A NULL refers to nothing, so it has no Reference.
+pub type Reference {
+  pub readonly target: Key,
+  pub readonly span: Span,
+  pub readonly is_optional: Bool,
+  pub readonly is_blanked: Bool = false,
+}
+  // A required reference is never blanked.
+  claim if @is_blanked { @is_optional }
+
+pub fn Reference.new(take target: Key, span: Span, is_optional: Bool) -> Reference {
+  Reference { target, span, is_optional }
+}
+
+pub fn Reference.blank(edit self) {
+  proved require @is_optional
+
+  @is_blanked = true
+}
+
+// The text around a statement's rows. `number` tells one statement from another.
+pub data Frame { number: Int, head: List<u8>, tail: List<u8> }
+
+pub data Row {
+  keys: List<Key>,
+  references: List<Reference>,  // In the order that they have in `text`.
+  frame: Frozen<Frame>,
+  separator: List<u8>,
+  text: List<u8>,
+}
+
+// Adds the row's text to `out`, with NULL in place of each blanked reference.
+pub fn Row.write(self, edit out: List<u8>) {
+  claim if @references.all(reference => not reference.is_blanked) { out == old out + @text }
+  claim out == old out + with_nulls(@text, @references, @text.size)
+
+  var done = 0
+  for index, reference in @references {
+    invariant every end in done..=@text.size {
+      out + @text[done..end] == old out + with_nulls(@text, @references[..index], end)
+    }
+
+    if not reference.is_blanked { continue }
+    out.extend(@text[done..reference.span.start])
+    out.extend("NULL")
+    done = reference.span.end
+  }
+
+  out.extend(@text[done..])
+}
+
+// The text as far as `end`, in which only the blanked references have changed.
+spec fn with_nulls(text: [u8], references: [Reference], end: Int) -> [u8] {
+  if not 0 <= end <= text.size { return [] }
+  last = references.last() else return text[..end]
+  earlier = references[..references.size - 1]
+  if not last.is_blanked or last.span.end > end { return with_nulls(text, earlier, end) }
+  with_nulls(text, earlier, last.span.start) + "NULL".bytes + text[last.span.end..end]
+}
