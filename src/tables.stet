@@ -1,0 +1,138 @@
+// Matches the dump's tables and columns with the description's, and checks that parents come first.
+import ./cursor { TableName }
+import ./links { Column, Description, Link }
+
+pub type TableId = index of Tables.tables
+
+// A table that's the starting one or is in a link.
+pub type Table {
+  pub readonly name: TableName,  // As the description has it.
+  name_in_dump: TableName? = none,
+  columns: List<Text>? = none,  // For an INSERT that doesn't list them.
+  has_rows: Bool = false,
+}
+
+pub type Tables {
+  tables: List<Table>,
+  links: List<Link>,
+  start: Column,
+  key_columns: Set<Column>,  // A Key's `column` is a position in this.
+}
+
+// Where the values that matter are in a row.
+pub data Layout { width: Size, sample_at: Size?, keys: List<KeyAt>, references: List<ReferenceAt> }
+pub data KeyAt { position: Size, column: Size }
+pub data ReferenceAt { position: Size, target: Size, is_optional: Bool }
+
+pub type Mismatch =
+  | two_tables(described: TableName, first: TableName, second: TableName)
+  | two_names(first: TableName, second: TableName)
+  | parent_after_child(parent: TableName, child: TableName)
+  | unknown_columns(TableName)
+  | missing_column(Column)
+  | repeated_column(Column)
+
+pub fn Mismatch.message(self) -> Text {
+  match self {
+    :two_tables(described, first, second) =>
+      "{described.text()} could be {first.text()} or {second.text()}"
+    :two_names(first, second) => "{first.text()} and {second.text()} both name this table"
+    :parent_after_child(parent, child) => "rows of {parent.text()} come after rows of {child.text()}, but parent tables have to be first"
+    :unknown_columns(name) =>
+      "the order of the columns of {name.text()} isn't known, so list them in the links file"
+    :missing_column(column) => "this INSERT has no value for {column.text()}"
+    :repeated_column(column) => "this INSERT has two values for {column.text()}"
+  }
+}
+
+pub fn Tables.new(description: Description, start: Column) -> Tables {
+  links = description.links
+  names = Set.of([start.table] + links.flat_map(link => [link.from.table, link.to.table]))
+  Tables {
+    tables: names.map(name => Table { name, columns: description.column_orders.get(name) }),
+    links,
+    start,
+    key_columns: Set.of(links.map(link => link.to)),
+  }
+}
+
+// Finds the table that the dump calls `name`. Returns none if it isn't described.
+pub fn Tables.find(edit self, name: TableName) -> TableId? {
+  var found: TableId? = none
+  for id: TableId, table in @tables {
+    if not is_name_for(table.name, name) { continue }
+    if found is some(first) { fail Mismatch.two_names(@tables[first].name, table.name) }
+    found = id
+  }
+
+  // The keys of a.orders mustn't stand in for those of b.orders.
+  edit table = @tables[try found]
+  match table.name_in_dump {
+    none => table.name_in_dump = name
+    some(first) => if first != name { fail Mismatch.two_tables(table.name, first, name) }
+  }
+
+  found
+}
+
+// The description may leave out a table's schema.
+fn is_name_for(described: TableName, name: TableName) -> Bool {
+  skipped = name.parts.size - described.parts.size
+  if skipped < 0 { return false }
+  for index, part in described.parts {
+    if not part.equals_no_case_ascii(name.parts[skipped + index]) { return false }
+  }
+
+  true
+}
+
+// Notes that a run of this table's rows begins. Rows that refer to it mustn't have been decided
+// yet, since the new rows could have been their parents.
+pub fn Tables.begin_rows(edit self, id: TableId) {
+  parent = @tables[id].name
+  for child in @tables {
+    if child.has_rows
+        and @links.any(link => link.from.table == child.name and link.to.table == parent) {
+      fail Mismatch.parent_after_child(parent, child.name)
+    }
+  }
+
+  @tables[id].has_rows = true
+}
+
+// `listed` is the INSERT's own list of columns.
+pub fn Tables.layout(self, id: TableId, listed: List<Text>?) -> Layout {
+  table = @tables[id]
+  columns = listed else table.columns else fail Mismatch.unknown_columns(table.name)
+  var layout = Layout { width: columns.size, sample_at: none, keys: [], references: [] }
+  if @start.table == table.name { layout.sample_at = position_of(@start, columns) }
+  for number in 0..@key_columns.size {
+    column = @key_columns.key_at(number)
+    if column.table != table.name { continue }
+    layout.keys.push(KeyAt { position: position_of(column, columns), column: number })
+  }
+
+  for link in @links {
+    if link.from.table != table.name { continue }
+    layout.references.push(ReferenceAt {
+      position: position_of(link.from, columns),
+      target: @key_columns.position(link.to) else panic("every link's target is a key column"),
+      is_optional: link.is_optional,
+    })
+  }
+
+  layout.references.sort_by(reference => reference.position)
+  layout
+}
+
+// A column that's left out isn't taken for NULL, since its default could be a reference.
+fn position_of(column: Column, columns: [Text]) -> Size {
+  position = columns.find_where(name => name.equals_no_case_ascii(column.name))
+    else fail Mismatch.missing_column(column)
+
+  if columns[position + 1..].any(name => name.equals_no_case_ascii(column.name)) {
+    fail Mismatch.repeated_column(column)
+  }
+
+  position
+}
