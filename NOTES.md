@@ -24,3 +24,9 @@
 ## Other rules
 - A column that others refer to can't be an optional reference itself, since blanking it would take
   their key away. Such a description is refused.
+- A NULL refers to nothing, so it never drops a row, even in a required reference.
+- A reference that already pointed at a missing row is treated as one to a dropped row.
+- Keys are compared exactly, apart from quoting and a number's spelling: 7, 7.0 and '7' are one key,
+  and 'a' and 'A' are two, whatever the database's collation says.
+- A row of the starting table whose key is NULL is sampled by its whole text.
+- An INSERT that leaves out a key or a reference is refused, since its default isn't known.

@@ -2,39 +2,60 @@
 import cli
 import io
 import sql
-import ./statements { CutShort, Statement, Statements }
+import system
+import ./links { BadLine }
+import ./sample { Percent }
+import ./slim { Refusal, Settings, Slimmer }
 
-// Copies a database dump, a statement at a time.
+// Cuts a dump of INSERT statements down to a sample of one table and the rows that depend on it.
 data Options {
   dump: cli.FileOrDash?,
+  links: cli.File,                   // the description of which columns refer to which tables
+  start: StartColumn,                // the table to sample and its key, such as customers.id
+  percent: Percent,                  // how much of that table to keep, from 0 to 100
+  seed: u64 = 0,                     // another seed gives another sample
   dialect: sql.Dialect = :postgres,  // whose quoting the dump uses
 }
 
-Options is cli.Cli { dump as "DUMP", dialect as "--dialect" }
+Options is cli.Cli {
+  dump as "DUMP",
+  links as "-l --links",
+  start as "-s --start TABLE.KEY",
+  percent as "-p --percent",
+  dialect as "--dialect"
+}
+
+type StartColumn = Text where links.parse_column(it) is not none, "has to be like customers.id"
 
 fn run(options: Options) {
-  var input = io.reader_or_stdin(options.dump?.path())
-  var statements = Statements.new(options.dialect)
-  io.with_stdout(write => {
-    while input.next() is some(chunk) {
-      statements.add(chunk, statement => write(whole(statement)))
-    }
+  description = links.parse(io.read_text(options.links.path()))
+  start = links.parse_column(options.start) else panic("StartColumn has checked it")
+  settings = Settings {
+    start,
+    percent: options.percent,
+    seed: options.seed,
+    dialect: options.dialect,
+  }
 
-    rest = statements.finish(statement => write(whole(statement)))
-    write(rest)
+  var input = io.reader_or_stdin(options.dump?.path())
+  var slimmer = Slimmer(description, settings)
+  io.with_stdout(write => {
+    while input.next() is some(chunk) { write(slimmer.add(chunk)) }
+    write(slimmer.finish())
   })
 }
 
-fn whole(statement: Statement) -> List<u8> {
-  concat([statement.lead, statement.text, statement.ending])
+fn report(exit_code: u8, message: Str) -> u8 {
+  io.report(exit_code, "slim-dump: {system.unquoted_line(message)}")
 }
 
 fn main() -> u8 {
   options = cli.read<Options>("slim-dump") catch e { return cli.report(e) }
   run(options) catch e {
     return match e {
-      CutShort(cut) => io.report(1, "slim-dump: line {cut.line}: the dump ends in this statement")
-      io.Error(error) => io.report(2, "slim-dump: {error}")
+      Refusal(refusal) => report(1, "line {refusal.line}: {refusal.reason}")
+      BadLine(bad) => report(2, "{options.links.text()}: line {bad.line}: {bad.mistake.message}")
+      io.Error(error) => report(2, "{error}")
     }
   }
 

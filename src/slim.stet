@@ -1,0 +1,145 @@
+// The whole filter, from the dump's bytes to the output's. It uses no files.
+import sql
+import ./cursor { Cursor }
+import ./inserts { Insert, Malformed, RowText }
+import ./links { Column, Description }
+import ./output { Output }
+import ./rows { Frame, Key, Reference, Row }
+import ./sample { Percent }
+import ./sieve { Sieve }
+import ./statements { CutShort, Statement, Statements }
+import ./tables { Layout, Mismatch, TableId, Tables }
+import ./values { NotConstant, Value }
+
+pub data Settings { start: Column, percent: Percent, seed: u64, dialect: sql.Dialect }
+
+// Why the dump can't be slimmed, and the line of the statement that showed it.
+pub data Refusal { line: Int, reason: Text }
+
+data WrongWidth { values: Size, columns: Size }
+
+fn WrongWidth.message(self) -> Text {
+  found = @values.with_noun("value", "values")
+  "a row has {found} for {@columns.with_noun("column", "columns")}"
+}
+
+pub type Slimmer { statements: Statements, filter: Filter }
+
+type Filter {
+  settings: Settings,
+  tables: Tables,
+  sieve: Sieve = Sieve(),
+  output: Output = Output(),
+  current: TableId? = none,  // The table of the last INSERT, if that's described.
+  insert_count: Int = 0,
+}
+
+pub fn Slimmer.new(description: Description, take settings: Settings) -> Slimmer {
+  Slimmer {
+    statements: Statements(settings.dialect),
+    filter: Filter { tables: Tables(description, settings.start), settings },
+  }
+}
+
+// Takes the next chunk of the dump, and returns the output that's ready.
+pub fn Slimmer.add(edit self, chunk: [u8]) -> List<u8> {
+  @statements.add(chunk, statement => @filter.handle(statement)) catch CutShort(cut) {
+    fail cut_short(cut)
+  }
+
+  @filter.output.take_bytes()
+}
+
+// Returns the rest of the output.
+pub fn Slimmer.finish(edit self) -> List<u8> {
+  rest = @statements.finish(statement => @filter.handle(statement)) catch CutShort(cut) {
+    fail cut_short(cut)
+  }
+
+  @filter.output.add_text(rest)
+  @filter.output.take_bytes()
+}
+
+fn cut_short(cut: CutShort) -> Refusal {
+  Refusal { line: cut.line, reason: "the dump ends in this statement" }
+}
+
+fn Filter.handle(edit self, statement: Statement) {
+  @route(statement) catch e {
+    reason: Text = match e {
+      Malformed(malformed) => "this isn't a simple INSERT: {malformed.message}"
+      Mismatch(mismatch) => mismatch.message()
+      NotConstant(_) => "a key or a reference isn't a constant"
+      WrongWidth(width) => width.message()
+    }
+
+    fail Refusal { line: statement.line, reason }
+  }
+}
+
+fn Filter.route(edit self, statement: Statement) {
+  var cursor = Cursor(statement.text, @settings.dialect)
+  name = inserts.read_target(edit cursor) else return @copy_whole(statement)
+  table = @tables.find(name)
+  if table != @current {
+    if table is some(id) { @tables.begin_rows(id) }
+    @current = table
+  }
+
+  id = table else return @copy_whole(statement)
+  @sift(id, statement, inserts.read_rows(cursor))
+}
+
+fn Filter.copy_whole(edit self, statement: Statement) {
+  for part in [statement.lead, statement.text, statement.ending] { @output.add_text(part) }
+}
+
+fn Filter.sift(edit self, table: TableId, statement: Statement, insert: Insert) {
+  layout = @tables.layout(table, insert.columns)
+
+  // Comments stay even if their statement goes, but blank lines go with it.
+  has_comments = not statement.lead.trim().is_empty()
+  if has_comments { @output.add_text(statement.lead) }
+  @insert_count += 1
+  frame = Frozen.of(Frame {
+    number: @insert_count,
+    head: if has_comments { copy insert.head } else { statement.lead + insert.head },
+    tail: insert.tail + statement.ending,
+  })
+
+  for text in insert.rows {
+    if text.values.size != layout.width {
+      fail WrongWidth { values: text.values.size, columns: layout.width }
+    }
+
+    if layout.sample_at is some(position) and not @is_sampled(text, position) { continue }
+    @sieve.offer(@read_row(text, layout, frame))
+  }
+
+  for row in @sieve.take_ready() { @output.add_row(row) }
+  @output.end_statement()
+}
+
+// A row whose key is NULL is sampled by its whole text.
+fn Filter.is_sampled(self, row: RowText, position: Size) -> Bool {
+  key = @value_at(row, position) else :spelled(row.text)
+  sample.is_sampled(key, @settings.percent, @settings.seed)
+}
+
+fn Filter.read_row(self, row: RowText, layout: Layout, frame: Frozen<Frame>) -> Row {
+  keys = layout.keys.filter_map(key => {
+    Key { column: key.column, value: try @value_at(row, key.position) }
+  })
+
+  references = layout.references.filter_map(reference => {
+    target = Key { column: reference.target, value: try @value_at(row, reference.position) }
+    Reference(target, row.values[reference.position], reference.is_optional)
+  })
+
+  Row { keys, references, frame, separator: row.separator, text: row.text }
+}
+
+fn Filter.value_at(self, row: RowText, position: Size) -> Value? {
+  span = row.values[position]
+  values.read(row.text[span.start..span.end], @settings.dialect)
+}

@@ -1,0 +1,88 @@
+// Under the default settings here, customers 1 and 4 are in the sample, and 2 and 3 aren't.
+const shop = """
+  orders.customer_id -> customers.id
+  orders.gift_for -> customers.id optional
+  items.order_id -> orders.id
+  customers (id, name)
+  orders (id, customer_id, gift_for)
+  items (order_id, what)
+  """
+
+fn slimmer(description: Str, percent: Percent = 50, dialect: sql.Dialect = :postgres) -> Slimmer {
+  start = links.parse_column("customers.id") else panic("it's a column")
+  Slimmer(links.parse(description), Settings { start, percent, seed: 0, dialect })
+}
+
+fn slim(dump: Str, description: Str = shop, dialect: sql.Dialect = :postgres) -> Text {
+  var filter = slimmer(description, dialect: dialect)
+  (filter.add(dump) + filter.finish()).utf8_lossy()
+}
+
+fn refusal(dump: Str, description: Str = shop) -> Text {
+  slim(dump, description) catch Refusal(refused) { "{refused.line}: {refused.reason}" }
+}
+
+test "sampled customers keep their orders, and those keep their items" {
+  expect slim("""
+    INSERT INTO customers VALUES (1, 'Ann'), (2, 'Bo'), (3, 'Cy'), (4, 'Di');
+    INSERT INTO orders VALUES (10, 2, 1), (11, '1', 2), (12, 4, 1), (13, NULL, 99);
+    INSERT INTO items (what, order_id) VALUES ('pen', 10);
+    INSERT INTO items (what, order_id) VALUES ('ink', 11);
+    """)
+    == """
+      INSERT INTO customers VALUES (1, 'Ann'), (4, 'Di');
+      INSERT INTO orders VALUES (11, '1', NULL), (12, 4, 1), (13, NULL, NULL);
+      INSERT INTO items (what, order_id) VALUES ('ink', 11);
+      """
+}
+
+test "comments, other statements and other tables are copied" {
+  expect slim("""
+    BEGIN;
+    -- Customers
+    INSERT INTO customers VALUES (2, 'Bo');
+
+    INSERT INTO customers VALUES (3, 'Cy');
+    INSERT INTO customers VALUES
+      (3, 'Cy'),
+      ( 01 , E'A\\'n;n' ) ON CONFLICT DO NOTHING ;
+    INSERT INTO log SELECT 2;
+    -- End
+    """)
+    == """
+      BEGIN;
+      -- Customers
+      INSERT INTO customers VALUES
+        ( 01 , E'A\\'n;n' ) ON CONFLICT DO NOTHING ;
+      INSERT INTO log SELECT 2;
+      -- End
+      """
+}
+
+test "bytes that aren't UTF-8 are copied" (byte: u8) {
+  if byte is '\'' | '\\' { return }  // These would need an escape.
+  dump = concat(["INSERT INTO `customers` VALUES (1,'", [byte], "\\'');\r\n"])
+  var filter = slimmer(shop, dialect: :mysql)
+  expect filter.add(dump) + filter.finish() == dump
+}
+
+test "rows come out before the dump ends" {
+  var filter = slimmer(shop)
+  row = "INSERT INTO customers VALUES (1, 'Ann');\n"
+  expect filter.add("{row}INSERT INTO") == row.bytes
+}
+
+test "a dump that can't be slimmed safely is refused" {
+  expect refusal("\nINSERT INTO customers VALUES (1, 'Ann')")
+    == "2: the dump ends in this statement"
+  expect refusal("INSERT INTO customers VALUES (2);") == "1: a row has 1 value for 2 columns"
+  expect refusal("INSERT INTO orders VALUES (1, DEFAULT, 1);")
+    == "1: a key or a reference isn't a constant"
+
+  expect refusal("INSERT INTO orders SELECT 1;") == "1: this isn't a simple INSERT: expected VALUES"
+  expect refusal("INSERT INTO orders (id, gift_for) VALUES (1, 1);")
+    == "1: this INSERT has no value for orders.customer_id"
+
+  expect refusal("INSERT INTO orders VALUES (1, 1, 1);\nINSERT INTO customers VALUES (1, 'Ann');")
+    == "2: rows of customers come after rows of orders, but parent tables have to be first"
+}
