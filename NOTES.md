@@ -18,7 +18,7 @@
 3. Apart from blanked optional references, my values are copied exactly, with their quoting.
 4. Nothing else is lost: a row is dropped only if it isn't in the sample or lacks a required parent,
    and a reference is blanked only if its row isn't in the output. No row is written twice.
-5. The dump streams through: memory grows with what is kept, and not with what is dropped.
+5. The dump streams through: only kept keys and waiting rows are remembered.
 6. A dump that can't be slimmed safely is refused. I never get a wrong dump with exit code 0.
 
 ## Other rules
@@ -30,3 +30,6 @@
   and 'a' and 'A' are two, whatever the database's collation says.
 - A row of the starting table whose key is NULL is sampled by its whole text.
 - An INSERT that leaves out a key or a reference is refused, since its default isn't known.
+- Rows keep their order, except that one that waited comes after its parent, or at its table's end.
+  Rows that refer to each other in a cycle are kept, unless one of them requires a dropped row.
+- The rows of a table that refers to itself can't have another table's rows among them.

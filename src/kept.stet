@@ -15,8 +15,14 @@ pub type Kept {
 // All the rows that have been let through, in order.
 pub spec fn Kept.output(self) -> [Row] { @taken + @ready }
 
-pub spec fn is_satisfied(row: Row, keys: Set<Key>) -> Bool {
+spec fn is_satisfied(row: Row, keys: Set<Key>) -> Bool {
   every reference in row.references { reference.is_blanked or keys.has(reference.target) }
+}
+
+pub spec fn is_ready(row: Row, keys: Set<Key>) -> Bool {
+  every reference in row.references {
+    reference.is_blanked or keys.has(reference.target) or row.keys.has(reference.target)
+  }
 }
 
 pub fn Kept.new() -> Kept {
@@ -25,15 +31,39 @@ pub fn Kept.new() -> Kept {
   Kept {}
 }
 
+// Returns a key that the row can't be let through without. A row may be its own parent.
+pub fn Kept.missing_key(self, row: Row) -> Key? {
+  claim (result is none) == is_ready(row, @keys)
+
+  missing = row.references.first_where(reference => {
+    not (reference.is_blanked or @keys.has(reference.target) or row.keys.has(reference.target))
+  })
+
+  missing?.target
+}
+
 pub fn Kept.admit(edit self, take row: Row) {
-  proved require is_satisfied(row, @keys)
+  proved require is_ready(row, @keys)
   claim @output() == (old self).output() + [old row]
-  claim every key: Key {
-    @keys.has(key) == ((old @keys).has(key) or (old row).keys.has(key))
-  }
 
   @keys.extend(row.keys)
   @ready.push(row)
+}
+
+// Lets through rows that refer to each other, so that none of them could go first.
+pub fn Kept.admit_together(edit self, take group: List<Row>) {
+  claim @output() == (old self).output() + old group
+
+  for row in group { @keys.extend(row.keys) }
+  for row in group {
+    for reference in row.references {
+      if not (reference.is_blanked or @keys.has(reference.target)) {
+        panic("a group of rows has all of its missing parents in it")
+      }
+    }
+  }
+
+  @ready.append(group)
 }
 
 // Returns the rows that have been let through since the last call.

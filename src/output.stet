@@ -11,7 +11,8 @@ pub fn Output.new() -> Output { Output {} }
 
 pub fn Output.add_row(edit self, row: Row) {
   if @open?.number == row.frame.number {
-    @bytes.extend(row.separator)
+    // A statement's first row has no separator, but may have waited for a later one.
+    @bytes.extend(if row.separator.is_empty() { ",".bytes } else { row.separator })
   } else {
     @end_statement()
     @bytes.extend(row.frame.head)

@@ -10,13 +10,19 @@ pub type Reference {
   pub readonly target: Key,
   pub readonly span: Span,
   pub readonly is_optional: Bool,
+  pub readonly is_to_own_table: Bool,
   pub readonly is_blanked: Bool = false,
 }
   // A required reference is never blanked.
   claim if @is_blanked { @is_optional }
 
-pub fn Reference.new(take target: Key, span: Span, is_optional: Bool) -> Reference {
-  Reference { target, span, is_optional }
+pub fn Reference.new(
+  take target: Key,
+  span: Span,
+  is_optional: Bool,
+  is_to_own_table: Bool,
+) -> Reference {
+  Reference { target, span, is_optional, is_to_own_table }
 }
 
 pub fn Reference.blank(edit self) {

@@ -1,6 +1,7 @@
 import ./inserts { Span }
 import ./rows { Frame, Key, Reference }
 
+// Ids from 100 up are in the table that's being read, and the others are in earlier ones.
 type Parent = must(Int) | may(Int)
 
 fn key(id: Int) -> Key { Key { column: 0, value: :integer(id) } }
@@ -12,7 +13,8 @@ fn row(id: Int, parents: [Parent] = []) -> Row {
     (:must(target) | :may(target)) = parent
     start = text.size + 1
     text.add(" {target}")
-    references.push(Reference(key(target), Span { start, end: text.size }, parent is :may(_)))
+    span = Span { start, end: text.size }
+    references.push(Reference(key(target), span, parent is :may(_), target >= 100))
   }
 
   frame = Frozen.of(Frame { number: 0, head: [], tail: [] })
@@ -30,6 +32,7 @@ fn Sieve.written(edit self) -> List<Text> {
 fn sift(offered: [Row]) -> List<Text> {
   var sieve = Sieve()
   for next in offered { sieve.offer(next) }
+  sieve.end_table()
   sieve.written()
 }
 
@@ -41,4 +44,37 @@ test "a row is dropped with any required parent, and so are its children" {
 test "only an optional reference to a dropped row is blanked" {
   expect sift([row(1), row(3, [:may(2), :may(1), :may(22)]), row(4, [:must(3)])])
     == ["1", "3 NULL 1 NULL", "4 3"]
+}
+
+test "a row waits for a later parent, and comes out right after it" {
+  var sieve = Sieve()
+  sieve.offer(row(103, [:must(102)]))
+  sieve.offer(row(102, [:may(101), :must(100)]))
+  sieve.offer(row(101, [:must(101)]))
+  expect sieve.written() == ["101 101"] and sieve.has_waiting_rows()
+  sieve.offer(row(100))
+  expect sieve.written() == ["100", "102 101 100", "103 102"] and not sieve.has_waiting_rows()
+}
+
+test "a parent that never comes was dropped" {
+  expect sift([
+    row(100, [:must(101)]),
+    row(101, [:may(102)]),
+    row(102, [:must(103)]),
+    row(103, [:must(1)]),
+    row(104, [:must(102)]),
+  ]) == ["101 NULL", "100 101"]
+}
+
+test "a cycle is kept whole, unless it needs a dropped row" {
+  expect sift([row(100, [:must(101)]), row(101, [:must(100), :may(199)]), row(102, [:must(101)])])
+    == ["100 101", "101 100 NULL", "102 101"]
+
+  expect sift([row(100, [:must(101)]), row(101, [:must(100), :must(199)])]) == []
+  expect sift([row(100, [:may(101)]), row(101, [:must(100), :must(199)])]) == ["100 NULL"]
+}
+
+test "a key that two rows have is kept if either is" {
+  expect sift([row(100, [:must(101)]), row(101, [:must(199)]), row(101, [:may(199)])])
+    == ["101 NULL", "100 101"]
 }

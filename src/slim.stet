@@ -32,6 +32,9 @@ type Filter {
   output: Output = Output(),
   current: TableId? = none,  // The table of the last INSERT, if that's described.
   insert_count: Int = 0,
+  // Statements that came while rows were waiting. If those were the last of their table, they
+  // have to go before such a statement, which may be a COMMIT or add a constraint.
+  held: List<u8> = [],
 }
 
 pub fn Slimmer.new(description: Description, take settings: Settings) -> Slimmer {
@@ -56,6 +59,7 @@ pub fn Slimmer.finish(edit self) -> List<u8> {
     fail cut_short(cut)
   }
 
+  @filter.end_table()
   @filter.output.add_text(rest)
   @filter.output.take_bytes()
 }
@@ -82,6 +86,7 @@ fn Filter.route(edit self, statement: Statement) {
   name = inserts.read_target(edit cursor) else return @copy_whole(statement)
   table = @tables.find(name)
   if table != @current {
+    @end_table()
     if table is some(id) { @tables.begin_rows(id) }
     @current = table
   }
@@ -91,11 +96,30 @@ fn Filter.route(edit self, statement: Statement) {
 }
 
 fn Filter.copy_whole(edit self, statement: Statement) {
-  for part in [statement.lead, statement.text, statement.ending] { @output.add_text(part) }
+  for part in [statement.lead, statement.text, statement.ending] {
+    if @sieve.has_waiting_rows() { @held.extend(part) } else { @output.add_text(part) }
+  }
+}
+
+fn Filter.end_table(edit self) {
+  @sieve.end_table()
+  @write_ready_rows()
+  @write_held()
+}
+
+fn Filter.write_ready_rows(edit self) {
+  for row in @sieve.take_ready() { @output.add_row(row) }
+  @output.end_statement()
+}
+
+fn Filter.write_held(edit self) {
+  @output.add_text(@held)
+  @held.clear()
 }
 
 fn Filter.sift(edit self, table: TableId, statement: Statement, insert: Insert) {
   layout = @tables.layout(table, insert.columns)
+  @write_held()
 
   // Comments stay even if their statement goes, but blank lines go with it.
   has_comments = not statement.lead.trim().is_empty()
@@ -116,8 +140,7 @@ fn Filter.sift(edit self, table: TableId, statement: Statement, insert: Insert) 
     @sieve.offer(@read_row(text, layout, frame))
   }
 
-  for row in @sieve.take_ready() { @output.add_row(row) }
-  @output.end_statement()
+  @write_ready_rows()
 }
 
 // A row whose key is NULL is sampled by its whole text.
@@ -133,7 +156,12 @@ fn Filter.read_row(self, row: RowText, layout: Layout, frame: Frozen<Frame>) -> 
 
   references = layout.references.filter_map(reference => {
     target = Key { column: reference.target, value: try @value_at(row, reference.position) }
-    Reference(target, row.values[reference.position], reference.is_optional)
+    Reference(
+      target,
+      row.values[reference.position],
+      reference.is_optional,
+      reference.is_to_own_table,
+    )
   })
 
   Row { keys, references, frame, separator: row.separator, text: row.text }

@@ -86,3 +86,42 @@ test "a dump that can't be slimmed safely is refused" {
   expect refusal("INSERT INTO orders VALUES (1, 1, 1);\nINSERT INTO customers VALUES (1, 'Ann');")
     == "2: rows of customers come after rows of orders, but parent tables have to be first"
 }
+
+const referrals = "customers.referrer -> customers.id optional\ncustomers (id, referrer)"
+
+test "a row that waited comes after its parent, with its own statement's head" {
+  expect slim("INSERT INTO customers VALUES (1, 4), (2, 1), (4, NULL);", referrals)
+    == "INSERT INTO customers VALUES (4, NULL),(1, 4);"
+
+  expect slim(
+    """
+      INSERT INTO customers (referrer, id) VALUES (4, 1);
+      COMMIT;
+      INSERT INTO customers VALUES (4, NULL);
+
+      """,
+    referrals,
+  ) == """
+    COMMIT;
+    INSERT INTO customers VALUES (4, NULL);
+    INSERT INTO customers (referrer, id) VALUES (4, 1);
+
+    """
+}
+
+test "rows that wait to the end of their table go before what follows it" {
+  after = each("", "-- End", "COMMIT;\n", "COMMIT;\n-- Log\nINSERT INTO log VALUES (1);\n")
+  expect slim("INSERT INTO customers VALUES (1, 2), (2, 1);\n{after}", referrals)
+    == "INSERT INTO customers VALUES (1, NULL);\n{after}"
+}
+
+test "the rows of a table that refers to itself have to be together" {
+  dump = """
+    INSERT INTO customers VALUES (1, 4);
+    INSERT INTO log VALUES (1);
+    INSERT INTO customers VALUES (4, 1);
+    """
+
+  expect refusal(dump, referrals)
+    == "3: customers refers to itself, so its rows have to be together"
+}

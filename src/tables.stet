@@ -22,12 +22,13 @@ pub type Tables {
 // Where the values that matter are in a row.
 pub data Layout { width: Size, sample_at: Size?, keys: List<KeyAt>, references: List<ReferenceAt> }
 pub data KeyAt { position: Size, column: Size }
-pub data ReferenceAt { position: Size, target: Size, is_optional: Bool }
+pub data ReferenceAt { position: Size, target: Size, is_optional: Bool, is_to_own_table: Bool }
 
 pub type Mismatch =
   | two_tables(described: TableName, first: TableName, second: TableName)
   | two_names(first: TableName, second: TableName)
   | parent_after_child(parent: TableName, child: TableName)
+  | split_table(TableName)
   | unknown_columns(TableName)
   | missing_column(Column)
   | repeated_column(Column)
@@ -37,6 +38,7 @@ pub fn Mismatch.message(self) -> Text {
     :two_tables(described, first, second) =>
       "{described.text()} could be {first.text()} or {second.text()}"
     :two_names(first, second) => "{first.text()} and {second.text()} both name this table"
+    :split_table(name) => "{name.text()} refers to itself, so its rows have to be together"
     :parent_after_child(parent, child) => "rows of {parent.text()} come after rows of {child.text()}, but parent tables have to be first"
     :unknown_columns(name) =>
       "the order of the columns of {name.text()} isn't known, so list them in the links file"
@@ -93,6 +95,7 @@ pub fn Tables.begin_rows(edit self, id: TableId) {
   for child in @tables {
     if child.has_rows
         and @links.any(link => link.from.table == child.name and link.to.table == parent) {
+      if child.name == parent { fail Mismatch.split_table(parent) }
       fail Mismatch.parent_after_child(parent, child.name)
     }
   }
@@ -118,6 +121,7 @@ pub fn Tables.layout(self, id: TableId, listed: List<Text>?) -> Layout {
       position: position_of(link.from, columns),
       target: @key_columns.position(link.to) else panic("every link's target is a key column"),
       is_optional: link.is_optional,
+      is_to_own_table: link.to.table == table.name,
     })
   }
 

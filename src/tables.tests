@@ -56,8 +56,8 @@ test "a layout follows the INSERT's columns, or else the description's" {
 
   expect tables.layout(customers, ["ID"]).sample_at == 0
   expect tables.layout(orders, ["customer_id", "id", "coupon"]).references == [
-    ReferenceAt { position: 0, target: 1, is_optional: false },
-    ReferenceAt { position: 2, target: 0, is_optional: true },
+    ReferenceAt { position: 0, target: 1, is_optional: false, is_to_own_table: false },
+    ReferenceAt { position: 2, target: 0, is_optional: true, is_to_own_table: false },
   ]
 
   expect tables.layout(orders, none) fails :unknown_columns(_)
