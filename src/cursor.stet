@@ -67,19 +67,21 @@ pub fn Cursor.eat_any(edit self, keywords: [Str]) -> ignorable Bool {
   keywords.any(keyword => @eat_keyword(keyword))
 }
 
-// Reads a name without its quotes. One that has none is put in lower case.
+// Reads a name without its quotes. It's put in lower case where the database would ignore the case
+// of a table's name.
 pub fn Cursor.eat_name(edit self) -> Text? {
   token = @token()
   name = match try @kind {
-    :word => token.lower_ascii()
+    :word => copy token
 
     // SQLite, and MySQL with ANSI_QUOTES, take a string for a name.
     :quoted_name | :string => try unquote_name(token)
     else => return none
   }
 
+  ignores_case = @dialect == :sqlite or (@dialect == :postgres and @kind == :word)
   @advance()
-  name.utf8_lossy()
+  (if ignores_case { name.lower_ascii() } else { name }).utf8_lossy()
 }
 
 fn unquote_name(token: [u8]) -> List<u8>? {

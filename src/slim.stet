@@ -1,6 +1,7 @@
 // The whole filter, from the dump's bytes to the output's. It uses no files.
 import sql
 import ./cursor { Cursor }
+import ./definitions
 import ./inserts { Insert, Malformed, RowText }
 import ./links { Column, Description }
 import ./output { Output }
@@ -83,7 +84,11 @@ fn Filter.handle(edit self, statement: Statement) {
 
 fn Filter.route(edit self, statement: Statement) {
   var cursor = Cursor(statement.text, @settings.dialect)
-  name = inserts.read_target(edit cursor) else return @copy_whole(statement)
+  name = inserts.read_target(edit cursor) else {
+    if definitions.read(cursor) is some(definition) { @tables.define(definition) }
+    return @copy_whole(statement)
+  }
+
   table = @tables.find(name)
   if table != @current {
     @end_table()

@@ -1,5 +1,6 @@
 // Matches the dump's tables and columns with the description's, and checks that parents come first.
 import ./cursor { TableName }
+import ./definitions { Definition }
 import ./links { Column, Description, Link }
 
 pub type TableId = index of Tables.tables
@@ -8,7 +9,9 @@ pub type TableId = index of Tables.tables
 pub type Table {
   pub readonly name: TableName,  // As the description has it.
   name_in_dump: TableName? = none,
-  columns: List<Text>? = none,  // For an INSERT that doesn't list them.
+  // The order of the columns in the description, and in the dump's CREATE TABLE.
+  described_columns: List<Text>?,
+  defined_columns: List<Text>? = none,
   has_rows: Bool = false,
 }
 
@@ -51,7 +54,10 @@ pub fn Tables.new(description: Description, start: Column) -> Tables {
   links = description.links
   names = Set.of([start.table] + links.flat_map(link => [link.from.table, link.to.table]))
   Tables {
-    tables: names.map(name => Table { name, columns: description.column_orders.get(name) }),
+    tables: names.map(name => Table {
+      name,
+      described_columns: description.column_orders.get(name),
+    }),
     links,
     start,
     key_columns: Set.of(links.map(link => link.to)),
@@ -88,6 +94,11 @@ fn is_name_for(described: TableName, name: TableName) -> Bool {
   true
 }
 
+pub fn Tables.define(edit self, definition: Definition) {
+  id = @find(definition.table) else return
+  @tables[id].defined_columns = definition.columns
+}
+
 // Notes that a run of this table's rows begins. Rows that refer to it mustn't have been decided
 // yet, since the new rows could have been their parents.
 pub fn Tables.begin_rows(edit self, id: TableId) {
@@ -106,7 +117,10 @@ pub fn Tables.begin_rows(edit self, id: TableId) {
 // `listed` is the INSERT's own list of columns.
 pub fn Tables.layout(self, id: TableId, listed: List<Text>?) -> Layout {
   table = @tables[id]
-  columns = listed else table.columns else fail Mismatch.unknown_columns(table.name)
+  columns = listed
+    else table.described_columns
+    else table.defined_columns
+    else fail Mismatch.unknown_columns(table.name)
   var layout = Layout { width: columns.size, sample_at: none, keys: [], references: [] }
   if @start.table == table.name { layout.sample_at = position_of(@start, columns) }
   for number in 0..@key_columns.size {

@@ -1,0 +1,57 @@
+// Reads the order of a table's columns from its CREATE TABLE, for INSERTs that don't list them.
+import ./cursor { Cursor, TableName }
+
+// `columns` is none if the statement doesn't spell them all out.
+pub data Definition { table: TableName, columns: List<Text>? }
+
+const modifiers: [Str] = ["or", "replace", "unlogged", "temporary", "temp"]
+const constraints: [Str] = ["constraint", "primary", "foreign", "unique", "check"]
+
+// Elsewhere these can be the names of columns.
+const mysql_indexes: [Str] = ["key", "index", "fulltext", "spatial"]
+
+// Returns none if the statement isn't a CREATE TABLE.
+pub fn read(take cursor: Cursor) -> Definition? {
+  if not cursor.eat_keyword("create") { return none }
+  while cursor.eat_any(modifiers) {}
+  if not cursor.eat_keyword("table") { return none }
+  while cursor.eat_any(["if", "not", "exists"]) {}
+  table = try cursor.eat_table_name()
+  Definition { table, columns: read_columns(edit cursor) }
+}
+
+fn read_columns(edit cursor: Cursor) -> List<Text>? {
+  if not cursor.eat_symbol('(') { return none }
+  var columns = List<Text>()
+  loop {
+    if cursor.is_keyword("like") { return none }
+    is_constraint =
+      cursor.eat_any(constraints) or (cursor.dialect == :mysql and cursor.eat_any(mysql_indexes))
+
+    if not is_constraint {
+      name = try cursor.eat_name()
+      if not (cursor.dialect == :sqlite and is_generated(cursor)) { columns.push(name) }
+    }
+
+    cursor.skip_item()
+    if not cursor.eat_symbol(',') { break }
+  }
+
+  if cursor.eat_symbol(')') and not cursor.is_keyword("inherits") { columns } else { none }
+}
+
+// SQLite's rows have no value for a generated column, whose definition has AS (…).
+fn is_generated(take cursor: Cursor) -> Bool {
+  var item_end = copy cursor
+  item_end.skip_item()
+  while cursor.start < item_end.start {
+    if cursor.is_keyword("as") {
+      cursor.advance()
+      if cursor.symbol() == '(' { return true }
+    } else {
+      cursor.advance()
+    }
+  }
+
+  false
+}
