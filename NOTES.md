@@ -33,3 +33,5 @@
 - Rows keep their order, except that one that waited comes after its parent, or at its table's end.
   Rows that refer to each other in a cycle are kept, unless one of them requires a dropped row.
 - The rows of a table that refers to itself can't have another table's rows among them.
+- COPY and LOAD are refused. So is an UPDATE, MERGE or WITH that names a described table, and a
+  DELETE, TRUNCATE or DROP TABLE that names one after its rows.

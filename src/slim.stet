@@ -2,6 +2,7 @@
 import sql
 import ./cursor { Cursor }
 import ./definitions
+import ./hazards { Hazard }
 import ./inserts { Insert, Malformed, RowText }
 import ./links { Column, Description }
 import ./output { Output }
@@ -73,6 +74,7 @@ fn Filter.handle(edit self, statement: Statement) {
   @route(statement) catch e {
     reason: Text = match e {
       Malformed(malformed) => "this isn't a simple INSERT: {malformed.message}"
+      Hazard(hazard) => hazard.message()
       Mismatch(mismatch) => mismatch.message()
       NotConstant(_) => "a key or a reference isn't a constant"
       WrongWidth(width) => width.message()
@@ -83,8 +85,13 @@ fn Filter.handle(edit self, statement: Statement) {
 }
 
 fn Filter.route(edit self, statement: Statement) {
+  if @settings.dialect != :mysql and hazards.has_mysql_comment(statement.lead) {
+    fail Hazard.mysql_quoting
+  }
+
   var cursor = Cursor(statement.text, @settings.dialect)
   name = inserts.read_target(edit cursor) else {
+    if hazards.find(cursor, @tables) is some(hazard) { fail hazard }
     if definitions.read(cursor) is some(definition) { @tables.define(definition) }
     return @copy_whole(statement)
   }

@@ -134,3 +134,38 @@ test "the order of the columns comes from CREATE TABLE, unless the description h
   expect refusal("INSERT INTO customers VALUES (1);", "")
     == "1: the order of the columns of customers isn't known, so list them in the links file"
 }
+
+test "statements that could change the sampled rows are refused" {
+  statement = each(
+    "UPDATE public.customers SET id = 2",
+    "WITH one AS (SELECT 2) INSERT INTO public.customers SELECT * FROM one",
+    "DELETE FROM public.customers",
+    "TRUNCATE log, public.customers",
+    "DROP TABLE IF EXISTS public.customers",
+  )
+
+  expect refusal("INSERT INTO public.customers VALUES (1, 'Ann');\n{statement};")
+    == "2: this statement may change rows of public.customers, and isn't an INSERT"
+}
+
+test "a table can be emptied before its rows, and others can be changed" {
+  dump = """
+    DROP TABLE IF EXISTS customers;
+    DELETE FROM customers;
+    INSERT INTO customers VALUES (1, 'Ann');
+    DROP INDEX by_name ON customers;
+    UPDATE sqlite_sequence SET seq = 4 WHERE name = 'customers';
+    """
+
+  expect slim(dump) == dump
+}
+
+test "COPY, and a MySQL dump in another dialect, are refused" {
+  expect refusal(
+    each("COPY customers FROM stdin;\n1\tAnn\n\\.\n", "\\copy customers from 'c.csv'\n")
+  ) == "1: rows have to be in INSERT statements, as from pg_dump --inserts"
+
+  dump = "/*!40101 SET NAMES utf8 */;\nINSERT INTO `customers` VALUES (1,'Ann');"
+  expect refusal(dump) == "2: this looks like a MySQL dump, which needs --dialect mysql"
+  expect slim(dump, dialect: :mysql) == dump
+}

@@ -83,6 +83,14 @@ pub fn Tables.find(edit self, name: TableName) -> TableId? {
   found
 }
 
+pub fn Tables.is_described(self, name: TableName) -> Bool {
+  @tables.any(table => is_name_for(table.name, name))
+}
+
+pub fn Tables.has_rows(self, name: TableName) -> Bool {
+  @tables.any(table => table.has_rows and is_name_for(table.name, name))
+}
+
 // The description may leave out a table's schema.
 fn is_name_for(described: TableName, name: TableName) -> Bool {
   skipped = name.parts.size - described.parts.size
