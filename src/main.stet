@@ -15,6 +15,7 @@ data Options {
   percent: Percent,                  // how much of that table to keep, from 0 to 100
   seed: u64 = 0,                     // another seed gives another sample
   dialect: sql.Dialect = :postgres,  // whose quoting the dump uses
+  allow_missing: Bool,               // take a described table that isn't in the dump to be empty
 }
 
 Options is cli.Cli {
@@ -26,6 +27,8 @@ Options is cli.Cli {
 }
 
 type StartColumn = Text where links.parse_column(it) is not none, "has to be like customers.id"
+
+data MissingTables { names: List<Text> }
 
 fn run(options: Options) {
   description = links.parse(io.read_text(options.links.path()))
@@ -43,6 +46,9 @@ fn run(options: Options) {
     while input.next() is some(chunk) { write(slimmer.add(chunk)) }
     write(slimmer.finish())
   })
+
+  names = slimmer.missing_tables().map(name => name.text())
+  if not (names.is_empty() or options.allow_missing) { fail MissingTables { names } }
 }
 
 fn report(exit_code: u8, message: Str) -> u8 {
@@ -54,6 +60,8 @@ fn main() -> u8 {
   run(options) catch e {
     return match e {
       Refusal(refusal) => report(1, "line {refusal.line}: {refusal.reason}")
+      MissingTables(missing) =>
+        report(1, "not in the dump: {missing.names.join(", ")} (if empty, pass --allow-missing)")
       BadLine(bad) => report(2, "{options.links.text()}: line {bad.line}: {bad.mistake.message}")
       io.Error(error) => report(2, "{error}")
     }

@@ -53,6 +53,17 @@ test "a bad dump exits with 1, and a bad option or file with 2" with scenarios {
   })
 }
 
+test "a described table has to be in the dump, since its name may be misspelled" with scenarios {
+  with_tool(() => {
+    expect run_command("{shop} -p 50", input: "")
+      == failure(1, "not in the dump: customers, orders (if empty, pass --allow-missing)")
+
+    expect run_command("{shop} -p 50 --allow-missing", input: "") == CommandResult {}
+    schema = "CREATE TABLE customers (id int); CREATE TABLE orders (customer_id int);"
+    expect run_command("{shop} -p 50", input: schema) == CommandResult { stdout: schema }
+  })
+}
+
 test "a reader that goes away ends the tool with 141" with scenarios {
   with_tool(() => {
     process = start_command("{shop} -p 50 dump")

@@ -1,6 +1,6 @@
 // The whole filter, from the dump's bytes to the output's. It uses no files.
 import sql
-import ./cursor { Cursor }
+import ./cursor { Cursor, TableName }
 import ./definitions
 import ./hazards { Hazard }
 import ./inserts { Insert, Malformed, RowText }
@@ -65,6 +65,10 @@ pub fn Slimmer.finish(edit self) -> List<u8> {
   @filter.output.add_text(rest)
   @filter.output.take_bytes()
 }
+
+// Returns the described tables that the dump hasn't had. Each is empty or else misspelled, and then
+// the real table has been copied whole, with all its references.
+pub fn Slimmer.missing_tables(self) -> List<TableName> { @filter.tables.missing() }
 
 fn cut_short(cut: CutShort) -> Refusal {
   Refusal { line: cut.line, reason: "the dump ends in this statement" }

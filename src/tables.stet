@@ -83,6 +83,11 @@ pub fn Tables.find(edit self, name: TableName) -> TableId? {
   found
 }
 
+// Returns the tables that have had neither a CREATE TABLE nor an INSERT.
+pub fn Tables.missing(self) -> List<TableName> {
+  @tables.filter(table => table.name_in_dump is none).map(table => table.name)
+}
+
 pub fn Tables.is_described(self, name: TableName) -> Bool {
   @tables.any(table => is_name_for(table.name, name))
 }
