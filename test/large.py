@@ -1,0 +1,48 @@
+#!/usr/bin/env python3
+"""Runs large dumps, in the shapes that could take quadratic time or overflow the stack."""
+import os
+import subprocess
+
+with open("links", "w") as links:
+    links.write("""
+        orders.customer -> customers.id
+        posts.parent -> posts.id
+        customers (id, name)
+        orders (id, customer)
+        posts (id, parent)
+    """)
+
+
+def inserts(table, rows):
+    return "".join(f"INSERT INTO {table} VALUES ({a}, {b});\n" for a, b in rows)
+
+
+def slim(dump, percent):
+    options = f"--links links --start customers.id --percent {percent} --allow-missing".split()
+    return subprocess.check_output([os.environ["PROGRAM"], *options], input=dump.encode(),
+                                   timeout=50).decode()
+
+
+# Many rows, of which few are kept.
+customers = inserts("customers", ((n, "'name'") for n in range(200_000)))
+orders = [(n, n * 7 % 200_000) for n in range(1_000_000)]
+kept_customers = slim(customers, 1)
+kept = {int(line.split("(")[1].split(",")[0]) for line in kept_customers.splitlines()}
+assert 1800 <= len(kept) <= 2200
+assert slim(customers + inserts("orders", orders), 1) == (
+    kept_customers + inserts("orders", (order for order in orders if order[1] in kept)))
+
+# One huge statement, and one huge value.
+statement = "INSERT INTO customers VALUES " + ",".join(f"({n},'a')" for n in range(500_000)) + ";\n"
+assert slim(statement, 100) == statement
+value = inserts("customers", [(1, "'" + ";\n" * 20_000_000 + "'")])
+assert slim(value, 100) == value
+
+# A long chain of forward references, which ends in a root, in a missing row or in a cycle.
+last = 200_000
+chain = [(n, n + 1) for n in range(last)]
+rooted = chain + [(last, "NULL")]
+assert slim(inserts("posts", rooted), 1) == inserts("posts", reversed(rooted))
+assert slim(inserts("posts", chain), 1) == ""
+cycle = inserts("posts", chain + [(last, 0)])
+assert slim(cycle, 1) == cycle
