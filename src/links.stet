@@ -63,12 +63,13 @@ fn Description.add_line(edit self, take cursor: Cursor) {
 fn Description.add_link(edit self, take link: Link) {
   if @links.any(other => other.from == link.from) { fail Mistake.linked_twice }
   @links.push(link)
-
-  // Blanking such a column would take its key away from the rows that refer to it.
-  if @links.any(a => a.is_optional and @links.any(b => b.to == a.from)) {
+  if @links.any(other => could_blank_key(link, other) or could_blank_key(other, link)) {
     fail Mistake.optional_key
   }
 }
+
+// Blanking a column would take its key away from the rows that refer to it.
+fn could_blank_key(link: Link, other: Link) -> Bool { link.is_optional and link.from == other.to }
 
 fn read_link(from: TableName, edit cursor: Cursor) -> Link? {
   if not (cursor.eat_symbol('-') and cursor.eat_symbol('>')) { return none }

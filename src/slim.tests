@@ -84,7 +84,7 @@ test "a dump that can't be slimmed safely is refused" {
     == "1: this INSERT has no value for orders.customer_id"
 
   expect refusal("INSERT INTO orders VALUES (1, 1, 1);\nINSERT INTO customers VALUES (1, 'Ann');")
-    == "2: rows of customers come after rows of orders, but parent tables have to be first"
+    == "2: rows of customers follow rows of orders, but parents have to come first"
 }
 
 const referrals = "customers.referrer -> customers.id optional\ncustomers (id, referrer)"

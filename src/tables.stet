@@ -8,6 +8,8 @@ pub type TableId = index of Tables.tables
 // A table that's the starting one or is in a link.
 pub type Table {
   pub readonly name: TableName,  // As the description has it.
+  links: List<Link>,             // Those that start here.
+  keys: List<Column>,            // Its columns that links end at.
   name_in_dump: TableName? = none,
   // The order of the columns in the description, and in the dump's CREATE TABLE.
   described_columns: List<Text>?,
@@ -17,9 +19,9 @@ pub type Table {
 
 pub type Tables {
   tables: List<Table>,
-  links: List<Link>,
   start: Column,
-  key_columns: Set<Column>,  // A Key's `column` is a position in this.
+  key_columns: Set<Column>,                 // A Key's `column` is a position in this.
+  found: Map<TableName, TableId?> = Map(),  // So that each INSERT doesn't search all the tables.
 }
 
 // Where the values that matter are in a row.
@@ -42,7 +44,8 @@ pub fn Mismatch.message(self) -> Text {
       "{described.text()} could be {first.text()} or {second.text()}"
     :two_names(first, second) => "{first.text()} and {second.text()} both name this table"
     :split_table(name) => "{name.text()} refers to itself, so its rows have to be together"
-    :parent_after_child(parent, child) => "rows of {parent.text()} come after rows of {child.text()}, but parent tables have to be first"
+    :parent_after_child(parent, child) =>
+      "rows of {parent.text()} follow rows of {child.text()}, but parents have to come first"
     :unknown_columns(name) =>
       "the order of the columns of {name.text()} isn't known, so list them in the links file"
     :missing_column(column) => "this INSERT has no value for {column.text()}"
@@ -53,19 +56,26 @@ pub fn Mismatch.message(self) -> Text {
 pub fn Tables.new(description: Description, start: Column) -> Tables {
   links = description.links
   names = Set.of([start.table] + links.flat_map(link => [link.from.table, link.to.table]))
-  Tables {
-    tables: names.map(name => Table {
-      name,
-      described_columns: description.column_orders.get(name),
-    }),
-    links,
-    start,
-    key_columns: Set.of(links.map(link => link.to)),
-  }
+  key_columns = Set.of(links.map(link => link.to))
+  tables = names.map(name => Table {
+    name,
+    links: links.filter(link => link.from.table == name),
+    keys: key_columns.filter(column => column.table == name).into_list(),
+    described_columns: description.column_orders.get(name),
+  })
+
+  Tables { tables, start, key_columns }
 }
 
 // Finds the table that the dump calls `name`. Returns none if it isn't described.
 pub fn Tables.find(edit self, name: TableName) -> TableId? {
+  if @found.get(name) is some(known) { return known }
+  id = @search(name)
+  @found[name] = id
+  id
+}
+
+fn Tables.search(edit self, name: TableName) -> TableId? {
   var found: TableId? = none
   for id: TableId, table in @tables {
     if not is_name_for(table.name, name) { continue }
@@ -117,8 +127,7 @@ pub fn Tables.define(edit self, definition: Definition) {
 pub fn Tables.begin_rows(edit self, id: TableId) {
   parent = @tables[id].name
   for child in @tables {
-    if child.has_rows
-        and @links.any(link => link.from.table == child.name and link.to.table == parent) {
+    if child.has_rows and child.links.any(link => link.to.table == parent) {
       if child.name == parent { fail Mismatch.split_table(parent) }
       fail Mismatch.parent_after_child(parent, child.name)
     }
@@ -136,17 +145,14 @@ pub fn Tables.layout(self, id: TableId, listed: List<Text>?) -> Layout {
     else fail Mismatch.unknown_columns(table.name)
   var layout = Layout { width: columns.size, sample_at: none, keys: [], references: [] }
   if @start.table == table.name { layout.sample_at = position_of(@start, columns) }
-  for number in 0..@key_columns.size {
-    column = @key_columns.key_at(number)
-    if column.table != table.name { continue }
-    layout.keys.push(KeyAt { position: position_of(column, columns), column: number })
+  for key in table.keys {
+    layout.keys.push(KeyAt { position: position_of(key, columns), column: @key_number(key) })
   }
 
-  for link in @links {
-    if link.from.table != table.name { continue }
+  for link in table.links {
     layout.references.push(ReferenceAt {
       position: position_of(link.from, columns),
-      target: @key_columns.position(link.to) else panic("every link's target is a key column"),
+      target: @key_number(link.to),
       is_optional: link.is_optional,
       is_to_own_table: link.to.table == table.name,
     })
@@ -154,6 +160,10 @@ pub fn Tables.layout(self, id: TableId, listed: List<Text>?) -> Layout {
 
   layout.references.sort_by(reference => reference.position)
   layout
+}
+
+fn Tables.key_number(self, column: Column) -> Size {
+  @key_columns.position(column) else panic("every link ends at a key column")
 }
 
 // A column that's left out isn't taken for NULL, since its default could be a reference.
