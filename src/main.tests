@@ -71,3 +71,96 @@ test "a reader that goes away ends the tool with 141" with scenarios {
     expect process.wait_for_exit(1m) == 141
   })
 }
+
+// The rest run dumps that are laid out as pg_dump's and mysqldump's are. At 50%, customer 1 is in
+// the sample, and customer 2 isn't.
+const description = """
+  customers.referrer -> customers.id optional
+  orders.customer -> customers.id
+  orders.replaces -> orders.code
+  """
+
+const postgres = """
+  --
+  -- PostgreSQL database dump
+  --
+
+  \\restrict abc
+
+  SET standard_conforming_strings = on;
+  CREATE FUNCTION public.touch() RETURNS trigger LANGUAGE plpgsql AS $$
+  BEGIN
+    UPDATE public.orders SET customer = 2; INSERT INTO public.customers VALUES (2);
+  END $$;
+
+  CREATE TABLE public.customers (
+      id integer NOT NULL,
+      "Name" character varying(20) DEFAULT ''::character varying,
+      referrer integer,
+      CONSTRAINT positive CHECK ((id > 0))
+  );
+
+  INSERT INTO public.customers OVERRIDING SYSTEM VALUE VALUES (1, 'C:\\', 2);
+  INSERT INTO public.customers OVERRIDING SYSTEM VALUE VALUES (2, 'Bo', 1);
+
+  --
+  -- Data for Name: orders
+  --
+
+  INSERT INTO public.orders (code, customer, replaces) VALUES
+  \t('a''1', 1, 'a''1'),
+  \t('b', 2, NULL),
+  \t('c', 1, 'b');
+
+  ALTER TABLE ONLY public.orders ADD FOREIGN KEY (customer) REFERENCES public.customers(id);
+
+  \\unrestrict abc
+
+  """
+
+const mysql = """
+  -- MySQL dump 10.13
+  /*!40101 SET NAMES utf8mb4 */;
+  DROP TABLE IF EXISTS `customers`;
+  CREATE TABLE `customers` (
+    `id` int NOT NULL,
+    `name` blob COMMENT 'it\\'s, a name',
+    `referrer` int DEFAULT NULL,
+    PRIMARY KEY (`id`),
+    KEY `referrer` (`referrer`)
+  ) ENGINE=InnoDB;
+  LOCK TABLES `customers` WRITE;
+  INSERT INTO `customers` VALUES (1,_binary 'a\\'),(',2),(2,0x0A,1);
+  UNLOCK TABLES;
+  DELIMITER ;;
+  /*!50003 CREATE*/ /*!50003 TRIGGER t AFTER INSERT ON customers FOR EACH ROW BEGIN
+    DELETE FROM customers; END */;;
+  DELIMITER ;
+  INSERT INTO `orders` (`code`, `customer`, `replaces`) VALUES ('b',2,NULL),('a\\'1',1,'a''1');
+  -- Dump completed
+
+  """
+
+fn expect_slimmed(dialect: Str, input: Str, expected: Str) {
+  scenarios.run(main, autostart: false, files: [("links", description)], () => {
+    expect run_command("-l links -s customers.id -p 50 --dialect {dialect}", input: input)
+      == CommandResult { stdout: expected }
+  })
+}
+
+test "a dump like pg_dump's" with scenarios {
+  expected = postgres
+    .replace("'C:\\', 2)", "'C:\\', NULL)")
+    .replace("INSERT INTO public.customers OVERRIDING SYSTEM VALUE VALUES (2, 'Bo', 1);\n", "")
+    .replace(",\n\t('b', 2, NULL),\n\t('c', 1, 'b')", "")
+
+  expect_slimmed("postgres", postgres, expected)
+}
+
+test "a dump like mysqldump's" with scenarios {
+  expect_slimmed(
+    "mysql",
+    mysql,
+    mysql.replace("2),(2,0x0A,1)", "NULL)").replace("('b',2,NULL),", ""),
+  )
+}
