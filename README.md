@@ -1,3 +1,83 @@
 # slim-dump
 
-Cuts a streaming database dump down to a sample of customers and their dependent rows. See SPEC.md.
+Cuts a streaming database dump down to a sample of customers and the rows that depend on them,
+leaving no reference pointing at a missing row.
+
+## Try it
+Build it with `stet build -o tmp/slim-dump`, and then:
+
+```sh
+cat > tmp/shop.links <<'END'
+customers.referrer -> customers.id optional
+orders.customer_id -> customers.id
+END
+
+tmp/slim-dump --links tmp/shop.links --start customers.id --percent 50 <<'END'
+INSERT INTO customers (id, name, referrer) VALUES (1, 'O''Hara', 4), (2, 'Bo', 1), (4, 'Di', 2);
+INSERT INTO orders (id, customer_id) VALUES (10, 1);
+INSERT INTO orders (id, customer_id) VALUES (11, 2);
+END
+```
+
+Bo isn't in the sample, so order 11 is dropped and Di's referrer is blanked. O'Hara refers
+forward, and so waits for Di:
+
+```sql
+INSERT INTO customers (id, name, referrer) VALUES (4, 'Di', NULL),(1, 'O''Hara', 4);
+INSERT INTO orders (id, customer_id) VALUES (10, 1);
+```
+
+## Options
+`slim-dump [options] [DUMP]` reads DUMP or standard input, and writes to standard output.
+
+| Option | |
+|-|-|
+| `-l`, `--links FILE` | Which columns refer to which tables. |
+| `-s`, `--start TABLE.KEY` | The table to sample, and the column whose hash chooses its rows. |
+| `-p`, `--percent N` | About how much of it to keep, such as 0.5. A larger sample includes a smaller one. |
+| `--seed N` | Gives another sample. The same seed always chooses the same keys. |
+| `--dialect NAME` | `postgres` (the default), `mysql` or `sqlite`, whose quoting differs. |
+| `--allow-missing` | Accepts a described table that has no CREATE TABLE or INSERT in the dump. |
+
+It exits with 1 if the dump can't be slimmed safely, and with 2 for a bad option, links file or
+path. Output is written as it goes, so **don't use the output of a run that failed**.
+
+## The links file
+```text
+# If the customer is dropped, so is the order.
+orders.customer_id -> customers.id
+
+# If the coupon is dropped, the column becomes NULL.
+orders.coupon -> coupons.code optional
+
+# The order of the columns, if neither the INSERTs nor a CREATE TABLE give it.
+orders (id, customer_id, coupon)
+```
+
+Names ignore case, can be in double quotes, and can have a schema, as in `shop.orders.id`. The
+dump's own foreign keys aren't read, so list every reference. A table that isn't in a link is copied
+whole, as are comments and statements such as CREATE INDEX. That includes a partition, if the
+dump's INSERTs name it and not its parent table.
+
+The dump has to be `INSERT … VALUES` statements, with one row or many, and parent tables first.
+Code in functions, triggers and DO blocks is copied without being checked. NOTES.md has the finer
+rules.
+
+It holds the kept keys, one statement, and any rows that are waiting for a parent in their own
+table. A row whose parent there was dropped waits until that table ends. Keeping 1% of an 860 MB
+dump of six million rows took about 8 s and 13 MB.
+
+## What's proved, and what's tested
+These are proved of rows once their keys and references have been read (src/kept.stet,
+src/sieve.stet and src/rows.stet):
+- Every reference in a kept row is blanked or points to a kept row, and a required one is never
+  blanked. So no row is kept without its required parents. For rows that are in a cycle or depend on
+  one, this is instead checked as each group is kept.
+- A sampled or dependent row whose parents have all been kept is kept at once, unchanged.
+- A row is written as its own text, with NULL in place of each blanked reference.
+
+The rest is only tested: reading the SQL and the links, telling when two literals are the same key,
+sampling, putting rows back into statements, refusing unsafe dumps, and that waiting loses no row,
+repeats none and blanks nothing needlessly. The tests compare whole outputs with a slow model, load
+a slimmed dump into SQLite, and run large dumps. The Postgres and MySQL samples were written by
+hand, and haven't been loaded into a server. Memory was measured by hand.
