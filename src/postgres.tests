@@ -1,0 +1,82 @@
+// Has a real Postgres write a dump and its links, slims it, and loads it back with its foreign
+// keys.
+import fake_net
+import sql
+import server/db
+import server/test_db
+import ./links
+import ./slim { Settings, Slimmer }
+
+const shop_script: Str = embed "postgres/shop.sql"
+const dump_script: Str = embed "postgres/dump.sql"
+const check_script: Str = embed "postgres/check.sql"
+
+// Postgres itself finds the statements in a script.
+const runner: sql.Sql =
+  "create function run(script text) returns void language plpgsql as 'begin execute script; end'"
+
+with fake_net.Network = test_db.network(),
+  Net = fake_net.FakeNet {},
+  test_db.TestDb = test_db.new([], existing: [runner])
+
+table Style | rows_per_insert: Int | lists_columns: Bool | has_constraints_first: Bool {
+  row_each  | 1                    | false               | false
+  batches   | 7                    | true                | true
+  one_each  | 1000                 | false               | true
+}
+
+fn run(script: Str) { _ = db.execute("select run({script})") }
+
+fn text(query: sql.Statement<sql.AnyColumns>) -> Text {
+  db.raw_rows(query)[0].as_text(0) else panic("it isn't null")
+}
+
+fn dump_of_shop(style: Style) -> Text {
+  rows = text("select dump_rows({style.rows_per_insert}, {style.lists_columns})")
+  constraints = text("select dump_constraints()")
+  text("select dump_tables()")
+    + if style.has_constraints_first { constraints + rows } else { rows + constraints }
+}
+
+fn slim(dump: Str, description: Str) -> Text {
+  start = links.parse_column("shop.customers.id") else panic("it's a column")
+  var slimmer =
+    Slimmer(links.parse(description), Settings { start, percent: 60, seed: 0, dialect: :postgres })
+  (slimmer.add(dump) + slimmer.finish()).utf8_lossy()
+}
+
+// Replaces the schema `shop` with the dump's, and keeps the old one as `whole`.
+fn load(dump: Str) {
+  run("alter schema shop rename to whole")
+  run(dump)
+}
+
+fn error_of_loading(dump: Str) -> Text? {
+  load(dump) catch e { return "{e}" }
+  none
+}
+
+test "a dump from Postgres loads back with its foreign keys, and has the right rows" {
+  set_time_limit(120s)
+  style = each(Style.all)
+  test_db.connect(connection => with db.Pool = db.new_pool(), db.Db = connection {
+    run(shop_script + dump_script)
+    load(slim(dump_of_shop(style), text("select dump_links()")))
+    run(check_script)
+    expect db.all<Text>("select difference from differences") == []
+    expect text(`select count(*) from shop."Customers"`) == "72"
+    expect text(`select count(*) from shop."order notes"`) == "52"
+  })
+}
+
+test "Postgres refuses the dump if it was slimmed with a link left out" {
+  set_time_limit(120s)
+  left_out = each(0..7)
+  test_db.connect(connection => with db.Pool = db.new_pool(), db.Db = connection {
+    run(shop_script + dump_script)
+    var lines = text("select dump_links()").lines().map(line => copy line)
+    lines.remove(left_out)
+    slimmed = slim(dump_of_shop(:row_each), lines.join("\n"))
+    expect error_of_loading(slimmed) == "a link to another record doesn't allow this change"
+  })
+}
