@@ -1,8 +1,11 @@
 // Compares the filter's whole output with a slow model of the spec, on generated dumps.
+import arrays
 import random
+import sql
 import ./links
 import ./sample { Percent }
 import ./slim { Settings, Slimmer }
+import ./values
 
 // With so few ids, rows often refer to each other, form cycles and share a key.
 type Id = Int where 0 <= it <= 5
@@ -13,7 +16,7 @@ table Table {
   items
 }
 
-// Each table has the same columns, of which these refer to rows.
+// Each table has the same columns: two keys, these references, and a note.
 table Field | is_optional: Bool | is_to_own_table: Bool {
   owner     | false             | false
   payer     | true              | false
@@ -21,38 +24,35 @@ table Field | is_optional: Bool | is_to_own_table: Bool {
   twin      | true              | true
 }
 
-table Note | literal: Str {
-  plain    | "'a'"
-  quotes   | "'it''s, (1); -- NULL'"
-  escapes  | "E'\\'\\\\'"
-  lines    | "'é\r\n'"
-  array    | "ARRAY[1, 2]"
+type KeyColumn = id | code
+type KeyType = whole | decimal | text | blob
+type Note = plain | quotes | escapes | lines | nested
+
+// Where a statement's order of columns comes from, if it doesn't list them.
+type Declared = in_create_table | in_links
+
+data Schema {
+  dialect: sql.Dialect,
+  id_type: KeyType,
+  code_type: KeyType,
+  targets: [KeyColumn; 4],  // The column that each field refers to.
+  declared: Declared,
+  column_order: u8,
 }
 
 data Record {
   table: Table,
   id: Id,
+  code: Id?,
   owner: Id?,
   payer: Id?,
   parent: Id?,
   twin: Id?,
   note: Note,
-  is_quoted: Bool,  // Whether its references are written as '1'.
+  is_respelled: Bool,  // Whether its references are written in another way, such as '1' for 1.
   starts_statement: Bool,
+  column_order: u8?,  // For the statement that it starts, if that lists its columns.
 }
-
-const description = """
-  customers.parent -> customers.id
-  customers.twin -> customers.id optional
-  orders.owner -> customers.id
-  orders.payer -> customers.id optional
-  orders.parent -> orders.id
-  orders.twin -> orders.id optional
-  items.owner -> orders.id
-  items.payer -> customers.id optional
-  items.parent -> items.id
-  items.twin -> items.id optional
-  """
 
 fn parent_table(table: Table, field: Field) -> Table? {
   if field.is_to_own_table { return table }
@@ -61,6 +61,10 @@ fn parent_table(table: Table, field: Field) -> Table? {
     :orders => :customers
     :items => if field == :owner { :orders } else { :customers }
   }
+}
+
+fn Record.key(self, column: KeyColumn) -> Id? {
+  if column == :id { @id } else { @code }
 }
 
 fn Record.value(self, field: Field) -> Id? {
@@ -72,109 +76,277 @@ fn Record.value(self, field: Field) -> Id? {
   }
 }
 
-fn Record.dangles(self, field: Field, present: [Record]) -> Bool {
-  id = @value(field) else return false
-  table = parent_table(@table, field) else return false
-  not present.any(other => other.table == table and other.id == id)
-}
+// Writing the dump
 
-// The first value is the row's number, which lets the test find it in the output.
-fn Record.text(self, number: Int, blanked: [Field]) -> Text {
-  references = Field.all.map(field => match @value(field) {
-    _ if blanked.has(field) => "NULL"
-    some(id) => if @is_quoted { "'{id}'" } else { "{id}" }
-    none => "null"
-  })
-
-  "(#{number}#, {@id},{references.join(" , ")}, {@note.literal})"
-}
-
-fn head(table: Table) -> Text {
-  "INSERT INTO {table.name} (number, id, owner, payer, parent, twin, note) VALUES "
-}
-
-fn dump_of(records: [Record]) -> Text {
-  var dump = "BEGIN"
-  for number, record in records {
-    goes_on =
-      number > 0 and records[number - 1].table == record.table and not record.starts_statement
-    dump.add(if goes_on { "," } else { ";\n{head(record.table)}" })
-    dump.add(record.text(number, []))
+fn Schema.literal(self, column: KeyColumn, id: Id?, is_respelled: Bool) -> Text {
+  n = id else return "null"
+  spellings: [Text; 2] = match if column == :id { @id_type } else { @code_type } {
+    :whole => ["{n - 2}", "'{n - 2}'"]
+    :decimal => ["1.{n}", "+01.{n}0"]
+    :blob => ["X'0A0{n}'", "x'0a0{n}'"]
+    :text => {
+      letters = ["a", "A", "a ", "7", "07", ""][n]
+      [
+        "'{letters}'',)'",
+        match @dialect {
+          :postgres => "E'{letters}\\',)'::text"
+          :mysql => "\"{letters}\\',)\""
+          :sqlite => "'{letters}'',)'"
+        },
+      ]
+    }
   }
 
-  dump + ";\nCOMMIT;\n"
+  spellings[Int(is_respelled)]
+}
+
+table note_literal(note: Note, dialect: sql.Dialect) -> Str {
+  :plain   | _         => "'a'"
+  :quotes  | _         => "'it''s, (1); -- NULL'"
+  :escapes | :postgres => "E'\\'\\\\'"
+  :escapes | :mysql    => "'\\'\\\\'"
+  :escapes | :sqlite   => "'\\'"
+  :lines   | _         => "'é\r\n'"
+  :nested  | :postgres => "ARRAY[1, 2]"
+  :nested  | _         => "coalesce(1, 2)"
+}
+
+table quoted(name: Str, dialect: sql.Dialect) -> Text {
+  _ | :postgres => "public.\"{name}\""
+  _ | :mysql    => "`{name}`"
+  _ | :sqlite   => "[{name}]"
+}
+
+// Puts the columns' names, or a row's values, in one of their orders.
+fn in_order(take cells: List<Text>, order: u8) -> Text {
+  var rng = random.new(order)
+  rng.shuffle(edit cells)
+  cells.join(" , ")
+}
+
+fn column_list(order: u8) -> Text {
+  "({in_order(["id", "code", "owner", "payer", "parent", "twin", "note"], order)})"
+}
+
+fn Schema.description(self) -> Text {
+  var description = ""
+  for table in Table.all {
+    if @declared == :in_links {
+      description.add("{table.name} {column_list(@column_order)}\n")
+    }
+
+    for field in Field.all {
+      parent = parent_table(table, field) else continue
+      description.add("{table.name}.{field.name} -> {parent.name}.{@targets[Int(field)].name}")
+      description.add(if field.is_optional { " optional\n" } else { "\n" })
+    }
+  }
+
+  description
+}
+
+// A dump's rows are known by their numbers, which are their positions in `records`.
+data Dump { schema: Schema, records: List<Record> }
+
+fn Dump.numbers(self) -> List<Int> { List.filled_by(@records.size, number => number) }
+
+fn Dump.starts_statement(self, number: Int) -> Bool {
+  record = @records[number]
+  number == 0 or @records[number - 1].table != record.table or record.starts_statement
+}
+
+fn Dump.listed_order(self, number: Int) -> u8? {
+  if @starts_statement(number) { @records[number].column_order } else { @listed_order(number - 1) }
+}
+
+fn Dump.opening(self) -> Text {
+  if @schema.declared == :in_links { return "BEGIN;\n" }
+  columns = column_list(@schema.column_order)
+  Table.all.map(table => "CREATE TABLE {quoted(table.name, @schema.dialect)} {columns};\n").join("")
+}
+
+fn Dump.head(self, number: Int) -> Text {
+  columns = @listed_order(number).map(order => column_list(order)) else ""
+  "INSERT INTO {quoted(@records[number].table.name, @schema.dialect)} {columns} VALUES "
+}
+
+// A comment has the row's number, which lets the test find it in the output.
+fn Dump.row(self, number: Int, blanked: [Field]) -> Text {
+  record = @records[number]
+  keys = KeyColumn.all.map(column => @schema.literal(column, record.key(column), false))
+  references = Field.all.map(field => {
+    if blanked.has(field) { return "NULL" }
+    @schema.literal(@schema.targets[Int(field)], record.value(field), record.is_respelled)
+  })
+
+  cells = keys + references + [note_literal(record.note, @schema.dialect)]
+  "(/*{number}*/{in_order(cells, @listed_order(number) else @schema.column_order)})"
+}
+
+fn Dump.text(self) -> Text {
+  var text = @opening()
+  for number in @numbers() {
+    text.add(if @starts_statement(number) { @head(number) } else { "," })
+    text.add(@row(number, []))
+    if number + 1 == @records.size or @starts_statement(number + 1) { text.add(";\n") }
+  }
+
+  text + "COMMIT;\n"
+}
+
+// The model
+
+fn Dump.dangles(self, number: Int, field: Field, present: [Int]) -> Bool {
+  id = @records[number].value(field) else return false
+  table = parent_table(@records[number].table, field) else return false
+  column = @schema.targets[Int(field)]
+  not present.any(other => @records[other].table == table and @records[other].key(column) == id)
+}
+
+fn Dump.is_sampled(self, number: Int, percent: Percent, seed: u64) -> Bool {
+  record = @records[number]
+  key = values.read(@schema.literal(:id, record.id, false), @schema.dialect) else panic("it's set")
+  record.table != :customers or sample.is_sampled(key, percent, seed)
 }
 
 // Starts with every row but the customers outside the sample, and drops rows until all that are
 // left have their required parents.
-fn model(records: [Record], percent: Percent, seed: u64) -> List<Text> {
-  var numbers = List.filled_by(records.size, number => number).filter(number => {
-    record = records[number]
-    record.table != :customers or sample.is_sampled(:integer(record.id), percent, seed)
-  })
-
-  for _ in records {
-    present = numbers.map(number => records[number])
+fn Dump.kept(self, percent: Percent, seed: u64) -> List<Int> {
+  var numbers = @numbers().filter(number => @is_sampled(number, percent, seed))
+  for _ in @records {
+    present = copy numbers
     numbers.retain(number => {
-      Field.all.all(field => field.is_optional or not records[number].dangles(field, present))
+      Field.all.all(field => field.is_optional or not @dangles(number, field, present))
     })
   }
 
-  kept = numbers.map(number => records[number])
-  numbers.map(number => {
-    record = records[number]
-    head(record.table) + record.text(number, Field.all.filter(field => record.dangles(field, kept)))
+  numbers
+}
+
+fn Dump.blanked(self, number: Int, kept: [Int]) -> List<Field> {
+  Field.all.filter(field => @dangles(number, field, kept))
+}
+
+// Splits the kept rows into batches, which come out one after another. There's a batch for each row
+// that's read, with all that can then be written, and another for the end of each table. After
+// those come the rows that are in or under a cycle, one at a time.
+fn Dump.batches(self, kept: [Int]) -> List<Batch> {
+  var batches = List<Batch>(), written = List<Int>()
+  for table in Table.all {
+    rows = kept.filter(number => @records[number].table == table)
+    for at in 0..=rows.size {
+      done = written.size
+      for _ in rows {
+        for number in rows.first_items(at + 1) {
+          if written.has(number) { continue }
+          if not @waits(number, written, kept, at == rows.size) { written.push(number) }
+        }
+      }
+
+      batches.push(Batch { numbers: written[done..], is_in_cycle: false })
+    }
+
+    for number in rows.filter(number => not written.has(number)) {
+      written.push(number)
+      batches.push(Batch { numbers: [number], is_in_cycle: true })
+    }
+  }
+
+  batches
+}
+
+data Batch { numbers: List<Int>, is_in_cycle: Bool }
+
+// Until its table ends, a row also waits for a parent there that will turn out to be dropped.
+fn Dump.waits(self, number: Int, written: [Int], kept: [Int], has_ended: Bool) -> Bool {
+  Field.all.any(field => {
+    is_given_up = (has_ended or not field.is_to_own_table) and @dangles(number, field, kept)
+    @dangles(number, field, written + [number]) and not is_given_up
   })
 }
 
-// Returns each row of the output with its statement's head.
-fn rows_of(output: Str) -> List<Text> {
-  inserts = output.strip_prefix("BEGIN;\n")?.strip_suffix("COMMIT;\n") else panic("{output}")
-  var rows = List<Text>()
-  for statement in inserts.split_text(";\n") {
-    if statement.is_empty() { continue }
-    (start, some(rest)) = statement.cut_text("(#") else panic("{statement}")
-    for row in rest.split_text(",(#") { rows.push("{start}(#{row}") }
+// The comparison
+
+// Returns the number of each row of the output, and its text after its statement's head.
+fn rows_of(output: Str, opening: Str) -> List<(Int, Text)> {
+  inserts = output.strip_prefix(opening)?.strip_suffix("COMMIT;\n") else panic("{output}")
+  var rows = List<(Int, Text)>(), rest = inserts
+  while rest.cut_text(";\n") is (statement, some(after)) {
+    (head, some(all)) = statement.cut_text("(/*") else panic("{statement}")
+    for row in all.split_text(",(/*") {
+      rows.push((row.cut('*').0.to_int() else panic("{row}"), "{head}(/*{row}"))
+    }
+
+    rest = after
   }
 
+  expect rest == ""
   rows
 }
 
-fn expect_model(unsorted: [Record], percent: Percent, seed: u64, chunk_size: Size) {
-  records = unsorted.sorted_by(record => Int(record.table))
+fn expect_model(schema: Schema, records: [Record], percent: Percent, seed: u64, chunk_size: Size) {
+  dump = Dump { schema, records: records.sorted_by(record => Int(record.table)) }
   start = links.parse_column("customers.id") else panic("it's a column")
-  var slimmer =
-    Slimmer(links.parse(description), Settings { start, percent, seed, dialect: :postgres })
-  var output = List<u8>()
-  for chunk in dump_of(records).bytes.chunks(chunk_size) { output.extend(slimmer.add(chunk)) }
+  settings = Settings { start, percent, seed, dialect: schema.dialect }
+  var slimmer = Slimmer(links.parse(schema.description()), settings), output = List<u8>()
+  for chunk in dump.text().bytes.chunks(chunk_size) { output.extend(slimmer.add(chunk)) }
   output.extend(slimmer.finish())
-  expect rows_of(output.utf8_lossy()).sorted() == model(records, percent, seed).sorted()
+
+  rows = rows_of(output.utf8_lossy(), dump.opening())
+  kept = dump.kept(percent, seed)
+  expect rows.sorted() == kept.map(number => {
+    (number, dump.head(number) + dump.row(number, dump.blanked(number, kept)))
+  })
+
+  // Within a batch, any order will do that has each row after its parents.
+  order = rows.map(row => row.0)
+  var done = 0
+  for batch in dump.batches(kept) {
+    end = done + batch.numbers.size
+    expect order[done..end].sorted() == batch.numbers.sorted()
+    expect batch.is_in_cycle
+      or every at in done..end { not dump.waits(order[at], order[..at], kept, true) }
+
+    done = end
+  }
 }
 
-test "the output has the model's rows" (
+test "the output has the model's rows, in its order" (
+  schema: Schema,
   records: List<Record>,
   percent: Percent,
   seed: u64,
   chunk: u8,
 ) {
-  expect_model(records, percent, seed, Int(chunk) + 1)
+  expect_model(schema, records, percent, seed, Int(chunk) + 1)
 }
 
 // Generated lists are short and lose most of their rows, so these have more, and more NULLs.
 test "the output has the model's rows in a busy dump" {
-  seed = each(0..200)
+  seed = each(0..300)
   var rng = random.new(u64(seed))
+  schema = Schema {
+    dialect: sql.Dialect.all[rng.below(3)],
+    id_type: KeyType.all[rng.below(4)],
+    code_type: KeyType.all[rng.below(4)],
+    targets: arrays.map([0; 4], _ => KeyColumn.all[rng.below(2)]),
+    declared: Declared.all[rng.below(2)],
+    column_order: u8(rng.below(256)),
+  }
+
   records = List.filled_by(20, _ => Record {
     table: Table.all[rng.below(3)],
     id: rng.below(6),
+    code: Id.of(rng.below(7)),
     owner: Id.of(rng.below(9)),
     payer: Id.of(rng.below(9)),
     parent: Id.of(rng.below(9)),
     twin: Id.of(rng.below(9)),
     note: Note.all[rng.below(5)],
-    is_quoted: rng.below(2) == 0,
+    is_respelled: rng.below(2) == 0,
     starts_statement: rng.below(2) == 0,
+    column_order: u8.of(rng.below(400)),
   })
 
-  expect_model(records, 80, u64(seed), 100)
+  expect_model(schema, records, 80, u64(seed), 100)
 }
