@@ -32,6 +32,7 @@
 - An INSERT that leaves out a key or a reference is refused, since its default isn't known.
 - Rows keep their order, except that one that waited comes after its parent, or at its table's end.
   Rows that refer to each other in a cycle are kept, unless one of them requires a dropped row.
-- The rows of a table that refers to itself can't have another table's rows among them.
+- The rows of a table that refers to itself can't have another table's rows among them. Nor can
+  they have over 1 MiB of other statements in a row while one waits, since those are held too.
 - COPY and LOAD are refused. So is an UPDATE, MERGE or WITH that names a described table, and a
   DELETE, TRUNCATE or DROP TABLE that names one after its rows.

@@ -25,6 +25,10 @@ fn WrongWidth.message(self) -> Text {
   "a row has {found} for {@columns.with_noun("column", "columns")}"
 }
 
+// After this much of other statements, the rows that are waiting are taken to be their table's
+// last. Otherwise all the rest of the dump could be held, such as pg_dump's large objects.
+const max_held_bytes = 1 << 20
+
 pub type Slimmer { statements: Statements, filter: Filter }
 
 type Filter {
@@ -32,7 +36,7 @@ type Filter {
   tables: Tables,
   sieve: Sieve = Sieve(),
   output: Output = Output(),
-  current: TableId? = none,  // The table of the last INSERT, if that's described.
+  current: TableId? = none,  // The described table whose rows are being read.
   insert_count: Int = 0,
   // Statements that came while rows were waiting. If those were the last of their table, they
   // have to go before such a statement, which may be a COMMIT or add a constraint.
@@ -115,10 +119,13 @@ fn Filter.copy_whole(edit self, statement: Statement) {
   for part in [statement.lead, statement.text, statement.ending] {
     if @sieve.has_waiting_rows() { @held.extend(part) } else { @output.add_text(part) }
   }
+
+  if @held.size > max_held_bytes { @end_table() }
 }
 
 fn Filter.end_table(edit self) {
   @sieve.end_table()
+  @current = none
   @write_ready_rows()
   @write_held()
 }

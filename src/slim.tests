@@ -126,6 +126,20 @@ test "the rows of a table that refers to itself have to be together" {
     == "3: customers refers to itself, so its rows have to be together"
 }
 
+test "a waiting row holds up at most a mebibyte of other statements, and then its table ends" {
+  waiting = "INSERT INTO customers VALUES (1, 4);\n"
+  parent = "INSERT INTO customers VALUES (4, NULL);\n"
+  most = "SELECT '{"x".repeat((1 << 20) - 11)}';\n"
+  expect slim(waiting + most + parent, referrals) == most + parent + waiting
+
+  too_much = " {most}"
+  var filter = slimmer(referrals)
+  expect filter.add(waiting + too_much)
+    == "INSERT INTO customers VALUES (1, NULL);\n{too_much}".bytes
+  expect refusal(waiting + too_much + parent, referrals)
+    == "3: customers refers to itself, so its rows have to be together"
+}
+
 test "the order of the columns comes from CREATE TABLE, unless the description has it" {
   create = "CREATE TABLE IF NOT EXISTS \"Customers\" (rank, id);\n"
   dump = "{create}INSERT INTO Customers VALUES(1,2),(2,1);"
