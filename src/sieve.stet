@@ -1,18 +1,12 @@
 // Decides each row from the keys that have been kept. A parent that's missing from an earlier table
 // was dropped, but one in the row's own table may still be to come, so the row waits for it.
-import ./kept { Kept, is_ready }
+import ./gate { Gate, Pending }
 import ./rows { Key, Row }
 
-pub type Sieve {
-  pub readonly kept: Kept = Kept(),
-  waiting: Map<Key, List<Pending>> = Map(),  // Each row is under the first key that it lacks.
-  arrivals: Int = 0,
-}
-
-data Pending { arrival: Int, row: Row }
+pub type Sieve { pub readonly gate: Gate = Gate(), arrivals: Int = 0 }
 
 pub fn Sieve.new() -> Sieve { Sieve {} }
-pub fn Sieve.has_waiting_rows(self) -> Bool { not @waiting.is_empty() }
+pub fn Sieve.has_waiting_rows(self) -> Bool { @gate.has_waiting_rows() }
 
 spec fn has_parents(row: Row, keys: Set<Key>) -> Bool {
   every reference in row.references { keys.has(reference.target) }
@@ -20,77 +14,43 @@ spec fn has_parents(row: Row, keys: Set<Key>) -> Bool {
 
 pub fn Sieve.offer(edit self, take row: Row) {
   // A row whose parents were all kept is the next in the output, and nothing in it is blanked.
-  claim if has_parents(old row, old @kept.keys) {
-    ((old @kept).output() + [old row]).is_prefix_of(@kept.output())
+  claim if has_parents(old row, old @gate.kept.keys) {
+    ((old @gate.kept).output() + [old row]).is_prefix_of(@gate.kept.output())
   }
 
   for edit reference in row.references {
-    invariant if has_parents(old row, @kept.keys) { row == old row }
+    invariant if has_parents(old row, @gate.kept.keys) { row == old row }
 
-    if reference.is_to_own_table or @kept.keys.has(reference.target) { continue }
+    if reference.is_to_own_table or @gate.kept.keys.has(reference.target) { continue }
     if not reference.is_optional { return }
     reference.blank()
   }
 
   @arrivals += 1
-  @place(Pending { arrival: @arrivals, row })
+  @gate.place(Pending { arrival: @arrivals, row })
 }
 
 // Decides the rows that are still waiting, now that no more of their parents can come.
 pub fn Sieve.end_table(edit self) {
   claim not @has_waiting_rows()
 
-  var survivors = without_orphans(@take_waiting(), @kept.keys)
+  var survivors = without_orphans(@gate.take_waiting(), @gate.kept.keys)
   coming = Set.of(survivors.flat_map(pending => pending.row.keys))
   for edit pending in survivors {
     for edit reference in pending.row.references {
-      is_lost = not (@kept.keys.has(reference.target) or coming.has(reference.target))
+      is_lost = not (@gate.kept.keys.has(reference.target) or coming.has(reference.target))
       if is_lost and reference.is_optional { reference.blank() }
     }
   }
 
-  for pending in take survivors { @place(pending) }
+  for pending in take survivors { @gate.place(pending) }
 
   // What's left is in a cycle, or depends on one. In the dump's order, it loads as the dump did.
-  cycles = @take_waiting()
-  @kept.admit_together(cycles.map(pending => pending.row))
+  @gate.admit_waiting()
 }
 
 // Returns the rows that can be written now.
-pub fn Sieve.take_ready(edit self) -> List<Row> { @kept.take_ready() }
-
-// Keeps the row and then those that were waiting for it, or else has it wait.
-fn Sieve.place(edit self, take first: Pending) {
-  claim if is_ready((old first).row, old @kept.keys) {
-    ((old @kept).output() + [(old first).row]).is_prefix_of(@kept.output())
-  }
-
-  var woken = Deque<Pending>()
-  @keep_or_wait(first, edit woken)
-  while woken.pop_front() is some(pending) { @keep_or_wait(pending, edit woken) }
-}
-
-fn Sieve.keep_or_wait(edit self, take pending: Pending, edit woken: Deque<Pending>) {
-  if @kept.missing_key(pending.row) is some(key) {
-    @waiting.get_or_insert(key, []).push(pending)
-    return
-  }
-
-  for key in pending.row.keys {
-    children = @waiting.swap_remove(key) else continue
-    for child in take children { woken.push_back(child) }
-  }
-
-  @kept.admit(take pending.row)
-}
-
-// Returns the waiting rows in the dump's order.
-fn Sieve.take_waiting(edit self) -> List<Pending> {
-  var all = List<Pending>()
-  for (_, group) in take replace(edit @waiting, Map()).into_list() { all.append(group) }
-  all.sort_by_int(pending => pending.arrival)
-  all
-}
+pub fn Sieve.take_ready(edit self) -> List<Row> { @gate.take_ready() }
 
 // Drops each row with a required parent that's neither kept nor among the rows that remain.
 fn without_orphans(take rows: List<Pending>, kept_keys: Set<Key>) -> List<Pending> {
