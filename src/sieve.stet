@@ -1,6 +1,7 @@
 // Decides each row from the keys that have been kept. A parent that's missing from an earlier table
 // was dropped, but one in the row's own table may still be to come, so the row waits for it.
 import ./gate { Gate, Pending }
+import ./orphans { without_orphans }
 import ./rows { Key, Row }
 
 pub type Sieve { pub readonly gate: Gate = Gate(), arrivals: Int = 0 }
@@ -51,35 +52,3 @@ pub fn Sieve.end_table(edit self) {
 
 // Returns the rows that can be written now.
 pub fn Sieve.take_ready(edit self) -> List<Row> { @gate.take_ready() }
-
-// Drops each row with a required parent that's neither kept nor among the rows that remain.
-fn without_orphans(take rows: List<Pending>, kept_keys: Set<Key>) -> List<Pending> {
-  var holders = Map<Key, Int>()  // How many of the remaining rows have each key.
-  var dependents = Map<Key, List<Size>>()
-  for index, pending in rows {
-    for key in pending.row.keys { holders.increment(key) }
-    for reference in pending.row.references {
-      if reference.is_optional or kept_keys.has(reference.target) { continue }
-      dependents.get_or_insert(reference.target, []).push(index)
-    }
-  }
-
-  var is_dropped = List.filled(rows.size, false)
-  var lost = dependents.keys().filter(key => not holders.has(key))
-  while lost.pop() is some(lost_key) {
-    for index in dependents.swap_remove(lost_key) else [] {
-      if replace(edit is_dropped[index], true) { continue }
-      for key in rows[index].row.keys {
-        holders[key] -= 1
-        if holders[key] == 0 { lost.push(key) }
-      }
-    }
-  }
-
-  var remaining = List<Pending>()
-  for index, pending in take rows {
-    if not is_dropped[index] { remaining.push(pending) }
-  }
-
-  remaining
-}
