@@ -1,5 +1,5 @@
 // Lets each row through as soon as its parents have been kept, and holds it until then.
-import ./kept { Kept, is_ready }
+import ./kept { Kept, is_complete, is_ready }
 import ./rows { Key, Row }
 
 pub data Pending { arrival: Int, row: Row }
@@ -116,8 +116,22 @@ pub fn Gate.take_waiting(edit self) -> List<Pending> {
   all
 }
 
+// Places them in turn.
+pub fn Gate.place_all(edit self, take list: List<Pending>) {
+  claim is_permutation(@rows(), (old self).rows() + rows_of(old list))
+  claim (old @kept).output().is_prefix_of(@kept.output())
+
+  for at, pending in take list {
+    invariant is_permutation(@rows(), (old self).rows() + rows_of((old list)[..at]))
+    invariant (old @kept).output().is_prefix_of(@kept.output())
+
+    @place(pending)
+  }
+}
+
 // Lets the rows that are waiting through together, in the dump's order.
 pub fn Gate.admit_waiting(edit self) {
+  proved require is_complete(@rows())
   claim not @has_waiting_rows()
   claim is_permutation(@rows(), (old self).rows())
 

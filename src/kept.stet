@@ -8,9 +8,7 @@ pub type Kept {
   taken: ProofOnly<List<Row>> = proof_only([]),
 }
   claim every row in @taken + @ready { is_satisfied(row, @keys) }
-  claim every key in @keys {
-    any row in @taken + @ready { row.keys.has(key) }
-  }
+  claim every key: Key { @keys.has(key) == has_key(@taken + @ready, key) }
 
 // All the rows that have been let through, in order.
 pub spec fn Kept.output(self) -> [Row] { @taken + @ready }
@@ -23,6 +21,24 @@ pub spec fn is_ready(row: Row, keys: Set<Key>) -> Bool {
   every reference in row.references {
     reference.is_blanked or keys.has(reference.target) or row.keys.has(reference.target)
   }
+}
+
+pub spec fn has_key(rows: [Row], key: Key) -> Bool {
+  any row in rows { row.keys.has(key) }
+}
+
+// Whether every reference that isn't blanked points to one of these rows.
+pub spec fn is_complete(rows: [Row]) -> Bool {
+  every row in rows {
+    every reference in row.references { reference.is_blanked or has_key(rows, reference.target) }
+  }
+}
+
+pub proof fn order_is_no_matter(a: [Row], b: [Row]) {
+  require is_permutation(a, b)
+  claim every row: Row { a.has(row) == b.has(row) }
+  claim every key: Key { has_key(a, key) == has_key(b, key) }
+  claim is_complete(a) == is_complete(b)
 }
 
 pub fn Kept.new() -> Kept {
@@ -52,17 +68,10 @@ pub fn Kept.admit(edit self, take row: Row) {
 
 // Lets through rows that refer to each other, so that none of them could go first.
 pub fn Kept.admit_together(edit self, take group: List<Row>) {
+  proved require is_complete(@output() + group)
   claim @output() == (old self).output() + old group
 
   for row in group { @keys.extend(row.keys) }
-  for row in group {
-    for reference in row.references {
-      if not (reference.is_blanked or @keys.has(reference.target)) {
-        panic("a group of rows has all of its missing parents in it")
-      }
-    }
-  }
-
   @ready.append(group)
 }
 

@@ -31,6 +31,13 @@ pub fn Reference.blank(edit self) {
   @is_blanked = true
 }
 
+pub spec fn Reference.unblanked(self) -> Reference { Reference { ..self, is_blanked: false } }
+
+pub spec fn Reference.is_blanking_of(self, before: Reference, is_lost: Bool) -> Bool {
+  @unblanked() == before.unblanked()
+    and @is_blanked == (before.is_blanked or (before.is_optional and is_lost))
+}
+
 // The text around a statement's rows. `number` tells one statement from another.
 pub data Frame { number: Int, head: List<u8>, tail: List<u8> }
 
@@ -40,6 +47,36 @@ pub data Row {
   frame: Frozen<Frame>,
   separator: List<u8>,
   text: List<u8>,
+}
+
+// Blanks each optional reference that `is_lost` picks.
+pub fn Row.blank_where(edit self, is_lost: fn(Reference) -> Bool) {
+  claim @is_blanking_of(old self, is_lost)
+
+  for at, edit reference in @references {
+    invariant self == Row { ..old self, references: @references }
+    invariant @references.size == (old @references).size
+    invariant every i, was in old @references {
+      if i < at { @references[i].is_blanking_of(was, is_lost(was)) } else { @references[i] == was }
+    }
+
+    if reference.is_optional and is_lost(reference) { reference.blank() }
+  }
+}
+
+// Whether it's the row `before` with exactly those of its optional references blanked that already
+// were or that `is_lost` picks.
+pub spec fn Row.is_blanking_of(self, before: Row, is_lost: fn(Reference) -> Bool) -> Bool {
+  @unblanked() == before.unblanked()
+    and @references.size == before.references.size
+    and every at, reference in before.references {
+      @references[at].is_blanking_of(reference, is_lost(reference))
+    }
+}
+
+// The row as it was in the dump.
+pub spec fn Row.unblanked(self) -> Row {
+  Row { ..self, references: @references.map(reference => reference.unblanked()) }
 }
 
 // Adds the row's text to `out`, with NULL in place of each blanked reference.
