@@ -11,6 +11,15 @@ pub type Cursor {
   end: Size = 0,
   pub readonly previous_end: Size = 0,
 }
+  claim @previous_end <= @start <= @end <= @source.size
+  claim every method { @follows(old self) }
+
+// Whether it's where `earlier` is, or is past that one's token.
+pub spec fn Cursor.follows(self, earlier: Cursor) -> Bool {
+  @source == earlier.source
+    and ((@start == earlier.start and @end == earlier.end and @previous_end == earlier.previous_end)
+      or earlier.end <= @previous_end)
+}
 
 // A table's name, such as public.orders, in parts that have no quotes.
 pub data TableName { parts: List<Text> } where parts.size > 0

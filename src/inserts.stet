@@ -5,13 +5,21 @@ import ./cursor { Cursor, TableName }
 // Where a value is in its row's text.
 pub data Span { start: Size, end: Size } where start <= end
 
-pub data RowText {
-  separator: [u8],  // What's between this row and the one before, which is empty for the first.
-  text: [u8],       // From its opening parenthesis to its closing one.
-  values: List<Span>,
+// Whether each span ends before the next starts, and none goes past `size`.
+pub spec fn are_in_order(spans: [Span], size: Int) -> Bool {
+  every at, span in spans {
+    span.end <= size and every before in 0..at { spans[before].end <= span.start }
+  }
 }
 
-// The head, each row's separator and text, and the tail add up to the whole statement.
+pub type RowText {
+  // What's between this row and the one before, which is empty for the first.
+  pub readonly separator: [u8],
+  pub readonly text: [u8],  // From its opening parenthesis to its closing one.
+  pub readonly values: List<Span>,
+}
+  claim are_in_order(@values, @text.size)
+
 pub data Insert { columns: List<Text>?, head: [u8], rows: List<RowText>, tail: [u8] }
 
 pub table Malformed | message: Str {
@@ -37,6 +45,11 @@ pub fn read_target(edit cursor: Cursor) -> TableName? {
 
 // Reads the rest of the statement, after `read_target`.
 pub fn read_rows(take cursor: Cursor) -> Insert {
+  // The head, each row's separator and text, and the tail add up to the whole statement.
+  claim if succeeds {
+    result.head + joined(result.rows) + result.tail == (old cursor).source
+  }
+
   var columns: List<Text>? = none
   if cursor.symbol() == '(' {
     columns = cursor.eat_column_list() else fail Malformed.bad_columns
@@ -53,6 +66,10 @@ pub fn read_rows(take cursor: Cursor) -> Insert {
   head = source[..cursor.start]
   var rows = List<RowText>(), done = cursor.start
   loop {
+    invariant cursor.source == source
+      and done <= cursor.start
+      and head + joined(rows) == source[..done]
+
     start = cursor.start
     values = read_values(edit cursor)
     text = source[start..cursor.previous_end]
@@ -65,11 +82,18 @@ pub fn read_rows(take cursor: Cursor) -> Insert {
   Insert { columns, head, rows, tail: source[done..] }
 }
 
+spec fn joined(rows: [RowText]) -> [u8] { rows.flat_map(row => row.separator + row.text) }
+
 fn read_values(edit cursor: Cursor) -> List<Span> {
+  claim cursor.follows(old cursor)
+  claim if succeeds { are_in_order(result, cursor.previous_end - old cursor.start) }
+
   row_start = cursor.start
   if not cursor.eat_symbol('(') { fail Malformed.bad_row }
   var values = List<Span>()
   loop {
+    invariant cursor.follows(old cursor) and are_in_order(values, cursor.previous_end - row_start)
+
     start = cursor.start
     cursor.skip_item()
     if cursor.start == start { fail Malformed.bad_row }
