@@ -1,5 +1,4 @@
 // Compares the filter's whole output with a slow model of the spec, on generated dumps.
-import arrays
 import random
 import sql
 import ./links
@@ -324,12 +323,13 @@ test "the output has the model's rows, in its order" (
 // Generated lists are short and lose most of their rows, so these have more, and more NULLs.
 test "the output has the model's rows in a busy dump" {
   seed = each(0..300)
-  var rng = random.new(u64(seed))
+  var rng = random.new(u64(seed)), targets = [KeyColumn.id; 4]
+  for edit target in targets { target = KeyColumn.all[rng.below(2)] }
   schema = Schema {
     dialect: sql.Dialect.all[rng.below(3)],
     id_type: KeyType.all[rng.below(4)],
     code_type: KeyType.all[rng.below(4)],
-    targets: arrays.map([0; 4], _ => KeyColumn.all[rng.below(2)]),
+    targets,
     declared: Declared.all[rng.below(2)],
     column_order: u8(rng.below(256)),
   }
