@@ -25,17 +25,14 @@ pub fn Reference.new(
   Reference { target, span, is_optional, is_to_own_table }
 }
 
-pub fn Reference.blank(edit self) {
+fn Reference.blank(edit self) {
   proved require @is_optional
 
   @is_blanked = true
 }
 
-pub spec fn Reference.unblanked(self) -> Reference { Reference { ..self, is_blanked: false } }
-
-pub spec fn Reference.is_blanking_of(self, before: Reference, is_lost: Bool) -> Bool {
-  @unblanked() == before.unblanked()
-    and @is_blanked == (before.is_blanked or (before.is_optional and is_lost))
+pub spec fn Reference.blanked_if(self, is_lost: Bool) -> Reference {
+  Reference { ..self, is_blanked: @is_blanked or (@is_optional and is_lost) }
 }
 
 // The text around a statement's rows. `number` tells one statement from another.
@@ -51,32 +48,20 @@ pub data Row {
 
 // Blanks each optional reference that `is_lost` picks.
 pub fn Row.blank_where(edit self, is_lost: fn(Reference) -> Bool) {
-  claim @is_blanking_of(old self, is_lost)
+  claim self == (old self).blanked_where(is_lost)
 
   for at, edit reference in @references {
-    invariant self == Row { ..old self, references: @references }
     invariant @references.size == (old @references).size
     invariant every i, was in old @references {
-      if i < at { @references[i].is_blanking_of(was, is_lost(was)) } else { @references[i] == was }
+      @references[i] == if i < at { was.blanked_if(is_lost(was)) } else { was }
     }
 
     if reference.is_optional and is_lost(reference) { reference.blank() }
   }
 }
 
-// Whether it's the row `before` with exactly those of its optional references blanked that already
-// were or that `is_lost` picks.
-pub spec fn Row.is_blanking_of(self, before: Row, is_lost: fn(Reference) -> Bool) -> Bool {
-  @unblanked() == before.unblanked()
-    and @references.size == before.references.size
-    and every at, reference in before.references {
-      @references[at].is_blanking_of(reference, is_lost(reference))
-    }
-}
-
-// The row as it was in the dump.
-pub spec fn Row.unblanked(self) -> Row {
-  Row { ..self, references: @references.map(reference => reference.unblanked()) }
+pub spec fn Row.blanked_where(self, is_lost: fn(Reference) -> Bool) -> Row {
+  Row { ..self, references: @references.map(reference => reference.blanked_if(is_lost(reference))) }
 }
 
 // Adds the row's text to `out`, with NULL in place of each blanked reference.

@@ -2,8 +2,8 @@
 // was dropped, but one in the row's own table may still be to come, so the row waits for it.
 import ./gate { Gate, Pending, rows_of }
 import ./kept { Kept, has_key, is_complete, order_is_no_matter }
-import ./orphans { is_supported, supplies, without_orphans }
-import ./rows { Key, Row }
+import ./orphans { is_supported, stands_alone, supplies, without_orphans }
+import ./rows { Key, Reference, Row }
 
 pub type Sieve { pub readonly gate: Gate = Gate(), arrivals: Int = 0 }
 
@@ -14,48 +14,117 @@ spec fn has_parents(row: Row, keys: Set<Key>) -> Bool {
   every reference in row.references { keys.has(reference.target) }
 }
 
+spec fn on_arrival(row: Row, keys: Set<Key>) -> [Row] {
+  can_stay = every reference in row.references {
+    reference.is_optional or reference.is_to_own_table or keys.has(reference.target)
+  }
+
+  if not can_stay { return [] }
+  [row.blanked_where(reference => not reference.is_to_own_table and not keys.has(reference.target))]
+}
+
+fn was_dropped(reference: Reference, kept_keys: Set<Key>) -> Bool {
+  not (reference.is_to_own_table or kept_keys.has(reference.target))
+}
+
 pub fn Sieve.offer(edit self, take row: Row) {
+  // It's dropped if it requires a row that's missing from an earlier table. Otherwise it's kept or
+  // waits, and only its references to such rows are blanked. No other row is lost or changed.
+  claim is_permutation(@gate.rows(), (old @gate).rows() + on_arrival(old row, old @gate.kept.keys))
+
   // A row whose parents were all kept is the next in the output, and nothing in it is blanked.
   claim if has_parents(old row, old @gate.kept.keys) {
     ((old @gate.kept).output() + [old row]).is_prefix_of(@gate.kept.output())
   }
 
-  for edit reference in row.references {
-    invariant if has_parents(old row, @gate.kept.keys) { row == old row }
-
-    if reference.is_to_own_table or @gate.kept.keys.has(reference.target) { continue }
-    if not reference.is_optional { return }
-    reference.blank()
+  for reference in row.references {
+    if not reference.is_optional and was_dropped(reference, @gate.kept.keys) { return }
   }
 
+  row.blank_where(reference => was_dropped(reference, @gate.kept.keys))
   @arrivals += 1
   @gate.place(Pending { arrival: @arrivals, row })
+}
+
+spec fn has_required_parents(row: Row, keys: Set<Key>) -> Bool {
+  every reference in row.references { reference.is_optional or keys.has(reference.target) }
+}
+
+spec fn settled(row: Row, keys: Set<Key>) -> Row {
+  row.blanked_where(reference => not keys.has(reference.target))
+}
+
+// What's left of these rows in an output that has these keys.
+spec fn left_of(rows: [Row], keys: Set<Key>) -> [Row] {
+  rows.filter(row => has_required_parents(row, keys)).map(row => settled(row, keys))
 }
 
 // Decides the rows that are still waiting, now that no more of their parents can come.
 pub fn Sieve.end_table(edit self) {
   claim not @has_waiting_rows()
 
-  var survivors = without_orphans(@gate.take_waiting(), @gate.kept.keys)
+  // Each is kept once if its required parents are in the output, and otherwise dropped. A reference
+  // is blanked only if its row isn't in the output.
+  claim is_permutation(
+    @gate.kept.output(),
+    (old @gate.kept).output() + left_of((old @gate).waiting_rows(), @gate.kept.keys),
+  )
+
+  // Rows that need only each other and kept rows, as in a cycle, are among those that are kept.
+  claim every group: List<Row> {
+    if is_self_sufficient(group, (old @gate).waiting_rows(), old @gate.kept.keys) {
+      every row in group { has_required_parents(row, @gate.kept.keys) }
+    }
+  }
+
+  undecided = @gate.take_waiting()
+  spec waiting = undecided
+  var survivors = without_orphans(undecided, @gate.kept.keys)
   spec unblanked = survivors
   blank_lost(edit survivors, @gate.kept.keys)
   proof survivors_are_complete(@gate.kept, unblanked, survivors)
+  spec blanked = survivors
   spec all = @gate.kept.output() + rows_of(survivors)
   @gate.place_all(survivors)
   proof order_is_no_matter(@gate.rows(), all)
 
   // What's left is in a cycle, or depends on one. In the dump's order, it loads as the dump did.
   @gate.admit_waiting()
+  proof order_is_no_matter(@gate.kept.output(), all)
+  prove adds_keys(@gate.kept.keys, old @gate.kept.keys, unblanked)
+  proof survivors_are_left(waiting, unblanked, blanked, old @gate.kept.keys, @gate.kept.keys)
+  proof left_in_any_order(rows_of(waiting), (old @gate).waiting_rows(), @gate.kept.keys)
+  prove every group: List<Row> {
+    if is_self_sufficient(group, rows_of(waiting), old @gate.kept.keys) {
+      every row in group { has_required_parents(row, @gate.kept.keys) }
+    }
+  } by {
+    group_survives(group, waiting, unblanked, old @gate.kept.keys, @gate.kept.keys)
+  }
+
+  proof order_is_no_matter(rows_of(waiting), (old @gate).waiting_rows())
+}
+
+spec fn is_self_sufficient(group: [Row], among: [Row], keys: Set<Key>) -> Bool {
+  every row in group {
+    among.has(row) and every reference in row.references {
+      reference.is_optional or keys.has(reference.target) or has_key(group, reference.target)
+    }
+  }
 }
 
 // Returns the rows that can be written now.
 pub fn Sieve.take_ready(edit self) -> List<Row> { @gate.take_ready() }
 
+spec fn without_lost(row: Row, kept_keys: Set<Key>, coming: [Pending]) -> Row {
+  row.blanked_where(reference => {
+    not (kept_keys.has(reference.target) or supplies(coming, reference.target))
+  })
+}
+
 spec fn is_blanked_version(after: [Pending], before: [Pending], kept_keys: Set<Key>) -> Bool {
   after.size == before.size and every at in 0..after.size {
-    after[at].row.is_blanking_of(before[at].row, reference => {
-      not (kept_keys.has(reference.target) or supplies(before, reference.target))
-    })
+    after[at].row == without_lost(before[at].row, kept_keys, before)
   }
 }
 
@@ -69,9 +138,7 @@ fn blank_lost(edit list: List<Pending>, kept_keys: Set<Key>) {
     invariant list.size == (old list).size
     invariant every i in at..list.size { list[i] == (old list)[i] }
     invariant every i in 0..at {
-      list[i].row.is_blanking_of((old list)[i].row, reference => {
-        not (kept_keys.has(reference.target) or supplies(old list, reference.target))
-      })
+      list[i].row == without_lost((old list)[i].row, kept_keys, old list)
     }
 
     pending.row.blank_where(reference => {
@@ -83,9 +150,69 @@ fn blank_lost(edit list: List<Pending>, kept_keys: Set<Key>) {
 proof fn survivors_are_complete(kept: Kept, before: [Pending], after: [Pending]) {
   require every pending in before { is_supported(pending, kept.keys, before) }
   require is_blanked_version(after, before, kept.keys)
-  claim is_complete(kept.output() + rows_of(after))
-
-  prove every key: Key {
+  claim every key: Key {
     has_key(kept.output() + rows_of(after), key) == (kept.keys.has(key) or supplies(before, key))
   }
+
+  claim is_complete(kept.output() + rows_of(after))
+}
+
+spec fn adds_keys(keys: Set<Key>, old_keys: Set<Key>, survivors: [Pending]) -> Bool {
+  every key: Key {
+    keys.has(key) == (old_keys.has(key) or supplies(survivors, key))
+  }
+}
+
+proof fn survivors_are_left(
+  waiting: [Pending],
+  survivors: [Pending],
+  blanked: [Pending],
+  old_keys: Set<Key>,
+  keys: Set<Key>,
+) {
+  require survivors == waiting.filter(pending => is_supported(pending, old_keys, survivors))
+  require is_blanked_version(blanked, survivors, old_keys), adds_keys(keys, old_keys, survivors)
+  claim rows_of(blanked) == left_of(rows_of(waiting), keys)
+
+  prove every pending in waiting {
+    is_supported(pending, old_keys, survivors) == has_required_parents(pending.row, keys)
+  }
+
+  prove rows_of(survivors) == rows_of(waiting).filter(row => has_required_parents(row, keys))
+  prove every pending in survivors {
+    without_lost(pending.row, old_keys, survivors) == settled(pending.row, keys)
+  }
+}
+
+proof fn left_in_any_order(a: [Row], b: [Row], keys: Set<Key>) {
+  require is_permutation(a, b)
+  claim is_permutation(left_of(a, keys), left_of(b, keys))
+}
+
+proof fn group_survives(
+  group: [Row],
+  waiting: [Pending],
+  survivors: [Pending],
+  old_keys: Set<Key>,
+  keys: Set<Key>,
+) {
+  require adds_keys(keys, old_keys, survivors)
+  require every others: List<Pending> {
+    if stands_alone(others, waiting, old_keys) {
+      every pending in others { survivors.has(pending) }
+    }
+  }
+
+  claim if is_self_sufficient(group, rows_of(waiting), old_keys) {
+    every row in group { has_required_parents(row, keys) }
+  }
+
+  if not is_self_sufficient(group, rows_of(waiting), old_keys) { return }
+  members = waiting.filter(pending => group.has(pending.row))
+  prove every key: Key {
+    if has_key(group, key) { supplies(members, key) }
+  }
+
+  prove stands_alone(members, waiting, old_keys)
+  prove every pending in members { survivors.has(pending) }
 }
