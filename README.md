@@ -68,16 +68,33 @@ table. A row whose parent there was dropped waits until that table ends. Keeping
 dump of six million rows took about 8 s and 13 MB.
 
 ## What's proved, and what's tested
-These are proved of rows once their keys and references have been read (src/kept.stet,
-src/sieve.stet and src/rows.stet):
+**Proved of deciding rows,** from their keys and references (src/kept.stet, src/gate.stet,
+src/orphans.stet and src/sieve.stet):
 - Every reference in a kept row is blanked or points to a kept row, and a required one is never
-  blanked. So no row is kept without its required parents. For rows that are in a cycle or depend on
-  one, this is instead checked as each group is kept.
-- A sampled or dependent row whose parents have all been kept is kept at once, unchanged.
+  blanked. That includes rows in or under a cycle.
+- As a row arrives, it's dropped or blanked only for a parent that's missing from an earlier table.
+  One whose parents have all been kept is kept at once, unchanged.
+- Waiting loses no row, repeats none and changes none.
+- A row that waits to its table's end is kept, once, just if its required parents are, and a
+  reference is blanked then only if its row isn't kept. A cycle that needs no dropped row is kept.
+
+**Proved of reading and writing rows** (src/inserts.stet and src/rows.stet):
+- An INSERT's head, rows and tail add up to the statement, and a row's values don't overlap.
 - A row is written as its own text, with NULL in place of each blanked reference.
 
-The rest is only tested: reading the SQL and the links, telling when two literals are the same key,
-sampling, putting rows back into statements, refusing unsafe dumps, and that waiting loses no row,
-repeats none and blanks nothing needlessly. The tests compare whole outputs with a slow model, load
-a slimmed dump into SQLite, and run large dumps. The Postgres and MySQL samples were written by
-hand, and haven't been loaded into a server. Memory was measured by hand.
+The proofs are about runs that finish. They don't rule out a panic, which exits with 101.
+
+**Only tested:**
+- Reading the links file, and cutting the SQL into statements and values where a database would.
+- Matching the dump's tables with the links', and telling when two literals are the same key.
+- Sampling, and that each sampled or dependent row is passed on to be decided, once.
+- Refusing unsafe dumps, such as one whose parent tables don't come first.
+- The order of rows that waited, and that comments and other statements are copied.
+- That a row's references are the ones that the links name.
+- Putting rows back into statements.
+- Memory and time, which test/memory.py and test/large.py measure on large dumps.
+
+The tests compare whole outputs, and their order, with a slow model, in each dialect and with
+several kinds of key and orders of columns. Slimmed dumps are loaded into a real SQLite and a real
+Postgres, with their foreign keys. That Postgres writes its dump by a query, and not by pg_dump. The
+samples of pg_dump's and mysqldump's layout were written by hand, and nothing is loaded into MySQL.
