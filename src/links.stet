@@ -14,6 +14,10 @@ pub type Description {
   pub readonly links: List<Link> = [],
   pub readonly column_orders: Map<TableName, List<Text>> = Map(),
 }
+  // No column refers to two tables.
+  claim every at, link in @links {
+    every before in 0..at { not @links[before].from.is_same_as(link.from) }
+  }
 
 pub table Mistake | message: Str {
   syntax          | "expected `table.column -> table.column`, or `table (column, ...)`"
@@ -25,6 +29,10 @@ pub table Mistake | message: Str {
 pub data BadLine { line: Int, mistake: Mistake }
 
 pub fn Column.text(self) -> Text { "{@table.text()}.{@name}" }
+
+pub fn Column.is_same_as(self, other: Column) -> Bool {
+  @table == other.table and @name.equals_no_case_ascii(other.name)
+}
 
 // Reads a name such as customers.id.
 pub fn parse_column(text: Str) -> Column? {
@@ -61,7 +69,7 @@ fn Description.add_line(edit self, take cursor: Cursor) {
 }
 
 fn Description.add_link(edit self, take link: Link) {
-  if @links.any(other => other.from == link.from) { fail Mistake.linked_twice }
+  if @links.any(other => other.from.is_same_as(link.from)) { fail Mistake.linked_twice }
   @links.push(link)
   if @links.any(other => could_blank_key(link, other) or could_blank_key(other, link)) {
     fail Mistake.optional_key

@@ -22,10 +22,43 @@ pub type Tables {
   start: Column,
   key_columns: Set<Column>,                 // A Key's `column` is a position in this.
   found: Map<TableName, TableId?> = Map(),  // So that each INSERT doesn't search all the tables.
+  links: ProofOnly<List<Link>>,
+}
+  claim every table in @tables { are_links_of(table.name, table.links, table.keys, @links) }
+  claim every method {
+    @links == old @links and identical(@key_columns, old @key_columns)
+  }
+
+spec fn are_links_of(name: TableName, links: [Link], keys: [Column], all: [Link]) -> Bool {
+  are_distinct(links)
+    and (every link: Link {
+      links.has(link) == (all.has(link) and link.from.table == name)
+    })
+    and every key: Column {
+      keys.has(key) == (key.table == name and any link in all { link.to == key })
+    }
+}
+
+spec fn are_distinct(links: [Link]) -> Bool {
+  every at, link in links {
+    every before in 0..at {
+      not links[before].from.name.equals_no_case_ascii(link.from.name)
+    }
+  }
 }
 
 // Where the values that matter are in a row.
-pub data Layout { width: Size, sample_at: Size?, keys: List<KeyAt>, references: List<ReferenceAt> }
+pub type Layout {
+  pub readonly width: Size,
+  pub readonly sample_at: Size?,
+  pub readonly keys: List<KeyAt>,
+  pub readonly references: List<ReferenceAt>,
+}
+  // The references go from left to right, and no two are in one place.
+  claim every at, reference in @references {
+    every before in 0..at { @references[before].position < reference.position }
+  }
+
 pub data KeyAt { position: Size, column: Size }
 pub data ReferenceAt { position: Size, target: Size, is_optional: Bool, is_to_own_table: Bool }
 
@@ -54,17 +87,52 @@ pub fn Mismatch.message(self) -> Text {
 }
 
 pub fn Tables.new(description: Description, start: Column) -> Tables {
+  claim result.links == description.links
+
   links = description.links
   names = Set.of([start.table] + links.flat_map(link => [link.from.table, link.to.table]))
   key_columns = Set.of(links.map(link => link.to))
   tables = names.map(name => Table {
     name,
-    links: links.filter(link => link.from.table == name),
-    keys: key_columns.filter(column => column.table == name).into_list(),
+    links: links_from(name, description),
+    keys: keys_of(name, links),
     described_columns: description.column_orders.get(name),
   })
 
-  Tables { tables, start, key_columns }
+  Tables { tables, start, key_columns, links: proof_only(links) }
+}
+
+fn links_from(name: TableName, description: Description) -> List<Link> {
+  claim are_distinct(result)
+  claim every link: Link {
+    result.has(link) == (description.links.has(link) and link.from.table == name)
+  }
+
+  var links = List<Link>()
+  for at, link in description.links {
+    invariant every other: Link {
+      links.has(other) == (description.links[..at].has(other) and other.from.table == name)
+    }
+
+    invariant are_distinct(links)
+
+    if link.from.table == name { links.push(link) }
+  }
+
+  links
+}
+
+fn keys_of(name: TableName, links: [Link]) -> List<Column> {
+  claim every key: Column {
+    result.has(key) == (key.table == name and any link in links { link.to == key })
+  }
+
+  var keys = List<Column>()
+  for link in links {
+    if link.to.table == name { keys.push_unique(link.to) }
+  }
+
+  keys
 }
 
 // Finds the table that the dump calls `name`. Returns none if it isn't described.
@@ -138,28 +206,98 @@ pub fn Tables.begin_rows(edit self, id: TableId) {
 
 // `listed` is the INSERT's own list of columns.
 pub fn Tables.layout(self, id: TableId, listed: List<Text>?) -> Layout {
+  claim if succeeds {
+    (listed else @tables[id].described_columns else @tables[id].defined_columns) is some(columns)
+      and @is_layout_of(result, @tables[id].name, columns)
+  }
+
   table = @tables[id]
   columns = listed
     else table.described_columns
     else table.defined_columns
     else fail Mismatch.unknown_columns(table.name)
-  var layout = Layout { width: columns.size, sample_at: none, keys: [], references: [] }
-  if @start.table == table.name { layout.sample_at = position_of(@start, columns) }
-  for key in table.keys {
-    layout.keys.push(KeyAt { position: position_of(key, columns), column: @key_number(key) })
+  Layout {
+    width: columns.size,
+    sample_at: if @start.table == table.name { position_of(@start, columns) } else { none },
+    keys: @place_keys(table.keys, columns),
+    references: @place_references(table.links, columns),
+  }
+}
+
+// Whether it has a reference for each link from the table, a key for each link to it, and no
+// others.
+spec fn Tables.is_layout_of(self, layout: Layout, name: TableName, columns: [Text]) -> Bool {
+  has_all = every link in @links {
+    (link.from.table != name or any found in layout.references { @is_link(found, link, columns) })
+      and (link.to.table != name or any found in layout.keys { @is_key(found, link.to, columns) })
   }
 
-  for link in table.links {
-    layout.references.push(ReferenceAt {
-      position: position_of(link.from, columns),
-      target: @key_number(link.to),
-      is_optional: link.is_optional,
-      is_to_own_table: link.to.table == table.name,
+  has_all
+    and (every found in layout.references {
+      any link in @links { link.from.table == name and @is_link(found, link, columns) }
     })
+    and every found in layout.keys {
+      any link in @links { link.to.table == name and @is_key(found, link.to, columns) }
+    }
+}
+
+spec fn Tables.is_key(self, found: KeyAt, key: Column, columns: [Text]) -> Bool {
+  is_at(key, found.position, columns) and @key_columns.keys().get(found.column) == key
+}
+
+spec fn Tables.is_link(self, found: ReferenceAt, link: Link, columns: [Text]) -> Bool {
+  is_at(link.from, found.position, columns)
+    and @key_columns.keys().get(found.target) == link.to
+    and found.is_optional == link.is_optional
+    and found.is_to_own_table == (link.to.table == link.from.table)
+}
+
+spec fn is_at(column: Column, position: Int, columns: [Text]) -> Bool {
+  columns.get(position) is some(name) and name.equals_no_case_ascii(column.name)
+}
+
+fn Tables.place_keys(self, keys: [Column], columns: [Text]) -> List<KeyAt> {
+  claim if succeeds {
+    result.size == keys.size and every at, key in keys { @is_key(result[at], key, columns) }
   }
 
-  layout.references.sort_by(reference => reference.position)
-  layout
+  keys.map(key => KeyAt { position: position_of(key, columns), column: @key_number(key) })
+}
+
+fn Tables.place_references(self, links: [Link], columns: [Text]) -> List<ReferenceAt> {
+  proved require are_distinct(links)
+  claim if succeeds {
+    every link in links {
+      any found in result { @is_link(found, link, columns) }
+    }
+  }
+
+  claim if succeeds {
+    every found in result {
+      any link in links { @is_link(found, link, columns) }
+    }
+  }
+
+  claim if succeeds {
+    every at, found in result {
+      every before in 0..at { result[before].position < found.position }
+    }
+  }
+
+  var references = links.map(link => ReferenceAt {
+    position: position_of(link.from, columns),
+    target: @key_number(link.to),
+    is_optional: link.is_optional,
+    is_to_own_table: link.to.table == link.from.table,
+  })
+
+  prove every at, link in links { @is_link(references[at], link, columns) }
+  prove every at, found in references {
+    every before in 0..at { references[before].position != found.position }
+  }
+
+  references.sort_by(reference => reference.position)
+  references
 }
 
 fn Tables.key_number(self, column: Column) -> Size {
@@ -168,6 +306,8 @@ fn Tables.key_number(self, column: Column) -> Size {
 
 // A column that's left out isn't taken for NULL, since its default could be a reference.
 fn position_of(column: Column, columns: [Text]) -> Size {
+  claim if succeeds { is_at(column, result, columns) }
+
   position = columns.find_where(name => name.equals_no_case_ascii(column.name))
     else fail Mismatch.missing_column(column)
 
