@@ -38,12 +38,33 @@ pub spec fn Reference.blanked_if(self, is_lost: Bool) -> Reference {
 // The text around a statement's rows. `number` tells one statement from another.
 pub data Frame { number: Int, head: List<u8>, tail: List<u8> }
 
-pub data Row {
-  keys: List<Key>,
-  references: List<Reference>,  // In the order that they have in `text`.
-  frame: Frozen<Frame>,
-  separator: List<u8>,
-  text: List<u8>,
+pub type Row {
+  pub readonly keys: List<Key>,
+  pub readonly references: List<Reference>,
+  pub readonly frame: Frozen<Frame>,
+  pub readonly separator: List<u8>,
+  pub readonly text: List<u8>,
+}
+  claim go_left_to_right(@references, @text.size)
+
+// Whether each ends before the next starts, and none goes past `size`.
+pub spec fn go_left_to_right(references: [Reference], size: Int) -> Bool {
+  every at, reference in references {
+    reference.span.end <= size
+      and every before in 0..at { references[before].span.end <= reference.span.start }
+  }
+}
+
+pub fn Row.new(
+  take keys: List<Key>,
+  take references: List<Reference>,
+  take frame: Frozen<Frame>,
+  separator: [u8],
+  text: [u8],
+) -> Row {
+  proved require go_left_to_right(references, text.size)
+
+  Row { keys, references, frame, separator, text }
 }
 
 // Blanks each optional reference that `is_lost` picks.
@@ -71,11 +92,16 @@ pub fn Row.write(self, edit out: List<u8>) {
 
   var done = 0
   for index, reference in @references {
+    invariant done <= @text.size
+      and every later in index..@references.size { done <= @references[later].span.start }
     invariant every end in done..=@text.size {
       out + @text[done..end] == old out + with_nulls(@text, @references[..index], end)
     }
 
     if not reference.is_blanked { continue }
+
+    // The references are in order, so no text is skipped or written twice.
+    prove done <= reference.span.start
     out.extend(@text[done..reference.span.start])
     out.extend("NULL")
     done = reference.span.end
@@ -89,6 +115,7 @@ spec fn with_nulls(text: [u8], references: [Reference], end: Int) -> [u8] {
   if not 0 <= end <= text.size { return [] }
   last = references.last() else return text[..end]
   earlier = references[..references.size - 1]
-  if not last.is_blanked or last.span.end > end { return with_nulls(text, earlier, end) }
+  if not last.is_blanked { return with_nulls(text, earlier, end) }
+  if last.span.end > end { return [] }
   with_nulls(text, earlier, last.span.start) + "NULL".bytes + text[last.span.end..end]
 }

@@ -18,7 +18,7 @@ fn row(id: Int, parents: [Parent] = []) -> Row {
   }
 
   frame = Frozen.of(Frame { number: 0, head: [], tail: [] })
-  Row { keys: [key(id)], references, frame, separator: [], text: text.bytes }
+  Row([key(id)], references, frame, [], text)
 }
 
 fn Sieve.written(edit self) -> List<Text> {

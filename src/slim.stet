@@ -6,12 +6,13 @@ import ./hazards { Hazard }
 import ./inserts { Insert, Malformed, RowText }
 import ./links { Column, Description }
 import ./output { Output }
-import ./rows { Frame, Key, Reference, Row }
+import ./reading { read_row, value_at }
+import ./rows { Frame }
 import ./sample { Percent }
 import ./sieve { Sieve }
 import ./statements { CutShort, Statement, Statements }
-import ./tables { Layout, Mismatch, TableId, Tables }
-import ./values { NotConstant, Value }
+import ./tables { Mismatch, TableId, Tables }
+import ./values { NotConstant }
 
 pub data Settings { start: Column, percent: Percent, seed: u64, dialect: sql.Dialect }
 
@@ -160,7 +161,7 @@ fn Filter.sift(edit self, table: TableId, statement: Statement, insert: Insert) 
     }
 
     if layout.sample_at is some(position) and not @is_sampled(text, position) { continue }
-    @sieve.offer(@read_row(text, layout, frame))
+    @sieve.offer(read_row(text, layout, frame, @settings.dialect))
   }
 
   @write_ready_rows()
@@ -168,29 +169,6 @@ fn Filter.sift(edit self, table: TableId, statement: Statement, insert: Insert) 
 
 // A row whose key is NULL is sampled by its whole text.
 fn Filter.is_sampled(self, row: RowText, position: Size) -> Bool {
-  key = @value_at(row, position) else :spelled(row.text)
+  key = value_at(row, position, @settings.dialect) else :spelled(row.text)
   sample.is_sampled(key, @settings.percent, @settings.seed)
-}
-
-fn Filter.read_row(self, row: RowText, layout: Layout, frame: Frozen<Frame>) -> Row {
-  keys = layout.keys.filter_map(key => {
-    Key { column: key.column, value: try @value_at(row, key.position) }
-  })
-
-  references = layout.references.filter_map(reference => {
-    target = Key { column: reference.target, value: try @value_at(row, reference.position) }
-    Reference(
-      target,
-      row.values[reference.position],
-      reference.is_optional,
-      reference.is_to_own_table,
-    )
-  })
-
-  Row { keys, references, frame, separator: row.separator, text: row.text }
-}
-
-fn Filter.value_at(self, row: RowText, position: Size) -> Value? {
-  span = row.values[position]
-  values.read(row.text[span.start..span.end], @settings.dialect)
 }
