@@ -78,9 +78,14 @@ src/orphans.stet and src/sieve.stet):
 - A row that waits to its table's end is kept, once, just if its required parents are, and a
   reference is blanked then only if its row isn't kept. A cycle that needs no dropped row is kept.
 
-**Proved of reading and writing rows** (src/inserts.stet and src/rows.stet):
+**Proved of reading and writing rows** (src/inserts.stet, src/tables.stet, src/reading.stet,
+src/rows.stet, src/output.stet and src/slim.stet):
 - An INSERT's head, rows and tail add up to the statement, and a row's values don't overlap.
+- Given a row's table and its order of columns, its keys and references are just those that the
+  links name, apart from NULLs. The references go from left to right, as writing the row needs.
 - A row is written as its own text, with NULL in place of each blanked reference.
+- The bytes that the filter returns are copied text and all the kept rows, each once, between a
+  statement's head and tail. No row is left waiting, and no kept row refers to one that isn't written.
 
 The proofs are about runs that finish. They don't rule out a panic, which exits with 101.
 
@@ -89,9 +94,9 @@ The proofs are about runs that finish. They don't rule out a panic, which exits 
 - Matching the dump's tables with the links', and telling when two literals are the same key.
 - Sampling, and that each sampled or dependent row is passed on to be decided, once.
 - Refusing unsafe dumps, such as one whose parent tables don't come first.
-- The order of rows that waited, and that comments and other statements are copied.
-- That a row's references are the ones that the links name.
-- Putting rows back into statements.
+- The order of rows that waited, and that the head and tail around a row are its own statement's.
+- That the copied text is just the dump's comments, other statements and other tables.
+- Printing the filter's bytes, and the exit codes.
 - Memory and time, which test/memory.py and test/large.py measure on large dumps.
 
 The tests compare whole outputs, and their order, with a slow model, in each dialect and with

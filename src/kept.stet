@@ -5,7 +5,7 @@ import ./rows { Key, Reference, Row }
 pub type Kept {
   pub readonly keys: Set<Key> = Set(),
   ready: List<Row> = [],
-  taken: ProofOnly<List<Row>> = proof_only([]),
+  pub readonly taken: ProofOnly<List<Row>> = proof_only([]),  // All that `take_ready` has returned.
 }
   claim every row in @taken + @ready { is_satisfied(row, @keys) }
   claim every key: Key { @keys.has(key) == has_key(@taken + @ready, key) }

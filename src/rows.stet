@@ -88,7 +88,7 @@ pub spec fn Row.blanked_where(self, is_lost: fn(Reference) -> Bool) -> Row {
 // Adds the row's text to `out`, with NULL in place of each blanked reference.
 pub fn Row.write(self, edit out: List<u8>) {
   claim if @references.all(reference => not reference.is_blanked) { out == old out + @text }
-  claim out == old out + with_nulls(@text, @references, @text.size)
+  claim out == old out + @written()
 
   var done = 0
   for index, reference in @references {
@@ -109,6 +109,8 @@ pub fn Row.write(self, edit out: List<u8>) {
 
   out.extend(@text[done..])
 }
+
+pub spec fn Row.written(self) -> [u8] { with_nulls(@text, @references, @text.size) }
 
 // The text as far as `end`, in which only the blanked references have changed.
 spec fn with_nulls(text: [u8], references: [Reference], end: Int) -> [u8] {

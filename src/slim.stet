@@ -4,8 +4,9 @@ import ./cursor { Cursor, TableName }
 import ./definitions
 import ./hazards { Hazard }
 import ./inserts { Insert, Malformed, RowText }
+import ./kept { is_complete }
 import ./links { Column, Description }
-import ./output { Output }
+import ./output { Output, open_after, rows_among, text_of }
 import ./reading { read_row, value_at }
 import ./rows { Frame }
 import ./sample { Percent }
@@ -43,8 +44,16 @@ type Filter {
   // have to go before such a statement, which may be a COMMIT or add a constraint.
   held: List<u8> = [],
 }
+  // A row is written only if the sieve has let it through, and then just once.
+  claim rows_among(@output.pieces) == @sieve.gate.kept.taken
+  claim every method { @output.taken == old @output.taken }
+
+// All the bytes that `add` and `finish` have returned.
+spec fn Slimmer.returned(self) -> [u8] { @filter.output.taken }
 
 pub fn Slimmer.new(description: Description, take settings: Settings) -> Slimmer {
+  claim result.returned().is_empty()
+
   Slimmer {
     statements: Statements(settings.dialect),
     filter: Filter { tables: Tables(description, settings.start), settings },
@@ -53,6 +62,8 @@ pub fn Slimmer.new(description: Description, take settings: Settings) -> Slimmer
 
 // Takes the next chunk of the dump, and returns the output that's ready.
 pub fn Slimmer.add(edit self, chunk: [u8]) -> List<u8> {
+  claim if succeeds { @returned() == (old self).returned() + result }
+
   @statements.add(chunk, statement => @filter.handle(statement)) catch CutShort(cut) {
     fail cut_short(cut)
   }
@@ -62,6 +73,20 @@ pub fn Slimmer.add(edit self, chunk: [u8]) -> List<u8> {
 
 // Returns the rest of the output.
 pub fn Slimmer.finish(edit self) -> List<u8> {
+  claim if succeeds { @returned() == (old self).returned() + result }
+
+  // The whole output is the kept rows, in finished statements, and the text that's copied.
+  claim if succeeds {
+    pieces = @filter.output.pieces
+    @returned() == text_of(pieces)
+      and open_after(pieces) is none
+      and rows_among(pieces) == @filter.sieve.gate.kept.output()
+      and not @filter.sieve.has_waiting_rows()
+  }
+
+  // No row that was written refers to one that wasn't.
+  claim if succeeds { is_complete(rows_among(@filter.output.pieces)) }
+
   rest = @statements.finish(statement => @filter.handle(statement)) catch CutShort(cut) {
     fail cut_short(cut)
   }
