@@ -92,11 +92,7 @@ fn Gate.keep_or_wait(edit self, take pending: Pending, edit woken: Deque<Pending
 fn wake(edit woken: Deque<Pending>, take children: List<Pending>) {
   claim woken.items() == (old woken).items() + old children
 
-  for at, child in take children {
-    invariant woken.items() == (old woken).items() + (old children)[..at]
-
-    woken.push_back(child)
-  }
+  for child in take children { woken.push_back(child) }
 }
 
 // Returns the waiting rows in the dump's order.

@@ -92,8 +92,6 @@ fn read_values(edit cursor: Cursor) -> List<Span> {
   if not cursor.eat_symbol('(') { fail Malformed.bad_row }
   var values = List<Span>()
   loop {
-    invariant cursor.follows(old cursor) and are_in_order(values, cursor.previous_end - row_start)
-
     start = cursor.start
     cursor.skip_item()
     if cursor.start == start { fail Malformed.bad_row }

@@ -195,22 +195,7 @@ fn drop_rows(
         or (is_held(rows, old is_dropped, key) and not is_held(rows, is_dropped, key)))
   }
 
-  for at, index in indexes {
-    invariant is_dropped.size == rows.size and counts(holders, rows, is_dropped)
-    invariant every i in 0..rows.size {
-      is_dropped[i] == ((old is_dropped)[i] or indexes[..at].has(i))
-    }
-
-    invariant every key: Key {
-      holdings(rows, is_dropped, key) <= holdings(rows, old is_dropped, key)
-    }
-
-    invariant every key: Key {
-      lost.has(key)
-        == ((old lost).has(key)
-          or (holdings(rows, old is_dropped, key) > 0 and holdings(rows, is_dropped, key) == 0))
-    }
-
+  for index in indexes {
     if is_dropped[index] { continue }
     spec before = is_dropped
     is_dropped[index] = true
@@ -281,12 +266,6 @@ fn list_dependents(rows: [Pending], kept_keys: Set<Key>) -> Map<Key, List<Size>>
 
   var dependents = Map<Key, List<Size>>()
   for index, pending in rows {
-    invariant every key: Key {
-      every i: Size {
-        (dependents.get(key) else []).has(i) == (i < index and needs(rows[i], key, kept_keys))
-      }
-    }
-
     for at, reference in pending.row.references {
       invariant every key: Key {
         every i: Size {

@@ -77,9 +77,7 @@ fn read_keys(text: RowText, layout: Layout, dialect: sql.Dialect) -> List<Key> {
   claim if succeeds { are_keys_of(result, text, layout.keys, dialect) }
 
   var keys = List<Key>()
-  for at, place in layout.keys {
-    invariant are_keys_of(keys, text, layout.keys[..at], dialect)
-
+  for place in layout.keys {
     value = value_at(text, place.position, dialect) else continue
     keys.push(Key { column: place.column, value })
   }
@@ -92,14 +90,10 @@ fn read_references(text: RowText, layout: Layout, dialect: sql.Dialect) -> List<
   claim if succeeds { go_left_to_right(result, text.text.size) }
 
   var references = List<Reference>()
-  for at, place in layout.references {
-    invariant are_references_of(references, text, layout.references[..at], dialect)
-    invariant go_left_to_right(references, text.text.size)
-
+  for place in layout.references {
     value = value_at(text, place.position, dialect) else continue
     target = Key { column: place.target, value }
     span = text.values[place.position]
-    prove every earlier in references { earlier.span.end <= span.start }
     references.push(Reference(target, span, place.is_optional, place.is_to_own_table))
   }
 

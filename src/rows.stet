@@ -71,12 +71,7 @@ pub fn Row.new(
 pub fn Row.blank_where(edit self, is_lost: fn(Reference) -> Bool) {
   claim self == (old self).blanked_where(is_lost)
 
-  for at, edit reference in @references {
-    invariant @references.size == (old @references).size
-    invariant every i, was in old @references {
-      @references[i] == if i < at { was.blanked_if(is_lost(was)) } else { was }
-    }
-
+  for edit reference in @references {
     if reference.is_optional and is_lost(reference) { reference.blank() }
   }
 }
@@ -92,8 +87,6 @@ pub fn Row.write(self, edit out: List<u8>) {
 
   var done = 0
   for index, reference in @references {
-    invariant done <= @text.size
-      and every later in index..@references.size { done <= @references[later].span.start }
     invariant every end in done..=@text.size {
       out + @text[done..end] == old out + with_nulls(@text, @references[..index], end)
     }

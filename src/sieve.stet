@@ -135,8 +135,6 @@ fn blank_lost(edit list: List<Pending>, kept_keys: Set<Key>) {
   coming = Set.of(list.flat_map(pending => pending.row.keys))
   prove every key: Key { coming.has(key) == supplies(list, key) }
   for at, edit pending in list {
-    invariant list.size == (old list).size
-    invariant every i in at..list.size { list[i] == (old list)[i] }
     invariant every i in 0..at {
       list[i].row == without_lost((old list)[i].row, kept_keys, old list)
     }
@@ -179,9 +177,6 @@ proof fn survivors_are_left(
   }
 
   prove rows_of(survivors) == rows_of(waiting).filter(row => has_required_parents(row, keys))
-  prove every pending in survivors {
-    without_lost(pending.row, old_keys, survivors) == settled(pending.row, keys)
-  }
 }
 
 proof fn left_in_any_order(a: [Row], b: [Row], keys: Set<Key>) {
@@ -214,5 +209,4 @@ proof fn group_survives(
   }
 
   prove stands_alone(members, waiting, old_keys)
-  prove every pending in members { survivors.has(pending) }
 }

@@ -114,8 +114,6 @@ fn links_from(name: TableName, description: Description) -> List<Link> {
       links.has(other) == (description.links[..at].has(other) and other.from.table == name)
     }
 
-    invariant are_distinct(links)
-
     if link.from.table == name { links.push(link) }
   }
 
