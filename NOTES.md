@@ -10,6 +10,9 @@
   reference is one column.
 - **Should a sampled customer bring in a required parent that wasn't sampled?** No: the spec says
   that the row is dropped, so the sample can be smaller than was asked for.
+- **Is `orders` in a dump the links' `shop.orders`?** It's taken for another schema's table, and
+  copied whole. If the dump never says `shop.orders`, the run fails. But one that calls the same table
+  by both names isn't caught, against rule 6. Links that leave out the schema do catch it.
 
 ## Rules that must always hold
 1. Every reference in my small dump points to a row that is also in it.
@@ -34,5 +37,7 @@
   Rows that refer to each other in a cycle are kept, unless one of them requires a dropped row.
 - The rows of a table that refers to itself can't have another table's rows among them. Nor can
   they have over 1 MiB of other statements in a row while one waits, since those are held too.
-- COPY and LOAD are refused. So is an UPDATE, MERGE or WITH that names a described table, and a
-  DELETE, TRUNCATE or DROP TABLE that names one after its rows.
+- COPY and LOAD are refused. So is an UPDATE, MERGE, WITH, EXPLAIN or PREPARE that names a described
+  table, a CREATE TABLE … AS or SELECT … INTO that fills one, and a renaming of one or of its columns.
+- A DELETE, TRUNCATE, DROP TABLE or CREATE OR REPLACE TABLE of a described table is refused after
+  that table's rows.

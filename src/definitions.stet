@@ -13,11 +13,16 @@ const mysql_indexes: [Str] = ["key", "index", "fulltext", "spatial"]
 // Returns none if the statement isn't a CREATE TABLE.
 pub fn read(take cursor: Cursor) -> Definition? {
   if not cursor.eat_keyword("create") { return none }
+  table = try read_name(edit cursor)
+  Definition { table, columns: read_columns(edit cursor) }
+}
+
+// Reads from after CREATE to the end of the table's name. Returns none if it isn't a table.
+pub fn read_name(edit cursor: Cursor) -> TableName? {
   while cursor.eat_any(modifiers) {}
   if not cursor.eat_keyword("table") { return none }
   while cursor.eat_any(["if", "not", "exists"]) {}
-  table = try cursor.eat_table_name()
-  Definition { table, columns: read_columns(edit cursor) }
+  cursor.eat_table_name()
 }
 
 fn read_columns(edit cursor: Cursor) -> List<Text>? {

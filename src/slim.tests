@@ -156,10 +156,41 @@ test "statements that could change the sampled rows are refused" {
     "DELETE FROM public.customers",
     "TRUNCATE log, public.customers",
     "DROP TABLE IF EXISTS public.customers",
+    "CREATE OR REPLACE TABLE public.customers (id int, name text)",
   )
 
   expect refusal("INSERT INTO public.customers VALUES (1, 'Ann');\n{statement};")
     == "2: this statement may change rows of public.customers, and isn't an INSERT"
+}
+
+test "statements that could bring in rows that weren't sifted are refused" {
+  statement = each(
+    "CREATE TABLE orders (id, customer_id, gift_for) AS VALUES (1, 2, 2)",
+    "CREATE TABLE orders (id int) SELECT * FROM staged",
+    "SELECT * INTO orders FROM staged",
+    "EXPLAIN ANALYZE INSERT INTO orders VALUES (1, 2, 2)",
+    "PREPARE add_order AS INSERT INTO orders VALUES (1, 2, 2)",
+    "ALTER TABLE IF EXISTS staged RENAME TO orders",
+    "ALTER TABLE orders RENAME COLUMN buyer TO customer_id",
+    "RENAME TABLE staged TO orders",
+  )
+
+  expect refusal("INSERT INTO customers VALUES (2, 'Bo');\n{statement};")
+    == "2: this statement may change rows of orders, and isn't an INSERT"
+}
+
+test "statements that only look like those are copied" {
+  dump = """
+    CREATE OR REPLACE TABLE orders (id int GENERATED ALWAYS AS IDENTITY, "select" int);
+    CREATE TABLE totals AS SELECT count(*) FROM orders;
+    CREATE VIEW recent AS SELECT * FROM orders;
+    SELECT setval('ids', max(id)) FROM orders;
+    ALTER TABLE orders ALTER COLUMN rename SET DEFAULT 1;
+    ALTER TABLE orders RENAME CONSTRAINT a TO b;
+    ALTER TABLE staged RENAME TO log;
+    """
+
+  expect slim(dump) == dump
 }
 
 test "a table can be emptied before its rows, and others can be changed" {
