@@ -85,14 +85,16 @@ src/rows.stet, src/output.stet and src/slim.stet):
   links name, apart from NULLs. The references go from left to right, as writing the row needs.
 - A row is written as its own text, with NULL in place of each blanked reference.
 - The bytes that the filter returns are copied text and all the kept rows, each once, between a
-  statement's head and tail. No row is left waiting, and no kept row refers to one that isn't written.
+  statement's head and tail. None is left waiting, and none refers to a row that isn't written.
 
 The proofs are about runs that finish. They don't rule out a panic, which exits with 101.
 
 **Only tested:**
 - Reading the links file, and cutting the SQL into statements and values where a database would.
 - Matching the dump's tables with the links', and telling when two literals are the same key.
-- Sampling, and that each sampled or dependent row is passed on to be decided, once.
+- Sampling, and that each sampled or dependent row is read by its own table's links and passed on
+  once to be decided.
+- Telling where a table's rows end.
 - Refusing unsafe dumps, such as one whose parent tables don't come first.
 - The order of rows that waited, and that the head and tail around a row are its own statement's.
 - That the copied text is just the dump's comments, other statements and other tables.
