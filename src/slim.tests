@@ -214,3 +214,14 @@ test "COPY, and a MySQL dump in another dialect, are refused" {
   expect refusal(dump) == "2: this looks like a MySQL dump, which needs --dialect mysql"
   expect slim(dump, dialect: :mysql) == dump
 }
+
+test "a table that the links give a schema isn't copied whole where the dump leaves that out" {
+  dump = """
+    CREATE TABLE shop.orders (customer_id int);
+    INSERT INTO customers (id) VALUES (2);
+    INSERT INTO orders VALUES (2);
+    """
+
+  expect refusal(dump, "shop.orders.customer_id -> customers.id")
+    == "3: orders may or may not be shop.orders, since the dump leaves out its schema"
+}
