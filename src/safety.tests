@@ -1,0 +1,40 @@
+// However a dump is written, it's either slimmed rightly or refused. These tests go through the
+// ways of writing one. Customer 1 is in the sample, and customer 2 isn't.
+import sql
+import ./links
+import ./slim { Refusal, Settings, Slimmer }
+
+// Returns none if the dump is refused.
+fn attempt(dump: Str, description: Str, dialect: sql.Dialect = :postgres) -> Text? {
+  start = links.parse_column("customers.id") else panic("it's a column")
+  var slimmer = Slimmer(links.parse(description), Settings { start, percent: 50, seed: 0, dialect })
+  output = (slimmer.add(dump) + slimmer.finish()) catch Refusal(_) { return none }
+  output.utf8_lossy()
+}
+
+const customer = "INSERT INTO customers (id) VALUES (1);\n"
+
+// Takes out the orders of customer 2.
+fn slimmed(dump: Str) -> Text { dump.replace(", (2)", "") }
+
+// One table's names, from the shortest to the longest.
+const spellings: [Str] = ["orders", "shop.orders", "live.shop.orders"]
+
+test "no spelling of a described table's name gets its rows past the sieve" {
+  in_links = each(spellings)
+  in_dump = each(spellings)
+  description = "{in_links}.customer_id -> customers.id"
+  dump = "{customer}INSERT INTO {in_dump} (customer_id) VALUES (1), (2);"
+  is_certain = in_dump.size >= in_links.size
+  expect attempt(dump, description) == if is_certain { slimmed(dump) } else { none }
+
+  order = "INSERT INTO {in_links} (customer_id) VALUES (1);"
+  change = each("UPDATE {in_dump} SET customer_id = 2;", "DELETE FROM {in_dump};")
+  expect attempt("{customer}{order}{change}", description) is none
+}
+
+test "a table in another schema is copied whole" {
+  name = each("archive.orders", "live.archive.orders", "test.shop.orders", "orders.notes")
+  dump = "{customer}INSERT INTO {name} (customer_id) VALUES (1), (2); UPDATE {name} SET a = 1;"
+  expect attempt(dump, "live.shop.orders.customer_id -> customers.id") == dump
+}
