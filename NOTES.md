@@ -10,9 +10,8 @@
   reference is one column.
 - **Should a sampled customer bring in a required parent that wasn't sampled?** No: the spec says
   that the row is dropped, so the sample can be smaller than was asked for.
-- **Is `orders` in a dump the links' `shop.orders`?** It's taken for another schema's table, and
-  copied whole. If the dump never says `shop.orders`, the run fails. But one that calls the same table
-  by both names isn't caught, against rule 6. Links that leave out the schema do catch it.
+- **Is `orders` in a dump the links' `shop.orders`?** That depends on the search path, which isn't
+  followed, so such a dump is refused. Links that leave out the schema match it.
 
 ## Rules that must always hold
 1. Every reference in my small dump points to a row that is also in it.

@@ -26,6 +26,16 @@ pub data TableName { parts: List<Text> } where parts.size > 0
 
 pub fn TableName.text(self) -> Text { @parts.join(".") }
 
+// Whether the two agree as far as the shorter goes, as orders and Shop.Orders do.
+pub fn TableName.may_be(self, other: TableName) -> Bool {
+  for back in 1..=min(@parts.size, other.parts.size) {
+    part = @parts[@parts.size - back]
+    if not part.equals_no_case_ascii(other.parts[other.parts.size - back]) { return false }
+  }
+
+  true
+}
+
 pub fn Cursor.new(source: [u8], dialect: sql.Dialect) -> Cursor {
   var cursor = Cursor { source, dialect }
   cursor.advance()

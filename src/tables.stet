@@ -65,6 +65,7 @@ pub data ReferenceAt { position: Size, target: Size, is_optional: Bool, is_to_ow
 pub type Mismatch =
   | two_tables(described: TableName, first: TableName, second: TableName)
   | two_names(first: TableName, second: TableName)
+  | no_schema(described: TableName, in_dump: TableName)
   | parent_after_child(parent: TableName, child: TableName)
   | split_table(TableName)
   | unknown_columns(TableName)
@@ -76,6 +77,8 @@ pub fn Mismatch.message(self) -> Text {
     :two_tables(described, first, second) =>
       "{described.text()} could be {first.text()} or {second.text()}"
     :two_names(first, second) => "{first.text()} and {second.text()} both name this table"
+    :no_schema(described, name) =>
+      "{name.text()} may or may not be {described.text()}, since the dump leaves out its schema"
     :split_table(name) => "{name.text()} refers to itself, so its rows have to be together"
     :parent_after_child(parent, child) =>
       "rows of {parent.text()} follow rows of {child.text()}, but parents have to come first"
@@ -144,13 +147,16 @@ pub fn Tables.find(edit self, name: TableName) -> TableId? {
 fn Tables.search(edit self, name: TableName) -> TableId? {
   var found: TableId? = none
   for id: TableId, table in @tables {
-    if not is_name_for(table.name, name) { continue }
+    if not table.name.may_be(name) { continue }
     if found is some(first) { fail Mismatch.two_names(@tables[first].name, table.name) }
     found = id
   }
 
-  // The keys of a.orders mustn't stand in for those of b.orders.
+  // The description may leave out a table's schema, but if it has one then the dump has to too.
   edit table = @tables[try found]
+  if name.parts.size < table.name.parts.size { fail Mismatch.no_schema(table.name, name) }
+
+  // The keys of a.orders mustn't stand in for those of b.orders.
   match table.name_in_dump {
     none => table.name_in_dump = name
     some(first) => if first != name { fail Mismatch.two_tables(table.name, first, name) }
@@ -165,22 +171,11 @@ pub fn Tables.missing(self) -> List<TableName> {
 }
 
 pub fn Tables.is_described(self, name: TableName) -> Bool {
-  @tables.any(table => is_name_for(table.name, name))
+  @tables.any(table => table.name.may_be(name))
 }
 
 pub fn Tables.has_rows(self, name: TableName) -> Bool {
-  @tables.any(table => table.has_rows and is_name_for(table.name, name))
-}
-
-// The description may leave out a table's schema.
-fn is_name_for(described: TableName, name: TableName) -> Bool {
-  skipped = name.parts.size - described.parts.size
-  if skipped < 0 { return false }
-  for index, part in described.parts {
-    if not part.equals_no_case_ascii(name.parts[skipped + index]) { return false }
-  }
-
-  true
+  @tables.any(table => table.has_rows and table.name.may_be(name))
 }
 
 pub fn Tables.define(edit self, definition: Definition) {

@@ -19,7 +19,8 @@ test "a table is found whatever its case, and its schema unless the description 
   var tables = tables_of(shop)
   expect tables.find(name("public.Orders")) is not none
   expect tables.find(name("shop.sales")) is not none
-  expect tables.find(name(each("sales", "other.sales", "orders.other"))) is none
+  expect tables.find(name(each("other.sales", "orders.other"))) is none
+  expect tables.find(name("sales")) fails :no_schema(name("shop.sales"), name("sales"))
 }
 
 test "two tables are never taken for one" {
