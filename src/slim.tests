@@ -225,3 +225,17 @@ test "a table that the links give a schema isn't copied whole where the dump lea
   expect refusal(dump, "shop.orders.customer_id -> customers.id")
     == "3: orders may or may not be shop.orders, since the dump leaves out its schema"
 }
+
+test "the partitions that pg_dump fills aren't copied whole" {
+  dump = """
+    CREATE TABLE public.orders (id int, customer_id int, gift_for int) PARTITION BY RANGE (id);
+    CREATE TABLE public.orders_1 (id int, customer_id int, gift_for int);
+    ALTER TABLE ONLY public.orders ATTACH PARTITION public.orders_1 FOR VALUES FROM (0) TO (99);
+    INSERT INTO public.customers VALUES (2, 'Bo');
+    INSERT INTO public.orders_1 VALUES (10, 2, NULL);
+    """
+
+  expect refusal(dump)
+    == "5: public.orders_1 shares its rows with public.orders, so the links and the INSERTs have "
+      + "to name the same one (try pg_dump --load-via-partition-root)"
+}
