@@ -38,3 +38,38 @@ test "a table in another schema is copied whole" {
   dump = "{customer}INSERT INTO {name} (customer_id) VALUES (1), (2); UPDATE {name} SET a = 1;"
   expect attempt(dump, "live.shop.orders.customer_id -> customers.id") == dump
 }
+
+// Each is a partition of the one before.
+const family: [Str] = ["orders", "orders_2026", "orders_2026_05"]
+
+type Partitioning = created | attached | attached_after_rows
+
+test "a described table's rows don't get past the sieve in a partition or its parent" {
+  in_links = each(family)
+  in_dump = each(family)
+  partitioning = each(Partitioning.all)
+  var partitions = ""
+  for level in each([1, 2], [2, 1]) {
+    (parent, child) = ("shop.{family[level - 1]}", "{each("shop.", "")}{family[level]}")
+    partitions.add(match partitioning {
+      :created => "CREATE TABLE IF NOT EXISTS {child} PARTITION OF {parent} DEFAULT;"
+      else => "ALTER TABLE ONLY {parent} ATTACH PARTITION {child} DEFAULT;"
+    })
+  }
+
+  rows = "{customer}INSERT INTO shop.{in_dump} (customer_id) VALUES (1), (2);"
+  dump = if partitioning == :attached_after_rows { rows + partitions } else { partitions + rows }
+  expect attempt(dump, "{in_links}.customer_id -> customers.id")
+    == if in_links == in_dump { slimmed(dump) } else { none }
+}
+
+test "a partition that shares no rows with a described table is copied whole" {
+  dump = """
+    ALTER TABLE shop.orders ATTACH PARTITION shop.orders_1 FOR VALUES IN (1);
+    ALTER TABLE shop.orders ATTACH PARTITION shop.orders_2 FOR VALUES IN (2);
+    ALTER TABLE archive.orders ATTACH PARTITION archive.orders_1 DEFAULT;
+    INSERT INTO {each("shop.orders_2", "archive.orders", "archive.orders_1")} VALUES (2);
+    """
+
+  expect attempt(dump, "shop.orders_1.customer_id -> customers.id") == dump
+}
