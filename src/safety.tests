@@ -59,8 +59,11 @@ test "a described table's rows don't get past the sieve in a partition or its pa
 
   rows = "{customer}INSERT INTO shop.{in_dump} (customer_id) VALUES (1), (2);"
   dump = if partitioning == :attached_after_rows { rows + partitions } else { partitions + rows }
+
+  // One that's created without its schema and filled with it could be two tables.
+  is_certain = in_links == in_dump and not partitions.contains("EXISTS {in_links} ")
   expect attempt(dump, "{in_links}.customer_id -> customers.id")
-    == if in_links == in_dump { slimmed(dump) } else { none }
+    == if is_certain { slimmed(dump) } else { none }
 }
 
 test "a partition that shares no rows with a described table is copied whole" {

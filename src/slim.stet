@@ -7,6 +7,7 @@ import ./inserts { Insert, Malformed, RowText }
 import ./kept { is_complete }
 import ./links { Column, Description }
 import ./output { Output, open_after, rows_among, text_of }
+import ./partitions { Partitions, SharedRows }
 import ./reading { read_row, value_at }
 import ./rows { Frame }
 import ./sample { Percent }
@@ -36,6 +37,7 @@ pub type Slimmer { statements: Statements, filter: Filter }
 type Filter {
   settings: Settings,
   tables: Tables,
+  partitions: Partitions = Partitions(),
   sieve: Sieve = Sieve(),
   output: Output = Output(),
   current: TableId? = none,  // The described table whose rows are being read.
@@ -110,6 +112,7 @@ fn Filter.handle(edit self, statement: Statement) {
       Malformed(malformed) => "this isn't a simple INSERT: {malformed.message}"
       Hazard(hazard) => hazard.message()
       Mismatch(mismatch) => mismatch.message()
+      SharedRows(shared) => shared.message()
       NotConstant(_) => "a key or a reference isn't a constant"
       WrongWidth(width) => width.message()
     }
@@ -127,9 +130,11 @@ fn Filter.route(edit self, statement: Statement) {
   name = inserts.read_target(edit cursor) else {
     if hazards.find(cursor, @tables) is some(hazard) { fail hazard }
     if definitions.read(cursor) is some(definition) { @tables.define(definition) }
+    if partitions.read(cursor) is some(partition) { @partitions.add(partition, @tables) }
     return @copy_whole(statement)
   }
 
+  @partitions.note_insert(name, @tables)
   table = @tables.find(name)
   if table != @current {
     @end_table()
