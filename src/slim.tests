@@ -239,3 +239,13 @@ test "the partitions that pg_dump fills aren't copied whole" {
     == "5: public.orders_1 shares its rows with public.orders, so the links and the INSERTs have "
       + "to name the same one (try pg_dump --load-via-partition-root)"
 }
+
+test "an old order of columns in the links doesn't override the dump's" {
+  opening = """
+    CREATE TABLE orders (customer_id int, id int, gift_for int);
+    INSERT INTO customers VALUES (1, 'Ann');
+    """
+
+  expect slim("{opening}INSERT INTO orders VALUES (2, 1, NULL), (1, 2, NULL);")
+    == "{opening}INSERT INTO orders VALUES (1, 2, NULL);"
+}
