@@ -76,3 +76,31 @@ test "a partition that shares no rows with a described table is copied whole" {
 
   expect attempt(dump, "shop.orders_1.customer_id -> customers.id") == dump
 }
+
+// Each leaves orders with the columns (customer_id, id). It's plain if the CREATE TABLE has those.
+table Shape | dialect: sql.Dialect | is_plain: Bool | columns: Str                                        | alteration: Str {
+  owned     | :postgres            | true           | "customer_id int, id int"                           | "OWNER TO first"
+  keyed     | :postgres            | true           | "customer_id int, id int"                           | "ADD PRIMARY KEY (id)"
+  unkeyed   | :postgres            | true           | "customer_id int, id int"                           | "DROP CONSTRAINT a"
+  excluding | :postgres            | true           | "EXCLUDE (id WITH =), customer_id int, exclude int" | "ADD EXCLUDE USING gist (id WITH =)"
+  dated     | :mysql               | true           | "customer_id int, period int, PERIOD FOR p (a, b)"  | "ADD KEY (id), MODIFY id bigint"
+  added     | :sqlite              | false          | "customer_id"                                       | "ADD id"
+  dropped   | :sqlite              | false          | "a, customer_id, id"                                | "DROP COLUMN a"
+  put_back  | :postgres            | false          | "id int, customer_id int"                           | "DROP id, ADD COLUMN id int"
+  put_first | :mysql               | false          | "id int, customer_id int"                           | "MODIFY customer_id int FIRST"
+  put_after | :mysql               | false          | "id int, customer_id int"                           | "FORCE, CHANGE id id int AFTER customer_id"
+}
+
+test "a reference is read from the column that the database will put it in" {
+  shape = each(Shape.all)
+  opening =
+    "{customer}CREATE TABLE orders ({shape.columns}); ALTER TABLE orders {shape.alteration};"
+  dump = "{opening}INSERT INTO orders VALUES (1, 2), (2, 1);"
+  right = "{opening}INSERT INTO orders VALUES (1, 2);"
+  link = "orders.customer_id -> customers.id\n"
+  expect attempt(dump, "{link}orders (customer_id, id)", shape.dialect) == right
+  expect attempt(dump, link, shape.dialect) == if shape.is_plain { right } else { none }
+  if shape.is_plain {
+    expect attempt(dump, "{link}orders (id, customer_id)", shape.dialect) == right
+  }
+}

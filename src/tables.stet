@@ -200,7 +200,7 @@ pub fn Tables.begin_rows(edit self, id: TableId) {
 // `listed` is the INSERT's own list of columns.
 pub fn Tables.layout(self, id: TableId, listed: List<Text>?) -> Layout {
   claim if succeeds {
-    (listed else @tables[id].described_columns else @tables[id].defined_columns) is some(columns)
+    (listed else @tables[id].defined_columns else @tables[id].described_columns) is some(columns)
       and @is_layout_of(result, @tables[id].name, columns)
   }
 
