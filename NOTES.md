@@ -32,6 +32,8 @@
   and 'a' and 'A' are two, whatever the database's collation says.
 - A row of the starting table whose key is NULL is sampled by its whole text.
 - An INSERT that leaves out a key or a reference is refused, since its default isn't known.
+- Once an ALTER TABLE has added, dropped or moved a column, the order of the columns has to come
+  from the INSERTs or the links file.
 - Rows keep their order, except that one that waited comes after its parent, or at its table's end.
   Rows that refer to each other in a cycle are kept, unless one of them requires a dropped row.
 - The rows of a table that refers to itself can't have another table's rows among them. Nor can

@@ -1,8 +1,9 @@
 // Reads what an ALTER TABLE does, as far as that matters to the table's rows.
 import ./cursor { Cursor, TableName }
+import ./definitions
 
 pub data Alteration { table: TableName, actions: List<Action> }
-pub type Action = attaches(partition: TableName) | harmless
+pub type Action = attaches(partition: TableName) | moves_columns | harmless
 
 // Returns none if the statement isn't an ALTER TABLE.
 pub fn read(take cursor: Cursor) -> Alteration? {
@@ -18,9 +19,29 @@ pub fn read(take cursor: Cursor) -> Alteration? {
 }
 
 fn read_action(take cursor: Cursor) -> Action {
+  if cursor.eat_any(["add", "drop"]) {
+    return if definitions.is_column(cursor) { :moves_columns } else { :harmless }
+  }
+
+  if cursor.eat_any(["modify", "change"]) {
+    return if has_any(cursor, ["first", "after"]) { :moves_columns } else { :harmless }
+  }
+
   if cursor.eat_keyword("attach") and cursor.eat_keyword("partition") {
     if cursor.eat_table_name() is some(partition) { return :attaches(partition) }
   }
 
   :harmless
+}
+
+// Whether the rest of the action has one of the keywords.
+fn has_any(take cursor: Cursor, keywords: [Str]) -> Bool {
+  var action_end = copy cursor
+  action_end.skip_item()
+  while cursor.start < action_end.start {
+    if cursor.eat_any(keywords) { return true }
+    cursor.advance()
+  }
+
+  false
 }

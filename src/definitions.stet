@@ -30,10 +30,7 @@ fn read_columns(edit cursor: Cursor) -> List<Text>? {
   var columns = List<Text>()
   loop {
     if cursor.is_keyword("like") { return none }
-    is_constraint =
-      cursor.eat_any(constraints) or (cursor.dialect == :mysql and cursor.eat_any(mysql_indexes))
-
-    if not is_constraint {
+    if is_column(cursor) {
       name = try cursor.eat_name()
       if not (cursor.dialect == :sqlite and is_generated(cursor)) { columns.push(name) }
     }
@@ -43,6 +40,17 @@ fn read_columns(edit cursor: Cursor) -> List<Text>? {
   }
 
   if cursor.eat_symbol(')') and not cursor.is_keyword("inherits") { columns } else { none }
+}
+
+// Whether this item of a table's definition is a column, and not a constraint or an index.
+pub fn is_column(take cursor: Cursor) -> Bool {
+  // A column can have either of these two names.
+  if cursor.eat_keyword("period") { return not cursor.is_keyword("for") }
+  if cursor.eat_keyword("exclude") {
+    return not (cursor.is_keyword("using") or cursor.symbol() == '(')
+  }
+
+  not (cursor.eat_any(constraints) or (cursor.dialect == :mysql and cursor.eat_any(mysql_indexes)))
 }
 
 // SQLite's rows have no value for a generated column, whose definition has AS (…).

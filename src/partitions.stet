@@ -1,6 +1,5 @@
 // A partition's rows are also its parent's. So if the links name one of the two and the INSERTs
 // name the other, rows of a described table would be copied whole.
-import ./alterations
 import ./cursor { Cursor, TableName }
 import ./definitions
 import ./tables { Tables }
@@ -14,17 +13,12 @@ pub fn SharedRows.message(self) -> Text {
     + "to name the same one (try pg_dump --load-via-partition-root)"
 }
 
-// Reads a CREATE TABLE … PARTITION OF, or an ALTER TABLE … ATTACH PARTITION.
+// Returns none if the statement isn't a CREATE TABLE … PARTITION OF.
 pub fn read(take cursor: Cursor) -> Partition? {
-  if cursor.eat_keyword("create") {
-    table = try definitions.read_name(edit cursor)
-    if not (cursor.eat_keyword("partition") and cursor.eat_keyword("of")) { return none }
-    return Partition { table, parent: try cursor.eat_table_name() }
-  }
-
-  alteration = try alterations.read(cursor)
-  [:attaches(table)] = alteration.actions else return none
-  Partition { table, parent: alteration.table }
+  if not cursor.eat_keyword("create") { return none }
+  table = try definitions.read_name(edit cursor)
+  if not (cursor.eat_keyword("partition") and cursor.eat_keyword("of")) { return none }
+  Partition { table, parent: try cursor.eat_table_name() }
 }
 
 pub type Partitions {

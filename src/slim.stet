@@ -1,13 +1,14 @@
 // The whole filter, from the dump's bytes to the output's. It uses no files.
 import sql
+import ./alterations
 import ./cursor { Cursor, TableName }
-import ./definitions
+import ./definitions { Definition }
 import ./hazards { Hazard }
 import ./inserts { Insert, Malformed, RowText }
 import ./kept { is_complete }
 import ./links { Column, Description }
 import ./output { Output, open_after, rows_among, text_of }
-import ./partitions { Partitions, SharedRows }
+import ./partitions { Partition, Partitions, SharedRows }
 import ./reading { read_row, value_at }
 import ./rows { Frame }
 import ./sample { Percent }
@@ -129,8 +130,7 @@ fn Filter.route(edit self, statement: Statement) {
   var cursor = Cursor(statement.text, @settings.dialect)
   name = inserts.read_target(edit cursor) else {
     if hazards.find(cursor, @tables) is some(hazard) { fail hazard }
-    if definitions.read(cursor) is some(definition) { @tables.define(definition) }
-    if partitions.read(cursor) is some(partition) { @partitions.add(partition, @tables) }
+    follow_schema(cursor, edit @tables, edit @partitions)
     return @copy_whole(statement)
   }
 
@@ -144,6 +144,20 @@ fn Filter.route(edit self, statement: Statement) {
 
   id = table else return @copy_whole(statement)
   @sift(id, statement, inserts.read_rows(cursor))
+}
+
+// Notes what a CREATE TABLE or an ALTER TABLE does to columns and partitions.
+fn follow_schema(cursor: Cursor, edit tables: Tables, edit known: Partitions) {
+  if definitions.read(cursor) is some(definition) { tables.define(definition) }
+  if partitions.read(cursor) is some(partition) { known.add(partition, tables) }
+  alteration = alterations.read(cursor) else return
+  for action in alteration.actions {
+    match action {
+      :attaches(table) => known.add(Partition { table, parent: alteration.table }, tables)
+      :moves_columns => tables.define(Definition { table: copy alteration.table, columns: none })
+      :harmless => {}
+    }
+  }
 }
 
 fn Filter.copy_whole(edit self, statement: Statement) {

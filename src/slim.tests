@@ -140,11 +140,11 @@ test "a waiting row holds up at most a mebibyte of other statements, and then it
     == "3: customers refers to itself, so its rows have to be together"
 }
 
-test "the order of the columns comes from CREATE TABLE, unless the description has it" {
+test "the order of the columns comes from CREATE TABLE, even if the description has it" {
   create = "CREATE TABLE IF NOT EXISTS \"Customers\" (rank, id);\n"
   dump = "{create}INSERT INTO Customers VALUES(1,2),(2,1);"
   expect slim(dump, "", :sqlite) == "{create}INSERT INTO Customers VALUES(2,1);"
-  expect slim(dump, "customers (id, rank)", :sqlite) == "{create}INSERT INTO Customers VALUES(1,2);"
+  expect slim(dump, "customers (id, rank)", :sqlite) == "{create}INSERT INTO Customers VALUES(2,1);"
   expect refusal("INSERT INTO customers VALUES (1);", "")
     == "1: the order of the columns of customers isn't known, so list them in the links file"
 }

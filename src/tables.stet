@@ -206,8 +206,8 @@ pub fn Tables.layout(self, id: TableId, listed: List<Text>?) -> Layout {
 
   table = @tables[id]
   columns = listed
-    else table.described_columns
     else table.defined_columns
+    else table.described_columns
     else fail Mismatch.unknown_columns(table.name)
   Layout {
     width: columns.size,
