@@ -249,3 +249,15 @@ test "an old order of columns in the links doesn't override the dump's" {
   expect slim("{opening}INSERT INTO orders VALUES (2, 1, NULL), (1, 2, NULL);")
     == "{opening}INSERT INTO orders VALUES (1, 2, NULL);"
 }
+
+test "a table that inherits from a described one isn't copied whole" {
+  dump = """
+    CREATE TABLE public.orders (id int, customer_id int, gift_for int);
+    CREATE TABLE public.old_orders (CONSTRAINT old CHECK ((id < 99))) INHERITS (public.orders);
+    INSERT INTO public.customers VALUES (2, 'Bo');
+    INSERT INTO public.old_orders VALUES (10, 2, NULL);
+    """
+
+  expect refusal(dump)
+    == "4: public.old_orders inherits from public.orders, so it has to be in the links too"
+}
