@@ -77,6 +77,31 @@ test "a partition that shares no rows with a described table is copied whole" {
   expect attempt(dump, "shop.orders_1.customer_id -> customers.id") == dump
 }
 
+// Unlike a partitioned table, one that has heirs also has rows of its own.
+test "an heir's rows are sifted by its own links, or else refused if it has a described ancestor" {
+  in_links = each(0..3)
+  in_dump = each(0..3)
+  partitioning = each(Partitioning.all)
+  var heirs = ""
+  for level in each([1, 2], [2, 1]) {
+    (parent, child) = (family[level - 1], family[level])
+    heirs.add(match partitioning {
+      :created => "CREATE TABLE {child} ({each("", "note text")}) INHERITS (dated, {parent});"
+      else => "ALTER TABLE ONLY {child} NO INHERIT dated, INHERIT {parent};"
+    })
+  }
+
+  rows = "{customer}INSERT INTO {family[in_dump]} (customer_id) VALUES (1), (2);"
+  dump = if partitioning == :attached_after_rows { rows + heirs } else { heirs + rows }
+  link = "{family[in_links]}.customer_id -> customers.id\n"
+  if in_dump > in_links {
+    expect attempt(dump, link) is none
+    expect attempt(dump, "{link}{family[in_dump]}.customer_id -> customers.id") == slimmed(dump)
+  } else {
+    expect attempt(dump, link) == if in_dump == in_links { slimmed(dump) } else { dump }
+  }
+}
+
 // Each leaves orders with the columns (customer_id, id). It's plain if the CREATE TABLE has those.
 table Shape | dialect: sql.Dialect | is_plain: Bool | columns: Str                                        | alteration: Str {
   owned     | :postgres            | true           | "customer_id int, id int"                           | "OWNER TO first"
