@@ -34,6 +34,7 @@
 - An INSERT that leaves out a key or a reference is refused, since its default isn't known.
 - Once an ALTER TABLE has added, dropped or moved a column, the order of the columns has to come
   from the INSERTs or the links file.
+- A link to or from a table doesn't cover the rows of its heirs, just as a foreign key doesn't.
 - Rows keep their order, except that one that waited comes after its parent, or at its table's end.
   Rows that refer to each other in a cycle are kept, unless one of them requires a dropped row.
 - The rows of a table that refers to itself can't have another table's rows among them. Nor can

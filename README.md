@@ -57,7 +57,8 @@ orders (id, customer_id, coupon)
 Names ignore case, can be in double quotes, and can have a schema, as in `shop.orders.id`. The
 dump's own foreign keys aren't read, so list every reference. A table that isn't in a link is copied
 whole, as are comments and statements such as CREATE INDEX. The links have to name a partitioned
-table as the INSERTs do, so dump it with `pg_dump --load-via-partition-root`.
+table as the INSERTs do, so dump it with `pg_dump --load-via-partition-root`. A table that
+INHERITS from a described one needs links of its own.
 
 The dump has to be `INSERT … VALUES` statements, with one row or many, and parent tables first.
 Code in functions, triggers and DO blocks is copied without being checked. NOTES.md has the finer

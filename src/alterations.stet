@@ -1,9 +1,10 @@
 // Reads what an ALTER TABLE does, as far as that matters to the table's rows.
 import ./cursor { Cursor, TableName }
 import ./definitions
+import ./partitions { Partition }
 
 pub data Alteration { table: TableName, actions: List<Action> }
-pub type Action = attaches(partition: TableName) | moves_columns | harmless
+pub type Action = joins(Partition) | moves_columns | harmless
 
 // Returns none if the statement isn't an ALTER TABLE.
 pub fn read(take cursor: Cursor) -> Alteration? {
@@ -12,13 +13,13 @@ pub fn read(take cursor: Cursor) -> Alteration? {
   table = try cursor.eat_table_name()
   var actions = List<Action>()
   loop {
-    actions.push(read_action(cursor))
+    actions.push(read_action(cursor, table))
     cursor.skip_item()
     if not cursor.eat_symbol(',') { return Alteration { table, actions } }
   }
 }
 
-fn read_action(take cursor: Cursor) -> Action {
+fn read_action(take cursor: Cursor, table: TableName) -> Action {
   if cursor.eat_any(["add", "drop"]) {
     return if definitions.is_column(cursor) { :moves_columns } else { :harmless }
   }
@@ -28,7 +29,13 @@ fn read_action(take cursor: Cursor) -> Action {
   }
 
   if cursor.eat_keyword("attach") and cursor.eat_keyword("partition") {
-    if cursor.eat_table_name() is some(partition) { return :attaches(partition) }
+    child = cursor.eat_table_name() else return :harmless
+    return :joins(Partition { table: child, parent: table, kind: :partition })
+  }
+
+  if cursor.eat_keyword("inherit") {
+    parent = cursor.eat_table_name() else return :harmless
+    return :joins(Partition { table, parent, kind: :heir })
   }
 
   :harmless

@@ -1,24 +1,44 @@
-// A partition's rows are also its parent's. So if the links name one of the two and the INSERTs
-// name the other, rows of a described table would be copied whole.
+// A partition's rows are also its parent's, and so are those of an heir, which is a table that
+// INHERITS. So if the links name one of the two and the INSERTs name the other, rows of a described
+// table could be copied whole.
 import ./cursor { Cursor, TableName }
 import ./definitions
 import ./tables { Tables }
 
-pub data Partition { table: TableName, parent: TableName }
+// A partitioned table has no rows of its own, but one that has heirs may.
+pub type Kind = partition | heir
 
-pub data SharedRows { filled: TableName, described: TableName }
+pub data Partition { table: TableName, parent: TableName, kind: Kind }
+
+pub data SharedRows { filled: TableName, described: TableName, kind: Kind }
 
 pub fn SharedRows.message(self) -> Text {
-  "{@filled.text()} shares its rows with {@described.text()}, so the links and the INSERTs have "
-    + "to name the same one (try pg_dump --load-via-partition-root)"
+  match @kind {
+    :partition =>
+      "{@filled.text()} shares its rows with {@described.text()}, so the links and the INSERTs "
+        + "have to name the same one (try pg_dump --load-via-partition-root)"
+    :heir => "{@filled.text()} inherits from {@described.text()}, so it has to be in the links too"
+  }
 }
 
-// Returns none if the statement isn't a CREATE TABLE … PARTITION OF.
-pub fn read(take cursor: Cursor) -> Partition? {
-  if not cursor.eat_keyword("create") { return none }
-  table = try definitions.read_name(edit cursor)
-  if not (cursor.eat_keyword("partition") and cursor.eat_keyword("of")) { return none }
-  Partition { table, parent: try cursor.eat_table_name() }
+// Returns nothing unless the statement is a CREATE TABLE with PARTITION OF or INHERITS.
+pub fn read(take cursor: Cursor) -> List<Partition> {
+  if not cursor.eat_keyword("create") { return [] }
+  table = definitions.read_name(edit cursor) else return []
+  if cursor.eat_keyword("partition") and cursor.eat_keyword("of") {
+    parent = cursor.eat_table_name() else return []
+    return [Partition { table, parent, kind: :partition }]
+  }
+
+  while cursor.eat_symbol('(') or cursor.eat_symbol(',') { cursor.skip_item() }
+  if not (cursor.eat_symbol(')') and cursor.eat_keyword("inherits")) { return [] }
+  var found = List<Partition>()
+  while cursor.eat_symbol('(') or cursor.eat_symbol(',') {
+    parent = cursor.eat_table_name() else break
+    found.push(Partition { table: copy table, parent, kind: :heir })
+  }
+
+  found
 }
 
 pub type Partitions {
@@ -30,12 +50,12 @@ pub fn Partitions.new() -> Partitions { Partitions {} }
 
 // Either table may have rows already.
 pub fn Partitions.add(edit self, take partition: Partition, tables: Tables) {
-  above = @line_from(partition.parent, :up)
-  below = @line_from(partition.table, :down)
-  for (one_side, other_side) in [(above[..], below[..]), (below[..], above[..])] {
-    for filled in @filled {
-      if one_side.any(name => name.may_be(filled)) { check(filled, other_side, tables) }
-    }
+  kind = partition.kind
+  above = @line_from(partition.parent, :up, kind)
+  below = @line_from(partition.table, :down, kind)
+  for filled in @filled {
+    if below.any(name => name.may_be(filled)) { check(filled, above, :up, kind, tables) }
+    if above.any(name => name.may_be(filled)) { check(filled, below, :down, kind, tables) }
   }
 
   @all.push(partition)
@@ -44,22 +64,34 @@ pub fn Partitions.add(edit self, take partition: Partition, tables: Tables) {
 pub fn Partitions.note_insert(edit self, name: TableName, tables: Tables) {
   if @filled.has(name) { return }
   @filled.add(name)
-  for direction in Direction.all { check(name, @line_from(name, direction)[1..], tables) }
+  for kind in Kind.all {
+    for direction in Direction.all {
+      check(name, @line_from(name, direction, kind)[1..], direction, kind, tables)
+    }
+  }
 }
 
-fn check(filled: TableName, sharers: [TableName], tables: Tables) {
-  described = sharers.first_where(name => tables.is_described(name)) else return
-  fail SharedRows { filled, described }
+fn check(filled: TableName, line: [TableName], direction: Direction, kind: Kind, tables: Tables) {
+  // A table's own rows aren't its heirs', and a described heir's are sifted by its own links.
+  if kind == :heir and (direction == :down or tables.is_described(filled)) { return }
+  described = line.first_where(name => tables.is_described(name)) else return
+  fail SharedRows { filled, described, kind }
 }
 
 type Direction = up | down
 
 // Returns `first`, and then the tables that it's a part of, or else those that are parts of it.
-fn Partitions.line_from(self, first: TableName, direction: Direction) -> List<TableName> {
+fn Partitions.line_from(
+  self,
+  first: TableName,
+  direction: Direction,
+  kind: Kind,
+) -> List<TableName> {
   var line = Set<TableName>(), to_visit: List<TableName> = [first]
   while to_visit.pop() is some(name) {
     if not line.add(name) { continue }
     for partition in @all {
+      if partition.kind != kind { continue }
       match direction {
         :up => if partition.table.may_be(name) { to_visit.push(partition.parent) }
         :down => if partition.parent.may_be(name) { to_visit.push(partition.table) }

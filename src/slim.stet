@@ -8,7 +8,7 @@ import ./inserts { Insert, Malformed, RowText }
 import ./kept { is_complete }
 import ./links { Column, Description }
 import ./output { Output, open_after, rows_among, text_of }
-import ./partitions { Partition, Partitions, SharedRows }
+import ./partitions { Partitions, SharedRows }
 import ./reading { read_row, value_at }
 import ./rows { Frame }
 import ./sample { Percent }
@@ -149,11 +149,11 @@ fn Filter.route(edit self, statement: Statement) {
 // Notes what a CREATE TABLE or an ALTER TABLE does to columns and partitions.
 fn follow_schema(cursor: Cursor, edit tables: Tables, edit known: Partitions) {
   if definitions.read(cursor) is some(definition) { tables.define(definition) }
-  if partitions.read(cursor) is some(partition) { known.add(partition, tables) }
+  for partition in partitions.read(cursor) { known.add(partition, tables) }
   alteration = alterations.read(cursor) else return
   for action in alteration.actions {
     match action {
-      :attaches(table) => known.add(Partition { table, parent: alteration.table }, tables)
+      :joins(partition) => known.add(partition, tables)
       :moves_columns => tables.define(Definition { table: copy alteration.table, columns: none })
       :harmless => {}
     }
