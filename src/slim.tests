@@ -261,3 +261,12 @@ test "a table that inherits from a described one isn't copied whole" {
   expect refusal(dump)
     == "4: public.old_orders inherits from public.orders, so it has to be in the links too"
 }
+
+test "a DO block can't bring in rows that weren't sifted" {
+  dump = """
+    INSERT INTO customers VALUES (2, 'Bo');
+    DO $$ BEGIN INSERT INTO orders VALUES (10, 2, NULL); END $$;
+    """
+
+  expect refusal(dump) == "2: this statement may change rows of orders, and isn't an INSERT"
+}
