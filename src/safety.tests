@@ -129,3 +129,94 @@ test "a reference is read from the column that the database will put it in" {
     expect attempt(dump, "{link}orders (id, customer_id)", shape.dialect) == right
   }
 }
+
+// Each has rows, and orders_1 is a partition of orders.
+const filled_shop = """
+  CREATE TABLE orders_1 PARTITION OF orders DEFAULT;
+  INSERT INTO customers (id) VALUES (1);
+  INSERT INTO orders (customer_id) VALUES (1);
+
+  """
+
+const order_link = "orders.customer_id -> customers.id"
+
+// Ways to add, change or remove rows of the table THIS, or to put others under its name.
+const changes: [(sql.Dialect, Str)] = [
+  (:postgres, "UPDATE THIS SET a = 2"),
+  (:postgres, "TRUNCATE THIS"),
+  (:postgres, "DROP TABLE THIS"),
+  (:postgres, "DO $$ BEGIN INSERT INTO THIS VALUES (2); END $$"),
+  (:postgres, "DO LANGUAGE plpgsql $a$ BEGIN EXECUTE 'DELETE FROM \"THIS\"'; END $a$"),
+  (:postgres, "CALL refill('THIS')"),
+  (:postgres, "ALTER TABLE THIS ALTER a TYPE int USING a + 1"),
+  (:postgres, "ALTER TABLE THIS DROP a, ADD a int DEFAULT 2"),
+  (:postgres, "ALTER TABLE THIS DETACH PARTITION p"),
+  (:postgres, "ALTER TABLE THIS SET SCHEMA archive"),
+  (:mysql, "DROP TABLES THIS"),
+  (:mysql, "DROP TEMPORARY TABLE THIS"),
+  (:mysql, "PREPARE p FROM 'INSERT INTO THIS VALUES (2)'"),
+  (:mysql, "EXECUTE IMMEDIATE \"INSERT INTO THIS VALUES (2)\""),
+  (:mysql, "SET STATEMENT foreign_key_checks = 0 FOR INSERT INTO THIS VALUES (2)"),
+  (:mysql, "IF 1 THEN INSERT INTO THIS VALUES (2)"),
+  (:mysql, "ALTER TABLE THIS CHANGE COLUMN a b int"),
+  (:mysql, "ALTER IGNORE TABLE staged FORCE, RENAME TO THIS"),
+  (:mysql, "ALTER TABLE staged EXCHANGE PARTITION p WITH TABLE THIS"),
+  (:mysql, "ALTER TABLE THIS TRUNCATE PARTITION p"),
+  (:mysql, "ALTER TABLE THIS DROP PARTITION p"),
+  (:mysql, "ALTER TABLE THIS IMPORT TABLESPACE"),
+  (:sqlite, "UPDATE 'THIS' SET a = 2"),
+]
+
+test "a statement that changes rows is refused just if they may be a described table's" {
+  (dialect, change) = each(changes)
+  name = each("customers", "Orders", "orders_1", "log", "old_orders")
+  dump = "{filled_shop}{change.replace("THIS", name)};"
+  expect attempt(dump, order_link, dialect)
+    == if name is "log" | "old_orders" { dump } else { none }
+}
+
+test "a statement that nobody foresaw is refused if it names a described table" (number: u16) {
+  statement = each("V{number} orders", "V{number} (a) FROM shop.orders", "V{number} 'orders'")
+  expect attempt("{filled_shop}{statement};", order_link, each(sql.Dialect.all)) is none
+}
+
+test "a dump that runs another file, or SQL that it builds, is refused" {
+  (dialect, command) = each(
+    (sql.Dialect.postgres, "\\i more.sql"),
+    (sql.Dialect.postgres, "\\include_relative more.sql"),
+    (sql.Dialect.postgres, "\\gexec"),
+    (sql.Dialect.mysql, "source more.sql;"),
+    (sql.Dialect.sqlite, ".read more.sql"),
+  )
+
+  expect attempt("{filled_shop}{command}\nCOMMIT;", order_link, dialect) is none
+}
+
+// What pg_dump, mysqldump, phpMyAdmin and sqlite3 write after a table's rows, and the like.
+const harmless: [(sql.Dialect, Str)] = [
+  (:postgres, "COMMENT ON TABLE orders IS 'orders'"),
+  (:postgres, "GRANT UPDATE ON TABLE orders TO a; REVOKE ALL ON orders FROM b"),
+  (:postgres, "SECURITY LABEL ON TABLE orders IS 'a'"),
+  (:postgres, "SELECT pg_catalog.setval(pg_get_serial_sequence('orders', 'id'), 1)"),
+  (:postgres, "ALTER SEQUENCE ids OWNED BY orders.id"),
+  (:postgres, "ALTER PUBLICATION p ADD TABLE ONLY orders"),
+  (:postgres, "ALTER TABLE orders ADD FOREIGN KEY (a) REFERENCES customers ON DELETE CASCADE"),
+  (:postgres, "ALTER TABLE orders ENABLE TRIGGER ALL, REPLICA IDENTITY USING INDEX i"),
+  (:postgres, "ALTER TABLE orders ADD note text, DROP CONSTRAINT a, ALTER id DROP DEFAULT"),
+  (:postgres, "CREATE INDEX i ON orders USING btree (id); CLUSTER orders; VACUUM orders"),
+  (:postgres, "CREATE RULE r AS ON DELETE TO orders DO INSTEAD NOTHING"),
+  (:postgres, "DO $$ BEGIN CREATE TYPE orders_state AS ENUM ('a'); END $$"),
+  (:postgres, "\\set ON_ERROR_STOP on\n\\echo orders\n\\connect orders\n\\unrestrict a\nCOMMIT"),
+  (:mysql, "LOCK TABLES `orders` WRITE; UNLOCK TABLES; USE orders"),
+  (:mysql, "ALTER TABLE orders MODIFY id int AUTO_INCREMENT, CHANGE a a int, RENAME KEY i TO j"),
+  (:mysql, "ANALYZE TABLE orders UPDATE HISTOGRAM ON id; OPTIMIZE TABLE orders"),
+  (:mysql, "SET @last = (SELECT max(id) FROM orders)"),
+  (:sqlite, "PRAGMA foreign_key_check(orders); ANALYZE orders; REINDEX orders"),
+  (:sqlite, "DELETE FROM sqlite_sequence WHERE name = 'orders'"),
+]
+
+test "a statement that names a described table and leaves its rows alone is copied" {
+  (dialect, statement) = each(harmless)
+  dump = "{filled_shop}{statement};"
+  expect attempt(dump, order_link, dialect) == dump
+}
