@@ -39,7 +39,12 @@
   Rows that refer to each other in a cycle are kept, unless one of them requires a dropped row.
 - The rows of a table that refers to itself can't have another table's rows among them. Nor can
   they have over 1 MiB of other statements in a row while one waits, since those are held too.
-- COPY and LOAD are refused. So is an UPDATE, MERGE, WITH, EXPLAIN or PREPARE that names a described
-  table, a CREATE TABLE … AS or SELECT … INTO that fills one, and a renaming of one or of its columns.
-- A DELETE, TRUNCATE, DROP TABLE or CREATE OR REPLACE TABLE of a described table is refused after
-  that table's rows.
+- COPY and LOAD are refused, and so are client commands that may run other SQL: MySQL's `source`,
+  SQLite's dot commands, and psql's apart from a few such as `\connect`, `\restrict` and `\set`.
+- A statement that names a described table, or one that shares its rows, is refused unless it's known
+  to leave the rows alone, as GRANT, LOCK, CREATE INDEX and most ALTERs do. That refuses an UPDATE, a
+  CREATE TABLE … AS, a renaming of the table or its columns, and a DO or CALL that has its name in a
+  string, even one that only adds a constraint.
+- A DELETE, TRUNCATE, DROP TABLE or CREATE OR REPLACE TABLE of such a table is only refused after the
+  described table's rows. So is an ALTER TABLE that drops a column or a partition, or converts a
+  column with USING.

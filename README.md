@@ -61,7 +61,7 @@ table as the INSERTs do, so dump it with `pg_dump --load-via-partition-root`. A 
 INHERITS from a described one needs links of its own.
 
 The dump has to be `INSERT … VALUES` statements, with one row or many, and parent tables first.
-Code in functions, triggers and DO blocks is copied without being checked. NOTES.md has the finer
+Code in functions and triggers is copied without being checked. NOTES.md has the finer
 rules.
 
 It holds the kept keys, one statement, and any rows that are waiting for a parent in their own

@@ -4,11 +4,20 @@ import ./definitions
 import ./partitions { Partition }
 
 pub data Alteration { table: TableName, actions: List<Action> }
-pub type Action = joins(Partition) | moves_columns | harmless
+
+pub type Action =
+  | joins(Partition)
+  | moves_columns
+  | drops_column
+  | loses_values   // Rows that it has already may go, or be converted.
+  | replaces_rows  // Other rows or values come under a name, as when it's renamed.
+  | harmless
 
 // Returns none if the statement isn't an ALTER TABLE.
 pub fn read(take cursor: Cursor) -> Alteration? {
-  if not (cursor.eat_keyword("alter") and cursor.eat_keyword("table")) { return none }
+  if not cursor.eat_keyword("alter") { return none }
+  while cursor.eat_any(["online", "ignore"]) {}
+  if not cursor.eat_keyword("table") { return none }
   while cursor.eat_any(["if", "exists", "only"]) {}
   table = try cursor.eat_table_name()
   var actions = List<Action>()
@@ -20,25 +29,40 @@ pub fn read(take cursor: Cursor) -> Alteration? {
 }
 
 fn read_action(take cursor: Cursor, table: TableName) -> Action {
-  if cursor.eat_any(["add", "drop"]) {
-    return if definitions.is_column(cursor) { :moves_columns } else { :harmless }
+  verb = cursor.token().lower_ascii().utf8_lossy()
+  cursor.advance()
+  match verb {
+    "add" if definitions.is_column(cursor) => :moves_columns
+    "drop" if definitions.is_column(cursor) => :drops_column
+    "change" if changes_name(cursor) => :replaces_rows
+    "change" | "modify" if has_any(cursor, ["first", "after"]) => :moves_columns
+    "alter" if has_any(cursor, ["using"]) => :loses_values
+    "truncate" | "detach" | "discard" => :loses_values
+    "rename" if not renames_index(cursor) => :replaces_rows
+    "set" if cursor.is_keyword("schema") => :replaces_rows
+    "exchange" | "import" => :replaces_rows
+    "attach" => {
+      cursor.eat_keyword("partition")
+      child = cursor.eat_table_name() else return :harmless
+      :joins(Partition { table: child, parent: table, kind: :partition })
+    }
+    "inherit" => {
+      parent = cursor.eat_table_name() else return :harmless
+      :joins(Partition { table, parent, kind: :heir })
+    }
+    else => :harmless
   }
+}
 
-  if cursor.eat_any(["modify", "change"]) {
-    return if has_any(cursor, ["first", "after"]) { :moves_columns } else { :harmless }
-  }
+// Outside MySQL, a column can be called key or index.
+fn renames_index(take cursor: Cursor) -> Bool {
+  cursor.eat_any(["constraint", "index", "key"]) and not cursor.is_keyword("to")
+}
 
-  if cursor.eat_keyword("attach") and cursor.eat_keyword("partition") {
-    child = cursor.eat_table_name() else return :harmless
-    return :joins(Partition { table: child, parent: table, kind: :partition })
-  }
-
-  if cursor.eat_keyword("inherit") {
-    parent = cursor.eat_table_name() else return :harmless
-    return :joins(Partition { table, parent, kind: :heir })
-  }
-
-  :harmless
+// MySQL's CHANGE is followed by a column's old name and its new one.
+fn changes_name(take cursor: Cursor) -> Bool {
+  while cursor.eat_any(["column", "if", "exists"]) {}
+  cursor.eat_name() != cursor.eat_name()
 }
 
 // Whether the rest of the action has one of the keywords.

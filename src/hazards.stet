@@ -1,15 +1,19 @@
 // Spots statements that could leave a reference pointing at a missing row if they were copied,
-// mostly because they add, change or remove rows without an INSERT.
+// mostly because they add, change or remove rows without an INSERT. A kind of statement that isn't
+// known to be harmless is taken to change every table that it names.
+import ./alterations { Alteration }
 import ./cursor { Cursor, TableName }
 import ./definitions
+import ./partitions { Partitions }
 import ./tables { Tables }
 
-pub type Hazard = bulk_load | changes_rows(TableName) | mysql_quoting
+pub type Hazard = bulk_load | changes_rows(TableName) | client_command | mysql_quoting
 
 pub fn Hazard.message(self) -> Text {
   match self {
     :bulk_load => "rows have to be in INSERT statements, as from pg_dump --inserts"
     :changes_rows(name) => "this statement may change rows of {name.text()}, and isn't an INSERT"
+    :client_command => "this command for the database's client may run SQL that can't be checked"
     :mysql_quoting => "this looks like a MySQL dump, which needs --dialect mysql"
   }
 }
@@ -18,50 +22,70 @@ pub fn Hazard.message(self) -> Text {
 // rules, its strings would end in the wrong places.
 pub fn has_mysql_comment(lead: [u8]) -> Bool { lead.contains("/*!4") }
 
-pub fn find(take cursor: Cursor, tables: Tables) -> Hazard? {
-  cursor.eat_symbol('\\')  // psql has a \copy of its own.
-  if cursor.eat_any(["copy", "load"]) { return :bulk_load }
-  if cursor.eat_keyword("create") { return find_in_create(cursor, tables) }
+// Many dumps empty a table before they fill it, so to remove rows is only a hazard after that.
+type Risk = harmless | removes(List<TableName>) | changes(List<TableName>) | certain(Hazard)
 
-  // Many dumps empty a table before they fill it.
-  if removes_rows(cursor) {
-    return :changes_rows(try names_in(cursor).first_where(name => tables.has_rows(name)))
+pub fn find(take cursor: Cursor, tables: Tables, partitions: Partitions) -> Hazard? {
+  match risk_of(cursor) {
+    :harmless => none
+    :certain(hazard) => hazard
+    :removes(names) =>
+      :changes_rows(try partitions.with_sharers(names).first_where(name => tables.has_rows(name)))
+    :changes(names) => :changes_rows(
+      try partitions.with_sharers(names).first_where(name => tables.is_described(name))
+    )
+  }
+}
+
+const harmless_verbs: [Str] = [
+  "analyze", "cluster", "comment", "flush", "grant", "lock", "optimize", "pragma", "reindex",
+  "revoke", "security", "use", "vacuum",
+]
+
+const harmless_psql_commands: [Str] = [
+  "c", "connect", "echo", "encoding", "restrict", "set", "timing", "unrestrict", "unset",
+]
+
+fn risk_of(take cursor: Cursor) -> Risk {
+  is_for_psql = cursor.eat_symbol('\\')
+  if cursor.eat_any(["copy", "load"]) { return :certain(:bulk_load) }
+  if is_for_psql and cursor.eat_any(harmless_psql_commands) { return :harmless }
+  if is_for_psql or cursor.symbol() == '.' or cursor.is_keyword("source") {
+    return :certain(:client_command)
   }
 
-  if not may_change_rows(edit cursor) { return none }
-  :changes_rows(try names_in(cursor).first_where(name => tables.is_described(name)))
-}
+  if alterations.read(cursor) is some(alteration) { return risk_of_alter(alteration, cursor) }
+  if cursor.eat_keyword("create") { return risk_of_create(cursor) }
+  if cursor.eat_any(["delete", "truncate"]) { return :removes(names_in(cursor)) }
+  if cursor.eat_keyword("drop") {
+    cursor.eat_keyword("temporary")
+    return if cursor.eat_any(["table", "tables"]) { :removes(names_in(cursor)) } else { :harmless }
+  }
 
-fn removes_rows(take cursor: Cursor) -> Bool {
-  cursor.eat_any(["delete", "truncate"])
-    or (cursor.eat_keyword("drop") and cursor.eat_keyword("table"))
-}
-
-// If so, it leaves the cursor before the names of the tables that are at risk.
-fn may_change_rows(edit cursor: Cursor) -> Bool {
-  if cursor.eat_keyword("alter") { return is_renaming(cursor) }
   if cursor.eat_keyword("select") {
     while not (cursor.is_at_end() or cursor.is_keyword("into")) { cursor.advance() }
-    return cursor.eat_keyword("into")
+    return :changes(names_in(cursor))
   }
 
-  cursor.eat_any(["update", "merge", "with", "explain", "prepare", "rename"])
+  if cursor.eat_any(["update", "merge", "with"]) { return :changes(names_in(cursor)) }
+  if cursor.eat_keyword("alter") or cursor.eat_any(harmless_verbs) { return :harmless }
+
+  // MariaDB's SET STATEMENT … FOR goes before another statement.
+  if cursor.eat_keyword("set") and not cursor.is_keyword("statement") { return :harmless }
+  :changes(names_in(cursor) + names_in_strings(cursor))
 }
 
-// Whether an ALTER renames a table or a column, which would put other rows or values under a link.
-fn is_renaming(take cursor: Cursor) -> Bool {
-  if not cursor.eat_keyword("table") { return false }
-  while cursor.eat_any(["if", "exists", "only"]) {}
-  _ = cursor.eat_table_name()
-  cursor.eat_keyword("rename") and not cursor.eat_any(["constraint", "index"])
+fn risk_of_alter(alteration: Alteration, statement: Cursor) -> Risk {
+  if alteration.actions.has(:replaces_rows) { return :changes(names_in(statement)) }
+  is_lossy = alteration.actions.any(action => action is :drops_column | :loses_values)
+  if is_lossy { :removes([alteration.table]) } else { :harmless }
 }
 
-fn find_in_create(take cursor: Cursor, tables: Tables) -> Hazard? {
+fn risk_of_create(take cursor: Cursor) -> Risk {
   replaces = cursor.is_keyword("or")
-  name = try definitions.read_name(edit cursor)
-  is_at_risk =
-    (replaces and tables.has_rows(name)) or (tables.is_described(name) and has_query(cursor))
-  if is_at_risk { :changes_rows(name) } else { none }
+  name = definitions.read_name(edit cursor) else return :harmless
+  if has_query(cursor) { return :changes([name]) }
+  if replaces { :removes([name]) } else { :harmless }
 }
 
 // Whether the rest of a CREATE TABLE fills it. In parentheses, AS only defines a column.
@@ -79,9 +103,12 @@ fn has_query(take cursor: Cursor) -> Bool {
 
 // Returns everything in the rest of the statement that could be a table's name.
 fn names_in(take cursor: Cursor) -> List<TableName> {
-  var names = List<TableName>()
+  var names = List<TableName>(), follows_word = true
   while not cursor.is_at_end() {
-    if cursor.kind != :string and cursor.eat_table_name() is some(name) {
+    // SQLite takes a string for a name, as in DELETE FROM 'orders'.
+    may_be_name = cursor.kind != :string or (cursor.dialect == :sqlite and follows_word)
+    follows_word = cursor.kind == :word
+    if may_be_name and cursor.eat_table_name() is some(name) {
       names.push(name)
     } else {
       cursor.advance()
@@ -89,4 +116,28 @@ fn names_in(take cursor: Cursor) -> List<TableName> {
   }
 
   names
+}
+
+// A string may be code, as in a DO block or a PREPARE.
+fn names_in_strings(take cursor: Cursor) -> List<TableName> {
+  var names = List<TableName>()
+  while not cursor.is_at_end() {
+    if cursor.kind == :string or cursor.kind == :quoted_name {
+      code = cursor.token()[1..]
+      names.append(names_in(Cursor(code, cursor.dialect)))
+
+      // The code may have strings of its own, to any depth, so each of its words counts too.
+      for word in code.split_where(byte => not is_in_word(byte)) {
+        if not word.is_empty() { names.push(TableName { parts: [word.utf8_lossy()] }) }
+      }
+    }
+
+    cursor.advance()
+  }
+
+  names
+}
+
+fn is_in_word(byte: u8) -> Bool {
+  byte.is_letter() or byte.is_digit() or byte == '_' or byte > 127
 }

@@ -71,6 +71,18 @@ pub fn Partitions.note_insert(edit self, name: TableName, tables: Tables) {
   }
 }
 
+// Returns the names, with those of the tables that they share rows with.
+pub fn Partitions.with_sharers(self, names: [TableName]) -> List<TableName> {
+  var found = Set<TableName>()
+  for name in Set.of(names) {
+    for kind in Kind.all {
+      for direction in Direction.all { found.extend(@line_from(name, direction, kind)) }
+    }
+  }
+
+  found.keys()
+}
+
 fn check(filled: TableName, line: [TableName], direction: Direction, kind: Kind, tables: Tables) {
   // A table's own rows aren't its heirs', and a described heir's are sifted by its own links.
   if kind == :heir and (direction == :down or tables.is_described(filled)) { return }

@@ -157,7 +157,7 @@ const changes: [(sql.Dialect, Str)] = [
   (:mysql, "PREPARE p FROM 'INSERT INTO THIS VALUES (2)'"),
   (:mysql, "EXECUTE IMMEDIATE \"INSERT INTO THIS VALUES (2)\""),
   (:mysql, "SET STATEMENT foreign_key_checks = 0 FOR INSERT INTO THIS VALUES (2)"),
-  (:mysql, "IF 1 THEN INSERT INTO THIS VALUES (2)"),
+  (:mysql, "IF 1 THEN INSERT INTO THIS VALUES (2); END IF"),
   (:mysql, "ALTER TABLE THIS CHANGE COLUMN a b int"),
   (:mysql, "ALTER IGNORE TABLE staged FORCE, RENAME TO THIS"),
   (:mysql, "ALTER TABLE staged EXCHANGE PARTITION p WITH TABLE THIS"),

@@ -129,7 +129,7 @@ fn Filter.route(edit self, statement: Statement) {
 
   var cursor = Cursor(statement.text, @settings.dialect)
   name = inserts.read_target(edit cursor) else {
-    if hazards.find(cursor, @tables) is some(hazard) { fail hazard }
+    if hazards.find(cursor, @tables, @partitions) is some(hazard) { fail hazard }
     follow_schema(cursor, edit @tables, edit @partitions)
     return @copy_whole(statement)
   }
@@ -154,8 +154,9 @@ fn follow_schema(cursor: Cursor, edit tables: Tables, edit known: Partitions) {
   for action in alteration.actions {
     match action {
       :joins(partition) => known.add(partition, tables)
-      :moves_columns => tables.define(Definition { table: copy alteration.table, columns: none })
-      :harmless => {}
+      :moves_columns | :drops_column =>
+        tables.define(Definition { table: copy alteration.table, columns: none })
+      :loses_values | :replaces_rows | :harmless => {}
     }
   }
 }
