@@ -270,3 +270,15 @@ test "a DO block can't bring in rows that weren't sifted" {
 
   expect refusal(dump) == "2: this statement may change rows of orders, and isn't an INSERT"
 }
+
+test "a MySQL dump without its opening comments doesn't get past the default dialect" {
+  dump = """
+    INSERT INTO customers VALUES (2,'Bo');
+    INSERT INTO log VALUES ('it\\'s here :)');
+    INSERT INTO orders VALUES (10,2,NULL);
+    INSERT INTO log VALUES ('it\\'s gone');
+    COMMIT;
+    """
+
+  expect refusal(dump) == "2: a backslash is outside quotes, so --dialect may be wrong"
+}
