@@ -220,3 +220,47 @@ test "a statement that names a described table and leaves its rows alone is copi
   dump = "{filled_shop}{statement};"
   expect attempt(dump, order_link, dialect) == dump
 }
+
+// The database runs the SQL at THIS, though it doesn't seem to start a statement.
+const hiding_places: [(sql.Dialect, Str)] = [
+  (:postgres, "INSERT INTO log VALUES ('a\\' :)');\nTHIS;\nINSERT INTO log VALUES ('b\\'');"),
+  (:postgres, "\\echo a \\\\ THIS;"),
+  (:sqlite, "INSERT INTO log VALUES ('a\\'');\nTHIS;\nINSERT INTO log VALUES ('b\\'');"),
+  (:sqlite, ".bail on\nTHIS;"),
+  (:mysql, "SET a = 1\\g\nTHIS;"),
+  (:mysql, "INSERT INTO log VALUES (1)\\G\nTHIS;"),
+  (:mysql, "USE shop\nTHIS;"),
+  (:mysql, "/*!40000 THIS */;"),
+  (:mysql, "/*M!100100 THIS*/;"),
+  (:mysql, "/*! THIS */;"),
+]
+
+test "a change to a described table is refused wherever it hides" {
+  (dialect, place) = each(hiding_places)
+  change = each("INSERT INTO orders (customer_id) VALUES (2)", "DELETE FROM customers")
+  dump = "{filled_shop}{place.replace("THIS", change)}\nCOMMIT;"
+  expect attempt(dump, order_link, dialect) is none
+}
+
+test "a described table's INSERT is refused if MySQL runs a comment in any part of it" {
+  words = "INSERT INTO orders (customer_id) VALUES (1) , (2)".words().list()
+  start = each(0..words.size)
+  end = each(start + 1..=words.size)
+  (before, inside, after) = (words[..start], words[start..end], words[end..])
+  insert = "{before.join(" ")} /*!40000 {inside.join(" ")} */ {after.join(" ")};"
+  expect attempt(filled_shop + insert, order_link, :mysql) is none
+}
+
+test "the comments that mysqldump and mariadb-dump write are copied" {
+  dump = """
+    /*{each("M!", "!")}999999\\- enable the sandbox mode */
+    INSERT INTO customers (id, note) VALUES (1, '/*!40000 , (2) */\\'');
+    /*!40000 ALTER TABLE `orders` DISABLE KEYS */;
+    INSERT /*+ SET_VAR(a = 1) */ INTO orders (customer_id) VALUES (1), (2);
+    /*!40000 ALTER TABLE `orders` ENABLE KEYS */;
+    /*!50001 DROP TABLE IF EXISTS `recent`*/;
+    /*!50001 CREATE ALGORITHM=UNDEFINED */ /*!50001 VIEW `recent` AS select * from `orders` */;
+    """
+
+  expect attempt(dump, order_link, :mysql) == dump.replace("(1), (2)", "(1)")
+}
