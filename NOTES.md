@@ -48,3 +48,6 @@
 - A DELETE, TRUNCATE, DROP TABLE or CREATE OR REPLACE TABLE of such a table is only refused after the
   described table's rows. So is an ALTER TABLE that drops a column or a partition, or converts a
   column with USING.
+- Those rules cover what's in a comment that MySQL runs, such as `/*!40000 … */`. An INSERT into a
+  described table can't have such a comment.
+- A backslash outside quotes is refused, unless it starts a command for psql.

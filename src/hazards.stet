@@ -4,27 +4,43 @@
 import ./alterations { Alteration }
 import ./cursor { Cursor, TableName }
 import ./definitions
+import ./hidden
 import ./partitions { Partitions }
 import ./tables { Tables }
 
-pub type Hazard = bulk_load | changes_rows(TableName) | client_command | mysql_quoting
+pub type Hazard =
+  | bulk_load
+  | changes_rows(TableName)
+  | client_command
+  | code_in_comment
+  | mysql_quoting
+  | stray_backslash
 
 pub fn Hazard.message(self) -> Text {
   match self {
     :bulk_load => "rows have to be in INSERT statements, as from pg_dump --inserts"
     :changes_rows(name) => "this statement may change rows of {name.text()}, and isn't an INSERT"
     :client_command => "this command for the database's client may run SQL that can't be checked"
+    :code_in_comment => "MySQL runs a comment in this statement, which may change described rows"
     :mysql_quoting => "this looks like a MySQL dump, which needs --dialect mysql"
+    :stray_backslash => "a backslash is outside quotes, so --dialect may be wrong"
   }
 }
 
-// mysqldump begins with comments such as /*!40101 SET NAMES utf8 */. Read by another dialect's
-// rules, its strings would end in the wrong places.
-pub fn has_mysql_comment(lead: [u8]) -> Bool { lead.contains("/*!4") }
+// For any statement, since it may not be what it seems to be. `lead` is the comments before it.
+pub fn find_hidden(lead: [u8], cursor: Cursor, tables: Tables, partitions: Partitions) -> Hazard? {
+  // mysqldump begins with comments such as /*!40101 SET NAMES utf8 */. Read by another dialect's
+  // rules, its strings would end in the wrong places.
+  if cursor.dialect != :mysql and lead.contains("/*!4") { return :mysql_quoting }
+  if hidden.has_stray_backslash(cursor) { return :stray_backslash }
+  opened = try hidden.with_comments_opened(cursor.source, cursor.dialect)
+  find(Cursor(opened, cursor.dialect), tables, partitions).map(_ => Hazard.code_in_comment)
+}
 
 // Many dumps empty a table before they fill it, so to remove rows is only a hazard after that.
 type Risk = harmless | removes(List<TableName>) | changes(List<TableName>) | certain(Hazard)
 
+// For a statement that would be copied whole.
 pub fn find(take cursor: Cursor, tables: Tables, partitions: Partitions) -> Hazard? {
   match risk_of(cursor) {
     :harmless => none
@@ -39,7 +55,7 @@ pub fn find(take cursor: Cursor, tables: Tables, partitions: Partitions) -> Haza
 
 const harmless_verbs: [Str] = [
   "analyze", "cluster", "comment", "flush", "grant", "lock", "optimize", "pragma", "reindex",
-  "revoke", "security", "use", "vacuum",
+  "revoke", "security", "vacuum",
 ]
 
 const harmless_psql_commands: [Str] = [
@@ -69,6 +85,12 @@ fn risk_of(take cursor: Cursor) -> Risk {
 
   if cursor.eat_any(["update", "merge", "with"]) { return :changes(names_in(cursor)) }
   if cursor.eat_keyword("alter") or cursor.eat_any(harmless_verbs) { return :harmless }
+
+  // MySQL's client needs no semicolon after a USE, so another statement may follow its name.
+  if cursor.eat_keyword("use") {
+    _ = cursor.eat_name()
+    return :changes(names_in(cursor))
+  }
 
   // MariaDB's SET STATEMENT … FOR goes before another statement.
   if cursor.eat_keyword("set") and not cursor.is_keyword("statement") { return :harmless }

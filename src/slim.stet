@@ -123,11 +123,11 @@ fn Filter.handle(edit self, statement: Statement) {
 }
 
 fn Filter.route(edit self, statement: Statement) {
-  if @settings.dialect != :mysql and hazards.has_mysql_comment(statement.lead) {
-    fail Hazard.mysql_quoting
+  var cursor = Cursor(statement.text, @settings.dialect)
+  if hazards.find_hidden(statement.lead, cursor, @tables, @partitions) is some(hazard) {
+    fail hazard
   }
 
-  var cursor = Cursor(statement.text, @settings.dialect)
   name = inserts.read_target(edit cursor) else {
     if hazards.find(cursor, @tables, @partitions) is some(hazard) { fail hazard }
     follow_schema(cursor, edit @tables, edit @partitions)
