@@ -282,3 +282,16 @@ test "a MySQL dump without its opening comments doesn't get past the default dia
 
   expect refusal(dump) == "2: a backslash is outside quotes, so --dialect may be wrong"
 }
+
+test "one database's keys don't stand in for another's" {
+  dump = """
+    \\connect live
+    INSERT INTO customers VALUES (1, 'Ann');
+    \\connect test
+    INSERT INTO customers VALUES (2, 'Ann');
+    INSERT INTO orders (customer) VALUES ('Ann');
+    """
+
+  expect refusal(dump, "orders.customer -> customers.name\ncustomers (id, name)")
+    == "4: customers also had rows before a change of database or schema, so it may be two tables"
+}
