@@ -264,3 +264,38 @@ test "the comments that mysqldump and mariadb-dump write are copied" {
 
   expect attempt(dump, order_link, :mysql) == dump.replace("(1), (2)", "(1)")
 }
+
+// Each makes later names mean tables in THIS.
+const moves: [(sql.Dialect, Str)] = [
+  (:postgres, "\\connect THIS\n"),
+  (:postgres, "\\c THIS\nSET search_path = public;"),
+  (:postgres, "SET search_path = THIS, pg_catalog;"),
+  (:postgres, "SET SESSION SCHEMA 'THIS';"),
+  (:postgres, "SELECT pg_catalog.set_config('search_path', 'THIS', false);"),
+  (:mysql, "USE `THIS`;"),
+]
+
+test "a described table's rows are refused just if they're in two databases or schemas" {
+  (dialect, move) = each(moves)
+  (first, second) = (move.replace("THIS", "live"), move.replace("THIS", "test"))
+  orders = "INSERT INTO orders (customer_id) VALUES (1), (2);"
+  expect attempt(first + customer + second + customer, order_link, dialect) is none
+  expect attempt(customer + orders + second + orders, order_link, dialect) is none
+
+  // A table may refer to one in another schema.
+  dump = first + customer + second + orders + first
+  expect attempt(dump, order_link, dialect) == slimmed(dump)
+}
+
+test "a row that waits is written before a change of database or schema" {
+  (dialect, move) = each(moves)
+  dump = "INSERT INTO customers (id, referrer) VALUES (1, 2);{move}"
+  expect attempt(dump, "customers.referrer -> customers.id optional", dialect)
+    == dump.replace("2)", "NULL)")
+}
+
+test "a table's rows can have the same USE or search path among them again" {
+  (dialect, move) = each(moves[2..])
+  dump = move + customer + move + customer
+  expect attempt(dump, order_link, dialect) == dump
+}
