@@ -39,6 +39,7 @@
   Rows that refer to each other in a cycle are kept, unless one of them requires a dropped row.
 - The rows of a table that refers to itself can't have another table's rows among them. Nor can
   they have over 1 MiB of other statements in a row while one waits, since those are held too.
+- A described table can't have rows both before and after a USE, a `\connect` or a new search path.
 - COPY and LOAD are refused, and so are client commands that may run other SQL: MySQL's `source`,
   SQLite's dot commands, and psql's apart from a few such as `\connect`, `\restrict` and `\set`.
 - A statement that names a described table, or one that shares its rows, is refused unless it's known

@@ -9,6 +9,7 @@ import ./kept { is_complete }
 import ./links { Column, Description }
 import ./output { Output, open_after, rows_among, text_of }
 import ./partitions { Partitions, SharedRows }
+import ./places
 import ./reading { read_row, value_at }
 import ./rows { Frame }
 import ./sample { Percent }
@@ -43,6 +44,7 @@ type Filter {
   output: Output = Output(),
   current: TableId? = none,  // The described table whose rows are being read.
   insert_count: Int = 0,
+  last_move: List<u8> = [],  // The last statement that chose a database or a schema.
   // Statements that came while rows were waiting. If those were the last of their table, they
   // have to go before such a statement, which may be a COMMIT or add a constraint.
   held: List<u8> = [],
@@ -131,6 +133,7 @@ fn Filter.route(edit self, statement: Statement) {
   name = inserts.read_target(edit cursor) else {
     if hazards.find(cursor, @tables, @partitions) is some(hazard) { fail hazard }
     follow_schema(cursor, edit @tables, edit @partitions)
+    if places.is_move(cursor) { @move(statement) }
     return @copy_whole(statement)
   }
 
@@ -159,6 +162,13 @@ fn follow_schema(cursor: Cursor, edit tables: Tables, edit known: Partitions) {
       :loses_values | :replaces_rows | :harmless => {}
     }
   }
+}
+
+fn Filter.move(edit self, statement: Statement) {
+  if statement.text == @last_move { return }
+  @last_move = statement.text
+  @end_table()
+  @tables.leave_behind()
 }
 
 fn Filter.copy_whole(edit self, statement: Statement) {

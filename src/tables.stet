@@ -15,6 +15,7 @@ pub type Table {
   described_columns: List<Text>?,
   defined_columns: List<Text>? = none,
   has_rows: Bool = false,
+  is_left_behind: Bool = false,  // Whether it had rows before a change of database or schema.
 }
 
 pub type Tables {
@@ -66,6 +67,7 @@ pub type Mismatch =
   | two_tables(described: TableName, first: TableName, second: TableName)
   | two_names(first: TableName, second: TableName)
   | no_schema(described: TableName, in_dump: TableName)
+  | two_places(TableName)
   | parent_after_child(parent: TableName, child: TableName)
   | split_table(TableName)
   | unknown_columns(TableName)
@@ -79,6 +81,8 @@ pub fn Mismatch.message(self) -> Text {
     :two_names(first, second) => "{first.text()} and {second.text()} both name this table"
     :no_schema(described, name) =>
       "{name.text()} may or may not be {described.text()}, since the dump leaves out its schema"
+    :two_places(name) =>
+      "{name.text()} also had rows before a change of database or schema, so it may be two tables"
     :split_table(name) => "{name.text()} refers to itself, so its rows have to be together"
     :parent_after_child(parent, child) =>
       "rows of {parent.text()} follow rows of {child.text()}, but parents have to come first"
@@ -183,10 +187,16 @@ pub fn Tables.define(edit self, definition: Definition) {
   @tables[id].defined_columns = definition.columns
 }
 
+// Notes a change of database or schema. The keys from before it mustn't stand in for later ones.
+pub fn Tables.leave_behind(edit self) {
+  for edit table in @tables { table.is_left_behind = table.has_rows }
+}
+
 // Notes that a run of this table's rows begins. Rows that refer to it mustn't have been decided
 // yet, since the new rows could have been their parents.
 pub fn Tables.begin_rows(edit self, id: TableId) {
   parent = @tables[id].name
+  if @tables[id].is_left_behind { fail Mismatch.two_places(parent) }
   for child in @tables {
     if child.has_rows and child.links.any(link => link.to.table == parent) {
       if child.name == parent { fail Mismatch.split_table(parent) }
