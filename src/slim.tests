@@ -295,3 +295,12 @@ test "one database's keys don't stand in for another's" {
   expect refusal(dump, "orders.customer -> customers.name\ncustomers (id, name)")
     == "4: customers also had rows before a change of database or schema, so it may be two tables"
 }
+
+test "a row isn't lost because its reference is quoted in another way than the key" {
+  dump = """
+    INSERT INTO customers VALUES (1, 'Ann');
+    INSERT INTO orders (customer) VALUES ($$Ann$$);
+    """
+
+  expect slim(dump, "orders.customer -> customers.name\ncustomers (id, name)") == dump
+}
