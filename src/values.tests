@@ -61,3 +61,77 @@ test "a value that the database works out is refused" {
 test "quoted texts have the same key only if they're the same" (a: Text, b: Text) {
   expect is_same("'{a.replace("'", "''")}'", "'{b.replace("'", "''")}'") == (a == b)
 }
+
+fn doubled(text: Str) -> Text { "'{text.replace("'", "''")}'" }
+
+fn with_backslashes(text: Str) -> Text {
+  text.replace("\\", "\\\\").replace("'", "\\'").replace("\"", "\\\"").replace("\n", "\\n")
+}
+
+fn each_byte(text: Str, escape: fn(Int) -> Text) -> Text {
+  text.bytes.map(byte => escape(Int(byte))).join("")
+}
+
+fn each_char(text: Str) -> Text {
+  text.char_list()
+    .map(char => if Int(char) > 0xffff { "\\U{Int(char).hex(8)}" } else { "\\u{Int(char).hex(4)}" })
+    .join("")
+}
+
+fn quotings(text: Str) -> List<(sql.Dialect, Text)> {
+  for_mysql = with_backslashes(text).replace("\u{0}", "\\0").replace("\u{1a}", "\\Z")
+  one_line = doubled(text.replace("\n", "<LF>").replace("\r", "<CR>"))
+  [
+    (:postgres, doubled(text)),
+    (:postgres, "$long_tag${text}$long_tag$"),
+    (
+      :postgres,
+      "E'{with_backslashes(text).replace("\u{8}", "\\b").replace("\u{c}", "\\f")}'::text",
+    ),
+    (:postgres, "E'{each_byte(text, byte => "\\x{byte.hex(2)}")}'"),
+    (:postgres, "e'{each_byte(text, byte => "\\{byte.to_radix(8, 1)}")}'"),
+    (:postgres, "E'{each_char(text)}'"),
+    (:mysql, "_binary '{for_mysql}'"),
+    (:mysql, "\"{for_mysql}\""),
+    (:sqlite, doubled(text)),
+    (:sqlite, "replace(replace({one_line},'<CR>',char(13)),'<LF>',char(10))"),
+    (:sqlite, "unistr('{each_char(text)}')"),
+    (:sqlite, "unistr({doubled(text.replace("\\", "\\\\"))})"),
+  ]
+}
+
+test "a text's key is that text, however it's quoted" (drawn: Text) {
+  text = each("k{drawn}", "k\u{0}\u{8}\u{c}\u{1a}\r\n\t'\"\\%_é\u{1f600}")
+  (dialect, literal) = each(quotings(text))
+  expect read(literal, dialect) == :text(text.bytes)
+}
+
+test "a number's key is that number, however it's spelled" (n: i32) {
+  dialect = each(sql.Dialect.all)
+  whole = each("{n}e3", "{n}.0E+3", "{n}00000e-2", "{n}000::bigint", "{n}.000e03")
+  expect read(whole, dialect) == :integer(Int(n) * 1000)
+  expect read(each("{n}.05", "{n}05e-2", "{n}.0500e0"), dialect) == :text("{n}.05".bytes)
+}
+
+test "bytes, bits and truth have one key in all the spellings that a dialect has for them" {
+  expect is_same("X'0A'", each("0x0a", "0xA", "_binary 0x0A", "_binary x'0a'"), :mysql)
+  expect is_same("b'01'", "0b01", :mysql) and is_same("0x0A", "10", :sqlite)
+  dialect = each(sql.Dialect.mysql, sql.Dialect.sqlite)
+  expect is_same("TRUE", "1", dialect) and is_same("false", "0", dialect)
+  expect is_same(`'\%\_\q'`, `'\\%\\_q'`, :mysql)
+}
+
+test "a literal whose value isn't worked out is refused, and not taken for a missing row's key" {
+  literal = each(
+    "replace(uuid(), '-', '')",
+    "replace('a', 'a', (SELECT 'b'))",
+    "replace('a', 'b', char(10)) || 'c'",
+    `unistr('\q')`,
+    `E'\ud800'`,
+    "1.5::int",
+    "1e9999999999999999999",
+    "NOT 1",
+  )
+
+  expect read(literal, :postgres) fails NotConstant {}
+}
