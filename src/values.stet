@@ -1,64 +1,77 @@
 // Reads a literal as a key, so that a reference finds its row even if the two are spelled
 // differently, as 7 and '7' are. Different values must never give the same key, since that would
-// let a reference point at a missing row.
+// let a reference point at a missing row. Nor may one value give two, since that would lose rows.
 import sql
 import ./cursor { Cursor }
+import ./strings
 
 pub type Value =
   | integer(Int)
   | text(List<u8>)
-  | spelled(List<u8>)  // A constant that isn't decoded, and only matches the same spelling.
+  | spelled(List<u8>)  // Such as x'0a' or b'01', whose meaning depends on the column's type.
 
-// Only the database knows this value. It may be DEFAULT, a function's result or a subquery.
+// This value can't be worked out. It may be DEFAULT, a function's result or a subquery.
 pub data NotConstant {}
 
 const digits = ascii_set("0123456789")
 
-// SQLite's dumps use these for a text that has control characters.
-const text_functions: [Str] = ["replace", "unistr"]
+// SQLite writes an infinity as 1e999.
+const max_exponent = 999
 
 // Returns none for NULL.
 pub fn read(literal: [u8], dialect: sql.Dialect) -> Value? {
   if literal.to_int() is some(n) { return :integer(n) }
-  if plain_decimal(literal) is some(decimal) { return of_text(decimal) }
-  var cursor = Cursor(literal, dialect)
-  if cursor.eat_keyword("null") {
-    expect_end(edit cursor)
-    return none
+  number = literal.cut_bytes("::").0
+  if plain_decimal(number.trim()) is some(decimal) {
+    // A cast could round it.
+    if number.size < literal.size and decimal.has('.') { fail NotConstant {} }
+    expect_end(Cursor(literal[number.size..], dialect))
+    return of_text(decimal)
   }
 
-  if cursor.eat_any(text_functions) {
-    if not cursor.eat_symbol('(') { fail NotConstant {} }
-    return :spelled(literal)
+  var cursor = Cursor(literal, dialect), value: Value? = none
+  if not cursor.eat_keyword("null") { value = read_other(edit cursor) else fail NotConstant {} }
+  expect_end(cursor)
+  value
+}
+
+fn read_other(edit cursor: Cursor) -> Value? {
+  for truth, word in ["false", "true"] {
+    if not cursor.eat_keyword(word) { continue }
+    return if cursor.dialect == :postgres { :text(word.bytes) } else { :integer(truth) }
   }
 
-  // A word before a string says what it is, as in X'0a', N'a', _binary 'a' or DATE '2020-01-01'.
-  is_bits = cursor.eat_any(["x", "b"])
-  is_boolean = cursor.eat_any(["true", "false"])
-  has_prefix = cursor.kind == :word
-  if has_prefix { cursor.advance() }
-  is_signed = cursor.eat_symbol('-')
+  // A word before a string says what it is, as in N'a', _binary 'a' or DATE '2020-01-01'.
+  is_known = ["x", "b", "replace", "unistr"].any(word => cursor.is_keyword(word))
+  if cursor.kind == :word and not is_known { cursor.advance() }
+  if cursor.kind == :number { return read_radix_number(edit cursor) }
+  for radix in ["x", "b"] {
+    if cursor.eat_keyword(radix) { return spelled(radix, try strings.read(edit cursor)) }
+  }
+
+  of_text(try strings.read(edit cursor))
+}
+
+// Reads 0x0a or 0b01. In MySQL those are x'0a' and b'01', and elsewhere they're integers.
+fn read_radix_number(edit cursor: Cursor) -> Value? {
   token = cursor.token()
-  is_string = cursor.kind == :string or (dialect == :mysql and token.starts_with("\""))
-  if is_string and not is_signed {
-    cursor.advance()
-    expect_end(edit cursor)
-    if is_bits { return :spelled(literal.lower_ascii()) }
-    return if unquote(token, dialect) is some(text) { of_text(text) } else { :spelled(token) }
+  cursor.advance()
+  is_mysql = cursor.dialect == :mysql
+  if token.strip_prefix("0b") is some(bits) {
+    return if is_mysql { spelled("b", bits) } else { :integer(try bits.parse_digits(2)) }
   }
 
-  if cursor.kind == :number {
-    cursor.advance()
-  } else if has_prefix or not is_boolean {
-    fail NotConstant {}
-  }
+  hex = try token.strip_prefix("0x")
+  if not is_mysql { return :integer(try hex.parse_digits(16)) }
+  spelled("x", concat(["0".repeat(hex.size % 2), hex]))
+}
 
-  expect_end(edit cursor)
-  :spelled(literal.lower_ascii())
+fn spelled(radix: Str, inside: [u8]) -> Value {
+  :spelled(concat([radix, "'", inside.lower_ascii(), "'"]))
 }
 
 // A literal may have a cast after it, as in 'a'::uuid.
-fn expect_end(edit cursor: Cursor) {
+fn expect_end(take cursor: Cursor) {
   if cursor.eat_symbol(':') and cursor.eat_symbol(':') { _ = cursor.eat_table_name() }
   if not cursor.is_at_end() { fail NotConstant {} }
 }
@@ -68,46 +81,27 @@ fn of_text(take text: List<u8>) -> Value {
   if text.to_int() is some(n) and "{n}".bytes == text { :integer(n) } else { :text(text) }
 }
 
-// Returns a number such as +01.50 without the characters that make no difference.
+// Returns a number such as +01.50 or 15e-1 with no exponent, and without the characters that make
+// no difference.
 fn plain_decimal(literal: [u8]) -> List<u8>? {
   is_negative = literal.starts_with("-")
   unsigned = if is_negative { literal[1..] } else { literal.strip_prefix("+") else literal }
-  (whole, after_point) = unsigned.cut('.')
+  (mantissa, after_e) = unsigned.cut(if unsigned.has('E') { 'E' } else { 'e' })
+  (whole, after_point) = mantissa.cut('.')
   fraction = after_point else []
   if whole.is_empty() and fraction.is_empty() { return none }
   if whole.skip(0, digits) < whole.size or fraction.skip(0, digits) < fraction.size { return none }
-  var plain = copy whole.trim_start_chars("0")
+  exponent = if after_e is some(power) { try power.to_int() } else { 0 }
+  if not -max_exponent <= exponent <= max_exponent { return none }
+
+  // With these zeros on each side, the point stays among the digits as it moves.
+  zeros = "0".repeat(exponent.abs())
+  padded = concat([zeros, whole, fraction, zeros])
+  point = zeros.size + whole.size + exponent
+  var plain = copy padded[..point].trim_start_chars("0")
   if plain.is_empty() { plain.push('0') }
-  decimals = fraction.trim_end_chars("0")
+  decimals = padded[point..].trim_end_chars("0")
   if not decimals.is_empty() { plain.extend(concat([".", decimals])) }
   if is_negative and plain != "0".bytes { plain.insert(0, '-') }
   plain
-}
-
-// Returns none for dollar quotes, and for the escapes that differ between databases.
-fn unquote(token: [u8], dialect: sql.Dialect) -> List<u8>? {
-  has_e = token.starts_with_no_case_ascii("e")
-  has_escapes = has_e or dialect == :mysql
-  quoted = if has_e { token[1..] } else { token }
-  [quote, .., close] = quoted else return none
-  if quote is not '\'' | '"' or close != quote { return none }
-  inside = quoted[1..quoted.size - 1]
-  var text = List<u8>(), at = 0
-  while inside.get(at) is some(byte) {
-    is_escape = has_escapes and byte == '\\'
-    text.push(if is_escape { try escaped(try inside.get(at + 1)) } else { byte })
-    at += if is_escape or byte == quote { 2 } else { 1 }
-  }
-
-  text
-}
-
-fn escaped(letter: u8) -> u8? {
-  match letter {
-    '\\' | '\'' | '"' => letter
-    'n' => '\n'
-    'r' => '\r'
-    't' => '\t'
-    else => none
-  }
 }

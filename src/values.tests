@@ -18,8 +18,8 @@ test "different values have different keys" {
     "-7",
     "70",
     "0.7",
-    "7e1",
-    "-7e1",
+    "7e2",
+    "-7e2",
     "'007'",
     "'7.0'",
     "'+7'",
@@ -37,8 +37,8 @@ test "different values have different keys" {
     `'a\n'`,
     `E'a\n'`,
     "'an'",
-    `E'\x61'`,
-    "'x61'",
+    `E'\x63'`,
+    "'x63'",
     "$$b$$",
     "'$$b$$'",
     `replace('c\n','\n',char(10))`,
@@ -80,10 +80,11 @@ fn each_char(text: Str) -> Text {
 
 fn quotings(text: Str) -> List<(sql.Dialect, Text)> {
   for_mysql = with_backslashes(text).replace("\u{0}", "\\0").replace("\u{1a}", "\\Z")
-  one_line = doubled(text.replace("\n", "<LF>").replace("\r", "<CR>"))
+  mark = "m".repeat(text.size)  // It's too long to be in the text with anything around it.
+  one_line = doubled(text.replace("\n", "<{mark}n>").replace("\r", "<{mark}r>"))
   [
     (:postgres, doubled(text)),
-    (:postgres, "$long_tag${text}$long_tag$"),
+    (:postgres, "${mark}${text}${mark}$"),
     (
       :postgres,
       "E'{with_backslashes(text).replace("\u{8}", "\\b").replace("\u{c}", "\\f")}'::text",
@@ -94,7 +95,7 @@ fn quotings(text: Str) -> List<(sql.Dialect, Text)> {
     (:mysql, "_binary '{for_mysql}'"),
     (:mysql, "\"{for_mysql}\""),
     (:sqlite, doubled(text)),
-    (:sqlite, "replace(replace({one_line},'<CR>',char(13)),'<LF>',char(10))"),
+    (:sqlite, "replace(replace({one_line},'<{mark}r>',char(13)),'<{mark}n>',char(10))"),
     (:sqlite, "unistr('{each_char(text)}')"),
     (:sqlite, "unistr({doubled(text.replace("\\", "\\\\"))})"),
   ]
