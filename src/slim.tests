@@ -304,3 +304,16 @@ test "a row isn't lost because its reference is quoted in another way than the k
 
   expect slim(dump, "orders.customer -> customers.name\ncustomers (id, name)") == dump
 }
+
+test "in SQLite, a kept 7 doesn't stand in for a dropped '7'" {
+  dump = """
+    INSERT INTO customers VALUES(1,'Ann'),(2,'Bo');
+    INSERT INTO orders VALUES(7,1,NULL),('7',2,NULL);
+    INSERT INTO items VALUES('7','pen');
+    """
+
+  expect slim(dump, dialect: :sqlite) fails Refusal {
+    line: 2,
+    reason: "a key column has numbers with and without quotes, which SQLite may keep apart",
+  }
+}
