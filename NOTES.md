@@ -30,6 +30,7 @@
 - A reference that already pointed at a missing row is treated as one to a dropped row.
 - Keys are compared exactly, apart from quoting and a number's spelling: 7, 7.0 and '7' are one key,
   and 'a' and 'A' are two, whatever the database's collation says.
+- In SQLite, a column that others refer to can't have numbers both with and without quotes.
 - A key or a reference that isn't a literal is refused, and so is a fraction with a cast.
 - A row of the starting table whose key is NULL is sampled by its whole text.
 - An INSERT that leaves out a key or a reference is refused, since its default isn't known.

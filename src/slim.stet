@@ -6,6 +6,7 @@ import ./definitions { Definition }
 import ./hazards { Hazard }
 import ./inserts { Insert, Malformed, RowText }
 import ./kept { is_complete }
+import ./key_quoting { KeyQuoting, MixedQuoting }
 import ./links { Column, Description }
 import ./output { Output, open_after, rows_among, text_of }
 import ./partitions { Partitions, SharedRows }
@@ -40,6 +41,7 @@ type Filter {
   settings: Settings,
   tables: Tables,
   partitions: Partitions = Partitions(),
+  key_quoting: KeyQuoting = KeyQuoting(),
   sieve: Sieve = Sieve(),
   output: Output = Output(),
   current: TableId? = none,  // The described table whose rows are being read.
@@ -117,6 +119,8 @@ fn Filter.handle(edit self, statement: Statement) {
       Mismatch(mismatch) => mismatch.message()
       SharedRows(shared) => shared.message()
       NotConstant(_) => "a key or a reference isn't a constant"
+      MixedQuoting(_) =>
+        "a key column has numbers with and without quotes, which SQLite may keep apart"
       WrongWidth(width) => width.message()
     }
 
@@ -215,6 +219,7 @@ fn Filter.sift(edit self, table: TableId, statement: Statement, insert: Insert) 
       fail WrongWidth { values: text.values.size, columns: layout.width }
     }
 
+    if @settings.dialect == :sqlite { @key_quoting.check(text, layout) }
     if layout.sample_at is some(position) and not @is_sampled(text, position) { continue }
     @sieve.offer(read_row(text, layout, frame, @settings.dialect))
   }

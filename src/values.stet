@@ -81,6 +81,10 @@ fn of_text(take text: List<u8>) -> Value {
   if text.to_int() is some(n) and "{n}".bytes == text { :integer(n) } else { :text(text) }
 }
 
+pub fn is_number(text: [u8]) -> Bool {
+  text.to_int() is not none or plain_decimal(text) is not none
+}
+
 // Returns a number such as +01.50 or 15e-1 with no exponent, and without the characters that make
 // no difference.
 fn plain_decimal(literal: [u8]) -> List<u8>? {
