@@ -22,12 +22,17 @@ pub fn read_row(text: RowText, layout: Layout, frame: Frozen<Frame>, dialect: sq
 
 // Returns none for NULL.
 pub fn value_at(text: RowText, position: Size, dialect: sql.Dialect) -> Value? {
+  claim if succeeds { holds(text, position, result, dialect) }
+
   span = text.values[position]
   values.read(text.text[span.start..span.end], dialect)
 }
 
 spec fn holds(text: RowText, position: Size, value: Value?, dialect: sql.Dialect) -> Bool {
-  value_at(text, position, dialect) returns found and found == value
+  text.values.get(position) is some(span)
+    and text.text.slice(span.start, span.end) is some(literal)
+    and values.read(literal, dialect) returns found
+    and found == value
 }
 
 spec fn is_key_at(key: Key, text: RowText, place: KeyAt, dialect: sql.Dialect) -> Bool {

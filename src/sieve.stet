@@ -8,7 +8,12 @@ import ./rows { Key, Reference, Row }
 pub type Sieve { pub readonly gate: Gate = Gate(), arrivals: Int = 0 }
 
 pub fn Sieve.new() -> Sieve { Sieve {} }
-pub fn Sieve.has_waiting_rows(self) -> Bool { @gate.has_waiting_rows() }
+
+pub fn Sieve.has_waiting_rows(self) -> Bool {
+  claim result or @gate.waiting_rows().is_empty()
+
+  @gate.has_waiting_rows()
+}
 
 spec fn has_parents(row: Row, keys: Set<Key>) -> Bool {
   every reference in row.references { keys.has(reference.target) }

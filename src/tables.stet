@@ -27,7 +27,7 @@ pub type Tables {
 }
   claim every table in @tables { are_links_of(table.name, table.links, table.keys, @links) }
   claim every method {
-    @links == old @links and identical(@key_columns, old @key_columns)
+    @links == old @links and @start == old @start and identical(@key_columns, old @key_columns)
   }
 
 spec fn are_links_of(name: TableName, links: [Link], keys: [Column], all: [Link]) -> Bool {
@@ -94,7 +94,7 @@ pub fn Mismatch.message(self) -> Text {
 }
 
 pub fn Tables.new(description: Description, start: Column) -> Tables {
-  claim result.links == description.links
+  claim result.links == description.links and result.start == start
 
   links = description.links
   names = Set.of([start.table] + links.flat_map(link => [link.from.table, link.to.table]))
@@ -212,6 +212,11 @@ pub fn Tables.layout(self, id: TableId, listed: List<Text>?) -> Layout {
   claim if succeeds {
     (listed else @tables[id].defined_columns else @tables[id].described_columns) is some(columns)
       and @is_layout_of(result, @tables[id].name, columns)
+      and result.width == columns.size
+      and match result.sample_at {
+        some(position) => @tables[id].name == @start.table and is_at(@start, position, columns)
+        none => @tables[id].name != @start.table
+      }
   }
 
   table = @tables[id]
