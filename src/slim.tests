@@ -317,3 +317,8 @@ test "in SQLite, a kept 7 doesn't stand in for a dropped '7'" {
     reason: "a key column has numbers with and without quotes, which SQLite may keep apart",
   }
 }
+
+test "rows whose key is NULL are sampled one by one, and not all alike" {
+  rows = List.filled_by(1000, n => "INSERT INTO customers VALUES (NULL, 'name {n}');\n")
+  expect 450 <= slim(rows.join("")).lines().size <= 550
+}
