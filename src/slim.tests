@@ -322,3 +322,8 @@ test "rows whose key is NULL are sampled one by one, and not all alike" {
   rows = List.filled_by(1000, n => "INSERT INTO customers VALUES (NULL, 'name {n}');\n")
   expect 450 <= slim(rows.join("")).lines().size <= 550
 }
+
+test "BEGIN TRANSACTION doesn't name a table called transaction" {
+  dump = "BEGIN TRANSACTION;\nINSERT INTO \"transaction\" (payer) VALUES (NULL);\nCOMMIT;\n"
+  expect slim(dump, "transaction.payer -> customers.id", :sqlite) == dump
+}
