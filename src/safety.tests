@@ -158,6 +158,7 @@ const changes: [(sql.Dialect, Str)] = [
   (:mysql, "EXECUTE IMMEDIATE \"INSERT INTO THIS VALUES (2)\""),
   (:mysql, "SET STATEMENT foreign_key_checks = 0 FOR INSERT INTO THIS VALUES (2)"),
   (:mysql, "IF 1 THEN INSERT INTO THIS VALUES (2); END IF"),
+  (:mysql, "BEGIN NOT ATOMIC INSERT INTO THIS VALUES (2); END"),
   (:mysql, "ALTER TABLE THIS CHANGE COLUMN a b int"),
   (:mysql, "ALTER IGNORE TABLE staged FORCE, RENAME TO THIS"),
   (:mysql, "ALTER TABLE staged EXCHANGE PARTITION p WITH TABLE THIS"),
@@ -298,4 +299,29 @@ test "a table's rows can have the same USE or search path among them again" {
   (dialect, move) = each(moves[2..])
   dump = move + customer + move + customer
   expect attempt(dump, order_link, dialect) == dump
+}
+
+// What dump tools write around the rows.
+const boilerplate: [Str] = [
+  "BEGIN",
+  "BEGIN TRANSACTION",
+  "BEGIN IMMEDIATE",
+  "BEGIN WORK",
+  "START TRANSACTION",
+  "COMMIT",
+  "END TRANSACTION",
+  "SAVEPOINT part",
+  "RELEASE part",
+  "ROLLBACK",
+  "UNLOCK TABLES",
+  "RESET SESSION AUTHORIZATION",
+  "REFRESH MATERIALIZED VIEW totals",
+  "SET NAMES utf8",
+]
+
+test "a table can be called by any word in a dump's boilerplate" {
+  statement = each(boilerplate)
+  name = each(statement.words().list())
+  dump = "{customer}{statement};"
+  expect attempt(dump, "{name}.customer_id -> customers.id", each(sql.Dialect.all)) == dump
 }
