@@ -54,8 +54,9 @@ pub fn find(take cursor: Cursor, tables: Tables, partitions: Partitions) -> Haza
 }
 
 const harmless_verbs: [Str] = [
-  "analyze", "cluster", "comment", "flush", "grant", "lock", "optimize", "pragma", "reindex",
-  "revoke", "security", "vacuum",
+  "alter", "analyze", "cluster", "comment", "commit", "end", "flush", "grant", "lock", "optimize",
+  "pragma", "refresh", "reindex", "release", "reset", "revoke", "rollback", "savepoint", "security",
+  "start", "unlock", "vacuum",
 ]
 
 const harmless_psql_commands: [Str] = [
@@ -84,7 +85,7 @@ fn risk_of(take cursor: Cursor) -> Risk {
   }
 
   if cursor.eat_any(["update", "merge", "with"]) { return :changes(names_in(cursor)) }
-  if cursor.eat_keyword("alter") or cursor.eat_any(harmless_verbs) { return :harmless }
+  if cursor.eat_any(harmless_verbs) { return :harmless }
 
   // MySQL's client needs no semicolon after a USE, so another statement may follow its name.
   if cursor.eat_keyword("use") {
@@ -92,8 +93,9 @@ fn risk_of(take cursor: Cursor) -> Risk {
     return :changes(names_in(cursor))
   }
 
-  // MariaDB's SET STATEMENT … FOR goes before another statement.
+  // MariaDB's SET STATEMENT … FOR and BEGIN NOT ATOMIC go before other statements.
   if cursor.eat_keyword("set") and not cursor.is_keyword("statement") { return :harmless }
+  if cursor.eat_keyword("begin") and not cursor.is_keyword("not") { return :harmless }
   :changes(names_in(cursor) + names_in_strings(cursor))
 }
 
