@@ -158,6 +158,8 @@ const changes: [(sql.Dialect, Str)] = [
   (:mysql, "EXECUTE IMMEDIATE \"INSERT INTO THIS VALUES (2)\""),
   (:mysql, "SET STATEMENT foreign_key_checks = 0 FOR INSERT INTO THIS VALUES (2)"),
   (:mysql, "IF 1 THEN INSERT INTO THIS VALUES (2); END IF"),
+  (:mysql, "ANALYZE UPDATE THIS SET a = 2"),
+  (:mysql, "ANALYZE FORMAT = JSON DELETE FROM THIS"),
   (:mysql, "BEGIN NOT ATOMIC INSERT INTO THIS VALUES (2); END"),
   (:mysql, "ALTER TABLE THIS CHANGE COLUMN a b int"),
   (:mysql, "ALTER IGNORE TABLE staged FORCE, RENAME TO THIS"),
