@@ -54,7 +54,7 @@ pub fn find(take cursor: Cursor, tables: Tables, partitions: Partitions) -> Haza
 }
 
 const harmless_verbs: [Str] = [
-  "alter", "analyze", "cluster", "comment", "commit", "end", "flush", "grant", "lock", "optimize",
+  "alter", "cluster", "comment", "commit", "end", "flush", "grant", "lock", "optimize",
   "pragma", "refresh", "reindex", "release", "reset", "revoke", "rollback", "savepoint", "security",
   "start", "unlock", "vacuum",
 ]
@@ -93,7 +93,11 @@ fn risk_of(take cursor: Cursor) -> Risk {
     return :changes(names_in(cursor))
   }
 
-  // MariaDB's SET STATEMENT … FOR and BEGIN NOT ATOMIC go before other statements.
+  // MariaDB's ANALYZE, SET STATEMENT … FOR and BEGIN NOT ATOMIC can go before other statements.
+  if cursor.eat_keyword("analyze") and (cursor.dialect != :mysql or cursor.is_keyword("table")) {
+    return :harmless
+  }
+
   if cursor.eat_keyword("set") and not cursor.is_keyword("statement") { return :harmless }
   if cursor.eat_keyword("begin") and not cursor.is_keyword("not") { return :harmless }
   :changes(names_in(cursor) + names_in_strings(cursor))
