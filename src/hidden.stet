@@ -17,7 +17,7 @@ pub fn has_stray_backslash(take cursor: Cursor) -> Bool {
 // MySQL runs what's in a comment such as /*!40000 … */, unless it's older than that version.
 // Returns the statement without those comments' marks, or none if it has no such comment.
 pub fn with_comments_opened(text: [u8], dialect: sql.Dialect) -> List<u8>? {
-  if dialect != :mysql or not text.contains("/*") { return none }
+  if dialect != :mysql or not (text.contains("/*!") or text.contains("/*M!")) { return none }
   var opened = List<u8>(), rest = text, has_code = false
   while not rest.is_empty() {
     size = sql.first_token(rest, dialect).1 else rest.size
