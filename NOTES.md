@@ -1,13 +1,25 @@
 # Notes
 
 ## Open questions about the spec
+The first five are ways to get a wrong dump with exit code 0, despite rule 6.
+- **Should the dump's own foreign keys be checked against the links?** They aren't read, so a table
+  that I forget to link is copied whole, with references to dropped rows. Refusing that would also
+  stop me from leaving a link out on purpose.
+- **Are keys of several columns needed?** The spec speaks of columns that refer to tables, so a
+  reference is one column. If I link each column of a pair, the pair may still point at no row.
+- **Should a dump be refused if code in it may write rows as it loads?** Functions, triggers, rules
+  and views are copied unchecked, as are SQL that's built in a variable and an INSERT into a view.
+  Dump tools create triggers after the rows. Refusing all such code would refuse many real dumps.
+- **Should a column's type or collation decide which keys are the same?** Neither is read, so a row
+  is dropped or blanked if it has 'ANN' for 'ann' under MySQL's usual collation, '007' for the
+  integer 7, or 0x61 for 'a'. The links file could say how to compare each key.
+- **Should a NULL key be refused?** It's taken for no key. If the database would number that row
+  itself, the rows that refer to the number are dropped. Refusing would rule out nullable keys.
 - **How long is "briefly"?** Only kept keys are remembered, so a parent that was dropped looks like
   one that is still to come. A row therefore waits until its parent is kept or its table's rows end.
   A fixed window would use less memory, but would drop or blank rows whose parent is kept.
 - **What about tables that refer to each other,** such as `customers.last_order_id` and
   `orders.customer_id`? Parents can't come first there, so such a dump is refused.
-- **Are keys of several columns needed?** The spec speaks of columns that refer to tables, so a
-  reference is one column.
 - **Should a sampled customer bring in a required parent that wasn't sampled?** No: the spec says
   that the row is dropped, so the sample can be smaller than was asked for.
 - **Is `orders` in a dump the links' `shop.orders`?** That depends on the search path, which isn't
@@ -28,8 +40,7 @@
   their key away. Such a description is refused.
 - A NULL refers to nothing, so it never drops a row, even in a required reference.
 - A reference that already pointed at a missing row is treated as one to a dropped row.
-- Keys are compared exactly, apart from quoting and a number's spelling: 7, 7.0 and '7' are one key,
-  and 'a' and 'A' are two, whatever the database's collation says.
+- Keys are compared exactly, apart from quoting and a number's spelling: 7, 7.0 and '7' are one key.
 - In SQLite, a column that others refer to can't have numbers both with and without quotes.
 - A key or a reference that isn't a literal is refused, and so is a fraction with a cast.
 - A row of the starting table whose key is NULL is sampled by its whole text.
@@ -44,12 +55,12 @@
 - A described table can't have rows both before and after a USE, a `\connect` or a new search path.
 - COPY and LOAD are refused, and so are client commands that may run other SQL: MySQL's `source`,
   SQLite's dot commands, and psql's apart from a few such as `\connect`, `\restrict` and `\set`.
-- A statement that names a described table, or one that shares its rows, is refused unless it's known
-  to leave the rows alone, as GRANT, LOCK, CREATE INDEX and most ALTERs do. That refuses an UPDATE, a
-  CREATE TABLE … AS, a renaming of the table or its columns, and a DO or CALL that has its name in a
-  string, even one that only adds a constraint.
-- A DELETE, TRUNCATE, DROP TABLE or CREATE OR REPLACE TABLE of such a table is only refused after the
-  described table's rows. So is an ALTER TABLE that drops a column or a partition, or converts a
+- A statement that names a described table, or one that shares its rows, is refused unless it's
+  known to leave the rows alone, as GRANT, LOCK, CREATE INDEX and most ALTERs do. That refuses an
+  UPDATE, a CREATE TABLE … AS, a renaming of the table or its columns, and a DO or CALL that has its
+  name in a string, even one that only adds a constraint.
+- A DELETE, TRUNCATE, DROP TABLE or CREATE OR REPLACE TABLE of such a table is only refused after
+  the described table's rows. So is an ALTER TABLE that drops a column or a partition, or converts a
   column with USING.
 - Those rules cover what's in a comment that MySQL runs, such as `/*!40000 … */`. An INSERT into a
   described table can't have such a comment.

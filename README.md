@@ -61,8 +61,8 @@ table as the INSERTs do, so dump it with `pg_dump --load-via-partition-root`. A 
 INHERITS from a described one needs links of its own.
 
 The dump has to be `INSERT … VALUES` statements, with one row or many, and parent tables first.
-Code in functions and triggers is copied without being checked. NOTES.md has the finer
-rules.
+Code in functions and triggers is copied without being checked. NOTES.md has the finer rules, and
+begins with the known ways to get a wrong dump with exit code 0.
 
 It holds the kept keys, one statement, and any rows that are waiting for a parent in their own
 table. A row whose parent there was dropped waits until that table ends. Keeping 1% of an 860 MB
@@ -84,6 +84,7 @@ src/rows.stet, src/output.stet and src/slim.stet):
 - An INSERT's head, rows and tail add up to the statement, and a row's values don't overlap.
 - Given a row's table and its order of columns, its keys and references are just those that the
   links name, apart from NULLs. The references go from left to right, as writing the row needs.
+  Only the starting table has a column to sample by, and it's the one that was asked for.
 - A row is written as its own text, with NULL in place of each blanked reference.
 - The bytes that the filter returns are copied text and all the kept rows, each once, between a
   statement's head and tail. None is left waiting, and none refers to a row that isn't written.
@@ -92,7 +93,8 @@ The proofs are about runs that finish. They don't rule out a panic, which exits 
 
 **Only tested:**
 - Reading the links file, and cutting the SQL into statements and values where a database would.
-- Matching the dump's tables with the links', and telling when two literals are the same key.
+- Matching the dump's tables with the links', and reading the order of columns from the dump.
+- Telling whether a literal is NULL, and when two literals are the same key.
 - Sampling, and that each sampled or dependent row is read by its own table's links and passed on
   once to be decided.
 - Telling where a table's rows end.
@@ -106,3 +108,4 @@ The tests compare whole outputs, and their order, with a slow model, in each dia
 several kinds of key and orders of columns. Slimmed dumps are loaded into a real SQLite and a real
 Postgres, with their foreign keys. That Postgres writes its dump by a query, and not by pg_dump. The
 samples of pg_dump's and mysqldump's layout were written by hand, and nothing is loaded into MySQL.
+SQLite also judges which lookalike keys are the same, in each type of column.
