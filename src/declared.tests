@@ -101,3 +101,144 @@ test "a key to a table that loses nothing needs no link" with scenarios {
 
   case.expect_unlinked([])
 }
+
+// Each declares one foreign key, from reviews.author to THAT. Those with no dialect suit all three.
+const declarations: [(sql.Dialect?, Str)] = [
+  (none, "CREATE TABLE reviews (id int, author numeric(9, 0) NOT NULL REFERENCES THAT, a int)"),
+  (none, "create temporary table if not exists reviews (author int constraint c references THAT)"),
+  (none, "CREATE TABLE reviews (author int CHECK (author IN (1, 2)) REFERENCES /* a */ THAT)"),
+  (none, "CREATE TABLE reviews (a int, FOREIGN KEY (author) REFERENCES THAT ON DELETE SET NULL)"),
+  (none, "CREATE TABLE reviews (a int, CONSTRAINT \"b\" FOREIGN KEY(author)\nREFERENCES THAT)"),
+  (none, "ALTER TABLE reviews ADD author int REFERENCES THAT"),
+  (none, "ALTER TABLE reviews ADD COLUMN author int DEFAULT NULL REFERENCES THAT"),
+  (:postgres, "CREATE GLOBAL TEMP TABLE reviews (\"author\" int[] REFERENCES THAT MATCH FULL)"),
+  (:postgres, "CREATE TABLE reviews (LIKE drafts, FOREIGN KEY (author) REFERENCES THAT)"),
+  (:postgres, "CREATE TABLE reviews OF review (author WITH OPTIONS REFERENCES THAT)"),
+  (:postgres, "CREATE TABLE reviews PARTITION OF texts (author REFERENCES THAT) FOR VALUES IN (1)"),
+  (
+    :postgres,
+    "CREATE SCHEMA s CREATE TABLE a () CREATE TABLE reviews (author int REFERENCES THAT)",
+  ),
+  (:postgres, "ALTER TABLE IF EXISTS ONLY reviews ADD FOREIGN KEY (author) REFERENCES THAT"),
+  (:postgres, "ALTER TABLE ONLY (reviews) ADD FOREIGN KEY (author) REFERENCES THAT NOT VALID"),
+  (:postgres, "ALTER TABLE reviews * ADD IF NOT EXISTS author int REFERENCES THAT, ADD a int"),
+  (
+    :postgres,
+    "ALTER TABLE reviews OWNER TO a, ADD CONSTRAINT b FOREIGN KEY (author) REFERENCES THAT",
+  ),
+  (:mysql, "CREATE TABLE `reviews` (KEY `a` (`b`), FOREIGN KEY `c` (`author`) REFERENCES THAT)"),
+  (:mysql, "CREATE OR REPLACE TABLE reviews (CONSTRAINT FOREIGN KEY (author) REFERENCES THAT)"),
+  (:mysql, "CREATE TABLE reviews (author int /*!90000 REFERENCES THAT */) ENGINE=InnoDB"),
+  (:mysql, "/*!40000 ALTER TABLE reviews ADD FOREIGN KEY (author) REFERENCES THAT */"),
+  (
+    :mysql,
+    "ALTER IGNORE TABLE reviews NOWAIT ADD FOREIGN KEY IF NOT EXISTS (author) REFERENCES THAT",
+  ),
+  (:mysql, "ALTER TABLE reviews ADD COLUMN (a int, author int REFERENCES THAT), ADD KEY (a)"),
+  (:mysql, "ALTER TABLE reviews MODIFY COLUMN author int REFERENCES THAT"),
+  (:mysql, "ALTER TABLE reviews CHANGE author author int REFERENCES THAT"),
+  (:sqlite, "CREATE TABLE 'reviews' ([author] REFERENCES THAT DEFERRABLE) WITHOUT ROWID"),
+  (:sqlite, "CREATE TABLE reviews (a, author, UNIQUE (a) FOREIGN KEY (author) REFERENCES THAT)"),
+  (:sqlite, "CREATE TABLE reviews (a, author REFERENCES countries REFERENCES THAT)"),
+]
+
+const shop_links = "{order_link}orders.coupon -> coupons.id optional\n"
+
+const shop_rows = """
+  INSERT INTO coupons (id) VALUES (1);
+  INSERT INTO customers (id, code) VALUES (1, 1), (2, 2);
+  INSERT INTO orders (id, customer_id, coupon) VALUES (1, 1, 1), (2, 2, 1);
+
+  """
+
+fn shop(links: Str, dump: Str, dialect: sql.Dialect = :postgres) -> Case {
+  Case { links: shop_links + links, dump, dialect, dropped: [", (2, 2)", ", (2, 2, 1)"] }
+}
+
+test "a foreign key is found however and wherever it's declared" with scenarios {
+  (only, declaration) = each(declarations)
+  dialect = only else each(sql.Dialect.all)
+  statement = "{declaration.replace("THAT", "customers (id)")};\n"
+  dump = each(statement + shop_rows, shop_rows + statement)
+  shop("", dump, dialect).expect_unlinked(["reviews.author refers to customers (id)"])
+  shop("reviews.author -> customers.id", "{dump}CREATE TABLE reviews (author int);", dialect)
+    .expect_unlinked([])
+}
+
+test "a key needs a link just if its table is sampled or has links of its own" with scenarios {
+  target = each("customers", "orders", "coupons", "countries", "reviews", "customers.notes")
+  dump = "CREATE TABLE reviews (author int REFERENCES {target});\n{shop_rows}"
+  keys: List<Text> = if target is "customers" | "orders" {
+    ["reviews.author refers to {target}"]
+  } else {
+    []
+  }
+
+  shop("", dump).expect_unlinked(keys)
+}
+
+test "a link covers a key just if it has the key's column and its target" with scenarios {
+  from = each("reviews.author", "reviews.editor", "drafts.author")
+  to = each("customers.id", "customers.code", "orders.id")
+  target = each("customers", "customers (id)")
+  dump = """
+    CREATE TABLE {from.cut('.').0} (author int, editor int);
+    ALTER TABLE reviews ADD FOREIGN KEY (author) REFERENCES {target};
+    {shop_rows}
+    """
+
+  is_covered = from == "reviews.author"
+    and (to == "customers.id" or (to == "customers.code" and target == "customers"))
+
+  keys: List<Text> = if is_covered { [] } else { ["reviews.author refers to {target}"] }
+  shop("{from} -> {to} {each("", "optional")}", dump).expect_unlinked(keys)
+}
+
+test "names match in any case, and a link with a schema covers only that schema" with scenarios {
+  in_links = each("reviews", "shop.reviews")
+  in_dump = each("Reviews", "Shop.Reviews", "archive.reviews")
+  dump = """
+    CREATE TABLE shop.reviews (author int);
+    ALTER TABLE {in_dump} ADD FOREIGN KEY (`Author`) REFERENCES shop.`CUSTOMERS` (`ID`);
+    {shop_rows}
+    """
+
+  is_covered = in_links == "reviews" or in_dump == "Shop.Reviews"
+  keys: List<Text> = if is_covered {
+    []
+  } else {
+    ["{in_dump}.Author refers to shop.CUSTOMERS (ID)"]
+  }
+
+  shop("{in_links}.author -> customers.id", dump, :mysql).expect_unlinked(keys)
+}
+
+test "a key that leaves out its target's schema needs a link to each it may mean" with scenarios {
+  dump = """
+    CREATE TABLE a.notes (id int, owner int);
+    CREATE TABLE b.notes (id int, owner int);
+    CREATE TABLE reviews (note int REFERENCES notes);
+    {shop_rows}
+    """
+
+  link = "reviews.note -> a.notes.id\n"
+  (in_a, in_b) = ("a.notes.owner -> customers.id\n", "b.notes.owner -> customers.id\n")
+  shop(link + in_a, dump).expect_unlinked([])
+  shop(link + in_a + in_b, dump).expect_unlinked(["reviews.note refers to notes"])
+}
+
+test "what only looks like a foreign key needs no link" with scenarios {
+  statement = each(
+    "CREATE TABLE a (\"references\" customers, b text DEFAULT 'REFERENCES customers')",
+    "CREATE TABLE a (b int -- REFERENCES customers\n, c int /* REFERENCES customers */)",
+    "CREATE TABLE a (b types.references CHECK (a.references > 0))",
+    "CREATE TABLE a (LIKE customers INCLUDING ALL)",
+    "GRANT REFERENCES (id), REFERENCES ON customers TO a",
+    "ALTER DEFAULT PRIVILEGES GRANT REFERENCES ON TABLES TO customers",
+    "CREATE SCHEMA s CREATE TABLE a (b int) GRANT SELECT, REFERENCES (id) ON customers TO c",
+    "COMMENT ON TABLE a IS 'CREATE TABLE a (b int REFERENCES customers)'",
+    "INSERT INTO a VALUES ('CREATE TABLE a (b int REFERENCES customers)')",
+  )
+
+  shop("", "{shop_rows}{statement};").expect_unlinked([])
+}
