@@ -1,10 +1,7 @@
 # Notes
 
 ## Open questions about the spec
-The first five are ways to get a wrong dump with exit code 0, despite rule 6.
-- **Should the dump's own foreign keys be checked against the links?** They aren't read, so a table
-  that I forget to link is copied whole, with references to dropped rows. Refusing that would also
-  stop me from leaving a link out on purpose.
+The first four are ways to get a wrong dump with exit code 0, despite rule 6.
 - **Are keys of several columns needed?** The spec speaks of columns that refer to tables, so a
   reference is one column. If I link each column of a pair, the pair may still point at no row.
 - **Should a dump be refused if code in it may write rows as it loads?** Functions, triggers, rules
@@ -38,6 +35,10 @@ The first five are ways to get a wrong dump with exit code 0, despite rule 6.
 ## Other rules
 - A column that others refer to can't be an optional reference itself, since blanking it would take
   their key away. Such a description is refused.
+- A foreign key needs its link even if the dump drops it later, or MySQL would ignore it. One that
+  can't be read is refused.
+- A link from `shop.orders` doesn't cover a key that the dump declares on `orders`. A key to
+  `customers` needs a link to each slimmed table that it may mean, such as `shop.customers`.
 - A NULL refers to nothing, so it never drops a row, even in a required reference.
 - A reference that already pointed at a missing row is treated as one to a dropped row.
 - Keys are compared exactly, apart from quoting and a number's spelling: 7, 7.0 and '7' are one key.

@@ -54,12 +54,23 @@ orders.coupon -> coupons.code optional
 orders (id, customer_id, coupon)
 ```
 
-Names ignore case, can be in double quotes, and can have a schema, as in `shop.orders.id`. The
-dump's own foreign keys aren't read, so list every reference. A table that isn't in a link is copied
-whole, as are comments and statements such as CREATE INDEX. The links have to name a partitioned
-table as the INSERTs do, so dump it with `pg_dump --load-via-partition-root`. A table that
-INHERITS from a described one needs links of its own.
+Names ignore case, can be in double quotes, and can have a schema, as in `shop.orders.id`. A table
+that isn't in a link is copied whole, as are comments and statements such as CREATE INDEX. The links
+have to name a partitioned table as the INSERTs do, so dump it with
+`pg_dump --load-via-partition-root`. A table that INHERITS from a described one needs links of its
+own.
 
+### The dump's own foreign keys
+A foreign key in a CREATE TABLE or an ALTER TABLE needs a link if it refers to the starting table,
+or to a table that a link starts from. The link, required or optional, has to go from the key's
+column to the key's table, and to its column there if the dump names one. If any key lacks its link,
+the dump is still slimmed to its end. Then each such key is named, and the exit code is 1:
+
+```text
+slim-dump: reviews.customer_id refers to customers (id), but no link covers that foreign key
+```
+
+## The dump
 The dump has to be `INSERT … VALUES` statements, with one row or many, and parent tables first.
 Code in functions and triggers is copied without being checked. NOTES.md has the finer rules, and
 begins with the known ways to get a wrong dump with exit code 0.

@@ -16,16 +16,24 @@ pub type Action =
 // Returns none if the statement isn't an ALTER TABLE.
 pub fn read(take cursor: Cursor) -> Alteration? {
   if not cursor.eat_keyword("alter") { return none }
-  while cursor.eat_any(["online", "ignore"]) {}
-  if not cursor.eat_keyword("table") { return none }
-  while cursor.eat_any(["if", "exists", "only"]) {}
-  table = try cursor.eat_table_name()
+  table = try read_name(edit cursor)
   var actions = List<Action>()
   loop {
     actions.push(read_action(cursor, table))
     cursor.skip_item()
     if not cursor.eat_symbol(',') { return Alteration { table, actions } }
   }
+}
+
+// Reads from after ALTER to the end of the table's name. Returns none if it isn't a table.
+pub fn read_name(edit cursor: Cursor) -> TableName? {
+  while cursor.eat_any(["online", "ignore"]) {}
+  if not cursor.eat_keyword("table") { return none }
+  while cursor.eat_any(["if", "exists", "only"]) {}
+  cursor.eat_symbol('(')  // Postgres allows ONLY (orders).
+  table = cursor.eat_table_name()
+  cursor.eat_symbol(')')
+  table
 }
 
 fn read_action(take cursor: Cursor, table: TableName) -> Action {

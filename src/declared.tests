@@ -242,3 +242,26 @@ test "what only looks like a foreign key needs no link" with scenarios {
 
   shop("", "{shop_rows}{statement};").expect_unlinked([])
 }
+
+test "a foreign key that can't be read is refused" with scenarios {
+  key = each("a int REFERENCES :target", "FOREIGN KEY (:column) REFERENCES customers")
+  scenarios.run(main.main, autostart: false, files: [("links", "")], () => {
+    expect run_command("-l links -s customers.id -p 50", input: "CREATE TABLE reviews ({key});")
+      == CommandResult {
+        exit_code: 1,
+        stderr: "slim-dump: line 1: a foreign key can't be read, so the links can't be checked "
+          + "against it\n",
+      }
+  })
+}
+
+test "a missing table doesn't hide a key that has no link" with scenarios {
+  scenarios.run(main.main, autostart: false, files: [("links", "")], () => {
+    dump = "CREATE TABLE reviews (author int REFERENCES customers);"
+    expect run_command("-l links -s customers.id -p 50", input: dump).stderr == """
+      slim-dump: reviews.author refers to customers, but no link covers that foreign key
+      slim-dump: not in the dump: customers (if empty, pass --allow-missing)
+
+      """
+  })
+}

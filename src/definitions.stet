@@ -4,7 +4,7 @@ import ./cursor { Cursor, TableName }
 // `columns` is none if the statement doesn't spell them all out.
 pub data Definition { table: TableName, columns: List<Text>? }
 
-const modifiers: [Str] = ["or", "replace", "unlogged", "temporary", "temp"]
+const modifiers: [Str] = ["or", "replace", "global", "local", "unlogged", "temporary", "temp"]
 const constraints: [Str] = ["constraint", "primary", "foreign", "unique", "check"]
 
 // Elsewhere these can be the names of columns.

@@ -28,7 +28,8 @@ Options is cli.Cli {
 
 type StartColumn = Text where links.parse_column(it) is not none, "has to be like customers.id"
 
-data MissingTables { names: List<Text> }
+// What's wrong with the links, which only shows once the whole dump has been read.
+data Gaps { messages: List<Text> }
 
 fn run(options: Options) {
   description = links.parse(io.read_text(options.links.path()))
@@ -47,8 +48,15 @@ fn run(options: Options) {
     write(slimmer.finish())
   })
 
+  var messages =
+    slimmer.unlinked_keys().map(key => "{key.text()}, but no link covers that foreign key")
+
   names = slimmer.missing_tables().map(name => name.text())
-  if not (names.is_empty() or options.allow_missing) { fail MissingTables { names } }
+  if not (names.is_empty() or options.allow_missing) {
+    messages.push("not in the dump: {names.join(", ")} (if empty, pass --allow-missing)")
+  }
+
+  if not messages.is_empty() { fail Gaps { messages } }
 }
 
 fn report(exit_code: u8, message: Str) -> u8 {
@@ -60,8 +68,10 @@ fn main() -> u8 {
   run(options) catch e {
     return match e {
       Refusal(refusal) => report(1, "line {refusal.line}: {refusal.reason}")
-      MissingTables(missing) =>
-        report(1, "not in the dump: {missing.names.join(", ")} (if empty, pass --allow-missing)")
+      Gaps(gaps) => {
+        for message in gaps.messages { _ = report(1, message) }
+        1
+      }
       BadLine(bad) => report(2, "{options.links.text()}: line {bad.line}: {bad.mistake.message}")
       io.Error(error) => report(2, "{error}")
     }

@@ -38,11 +38,13 @@ fn dump_of_shop(style: Style) -> Text {
     + if style.has_constraints_first { constraints + rows } else { rows + constraints }
 }
 
-fn slim(dump: Str, description: Str) -> Text {
+// Also returns the columns whose foreign keys have no link.
+fn slim(dump: Str, description: Str) -> (Text, List<Text>) {
   start = links.parse_column("shop.customers.id") else panic("it's a column")
   var slimmer =
     Slimmer(links.parse(description), Settings { start, percent: 60, seed: 0, dialect: :postgres })
-  (slimmer.add(dump) + slimmer.finish()).utf8_lossy()
+  output = (slimmer.add(dump) + slimmer.finish()).utf8_lossy()
+  (output, slimmer.unlinked_keys().map(key => "{key.table.text()}.{key.columns.join(", ")}"))
 }
 
 // Replaces the schema `shop` with the dump's, and keeps the old one as `whole`.
@@ -61,7 +63,9 @@ test "a dump from Postgres loads back with its foreign keys, and has the right r
   style = each(Style.all)
   test_db.connect(connection => with db.Pool = db.new_pool(), db.Db = connection {
     run(shop_script + dump_script)
-    load(slim(dump_of_shop(style), text("select dump_links()")))
+    (slimmed, unlinked) = slim(dump_of_shop(style), text("select dump_links()"))
+    expect unlinked == []
+    load(slimmed)
     run(check_script)
     expect db.all<Text>("select difference from differences") == []
     expect text(`select count(*) from shop."Customers"`) == "72"
@@ -69,14 +73,15 @@ test "a dump from Postgres loads back with its foreign keys, and has the right r
   })
 }
 
-test "Postgres refuses the dump if it was slimmed with a link left out" {
+test "a link that's left out is named, and Postgres refuses that dump" {
   set_time_limit(120s)
   left_out = each(0..7)
   test_db.connect(connection => with db.Pool = db.new_pool(), db.Db = connection {
     run(shop_script + dump_script)
     var lines = text("select dump_links()").lines().map(line => copy line)
-    lines.remove(left_out)
-    slimmed = slim(dump_of_shop(:row_each), lines.join("\n"))
+    link = lines.remove(left_out)
+    (slimmed, unlinked) = slim(dump_of_shop(:row_each), lines.join("\n"))
+    expect unlinked == [link.cut_text(" -> ").0.replace("\"", "")]
     expect error_of_loading(slimmed) == "a link to another record doesn't allow this change"
   })
 }

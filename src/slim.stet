@@ -1,9 +1,12 @@
 // The whole filter, from the dump's bytes to the output's. It uses no files.
 import sql
 import ./alterations
+import ./constraints { Constraints, ForeignKey, UnreadableKey }
 import ./cursor { Cursor, TableName }
+import ./declared
 import ./definitions { Definition }
 import ./hazards { Hazard }
+import ./hidden
 import ./inserts { Insert, Malformed, RowText }
 import ./kept { is_complete }
 import ./key_quoting { KeyQuoting, MixedQuoting }
@@ -35,12 +38,13 @@ fn WrongWidth.message(self) -> Text {
 // last. Otherwise all the rest of the dump could be held, such as pg_dump's large objects.
 const max_held_bytes = 1 << 20
 
-pub type Slimmer { statements: Statements, filter: Filter }
+pub type Slimmer { description: Description, statements: Statements, filter: Filter }
 
 type Filter {
   settings: Settings,
   tables: Tables,
   partitions: Partitions = Partitions(),
+  constraints: Constraints = Constraints(),
   key_quoting: KeyQuoting = KeyQuoting(),
   sieve: Sieve = Sieve(),
   output: Output = Output(),
@@ -62,6 +66,7 @@ pub fn Slimmer.new(description: Description, take settings: Settings) -> Slimmer
   claim result.returned().is_empty()
 
   Slimmer {
+    description,
     statements: Statements(settings.dialect),
     filter: Filter { tables: Tables(description, settings.start), settings },
   }
@@ -107,6 +112,11 @@ pub fn Slimmer.finish(edit self) -> List<u8> {
 // the real table has been copied whole, with all its references.
 pub fn Slimmer.missing_tables(self) -> List<TableName> { @filter.tables.missing() }
 
+// Returns the foreign keys that the dump has declared, and that need a link but have none.
+pub fn Slimmer.unlinked_keys(self) -> List<ForeignKey> {
+  declared.unlinked_keys(@filter.constraints, @description, @filter.settings.start.table)
+}
+
 fn cut_short(cut: CutShort) -> Refusal {
   Refusal { line: cut.line, reason: "the dump ends in this statement" }
 }
@@ -118,6 +128,7 @@ fn Filter.handle(edit self, statement: Statement) {
       Hazard(hazard) => hazard.message()
       Mismatch(mismatch) => mismatch.message()
       SharedRows(shared) => shared.message()
+      UnreadableKey(_) => "a foreign key can't be read, so the links can't be checked against it"
       NotConstant(_) => "a key or a reference isn't a constant"
       MixedQuoting(_) =>
         "a key column has numbers with and without quotes, which SQLite may keep apart"
@@ -137,6 +148,8 @@ fn Filter.route(edit self, statement: Statement) {
   name = inserts.read_target(edit cursor) else {
     if hazards.find(cursor, @tables, @partitions) is some(hazard) { fail hazard }
     follow_schema(cursor, edit @tables, edit @partitions)
+    opened = hidden.with_comments_opened(statement.text, @settings.dialect)
+    @constraints.read(if opened is some(text) { Cursor(text, @settings.dialect) } else { cursor })
     if places.is_move(cursor) { @move(statement) }
     return @copy_whole(statement)
   }

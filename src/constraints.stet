@@ -1,0 +1,102 @@
+// Reads the foreign keys that a CREATE TABLE or an ALTER TABLE declares.
+import ./alterations
+import ./cursor { Cursor, TableName }
+import ./definitions
+
+pub data ForeignKey {
+  table: TableName,
+  columns: List<Text>,
+  target: TableName,
+  target_columns: List<Text>?,
+}
+
+// A key that can't be read may be one that needs a link.
+pub data UnreadableKey {}
+
+pub fn ForeignKey.text(self) -> Text {
+  columns = @columns.map(column => "{@table.text()}.{column}")
+  listed = @target_columns.map(names => " ({names.join(", ")})") else ""
+  "{columns.join(", ")} refers to {@target.text()}{listed}"
+}
+
+pub type Constraints { pub readonly foreign_keys: Set<ForeignKey> = Set() }
+
+pub fn Constraints.new() -> Constraints { Constraints {} }
+
+// Notes the keys that the statement declares, if any.
+pub fn Constraints.read(edit self, take cursor: Cursor) {
+  if cursor.eat_keyword("alter") { return @read_alter(cursor) }
+  if not cursor.eat_keyword("create") { return }
+  if not cursor.eat_keyword("schema") { return @read_create(cursor) }
+
+  // A CREATE SCHEMA can have tables inside it.
+  while not cursor.is_at_end() {
+    if cursor.eat_keyword("create") { @read_create(cursor) } else { cursor.advance() }
+  }
+}
+
+fn Constraints.read_create(edit self, take cursor: Cursor) {
+  table = definitions.read_name(edit cursor) else return
+  while not (cursor.is_at_end() or cursor.is_keyword("as") or cursor.symbol() == '(') {
+    cursor.advance()
+  }
+
+  if cursor.eat_symbol('(') { @read_items(table, cursor) }
+}
+
+fn Constraints.read_alter(edit self, take cursor: Cursor) {
+  table = alterations.read_name(edit cursor) else return
+  while not cursor.is_at_end() {
+    changes = cursor.is_keyword("change")
+    if cursor.eat_any(["add", "change", "modify"]) {
+      while cursor.eat_any(["column", "if", "not", "exists"]) {}
+      if changes { _ = cursor.eat_name() }  // That's the column's old name.
+      if cursor.eat_symbol('(') { @read_items(table, cursor) } else { @read_item(table, cursor) }
+      cursor.skip_item()
+    } else {
+      cursor.advance()
+    }
+  }
+}
+
+fn Constraints.read_items(edit self, table: TableName, take cursor: Cursor) {
+  loop {
+    @read_item(table, cursor)
+    cursor.skip_item()
+    if not cursor.eat_symbol(',') { return }
+  }
+}
+
+// Reads a column or a table's constraint. SQLite needs no comma before another constraint.
+fn Constraints.read_item(edit self, table: TableName, take cursor: Cursor) {
+  var item_end = copy cursor, first = copy cursor
+  item_end.skip_item()
+  var columns = first.eat_name().map(name => List.filled(1, name))
+  while cursor.start < item_end.start {
+    if cursor.eat_keyword("foreign") {
+      columns = read_key_columns(edit cursor)
+    } else if cursor.eat_keyword("references") {
+      @foreign_keys.put(read_reference(table, columns, edit cursor) else fail UnreadableKey {})
+    } else if cursor.eat_table_name() is none {  // After a dot, a keyword is only a name.
+      cursor.advance()
+    }
+  }
+}
+
+fn read_reference(table: TableName, columns: List<Text>?, edit cursor: Cursor) -> ForeignKey? {
+  target = try cursor.eat_table_name()
+  target_columns = if cursor.symbol() == '(' { try read_key_columns(edit cursor) } else { none }
+  ForeignKey { table, columns: try columns, target, target_columns }
+}
+
+// Reads the next list of columns. MySQL can have an index's name before it, and a length after a
+// column.
+fn read_key_columns(edit cursor: Cursor) -> List<Text>? {
+  while not cursor.eat_symbol('(') { _ = try cursor.eat_name() }
+  var columns = List<Text>()
+  loop {
+    columns.push(try cursor.eat_name())
+    cursor.skip_item()
+    if not cursor.eat_symbol(',') { return columns }
+  }
+}
