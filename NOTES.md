@@ -37,8 +37,9 @@ The first four are ways to get a wrong dump with exit code 0, despite rule 6.
   their key away. Such a description is refused.
 - A foreign key needs its link even if the dump drops it later, or MySQL would ignore it. One that
   can't be read is refused.
-- A link from `shop.orders` doesn't cover a key that the dump declares on `orders`. A key to
-  `customers` needs a link to each slimmed table that it may mean, such as `shop.customers`.
+- A link or an `unchecked` for `shop.orders` doesn't cover a key that the dump declares on `orders`.
+  A key to `customers` needs a link to each slimmed table that it may mean, such as `shop.customers`.
+- An `unchecked` that excuses no key is no mistake.
 - A NULL refers to nothing, so it never drops a row, even in a required reference.
 - A reference that already pointed at a missing row is treated as one to a dropped row.
 - Keys are compared exactly, apart from quoting and a number's spelling: 7, 7.0 and '7' are one key.

@@ -52,6 +52,9 @@ orders.coupon -> coupons.code optional
 
 # The order of the columns, if neither the INSERTs nor a CREATE TABLE give it.
 orders (id, customer_id, coupon)
+
+# The dump's foreign keys that have this column need no link. A link from it still applies.
+reviews.customer_id unchecked
 ```
 
 Names ignore case, can be in double quotes, and can have a schema, as in `shop.orders.id`. A table

@@ -3,7 +3,7 @@ import ./constraints { Constraints, ForeignKey }
 import ./cursor { TableName }
 import ./links { Column, Description }
 
-// Returns the keys that slimming may have broken, in the dump's order.
+// Returns the keys that slimming may have broken and that aren't excused, in the dump's order.
 pub fn unlinked_keys(
   constraints: Constraints,
   description: Description,
@@ -13,6 +13,7 @@ pub fn unlinked_keys(
   slimmed = Set.of([start] + description.links.map(link => link.from.table))
   constraints.foreign_keys.keys().filter(key => {
     slimmed.any(table => table.may_be(key.target) and not is_linked(key, table, description))
+      and not description.unchecked.any(column => has_column(key, column))
   })
 }
 

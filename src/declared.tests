@@ -48,6 +48,11 @@ test "a foreign key that has no link is named, after the whole dump" with scenar
   with_reviews(order_link).expect_unlinked(["reviews.customer_id refers to customers (id)"])
 }
 
+test "an unchecked key needs no link, and a link from its column still applies" with scenarios {
+  lines = "reviews.customer_id unchecked\norders.customer_id unchecked\n"
+  with_reviews(each(lines + order_link, order_link + lines)).expect_unlinked([])
+}
+
 test "every key is named, even after the rows or with a link to another column" with scenarios {
   case = Case {
     links: order_link,
@@ -225,6 +230,22 @@ test "a key that leaves out its target's schema needs a link to each it may mean
   (in_a, in_b) = ("a.notes.owner -> customers.id\n", "b.notes.owner -> customers.id\n")
   shop(link + in_a, dump).expect_unlinked([])
   shop(link + in_a + in_b, dump).expect_unlinked(["reviews.note refers to notes"])
+}
+
+test "unchecked excuses each key that has its column, and does nothing else" with scenarios {
+  dump = """
+    CREATE TABLE shop.reviews (author int REFERENCES customers (id) REFERENCES orders (id));
+    INSERT INTO shop.reviews SELECT 2;
+    {shop_rows}
+    """
+
+  shop("{each("reviews.author", "Shop.\"Reviews\".AUTHOR")} unchecked", dump).expect_unlinked([])
+  other =
+    each("reviews.id", "drafts.author", "a.reviews.author", "a.shop.reviews.author", "orders.id")
+  shop("{other} unchecked", dump).expect_unlinked([
+    "shop.reviews.author refers to customers (id)",
+    "shop.reviews.author refers to orders (id)",
+  ])
 }
 
 test "what only looks like a foreign key needs no link" with scenarios {

@@ -1,8 +1,9 @@
-// The description of which columns refer to which tables. It has three kinds of line:
+// The description of which columns refer to which tables. It has these kinds of line:
 //
 //     orders.customer_id -> customers.id
 //     orders.coupon_id -> coupons.id optional
 //     orders (id, customer_id, coupon_id)
+//     reviews.customer_id unchecked
 //
 // Its names are kept in lower case.
 import ./cursor { Cursor, TableName }
@@ -13,6 +14,7 @@ pub data Link { from: Column, to: Column, is_optional: Bool }
 pub type Description {
   pub readonly links: List<Link> = [],
   pub readonly column_orders: Map<TableName, List<Text>> = Map(),
+  pub readonly unchecked: Set<Column> = Set(),  // Their foreign keys need no links.
 }
   // No column refers to two tables.
   claim every at, link in @links {
@@ -61,6 +63,8 @@ fn Description.add_line(edit self, take cursor: Cursor) {
     columns = cursor.eat_column_list() else fail Mistake.syntax
     if @column_orders.has(name) { fail Mistake.listed_twice }
     @column_orders[name] = columns
+  } else if cursor.eat_keyword("unchecked") {
+    @unchecked.put(as_column(name) else fail Mistake.syntax)
   } else {
     @add_link(read_link(name, edit cursor) else fail Mistake.syntax)
   }

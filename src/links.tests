@@ -22,6 +22,20 @@ test "a description has links, column orders and comments" {
     == ["id", "customer_id", "coupon #"]
 }
 
+test "a column can be unchecked, whatever it's called" {
+  description = parse("""
+    Shop."My reviews".Author UNCHECKED  # They're anonymous.
+    unchecked.unchecked unchecked
+    unchecked.unchecked unchecked
+    """)
+
+  expect description.unchecked.map(column => column.text())
+    == ["shop.my reviews.author", "unchecked.unchecked"]
+
+  line = each("a unchecked", "a.b unchecked c", "a.b -> c.d unchecked", "a.b unchecked -> c.d")
+  expect parse(line) fails BadLine { line: 1, mistake: :syntax }
+}
+
 test "a line that can't be read is named" {
   line = each("a.b", "a -> b.c", "a.b -> c", "a.b -> c.d maybe", "a (b", "a (b) c", `"a.b -> c.d`)
   expect parse("\n{line}") fails BadLine { line: 2, mistake: :syntax }
