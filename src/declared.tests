@@ -286,3 +286,22 @@ test "a missing table doesn't hide a key that has no link" with scenarios {
       """
   })
 }
+
+test "a key of several columns is named, even if each column has a link" with scenarios {
+  case = Case {
+    links: "returns.order_id -> lines.order_id\nreturns.n -> lines.n\n",
+    dump: """
+      CREATE TABLE lines (id int, order_id int, n int, UNIQUE (order_id, n));
+      CREATE TABLE returns (order_id int, n int, FOREIGN KEY (order_id, n) REFERENCES lines (order_id, n));
+      INSERT INTO lines VALUES (1, 10, 1);
+      INSERT INTO lines VALUES (2, 10, 2);
+      INSERT INTO lines VALUES (4, 11, 2);
+      INSERT INTO returns VALUES (10, 2);
+
+      """,
+    start: "lines.id",
+    dropped: ["INSERT INTO lines VALUES (2, 10, 2);\n"],
+  }
+
+  case.expect_unlinked(["returns.order_id, returns.n refers to lines (order_id, n)"])
+}
