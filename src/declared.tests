@@ -305,3 +305,26 @@ test "a key of several columns is named, even if each column has a link" with sc
 
   case.expect_unlinked(["returns.order_id, returns.n refers to lines (order_id, n)"])
 }
+
+test "no links cover a key of several columns, and one unchecked column excuses it" with scenarios {
+  target = each("customers (id, code)", "customers", "coupons (id, code)")
+  key = "FOREIGN KEY (a, b) REFERENCES {target}"
+  added = "CREATE TABLE reviews (a int, b int); ALTER TABLE reviews ADD {key};"
+  dump = each("CREATE TABLE reviews (a int, b int, {key});{shop_rows}", shop_rows + added)
+  links = each("", "reviews.a -> customers.id\n") + each("", "reviews.b -> customers.code\n")
+  unchecked = each("a", "b", "c")
+  is_named = target.starts_with("customers") and unchecked == "c"
+  keys: List<Text> = if is_named { ["reviews.a, reviews.b refers to {target}"] } else { [] }
+  shop("{links}reviews.{unchecked} unchecked", dump).expect_unlinked(keys)
+}
+
+test "a key that also has a period or a dialect's extras is named by its columns" with scenarios {
+  (dialect, key) = each(
+    (sql.Dialect.postgres, "(a, PERIOD b) REFERENCES customers (id, PERIOD code)"),
+    (sql.Dialect.postgres, "(a, b) REFERENCES customers (id, code) ON DELETE SET NULL (b)"),
+    (sql.Dialect.mysql, "pair (a, b) REFERENCES customers (id, code(9))"),
+  )
+
+  shop("", "{shop_rows}ALTER TABLE reviews ADD FOREIGN KEY {key};", dialect)
+    .expect_unlinked(["reviews.a, reviews.b refers to customers (id, code)"])
+}
