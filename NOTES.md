@@ -1,9 +1,7 @@
 # Notes
 
 ## Open questions about the spec
-The first four are ways to get a wrong dump with exit code 0, despite rule 6.
-- **Are keys of several columns needed?** The spec speaks of columns that refer to tables, so a
-  reference is one column. If I link each column of a pair, the pair may still point at no row.
+The first three are ways to get a wrong dump with exit code 0, despite rule 6.
 - **Should a dump be refused if code in it may write rows as it loads?** Functions, triggers, rules
   and views are copied unchecked, as are SQL that's built in a variable and an INSERT into a view.
   Dump tools create triggers after the rows. Refusing all such code would refuse many real dumps.

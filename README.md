@@ -73,6 +73,9 @@ the dump is still slimmed to its end. Then each such key is named, and the exit 
 slim-dump: reviews.customer_id refers to customers (id), but no link covers that foreign key
 ```
 
+No links can cover a key of several columns. If one needs a link, it's named in the same way, unless
+one of its columns is `unchecked`.
+
 ## The dump
 The dump has to be `INSERT … VALUES` statements, with one row or many, and parent tables first.
 Code in functions and triggers is copied without being checked. NOTES.md has the finer rules, and

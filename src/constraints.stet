@@ -90,12 +90,13 @@ fn read_reference(table: TableName, columns: List<Text>?, edit cursor: Cursor) -
 }
 
 // Reads the next list of columns. MySQL can have an index's name before it, and a length after a
-// column.
+// column. Postgres can have PERIOD before one.
 fn read_key_columns(edit cursor: Cursor) -> List<Text>? {
   while not cursor.eat_symbol('(') { _ = try cursor.eat_name() }
   var columns = List<Text>()
   loop {
-    columns.push(try cursor.eat_name())
+    name = try cursor.eat_name()
+    columns.push(if name == "period" { cursor.eat_name() else name } else { name })
     cursor.skip_item()
     if not cursor.eat_symbol(',') { return columns }
   }

@@ -18,6 +18,8 @@ pub fn unlinked_keys(
 }
 
 fn is_linked(key: ForeignKey, target: TableName, description: Description) -> Bool {
+  // Each of several columns could match a different row.
+  if key.columns.size > 1 { return false }
   description.links.any(link => {
     has_column(key, link.from)
       and link.to.table == target
