@@ -328,3 +328,14 @@ test "a key that also has a period or a dialect's extras is named by its columns
   shop("", "{shop_rows}ALTER TABLE reviews ADD FOREIGN KEY {key};", dialect)
     .expect_unlinked(["reviews.a, reviews.b refers to customers (id, code)"])
 }
+
+test "a key to a primary key isn't covered by a link to another column" with scenarios {
+  dump = """
+    CREATE TABLE customers (id int PRIMARY KEY, code int UNIQUE);
+    CREATE TABLE reviews (author int REFERENCES customers);
+    {shop_rows}
+    """
+
+  shop("reviews.author -> customers.code", dump)
+    .expect_unlinked(["reviews.author refers to customers (id)"])
+}
