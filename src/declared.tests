@@ -339,3 +339,31 @@ test "a key to a primary key isn't covered by a link to another column" with sce
   shop("reviews.author -> customers.code", dump)
     .expect_unlinked(["reviews.author refers to customers (id)"])
 }
+
+// Each makes id the primary key of customers.
+const primary_keys: [(sql.Dialect?, Str)] = [
+  (none, "CREATE TABLE customers (code int UNIQUE, id int NOT NULL CONSTRAINT a PRIMARY KEY)"),
+  (none, "CREATE TABLE Customers (code int, id int, PRIMARY KEY (\"id\"), UNIQUE (code))"),
+  (none, "CREATE TABLE customers (code int, id int, CONSTRAINT a PRIMARY KEY (id))"),
+  (:postgres, "CREATE TABLE customers (id int PRIMARY KEY WITH (fillfactor = 70), code int)"),
+  (:postgres, "ALTER TABLE ONLY public.customers ADD CONSTRAINT a PRIMARY KEY (id) INCLUDE (code)"),
+  (:mysql, "ALTER TABLE customers DROP PRIMARY KEY, ADD PRIMARY KEY USING BTREE (`id`(9) DESC)"),
+  (:mysql, "ALTER TABLE customers MODIFY id int PRIMARY KEY"),
+  (:sqlite, "CREATE TABLE customers (code, id, UNIQUE (code) PRIMARY KEY (id AUTOINCREMENT))"),
+]
+
+test "a key that lists no column refers to the primary key, wherever that is" with scenarios {
+  (only, primary_key) = each(primary_keys)
+  dialect = only else each(sql.Dialect.all)
+  reviews = """
+    CREATE TABLE reviews (
+      code int PRIMARY KEY, author int REFERENCES customers, editor int REFERENCES customers (code)
+    );
+    """
+
+  dump = each("{primary_key};{reviews}{shop_rows}", "{reviews}{shop_rows}{primary_key};")
+  editor = "reviews.editor -> customers.code\n"
+  shop("{editor}reviews.author -> customers.id", dump, dialect).expect_unlinked([])
+  shop("{editor}reviews.author -> customers.code", dump, dialect)
+    .expect_unlinked(["reviews.author refers to customers (id)"])
+}

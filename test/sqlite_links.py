@@ -1,5 +1,5 @@
 #!/usr/bin/env python3
-"""Draws schemas and leaves out links. SQLite says which keys there are, and whether they hold."""
+"""Draws schemas and faulty links. SQLite says which keys there are, and whether they hold."""
 import os
 import random
 import sqlite3
@@ -40,7 +40,8 @@ for seed in range(400):
     rng = random.Random(seed)
     dump = "".join(draw_table(rng, table) for table in TABLES)
     keys = keys_of(load(dump))
-    linked = [key for key in keys if rng.random() < 0.8]
+    linked = [key if rng.random() < 0.9 else (*key[:3], rng.choice(["id", "code"]))
+              for key in keys if rng.random() < 0.8]
     with open("links", "w") as links:
         for table, column, target, to in linked:
             links.write(f"{table}.{column} -> {target}.{to} {rng.choice(['', 'optional'])}\n")
