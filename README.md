@@ -66,8 +66,9 @@ own.
 ### The dump's own foreign keys
 A foreign key in a CREATE TABLE or an ALTER TABLE needs a link if it refers to the starting table,
 or to a table that a link starts from. The link, required or optional, has to go from the key's
-column to the key's table, and to its column there if the dump names one. If any key lacks its link,
-the dump is still slimmed to its end. Then each such key is named, and the exit code is 1:
+column to the key's table, and to its column there if the dump names one, in the key itself or as
+that table's PRIMARY KEY. If any key lacks its link, the dump is still slimmed to its end. Then each
+such key is named, and the exit code is 1:
 
 ```text
 slim-dump: reviews.customer_id refers to customers (id), but no link covers that foreign key

@@ -1,4 +1,4 @@
-// Reads the foreign keys that a CREATE TABLE or an ALTER TABLE declares.
+// Reads the foreign and primary keys that a CREATE TABLE or an ALTER TABLE declares.
 import ./alterations
 import ./cursor { Cursor, TableName }
 import ./definitions
@@ -19,9 +19,29 @@ pub fn ForeignKey.text(self) -> Text {
   "{columns.join(", ")} refers to {@target.text()}{listed}"
 }
 
-pub type Constraints { pub readonly foreign_keys: Set<ForeignKey> = Set() }
+data PrimaryKey { table: TableName, columns: List<Text> }
+
+pub type Constraints { references: Set<ForeignKey> = Set(), primary_keys: Set<PrimaryKey> = Set() }
 
 pub fn Constraints.new() -> Constraints { Constraints {} }
+
+// A key that lists no columns of its target gets those of the primary key, if that's known. If
+// there's more than one that it may mean, it's returned once for each.
+pub fn Constraints.foreign_keys(self) -> List<ForeignKey> {
+  var keys = Set<ForeignKey>()
+  for key in @references {
+    implied = @primary_keys.filter(primary => {
+      key.target_columns is none and primary.table.may_be(key.target)
+    })
+
+    if implied.is_empty() { keys.add(key) }
+    for primary in implied {
+      keys.put(ForeignKey { ..key, target_columns: primary.columns })
+    }
+  }
+
+  keys.into_list()
+}
 
 // Notes the keys that the statement declares, if any.
 pub fn Constraints.read(edit self, take cursor: Cursor) {
@@ -71,12 +91,16 @@ fn Constraints.read_items(edit self, table: TableName, take cursor: Cursor) {
 fn Constraints.read_item(edit self, table: TableName, take cursor: Cursor) {
   var item_end = copy cursor, first = copy cursor
   item_end.skip_item()
+  is_column = definitions.is_column(cursor)
   var columns = first.eat_name().map(name => List.filled(1, name))
   while cursor.start < item_end.start {
     if cursor.eat_keyword("foreign") {
       columns = read_key_columns(edit cursor)
+    } else if cursor.eat_keyword("primary") {
+      if not is_column { columns = read_key_columns(edit cursor) }
+      if columns is some(names) { @primary_keys.put(PrimaryKey { table, columns: names }) }
     } else if cursor.eat_keyword("references") {
-      @foreign_keys.put(read_reference(table, columns, edit cursor) else fail UnreadableKey {})
+      @references.put(read_reference(table, columns, edit cursor) else fail UnreadableKey {})
     } else if cursor.eat_table_name() is none {  // After a dot, a keyword is only a name.
       cursor.advance()
     }

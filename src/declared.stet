@@ -11,7 +11,7 @@ pub fn unlinked_keys(
 ) -> List<ForeignKey> {
   // No other table loses rows or values.
   slimmed = Set.of([start] + description.links.map(link => link.from.table))
-  constraints.foreign_keys.keys().filter(key => {
+  constraints.foreign_keys().filter(key => {
     slimmed.any(table => table.may_be(key.target) and not is_linked(key, table, description))
       and not description.unchecked.any(column => has_column(key, column))
   })

@@ -343,13 +343,13 @@ test "a key to a primary key isn't covered by a link to another column" with sce
 // Each makes id the primary key of customers.
 const primary_keys: [(sql.Dialect?, Str)] = [
   (none, "CREATE TABLE customers (code int UNIQUE, id int NOT NULL CONSTRAINT a PRIMARY KEY)"),
-  (none, "CREATE TABLE Customers (code int, id int, PRIMARY KEY (\"id\"), UNIQUE (code))"),
+  (none, "CREATE TABLE customers (code int, id int, PRIMARY KEY (\"id\"), UNIQUE (code))"),
   (none, "CREATE TABLE customers (code int, id int, CONSTRAINT a PRIMARY KEY (id))"),
   (:postgres, "CREATE TABLE customers (id int PRIMARY KEY WITH (fillfactor = 70), code int)"),
   (:postgres, "ALTER TABLE ONLY public.customers ADD CONSTRAINT a PRIMARY KEY (id) INCLUDE (code)"),
   (:mysql, "ALTER TABLE customers DROP PRIMARY KEY, ADD PRIMARY KEY USING BTREE (`id`(9) DESC)"),
   (:mysql, "ALTER TABLE customers MODIFY id int PRIMARY KEY"),
-  (:sqlite, "CREATE TABLE customers (code, id, UNIQUE (code) PRIMARY KEY (id AUTOINCREMENT))"),
+  (:sqlite, "CREATE TABLE Customers (code, id, UNIQUE (code) PRIMARY KEY (id AUTOINCREMENT))"),
 ]
 
 test "a key that lists no column refers to the primary key, wherever that is" with scenarios {
