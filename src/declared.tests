@@ -367,3 +367,14 @@ test "a key that lists no column refers to the primary key, wherever that is" wi
   shop("{editor}reviews.author -> customers.code", dump, dialect)
     .expect_unlinked(["reviews.author refers to customers (id)"])
 }
+
+test "a key to a partitioned table is named if a partition is slimmed" with scenarios {
+  dump = """
+    CREATE TABLE orders PARTITION OF sales DEFAULT;
+    CREATE TABLE payments (sale int REFERENCES sales (id));
+    {shop_rows}
+    INSERT INTO payments VALUES (2);
+    """
+
+  shop("", dump).expect_unlinked(["payments.sale refers to sales (id)"])
+}
