@@ -378,3 +378,22 @@ test "a key to a partitioned table is named if a partition is slimmed" with scen
 
   shop("", dump).expect_unlinked(["payments.sale refers to sales (id)"])
 }
+
+// Unlike a partition's, an heir's rows aren't among those that a key to its parent refers to.
+test "a key is named just if its table shares rows with one that's slimmed" with scenarios {
+  is_partition = each(true, false)
+  joins = [("ledger", "sales"), ("sales", "orders"), ("sales", "refunds"), ("orders", "orders_1")]
+    .map(((parent, child)) => {
+      if not is_partition { return "ALTER TABLE {child} INHERIT {parent};" }
+      "ALTER TABLE {parent} ATTACH PARTITION {child} DEFAULT;"
+    })
+    .join("")
+
+  target = each("ledger", "sales", "refunds", "orders_1")
+  payments = "CREATE TABLE payments (sale int REFERENCES {target} (id));"
+  dump = each(joins + payments + shop_rows, payments + shop_rows + joins)
+  is_named = is_partition and target != "refunds"
+  keys: List<Text> = if is_named { ["payments.sale refers to {target} (id)"] } else { [] }
+  shop(each("", "payments.sale -> orders.id"), dump).expect_unlinked(keys)
+  shop("payments.sale unchecked", dump).expect_unlinked([])
+}
