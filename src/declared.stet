@@ -2,18 +2,22 @@
 import ./constraints { Constraints, ForeignKey }
 import ./cursor { TableName }
 import ./links { Column, Description }
+import ./partitions { Partitions }
 
 // Returns the keys that slimming may have broken and that aren't excused, in the dump's order.
 pub fn unlinked_keys(
   constraints: Constraints,
+  partitions: Partitions,
   description: Description,
   start: TableName,
 ) -> List<ForeignKey> {
-  // No other table loses rows or values.
+  // Only these lose rows or values, and with them the tables that they share rows with.
   slimmed = Set.of([start] + description.links.map(link => link.from.table))
+  sharers = slimmed.keys().flat_map(table => partitions.above_and_below(table))
   constraints.foreign_keys().filter(key => {
-    slimmed.any(table => table.may_be(key.target) and not is_linked(key, table, description))
-      and not description.unchecked.any(column => has_column(key, column))
+    if description.unchecked.any(column => has_column(key, column)) { return false }
+    sharers.any(table => table.may_be(key.target))
+      or slimmed.any(table => table.may_be(key.target) and not is_linked(key, table, description))
   })
 }
 

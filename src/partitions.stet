@@ -83,6 +83,11 @@ pub fn Partitions.with_sharers(self, names: [TableName]) -> List<TableName> {
   found.keys()
 }
 
+// Returns the tables that it's a partition of and its own partitions, at any depth.
+pub fn Partitions.above_and_below(self, name: TableName) -> List<TableName> {
+  Direction.all.flat_map(direction => copy @line_from(name, direction, :partition)[1..])
+}
+
 fn check(filled: TableName, line: [TableName], direction: Direction, kind: Kind, tables: Tables) {
   // A table's own rows aren't its heirs', and a described heir's are sifted by its own links.
   if kind == :heir and (direction == :down or tables.is_described(filled)) { return }
