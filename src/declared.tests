@@ -397,3 +397,13 @@ test "a key is named just if its table shares rows with one that's slimmed" with
   shop(each("", "payments.sale -> orders.id"), dump).expect_unlinked(keys)
   shop("payments.sale unchecked", dump).expect_unlinked([])
 }
+
+test "a MATCH FULL key is named if a link could blank half of it" with scenarios {
+  dump = """
+    CREATE TABLE reviews (a int, b int, FOREIGN KEY (a, b) REFERENCES prices (c, d) MATCH FULL);
+    {shop_rows}
+    """
+
+  shop("reviews.a -> customers.id optional", dump)
+    .expect_unlinked(["reviews.a, reviews.b refers to prices (c, d) MATCH FULL"])
+}
