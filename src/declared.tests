@@ -407,3 +407,23 @@ test "a MATCH FULL key is named if a link could blank half of it" with scenarios
   shop("reviews.a -> customers.id optional", dump)
     .expect_unlinked(["reviews.a, reviews.b refers to prices (c, d) MATCH FULL"])
 }
+
+test "blanking only breaks a key of several columns under Postgres's MATCH FULL" with scenarios {
+  (columns, rule) = (each("a", "a, b", "b, a", "b, c"), each("", "MATCH SIMPLE", "MATCH FULL"))
+  (dialect, kind) = (each(sql.Dialect.all), each("required", "optional"))
+  dump = """
+    CREATE TABLE reviews (a int, FOREIGN KEY ({columns}) REFERENCES prices {rule} ON DELETE CASCADE);
+    {shop_rows}
+    """
+
+  is_named = columns is "a, b" | "b, a"
+    and rule == "MATCH FULL"
+    and dialect == :postgres
+    and kind == "optional"
+
+  key = "reviews.{columns.replace(", ", ", reviews.")} refers to prices MATCH FULL"
+  keys: List<Text> = if is_named { [key] } else { [] }
+  link = "reviews.a -> customers.id {kind}\n"
+  shop(link, dump, dialect).expect_unlinked(keys)
+  if is_named { shop("{link}reviews.b unchecked", dump).expect_unlinked([]) }
+}
