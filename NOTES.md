@@ -39,6 +39,8 @@ The first three are ways to get a wrong dump with exit code 0, despite rule 6.
   A key to `customers` needs a link to each slimmed table that it may mean, such as `shop.customers`.
 - A key to a partition of a slimmed table, or to the table that a slimmed one is a partition of, is
   named too, and no link covers it. Nor does a link from one of the two cover a key on the other.
+- In Postgres, a MATCH FULL key of several columns is named if one of them has an optional link,
+  whatever it refers to, since blanking just that column would break it.
 - An `unchecked` that excuses no key is no mistake.
 - A NULL refers to nothing, so it never drops a row, even in a required reference.
 - A reference that already pointed at a missing row is treated as one to a dropped row.

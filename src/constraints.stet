@@ -8,6 +8,7 @@ pub data ForeignKey {
   columns: List<Text>,
   target: TableName,
   target_columns: List<Text>?,
+  is_all_or_none: Bool,  // Whether its columns can only be NULL together, as under MATCH FULL.
 }
 
 // A key that can't be read may be one that needs a link.
@@ -16,7 +17,8 @@ pub data UnreadableKey {}
 pub fn ForeignKey.text(self) -> Text {
   columns = @columns.map(column => "{@table.text()}.{column}")
   listed = @target_columns.map(names => " ({names.join(", ")})") else ""
-  "{columns.join(", ")} refers to {@target.text()}{listed}"
+  rule = if @is_all_or_none { " MATCH FULL" } else { "" }
+  "{columns.join(", ")} refers to {@target.text()}{listed}{rule}"
 }
 
 data PrimaryKey { table: TableName, columns: List<Text> }
@@ -110,7 +112,18 @@ fn Constraints.read_item(edit self, table: TableName, take cursor: Cursor) {
 fn read_reference(table: TableName, columns: List<Text>?, edit cursor: Cursor) -> ForeignKey? {
   target = try cursor.eat_table_name()
   target_columns = if cursor.symbol() == '(' { try read_key_columns(edit cursor) } else { none }
-  ForeignKey { table, columns: try columns, target, target_columns }
+  names = try columns
+
+  // MySQL and SQLite ignore it.
+  is_full =
+    cursor.dialect == :postgres and cursor.eat_keyword("match") and cursor.is_keyword("full")
+  ForeignKey {
+    table,
+    columns: names,
+    target,
+    target_columns,
+    is_all_or_none: is_full and names.size > 1,
+  }
 }
 
 // Reads the next list of columns. MySQL can have an index's name before it, and a length after a
@@ -122,6 +135,7 @@ fn read_key_columns(edit cursor: Cursor) -> List<Text>? {
     name = try cursor.eat_name()
     columns.push(if name == "period" { cursor.eat_name() else name } else { name })
     cursor.skip_item()
-    if not cursor.eat_symbol(',') { return columns }
+    if cursor.eat_symbol(')') { return columns }
+    if not cursor.eat_symbol(',') { return none }
   }
 }

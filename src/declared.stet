@@ -16,8 +16,15 @@ pub fn unlinked_keys(
   sharers = slimmed.keys().flat_map(table => partitions.above_and_below(table))
   constraints.foreign_keys().filter(key => {
     if description.unchecked.any(column => has_column(key, column)) { return false }
-    sharers.any(table => table.may_be(key.target))
+    could_blank_part(key, description)
+      or sharers.any(table => table.may_be(key.target))
       or slimmed.any(table => table.may_be(key.target) and not is_linked(key, table, description))
+  })
+}
+
+fn could_blank_part(key: ForeignKey, description: Description) -> Bool {
+  key.is_all_or_none and description.links.any(link => {
+    link.is_optional and link.from.table.may_be(key.table) and has_name(key.columns, link.from.name)
   })
 }
 
