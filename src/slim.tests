@@ -327,3 +327,8 @@ test "BEGIN TRANSACTION doesn't name a table called transaction" {
   dump = "BEGIN TRANSACTION;\nINSERT INTO \"transaction\" (payer) VALUES (NULL);\nCOMMIT;\n"
   expect slim(dump, "transaction.payer -> customers.id", :sqlite) == dump
 }
+
+test "U&\"orders\" isn't taken for a table called u" {
+  expect refusal(`INSERT INTO U&"orders" VALUES (10, 2, NULL);`)
+    == "1: this isn't a simple INSERT: expected a table's name"
+}
