@@ -327,3 +327,13 @@ test "a table can be called by any word in a dump's boilerplate" {
   dump = "{customer}{statement};"
   expect attempt(dump, "{name}.customer_id -> customers.id", each(sql.Dialect.all)) == dump
 }
+
+test "a name with Unicode escapes hides neither a described table's rows nor a key to it" {
+  name = each(`U&"orders"`, `u&"\006frders"`, `shop.U&"!006frders" UESCAPE '!'`)
+  statement = each(
+    "INSERT INTO {name} (customer_id) VALUES (2);",
+    "CREATE TABLE items (order_id int REFERENCES {name});",
+  )
+
+  expect attempt(customer + statement, order_link) is none
+}
