@@ -68,4 +68,5 @@ The first three are ways to get a wrong dump with exit code 0, despite rule 6.
   column with USING.
 - Those rules cover what's in a comment that MySQL runs, such as `/*!40000 … */`. An INSERT into a
   described table can't have such a comment.
+- An INSERT into a table whose name is written as `U&"…"` is refused, and so is a key to one.
 - A backslash outside quotes is refused, unless it starts a command for psql.

@@ -110,7 +110,7 @@ fn Constraints.read_item(edit self, table: TableName, take cursor: Cursor) {
 }
 
 fn read_reference(table: TableName, columns: List<Text>?, edit cursor: Cursor) -> ForeignKey? {
-  target = try cursor.eat_table_name()
+  target = try cursor.eat_plain_table_name()
   target_columns = if cursor.symbol() == '(' { try read_key_columns(edit cursor) } else { none }
   names = try columns
 

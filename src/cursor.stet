@@ -116,6 +116,12 @@ pub fn Cursor.eat_table_name(edit self) -> TableName? {
   TableName { parts }
 }
 
+// The same, but returns none for Postgres's U&"…", which would otherwise pass for a table called u.
+pub fn Cursor.eat_plain_table_name(edit self) -> TableName? {
+  name = @eat_table_name()
+  if @symbol() == '&' { none } else { name }
+}
+
 // Reads a list such as (id, "Name").
 pub fn Cursor.eat_column_list(edit self) -> List<Text>? {
   if not @eat_symbol('(') { return none }

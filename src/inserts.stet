@@ -40,7 +40,7 @@ pub fn read_target(edit cursor: Cursor) -> TableName? {
   if not cursor.eat_any(["insert", "replace"]) { return none }
   while cursor.eat_any(modifiers) {}
   cursor.eat_keyword("into")
-  cursor.eat_table_name() else fail Malformed.no_table
+  cursor.eat_plain_table_name() else fail Malformed.no_table
 }
 
 // Reads the rest of the statement, after `read_target`.
