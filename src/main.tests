@@ -72,6 +72,42 @@ test "a reader that goes away ends the tool with 141" with scenarios {
   })
 }
 
+test "nocase changes neither the sample nor other columns" with scenarios {
+  links = """
+    orders.name -> customers.name
+    orders.coupon -> coupons.code optional
+    customers.name nocase
+    """
+
+  input = """
+    INSERT INTO coupons (code) VALUES ('save');
+    INSERT INTO customers (name) VALUES ('Cy');
+    INSERT INTO customers (name) VALUES ('di');
+    INSERT INTO orders (name, coupon) VALUES ('cy', 'SAVE');
+    INSERT INTO orders (name, coupon) VALUES ('DI', 'save');
+
+    """
+
+  stdout = """
+    INSERT INTO coupons (code) VALUES ('save');
+    INSERT INTO customers (name) VALUES ('Cy');
+    INSERT INTO orders (name, coupon) VALUES ('cy', NULL);
+
+    """
+
+  scenarios.run(main, autostart: false, files: [("links", links.bytes)], () => {
+    expect run_command("-l links -s customers.name -p 50", input: input) == CommandResult { stdout }
+  })
+}
+
+test "a nocase column that no link ends at exits with 2" with scenarios {
+  links = "orders.customer_id -> customers.id\ncustomers.email nocase\n"
+  scenarios.run(main, autostart: false, files: [("links", links.bytes)], () => {
+    expect run_command("{shop} -p 50", input: dump)
+      == failure(2, "links: line 2: no link ends at this nocase column")
+  })
+}
+
 // The rest run dumps that are laid out as pg_dump's and mysqldump's are. At 50%, customer 1 is in
 // the sample, and customer 2 isn't.
 const description = """

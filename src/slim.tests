@@ -332,3 +332,26 @@ test "U&\"orders\" isn't taken for a table called u" {
   expect refusal(`INSERT INTO U&"orders" VALUES (10, 2, NULL);`)
     == "1: this isn't a simple INSERT: expected a table's name"
 }
+
+test "a reference to a nocase column finds its row in any case, also in its own table" {
+  description = """
+    customers.email nocase
+    customers.referrer -> customers.email optional
+    orders.email -> customers.email
+    """
+
+  dump = """
+    INSERT INTO customers (id, email, referrer) VALUES (1, 'ann@x.org', 'DI@x.org'), (2, 'bo@x.org', NULL), (4, 'Di@x.org', 'BO@x.org');
+    INSERT INTO orders (id, email) VALUES (10, 'ANN@x.org');
+    INSERT INTO orders (id, email) VALUES (11, 'Bo@x.org');
+    INSERT INTO orders (id, email) VALUES (12, 'di@X.ORG');
+
+    """
+
+  expect slim(dump, description, :mysql) == """
+    INSERT INTO customers (id, email, referrer) VALUES (4, 'Di@x.org', NULL),(1, 'ann@x.org', 'DI@x.org');
+    INSERT INTO orders (id, email) VALUES (10, 'ANN@x.org');
+    INSERT INTO orders (id, email) VALUES (12, 'di@X.ORG');
+
+    """
+}
