@@ -35,6 +35,7 @@ data Schema {
   id_type: KeyType,
   code_type: KeyType,
   targets: [KeyColumn; 4],  // The column that each field refers to.
+  nocase: u8,               // A bit for each key column of each table.
   declared: Declared,
   column_order: u8,
 }
@@ -75,11 +76,19 @@ fn Record.value(self, field: Field) -> Id? {
   }
 }
 
+fn Schema.key_type(self, column: KeyColumn) -> KeyType {
+  if column == :id { @id_type } else { @code_type }
+}
+
+fn Schema.is_nocase(self, table: Table, column: KeyColumn) -> Bool {
+  ((@nocase >> (2 * Int(table) + Int(column))) & 1) == 1
+}
+
 // Writing the dump
 
 fn Schema.literal(self, column: KeyColumn, id: Id?, is_respelled: Bool) -> Text {
   n = id else return "null"
-  spellings: [Text; 2] = match if column == :id { @id_type } else { @code_type } {
+  spellings: [Text; 2] = match @key_type(column) {
     :whole => ["{n - 2}", "'{n - 2}'"]
     :decimal => ["1.{n}", "+01.{n}0"]
     :blob => ["X'0A0{n}'", "x'0a0{n}'"]
@@ -136,7 +145,9 @@ fn Schema.description(self) -> Text {
 
     for field in Field.all {
       parent = parent_table(table, field) else continue
-      description.add("{table.name}.{field.name} -> {parent.name}.{@targets[Int(field)].name}")
+      column = @targets[Int(field)]
+      if @is_nocase(parent, column) { description.add("{parent.name}.{column.name} nocase\n") }
+      description.add("{table.name}.{field.name} -> {parent.name}.{column.name}")
       description.add(if field.is_optional { " optional\n" } else { "\n" })
     }
   }
@@ -199,7 +210,13 @@ fn Dump.dangles(self, number: Int, field: Field, present: [Int]) -> Bool {
   id = @records[number].value(field) else return false
   table = parent_table(@records[number].table, field) else return false
   column = @schema.targets[Int(field)]
-  not present.any(other => @records[other].table == table and @records[other].key(column) == id)
+
+  // As texts, the keys 0 and 1 differ only in case.
+  has_twin = id <= 1 and @schema.key_type(column) == :text and @schema.is_nocase(table, column)
+  not present.any(other => {
+    key = @records[other].key(column) else return false
+    @records[other].table == table and (key == id or (has_twin and key <= 1))
+  })
 }
 
 fn Dump.is_sampled(self, number: Int, percent: Percent, seed: u64) -> Bool {
@@ -330,6 +347,7 @@ test "the output has the model's rows in a busy dump" {
     id_type: KeyType.all[rng.below(4)],
     code_type: KeyType.all[rng.below(4)],
     targets,
+    nocase: each(0, u8(seed % 63 + 1)),
     declared: Declared.all[rng.below(2)],
     column_order: u8(rng.below(256)),
   }

@@ -337,3 +337,39 @@ test "a name with Unicode escapes hides neither a described table's rows nor a k
 
   expect attempt(customer + statement, order_link) is none
 }
+
+// Each literal has a name, which it shares with those that differ only in the case of A to Z.
+const lookalikes: [(Str, Str)] = [
+  ("'az'", "az"),
+  ("'AZ'", "az"),
+  ("N'aZ'", "az"),
+  (`E'\x41z'`, "az"),
+  ("$$Az$$", "az"),
+  ("'az '", "space"),
+  ("'@['", "before"),
+  ("'`\{'", "after"),
+  ("'é'", "small"),
+  ("'É'", "capital"),
+  ("X'415A'", "upper bytes"),
+  ("X'617A'", "lower bytes"),
+]
+
+test "nocase joins just the texts that differ in the case of A to Z" {
+  (key, reference) = (each(lookalikes), each(lookalikes))
+  description = "orders.email -> customers.email optional\ncustomers.email nocase"
+  opening =
+    "INSERT INTO customers (id, email) VALUES (1, {key.0});INSERT INTO orders (email) VALUES"
+  expect attempt("{opening} ({reference.0});", description)
+    == "{opening} ({if key.1 == reference.1 { reference.0 } else { "NULL" }});"
+}
+
+test "a column's own reference isn't nocase just because the column is" {
+  description = "orders.email -> customers.email\nitems.email -> orders.email\norders.email nocase"
+  dump = """
+    INSERT INTO customers (id, email) VALUES (1, 'Ann');
+    INSERT INTO orders (email) VALUES ('Ann'), ('ANN');
+    INSERT INTO items (email) VALUES ('ann');
+    """
+
+  expect attempt(dump, description) == dump.replace(", ('ANN')", "")
+}
