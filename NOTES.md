@@ -1,7 +1,7 @@
 # Notes
 
 ## Open questions about the spec
-The first three are ways to get a wrong dump with exit code 0, despite rule 6.
+The first three are ways to get a wrong dump with exit code 0, despite rule 7.
 - **Should a dump be refused if code in it may write rows as it loads?** Functions, triggers, rules
   and views are copied unchecked, as are SQL that's built in a variable and an INSERT into a view.
   Dump tools create triggers after the rows. Refusing all such code would refuse many real dumps.
@@ -28,7 +28,9 @@ The first three are ways to get a wrong dump with exit code 0, despite rule 6.
 4. Nothing else is lost: a row is dropped only if it isn't in the sample or lacks a required parent,
    and a reference is blanked only if its row isn't in the output. No row is written twice.
 5. The dump streams through: only kept keys and waiting rows are remembered.
-6. A dump that can't be slimmed safely is refused. I never get a wrong dump with exit code 0.
+6. No row is dropped, and no reference blanked, merely for the case of A to Z in a reference to a
+   `nocase` column.
+7. A dump that can't be slimmed safely is refused. I never get a wrong dump with exit code 0.
 
 ## Other rules
 - A column that others refer to can't be an optional reference itself, since blanking it would take
@@ -44,7 +46,9 @@ The first three are ways to get a wrong dump with exit code 0, despite rule 6.
 - An `unchecked` that excuses no key is no mistake.
 - A NULL refers to nothing, so it never drops a row, even in a required reference.
 - A reference that already pointed at a missing row is treated as one to a dropped row.
-- Keys are compared exactly, apart from quoting and a number's spelling: 7, 7.0 and '7' are one key.
+- Keys are compared exactly, apart from `nocase`, quoting and a number's spelling: 7, 7.0 and '7'
+  are one key. `nocase` leaves bytes such as X'41' alone.
+- A `nocase` line has to name its table as the link does, with or without a schema.
 - In SQLite, a column that others refer to can't have numbers both with and without quotes.
 - A key or a reference that isn't a literal is refused, and so is a fraction with a cast.
 - A row of the starting table whose key is NULL is sampled by its whole text.

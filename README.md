@@ -55,7 +55,13 @@ orders (id, customer_id, coupon)
 
 # The dump's foreign keys that have this column need no link. A link from it still applies.
 reviews.customer_id unchecked
+
+# Links that end at this column match texts whatever the case of A to Z. One has to end there.
+customers.email nocase
+orders.email -> customers.email
 ```
+
+The lines can be in any order. `nocase` changes neither the sample nor how values are written.
 
 Names ignore case, can be in double quotes, and can have a schema, as in `shop.orders.id`. A table
 that isn't in a link is copied whole, as are comments and statements such as CREATE INDEX. The links
@@ -98,11 +104,13 @@ src/orphans.stet and src/sieve.stet):
   reference is blanked then only if its row isn't kept. A cycle that needs no dropped row is kept.
 
 **Proved of reading and writing rows** (src/inserts.stet, src/tables.stet, src/reading.stet,
-src/rows.stet, src/output.stet and src/slim.stet):
+src/values.stet, src/rows.stet, src/output.stet and src/slim.stet):
 - An INSERT's head, rows and tail add up to the statement, and a row's values don't overlap.
 - Given a row's table and its order of columns, its keys and references are just those that the
   links name, apart from NULLs. The references go from left to right, as writing the row needs.
   Only the starting table has a column to sample by, and it's the one that was asked for.
+- Once they're read, a key and a reference match just if they're equal, or if the key's column is
+  `nocase` and they're texts that differ only in the case of A to Z.
 - A row is written as its own text, with NULL in place of each blanked reference.
 - The bytes that the filter returns are copied text and all the kept rows, each once, between a
   statement's head and tail. None is left waiting, and none refers to a row that isn't written.
@@ -112,7 +120,7 @@ The proofs are about runs that finish. They don't rule out a panic, which exits 
 **Only tested:**
 - Reading the links file, and cutting the SQL into statements and values where a database would.
 - Matching the dump's tables with the links', and reading the order of columns from the dump.
-- Telling whether a literal is NULL, and when two literals are the same key.
+- Telling whether a literal is NULL, and which number or text it stands for.
 - Sampling, and that each sampled or dependent row is read by its own table's links and passed on
   once to be decided.
 - Telling where a table's rows end.

@@ -4,6 +4,7 @@
 //     orders.coupon_id -> coupons.id optional
 //     orders (id, customer_id, coupon_id)
 //     reviews.customer_id unchecked
+//     customers.email nocase
 //
 // Its names are kept in lower case.
 import ./cursor { Cursor, TableName }
@@ -14,7 +15,8 @@ pub data Link { from: Column, to: Column, is_optional: Bool }
 pub type Description {
   pub readonly links: List<Link> = [],
   pub readonly column_orders: Map<TableName, List<Text>> = Map(),
-  pub readonly unchecked: Set<Column> = Set(),  // Their foreign keys need no links.
+  pub readonly unchecked: Set<Column> = Set(),    // Their foreign keys need no links.
+  pub readonly nocase: Map<Column, Int> = Map(),  // Each has the number of its line.
 }
   // No column refers to two tables.
   claim every at, link in @links {
@@ -22,10 +24,11 @@ pub type Description {
   }
 
 pub table Mistake | message: Str {
-  syntax          | "expected `table.column -> table.column`, or `table (column, ...)`"
+  syntax          | "expected `table.column -> table.column`, or `table (column, ...)`, or a column and `unchecked` or `nocase`"
   linked_twice    | "this column already refers to a table"
   listed_twice    | "this table's columns are already listed"
   optional_key    | "a column that others refer to can't be an optional reference"
+  unused_nocase   | "no link ends at this nocase column"
 }
 
 pub data BadLine { line: Int, mistake: Mistake }
@@ -48,15 +51,21 @@ pub fn parse(text: Str) -> Description {
   var description = Description {}
   lower = text.trim_prefix("\u{feff}").lower_ascii()
   for index, line in lower.lines() {
-    description.add_line(Cursor(line, :postgres)) catch mistake {
+    description.add_line(Cursor(line, :postgres), index + 1) catch mistake {
       fail BadLine { line: index + 1, mistake }
+    }
+  }
+
+  for column, line in description.nocase {
+    if not description.links.any(link => link.to == column) {
+      fail BadLine { line, mistake: :unused_nocase }
     }
   }
 
   description
 }
 
-fn Description.add_line(edit self, take cursor: Cursor) {
+fn Description.add_line(edit self, take cursor: Cursor, line: Int) {
   if is_line_end(cursor) { return }
   name = cursor.eat_table_name() else fail Mistake.syntax
   if cursor.symbol() == '(' {
@@ -65,6 +74,8 @@ fn Description.add_line(edit self, take cursor: Cursor) {
     @column_orders[name] = columns
   } else if cursor.eat_keyword("unchecked") {
     @unchecked.put(as_column(name) else fail Mistake.syntax)
+  } else if cursor.eat_keyword("nocase") {
+    @nocase.put(as_column(name) else fail Mistake.syntax, line)
   } else {
     @add_link(read_link(name, edit cursor) else fail Mistake.syntax)
   }

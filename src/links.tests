@@ -36,6 +36,18 @@ test "a column can be unchecked, whatever it's called" {
   expect parse(line) fails BadLine { line: 1, mistake: :syntax }
 }
 
+test "a nocase column needs a link that ends at it, on any line" {
+  link = "a.b -> Shop.c.\"D\""
+  nocase = "shop.\"C\".d NOCASE  # It's an address."
+  expect parse(each("{link}\n{nocase}", "{nocase}\n{link}\n{nocase}")).nocase.keys()
+    == [Column { table: TableName { parts: ["shop", "c"] }, name: "d" }]
+
+  column = each("a.b", "shop.c.b", "c.d")
+  expect parse("\n{column} nocase\n{link}") fails BadLine { line: 2, mistake: :unused_nocase }
+  line = each("a nocase", "a.b nocase c", "a.b -> c.d nocase")
+  expect parse(line) fails BadLine { line: 1, mistake: :syntax }
+}
+
 test "a line that can't be read is named" {
   line = each("a.b", "a -> b.c", "a.b -> c", "a.b -> c.d maybe", "a (b", "a (b) c", `"a.b -> c.d`)
   expect parse("\n{line}") fails BadLine { line: 2, mistake: :syntax }

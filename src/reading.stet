@@ -35,8 +35,22 @@ spec fn holds(text: RowText, position: Size, value: Value?, dialect: sql.Dialect
     and found == value
 }
 
+spec fn is_compared_by(
+  key: Key,
+  text: RowText,
+  position: Size,
+  ignores_case: Bool,
+  dialect: sql.Dialect,
+) -> Bool {
+  text.values.get(position) is some(span)
+    and text.text.slice(span.start, span.end) is some(literal)
+    and values.read(literal, dialect) returns some(found)
+    and values.compared(found, ignores_case) == key.value
+}
+
 spec fn is_key_at(key: Key, text: RowText, place: KeyAt, dialect: sql.Dialect) -> Bool {
-  key.column == place.column and holds(text, place.position, key.value, dialect)
+  key.column == place.column
+    and is_compared_by(key, text, place.position, place.ignores_case, dialect)
 }
 
 spec fn is_reference_at(
@@ -46,7 +60,7 @@ spec fn is_reference_at(
   dialect: sql.Dialect,
 ) -> Bool {
   reference.target.column == place.target
-    and holds(text, place.position, reference.target.value, dialect)
+    and is_compared_by(reference.target, text, place.position, place.ignores_case, dialect)
     and text.values.get(place.position) == reference.span
     and reference.is_optional == place.is_optional
     and reference.is_to_own_table == place.is_to_own_table
@@ -84,7 +98,7 @@ fn read_keys(text: RowText, layout: Layout, dialect: sql.Dialect) -> List<Key> {
   var keys = List<Key>()
   for place in layout.keys {
     value = value_at(text, place.position, dialect) else continue
-    keys.push(Key { column: place.column, value })
+    keys.push(Key { column: place.column, value: values.compared(value, place.ignores_case) })
   }
 
   keys
@@ -97,7 +111,7 @@ fn read_references(text: RowText, layout: Layout, dialect: sql.Dialect) -> List<
   var references = List<Reference>()
   for place in layout.references {
     value = value_at(text, place.position, dialect) else continue
-    target = Key { column: place.target, value }
+    target = Key { column: place.target, value: values.compared(value, place.ignores_case) }
     span = text.values[place.position]
     references.push(Reference(target, span, place.is_optional, place.is_to_own_table))
   }

@@ -21,13 +21,17 @@ pub type Table {
 pub type Tables {
   tables: List<Table>,
   start: Column,
-  key_columns: Set<Column>,                 // A Key's `column` is a position in this.
+  key_columns: Set<Column>,  // A Key's `column` is a position in this.
+  nocase: List<Column>,
   found: Map<TableName, TableId?> = Map(),  // So that each INSERT doesn't search all the tables.
   links: ProofOnly<List<Link>>,
 }
   claim every table in @tables { are_links_of(table.name, table.links, table.keys, @links) }
   claim every method {
-    @links == old @links and @start == old @start and identical(@key_columns, old @key_columns)
+    @links == old @links
+      and @start == old @start
+      and identical(@key_columns, old @key_columns)
+      and @nocase == old @nocase
   }
 
 spec fn are_links_of(name: TableName, links: [Link], keys: [Column], all: [Link]) -> Bool {
@@ -60,8 +64,15 @@ pub type Layout {
     every before in 0..at { @references[before].position < reference.position }
   }
 
-pub data KeyAt { position: Size, column: Size }
-pub data ReferenceAt { position: Size, target: Size, is_optional: Bool, is_to_own_table: Bool }
+pub data KeyAt { position: Size, column: Size, ignores_case: Bool = false }
+
+pub data ReferenceAt {
+  position: Size,
+  target: Size,
+  is_optional: Bool,
+  is_to_own_table: Bool,
+  ignores_case: Bool = false,
+}
 
 pub type Mismatch =
   | two_tables(described: TableName, first: TableName, second: TableName)
@@ -95,6 +106,7 @@ pub fn Mismatch.message(self) -> Text {
 
 pub fn Tables.new(description: Description, start: Column) -> Tables {
   claim result.links == description.links and result.start == start
+  claim result.nocase == description.nocase.keys()
 
   links = description.links
   names = Set.of([start.table] + links.flat_map(link => [link.from.table, link.to.table]))
@@ -106,7 +118,7 @@ pub fn Tables.new(description: Description, start: Column) -> Tables {
     described_columns: description.column_orders.get(name),
   })
 
-  Tables { tables, start, key_columns, links: proof_only(links) }
+  Tables { tables, start, key_columns, nocase: description.nocase.keys(), links: proof_only(links) }
 }
 
 fn links_from(name: TableName, description: Description) -> List<Link> {
@@ -250,7 +262,9 @@ spec fn Tables.is_layout_of(self, layout: Layout, name: TableName, columns: [Tex
 }
 
 spec fn Tables.is_key(self, found: KeyAt, key: Column, columns: [Text]) -> Bool {
-  is_at(key, found.position, columns) and @key_columns.keys().get(found.column) == key
+  is_at(key, found.position, columns)
+    and @key_columns.keys().get(found.column) == key
+    and found.ignores_case == @nocase.has(key)
 }
 
 spec fn Tables.is_link(self, found: ReferenceAt, link: Link, columns: [Text]) -> Bool {
@@ -258,6 +272,7 @@ spec fn Tables.is_link(self, found: ReferenceAt, link: Link, columns: [Text]) ->
     and @key_columns.keys().get(found.target) == link.to
     and found.is_optional == link.is_optional
     and found.is_to_own_table == (link.to.table == link.from.table)
+    and found.ignores_case == @nocase.has(link.to)
 }
 
 spec fn is_at(column: Column, position: Int, columns: [Text]) -> Bool {
@@ -269,7 +284,11 @@ fn Tables.place_keys(self, keys: [Column], columns: [Text]) -> List<KeyAt> {
     result.size == keys.size and every at, key in keys { @is_key(result[at], key, columns) }
   }
 
-  keys.map(key => KeyAt { position: position_of(key, columns), column: @key_number(key) })
+  keys.map(key => KeyAt {
+    position: position_of(key, columns),
+    column: @key_number(key),
+    ignores_case: @nocase.has(key),
+  })
 }
 
 fn Tables.place_references(self, links: [Link], columns: [Text]) -> List<ReferenceAt> {
@@ -297,6 +316,7 @@ fn Tables.place_references(self, links: [Link], columns: [Text]) -> List<Referen
     target: @key_number(link.to),
     is_optional: link.is_optional,
     is_to_own_table: link.to.table == link.from.table,
+    ignores_case: @nocase.has(link.to),
   })
 
   prove every at, link in links { @is_link(references[at], link, columns) }

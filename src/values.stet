@@ -35,6 +35,18 @@ pub fn read(literal: [u8], dialect: sql.Dialect) -> Value? {
   value
 }
 
+// Returns what a key or a reference is compared by. Only texts have a case.
+pub fn compared(take value: Value, ignores_case: Bool) -> Value {
+  if ignores_case and value is :text(text) { :text(text.lower_ascii()) } else { value }
+}
+
+// Two values match just if they're the same, or are texts in a nocase column that only differ in
+// the case of A to Z.
+pub proof fn only_case_is_ignored(a: Value, b: Value, ignores_case: Bool) {
+  claim (compared(a, ignores_case) == compared(b, ignores_case))
+    == (a == b or (ignores_case and a is :text(x) and b is :text(y) and x.equals_no_case_ascii(y)))
+}
+
 fn read_other(edit cursor: Cursor) -> Value? {
   for truth, word in ["false", "true"] {
     if not cursor.eat_keyword(word) { continue }
