@@ -133,7 +133,8 @@ fn read_key_columns(edit cursor: Cursor) -> List<Text>? {
   var columns = List<Text>()
   loop {
     name = try cursor.eat_name()
-    columns.push(if name == "period" { cursor.eat_name() else name } else { name })
+    may_mark_period = cursor.dialect == :postgres and name == "period"
+    columns.push(if may_mark_period { cursor.eat_name() else name } else { name })
     cursor.skip_item()
     if cursor.eat_symbol(')') { return columns }
     if not cursor.eat_symbol(',') { return none }

@@ -368,6 +368,17 @@ test "a key that lists no column refers to the primary key, wherever that is" wi
     .expect_unlinked(["reviews.author refers to customers (id)"])
 }
 
+test "a primary key can be called period" with scenarios {
+  dump = """
+    CREATE TABLE rates (period int, owner int, PRIMARY KEY (period DESC));
+    CREATE TABLE reviews (rate int REFERENCES rates);
+    {shop_rows}
+    """
+
+  links = "rates.owner -> customers.id\nreviews.rate -> rates.period"
+  shop(links, dump, each(sql.Dialect.mysql, sql.Dialect.sqlite)).expect_unlinked([])
+}
+
 test "a key to a partitioned table is named if a partition is slimmed" with scenarios {
   dump = """
     CREATE TABLE orders PARTITION OF sales DEFAULT;
