@@ -46,3 +46,16 @@ assert slim(inserts("posts", rooted), 1) == inserts("posts", reversed(rooted))
 assert slim(inserts("posts", chain), 1) == ""
 cycle = inserts("posts", chain + [(last, 0)])
 assert slim(cycle, 1) == cycle
+
+# A huge schema, and a very wide key. Every key and column that lacks a link is named.
+columns = [f"column_with_a_long_name_{n}" for n in range(1000)]
+schema = "".join(f"CREATE TABLE t{n} (id int PRIMARY KEY, owner int REFERENCES customers);\n"
+                 for n in range(5000))
+schema += f"ALTER TABLE wide ADD FOREIGN KEY ({', '.join(columns)}) REFERENCES orders;\n"
+options = "--links links --start customers.id --percent 1 --allow-missing".split()
+run = subprocess.run([os.environ["PROGRAM"], *options], input=schema, capture_output=True,
+                     text=True, timeout=50)
+assert (run.returncode, run.stdout) == (1, schema)
+assert [line.split(" refers to ")[0] for line in run.stderr.splitlines()] == [
+    *(f"slim-dump: t{n}.owner" for n in range(5000)),
+    "slim-dump: " + ", ".join(f"wide.{column}" for column in columns)]
