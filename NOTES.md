@@ -1,44 +1,40 @@
 # Notes
 
 ## Open questions about the spec
-The first three are ways to get a wrong dump with exit code 0, despite rule 7.
-- **Should a dump be refused if code in it may write rows as it loads?** Functions, triggers, rules
-  and views are copied unchecked, as are SQL that's built in a variable and an INSERT into a view.
-  Dump tools create triggers after the rows. Refusing all such code would refuse many real dumps.
-- **Should a column's type or collation decide which keys are the same?** Neither is read, so a row
-  is dropped or blanked if it has 'ANN' for 'ann' under MySQL's usual collation, '007' for the
-  integer 7, or 0x61 for 'a'. The links file could say how to compare each key.
-- **Should a NULL key be refused?** It's taken for no key. If the database would number that row
-  itself, the rows that refer to the number are dropped. Refusing would rule out nullable keys.
-- **How long is "briefly"?** Only kept keys are remembered, so a parent that was dropped looks like
-  one that is still to come. A row therefore waits until its parent is kept or its table's rows end.
-  A fixed window would use less memory, but would drop or blank rows whose parent is kept.
-- **What about tables that refer to each other,** such as `customers.last_order_id` and
-  `orders.customer_id`? Parents can't come first there, so such a dump is refused.
-- **Should a sampled customer bring in a required parent that wasn't sampled?** No: the spec says
-  that the row is dropped, so the sample can be smaller than was asked for.
-- **Is `orders` in a dump the links' `shop.orders`?** That depends on the search path, which isn't
-  followed, so such a dump is refused. Links that leave out the schema match it.
+- **Should `REFERENCES customers` be named if the dump doesn't list that table's primary key?** The
+  ticket's rule lets a link to any column cover it, so a link to the wrong one can still break it
+  with exit code 0. Where the dump does list the primary key, the link has to end there.
+- **Should a link from a partitioned table cover a key that's declared on one partition,** or links
+  from all the partitions cover one on their parent? They don't, so such a key needs `unchecked`.
 
 ## Rules that must always hold
-1. Every reference in my small dump points to a row that is also in it.
+1. Every linked reference in my small dump points to a row that is also in it.
 2. A row is dropped when any of its required parents was dropped. A required reference is never
    blanked to save it.
 3. Apart from blanked optional references, my values are copied exactly, with their quoting.
 4. Nothing else is lost: a row is dropped only if it isn't in the sample or lacks a required parent,
    and a reference is blanked only if its row isn't in the output. No row is written twice.
-5. The dump streams through: only kept keys and waiting rows are remembered.
+5. The dump streams through: of its rows, only kept keys and waiting rows are remembered.
 6. No row is dropped, and no reference blanked, merely for the case of A to Z in a reference to a
    `nocase` column.
-7. A dump that can't be slimmed safely is refused. I never get a wrong dump with exit code 0.
+7. If a run exits with 0, slimming has broken no foreign key that my dump declares, except by my own
+   `unchecked` or a mistaken `nocase`.
+8. A dump that can't be slimmed safely is refused. I never get a wrong dump with exit code 0, except
+   by those two lines or by the limits that README.md gives. Those limits apply to rule 7 too.
 
 ## Other rules
+- A row waits until its parent in its own table is kept, or until that table's rows end.
+- A sampled row whose required parent wasn't sampled is dropped, so the sample can be smaller than
+  was asked for.
+- Tables that refer to each other are refused, since parents can't come first.
+- A dump that has `orders` where the links say `shop.orders` is refused. Links that leave out the
+  schema match it.
 - A column that others refer to can't be an optional reference itself, since blanking it would take
   their key away. Such a description is refused.
 - A foreign key needs its link even if the dump drops it later, or MySQL would ignore it. One that
   can't be read is refused.
 - A link or an `unchecked` for `shop.orders` doesn't cover a key that the dump declares on `orders`.
-  A key to `customers` needs a link to each slimmed table that it may mean, such as `shop.customers`.
+  A key to `customers` needs a link to each slimmed table that it may mean, like `shop.customers`.
 - A key to a partition of a slimmed table, or to the table that a slimmed one is a partition of, is
   named too, and no link covers it. Nor does a link from one of the two cover a key on the other.
 - In Postgres, a MATCH FULL key of several columns is named if one of them has an optional link,

@@ -85,12 +85,23 @@ one of its columns is `unchecked`.
 
 ## The dump
 The dump has to be `INSERT … VALUES` statements, with one row or many, and parent tables first.
-Code in functions and triggers is copied without being checked. NOTES.md has the finer rules, and
-begins with the known ways to get a wrong dump with exit code 0.
+NOTES.md has the finer rules.
 
-It holds the kept keys, one statement, and any rows that are waiting for a parent in their own
-table. A row whose parent there was dropped waits until that table ends. Keeping 1% of an 860 MB
-dump of six million rows took about 8 s and 13 MB.
+It holds the kept keys, the dump's foreign and primary keys, one statement, and any rows that are
+waiting for a parent in their own table. A row whose parent there was dropped waits until that table
+ends. Keeping 1% of an 860 MB dump of six million rows took about 8 s and 13 MB.
+
+## Limits
+Besides an `unchecked` or a mistaken `nocase`, these can give a wrong dump with exit code 0:
+- A reference that's neither linked nor declared can't be seen, so it may point at a dropped row.
+- Code that writes rows or adds keys during the load isn't checked. Functions, triggers, rules and
+  views are copied, as are SQL that's built in a variable and an INSERT into a view.
+- A NULL key is no key. If the database would number that row itself, the rows that refer to the
+  number are dropped.
+- Apart from `nocase`, no type or collation is followed. A row is dropped or blanked if it has 'É'
+  for 'é', '007' for the integer 7, or 0x61 for 'a'.
+- If neither a foreign key nor a PRIMARY KEY lists the column that the key refers to, the link's
+  column is taken on trust.
 
 ## What's proved, and what's tested
 **Proved of deciding rows,** from their keys and references (src/kept.stet, src/gate.stet,
@@ -124,6 +135,7 @@ The proofs are about runs that finish. They don't rule out a panic, which exits 
 - Sampling, and that each sampled or dependent row is read by its own table's links and passed on
   once to be decided.
 - Telling where a table's rows end.
+- Reading the dump's foreign keys, and telling which lack a link or are `unchecked`.
 - Refusing unsafe dumps, such as one whose parent tables don't come first.
 - The order of rows that waited, and that the head and tail around a row are its own statement's.
 - That the copied text is just the dump's comments, other statements and other tables.
@@ -134,4 +146,5 @@ The tests compare whole outputs, and their order, with a slow model, in each dia
 several kinds of key and orders of columns. Slimmed dumps are loaded into a real SQLite and a real
 Postgres, with their foreign keys. That Postgres writes its dump by a query, and not by pg_dump. The
 samples of pg_dump's and mysqldump's layout were written by hand, and nothing is loaded into MySQL.
-SQLite also judges which lookalike keys are the same, in each type of column.
+SQLite also judges which lookalike keys are the same, in each type of column. And for drawn
+schemas with faulty links, it says which keys should be named and whether the rest hold.
