@@ -1,11 +1,9 @@
 # Notes
 
 ## Open questions about the spec
-- **Should `REFERENCES customers` be named if the dump doesn't list that table's primary key?** The
-  ticket's rule lets a link to any column cover it, so a link to the wrong one can still break it
-  with exit code 0. Where the dump does list the primary key, the link has to end there.
-- **Should a link from a partitioned table cover a key that's declared on one partition,** or links
-  from all the partitions cover one on their parent? They don't, so such a key needs `unchecked`.
+- **Should `--as-dumped` refuse a circle of required links if one of its tables has no rows?** The
+  ticket refuses every such circle, but also wants the same output for a dump that slims without the
+  option, as that one may. So it's let through if no link comes from the dump, and refused otherwise.
 
 ## Rules that must always hold
 1. Every linked reference in my small dump points to a row that is also in it.
@@ -21,12 +19,16 @@
    `unchecked` or a mistaken `nocase`.
 8. A dump that can't be slimmed safely is refused. I never get a wrong dump with exit code 0, except
    by those two lines or by the limits that README.md gives. Those limits apply to rule 7 too.
+9. With `--as-dumped`, the same rows are kept and the same references blanked, in whatever order the
+   tables come.
+10. If my dump slims without `--as-dumped`, it gives the same output with it, byte for byte.
+11. If a run exits with 0, no column that my dump declares NOT NULL has been blanked.
 
 ## Other rules
 - A row waits until its parent in its own table is kept, or until that table's rows end.
 - A sampled row whose required parent wasn't sampled is dropped, so the sample can be smaller than
   was asked for.
-- Tables that refer to each other are refused, since parents can't come first.
+- Without `--as-dumped`, tables that refer to each other are refused, since parents can't come first.
 - A dump that has `orders` where the links say `shop.orders` is refused. Links that leave out the
   schema match it.
 - A column that others refer to can't be an optional reference itself, since blanking it would take
@@ -39,12 +41,21 @@
   named too, and no link covers it. Nor does a link from one of the two cover a key on the other.
 - In Postgres, a MATCH FULL key of several columns is named if one of them has an optional link,
   whatever it refers to, since blanking just that column would break it.
+- A column counts as NOT NULL even if the dump drops that later. So does a serial or an identity
+  column, and one that's NOT NULL in a table that its own inherits from, is LIKE, is a partition of
+  or has as a partition.
+- A link from the dump spells a table as my lines or `--start` do, and otherwise as the dump does.
+- A key also gets no link from the dump, and so is named, if it ends at a column that I've linked as
+  optional, or if its name for a table could mean several, or is written as `U&"…"`.
+- Two keys from one column to the same column share a link, which is required if either cascades.
+- A table that a link from the dump starts from is a described table, with all the same refusals.
 - An `unchecked` that excuses no key is no mistake.
 - A NULL refers to nothing, so it never drops a row, even in a required reference.
 - A reference that already pointed at a missing row is treated as one to a dropped row.
 - Keys are compared exactly, apart from `nocase`, quoting and a number's spelling: 7, 7.0 and '7'
   are one key. `nocase` leaves bytes such as X'41' alone.
-- A `nocase` line has to name its table as the link does, with or without a schema.
+- A `nocase` line has to name its table as my link does, with or without a schema. For a link from
+  the dump, either will do.
 - In SQLite, a column that others refer to can't have numbers both with and without quotes.
 - A key or a reference that isn't a literal is refused, and so is a fraction with a cast.
 - A row of the starting table whose key is NULL is sampled by its whole text.
