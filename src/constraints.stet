@@ -1,7 +1,9 @@
-// Reads the foreign and primary keys that a CREATE TABLE or an ALTER TABLE declares.
+// Reads the foreign keys, primary keys and NOT NULLs that a CREATE TABLE or an ALTER TABLE
+// declares.
 import ./alterations
 import ./cursor { Cursor, TableName }
 import ./definitions
+import ./not_null { NotNull }
 
 pub data ForeignKey {
   table: TableName,
@@ -23,7 +25,11 @@ pub fn ForeignKey.text(self) -> Text {
 
 data PrimaryKey { table: TableName, columns: List<Text> }
 
-pub type Constraints { references: Set<ForeignKey> = Set(), primary_keys: Set<PrimaryKey> = Set() }
+pub type Constraints {
+  references: Set<ForeignKey> = Set(),
+  primary_keys: Set<PrimaryKey> = Set(),
+  pub readonly not_null: NotNull = NotNull(),  // That includes the columns of primary keys.
+}
 
 pub fn Constraints.new() -> Constraints { Constraints {} }
 
@@ -45,7 +51,7 @@ pub fn Constraints.foreign_keys(self) -> List<ForeignKey> {
   keys.into_list()
 }
 
-// Notes the keys that the statement declares, if any.
+// Notes what the statement declares, if anything.
 pub fn Constraints.read(edit self, take cursor: Cursor) {
   if cursor.eat_keyword("alter") { return @read_alter(cursor) }
   if not cursor.eat_keyword("create") { return }
@@ -59,6 +65,7 @@ pub fn Constraints.read(edit self, take cursor: Cursor) {
 
 fn Constraints.read_create(edit self, take cursor: Cursor) {
   table = definitions.read_name(edit cursor) else return
+  @read_like(table, cursor)
   while not (cursor.is_at_end() or cursor.is_keyword("as") or cursor.symbol() == '(') {
     cursor.advance()
   }
@@ -71,9 +78,16 @@ fn Constraints.read_alter(edit self, take cursor: Cursor) {
   while not cursor.is_at_end() {
     changes = cursor.is_keyword("change")
     if cursor.eat_any(["add", "change", "modify"]) {
-      while cursor.eat_any(["column", "if", "not", "exists"]) {}
+      cursor.eat_keyword("column")
+      if cursor.eat_keyword("if") {
+        while cursor.eat_any(["not", "exists"]) {}
+      }
+
       if changes { _ = cursor.eat_name() }  // That's the column's old name.
       if cursor.eat_symbol('(') { @read_items(table, cursor) } else { @read_item(table, cursor) }
+      cursor.skip_item()
+    } else if cursor.eat_keyword("alter") {
+      if not_null.read_change(cursor) is some(column) { @not_null.add(table, column) }
       cursor.skip_item()
     } else {
       cursor.advance()
@@ -91,6 +105,8 @@ fn Constraints.read_items(edit self, table: TableName, take cursor: Cursor) {
 
 // Reads a column or a table's constraint. SQLite needs no comma before another constraint.
 fn Constraints.read_item(edit self, table: TableName, take cursor: Cursor) {
+  @read_like(table, cursor)
+  if not_null.read_item(cursor) is some(column) { @not_null.add(table, column) }
   var item_end = copy cursor, first = copy cursor
   item_end.skip_item()
   is_column = definitions.is_column(cursor)
@@ -100,13 +116,24 @@ fn Constraints.read_item(edit self, table: TableName, take cursor: Cursor) {
       columns = read_key_columns(edit cursor)
     } else if cursor.eat_keyword("primary") {
       if not is_column { columns = read_key_columns(edit cursor) }
-      if columns is some(names) { @primary_keys.put(PrimaryKey { table, columns: names }) }
+      if columns is some(names) { @add_primary_key(table, names) }
     } else if cursor.eat_keyword("references") {
       @references.put(read_reference(table, columns, edit cursor) else fail UnreadableKey {})
     } else if cursor.eat_table_name() is none {  // After a dot, a keyword is only a name.
       cursor.advance()
     }
   }
+}
+
+fn Constraints.read_like(edit self, table: TableName, take cursor: Cursor) {
+  if cursor.eat_keyword("like") and cursor.eat_table_name() is some(model) {
+    @not_null.add_like(table, model)
+  }
+}
+
+fn Constraints.add_primary_key(edit self, table: TableName, columns: [Text]) {
+  @primary_keys.put(PrimaryKey { table, columns })
+  for column in columns { @not_null.add(table, column) }
 }
 
 fn read_reference(table: TableName, columns: List<Text>?, edit cursor: Cursor) -> ForeignKey? {

@@ -26,6 +26,9 @@ pub data TableName { parts: List<Text> } where parts.size > 0
 
 pub fn TableName.text(self) -> Text { @parts.join(".") }
 
+// What it has in common with every name that it may be, and so can be filed under.
+pub fn TableName.bare(self) -> Text { @parts[@parts.size - 1].lower_ascii() }
+
 // Whether the two agree as far as the shorter goes, as orders and Shop.Orders do.
 pub fn TableName.may_be(self, other: TableName) -> Bool {
   for back in 1..=min(@parts.size, other.parts.size) {

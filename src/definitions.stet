@@ -5,7 +5,7 @@ import ./cursor { Cursor, TableName }
 pub data Definition { table: TableName, columns: List<Text>? }
 
 const modifiers: [Str] = ["or", "replace", "global", "local", "unlogged", "temporary", "temp"]
-const constraints: [Str] = ["constraint", "primary", "foreign", "unique", "check"]
+const constraints: [Str] = ["constraint", "primary", "foreign", "unique", "check", "not"]
 
 // Elsewhere these can be the names of columns.
 const mysql_indexes: [Str] = ["key", "index", "fulltext", "spatial"]

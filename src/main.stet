@@ -51,6 +51,10 @@ fn run(options: Options) {
   var messages =
     slimmer.unlinked_keys().map(key => "{key.text()}, but no link covers that foreign key")
 
+  for link in slimmer.unblankable_links() {
+    messages.push("{link.from.text()} can't be NULL, so its link can't be optional")
+  }
+
   names = slimmer.missing_tables().map(name => name.text())
   if not (names.is_empty() or options.allow_missing) {
     messages.push("not in the dump: {names.join(", ")} (if empty, pass --allow-missing)")

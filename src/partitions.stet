@@ -88,6 +88,11 @@ pub fn Partitions.above_and_below(self, name: TableName) -> List<TableName> {
   Direction.all.flat_map(direction => copy @line_from(name, direction, :partition)[1..])
 }
 
+// Returns the table, and those whose NOT NULLs its rows have to meet too.
+pub fn Partitions.with_rule_makers(self, name: TableName) -> List<TableName> {
+  @line_from(name, :up, :heir) + @above_and_below(name)
+}
+
 fn check(filled: TableName, line: [TableName], direction: Direction, kind: Kind, tables: Tables) {
   // A table's own rows aren't its heirs', and a described heir's are sifted by its own links.
   if kind == :heir and (direction == :down or tables.is_described(filled)) { return }

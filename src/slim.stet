@@ -10,7 +10,7 @@ import ./hidden
 import ./inserts { Insert, Malformed, RowText }
 import ./kept { is_complete }
 import ./key_quoting { KeyQuoting, MixedQuoting }
-import ./links { Column, Description }
+import ./links { Column, Description, Link }
 import ./output { Output, open_after, rows_among, text_of }
 import ./partitions { Partitions, SharedRows }
 import ./places
@@ -116,6 +116,14 @@ pub fn Slimmer.missing_tables(self) -> List<TableName> { @filter.tables.missing(
 pub fn Slimmer.unlinked_keys(self) -> List<ForeignKey> {
   start = @filter.settings.start.table
   declared.unlinked_keys(@filter.constraints, @filter.partitions, @description, start)
+}
+
+// Returns the optional links from columns that the dump has declared NOT NULL.
+pub fn Slimmer.unblankable_links(self) -> List<Link> {
+  not_null = @filter.constraints.not_null
+  @description.links.filter(
+    link => link.is_optional and not_null.has(link.from, @filter.partitions)
+  )
 }
 
 fn cut_short(cut: CutShort) -> Refusal {
