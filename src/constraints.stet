@@ -3,6 +3,7 @@
 import ./alterations
 import ./cursor { Cursor, TableName }
 import ./definitions
+import ./hidden
 import ./not_null { NotNull }
 
 pub data ForeignKey {
@@ -52,7 +53,12 @@ pub fn Constraints.foreign_keys(self) -> List<ForeignKey> {
 }
 
 // Notes what the statement declares, if anything.
-pub fn Constraints.read(edit self, take cursor: Cursor) {
+pub fn Constraints.read(edit self, statement: Cursor) {
+  opened = hidden.with_comments_opened(statement.source, statement.dialect)
+  @read_code(if opened is some(text) { Cursor(text, statement.dialect) } else { statement })
+}
+
+fn Constraints.read_code(edit self, take cursor: Cursor) {
   if cursor.eat_keyword("alter") { return @read_alter(cursor) }
   if not cursor.eat_keyword("create") { return }
   if not cursor.eat_keyword("schema") { return @read_create(cursor) }

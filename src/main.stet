@@ -4,8 +4,9 @@ import io
 import sql
 import system
 import ./links { BadLine }
+import ./refusals { Refusal }
 import ./sample { Percent }
-import ./slim { Refusal, Settings, Slimmer }
+import ./slim { Settings, Slimmer }
 
 // Cuts a dump of INSERT statements down to a sample of one table and the rows that depend on it.
 data Options {

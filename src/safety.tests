@@ -2,7 +2,8 @@
 // ways of writing one. Customer 1 is in the sample, and customer 2 isn't.
 import sql
 import ./links
-import ./slim { Refusal, Settings, Slimmer }
+import ./refusals { Refusal }
+import ./slim { Settings, Slimmer }
 
 // Returns none if the dump is refused.
 fn attempt(dump: Str, description: Str, dialect: sql.Dialect = :postgres) -> Text? {

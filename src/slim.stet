@@ -1,38 +1,26 @@
 // The whole filter, from the dump's bytes to the output's. It uses no files.
 import sql
-import ./alterations
-import ./constraints { Constraints, ForeignKey, UnreadableKey }
+import ./constraints { Constraints, ForeignKey }
 import ./cursor { Cursor, TableName }
 import ./declared
-import ./definitions { Definition }
-import ./hazards { Hazard }
-import ./hidden
-import ./inserts { Insert, Malformed, RowText }
+import ./hazards
+import ./inserts { Insert, RowText }
 import ./kept { is_complete }
-import ./key_quoting { KeyQuoting, MixedQuoting }
+import ./key_quoting { KeyQuoting }
 import ./links { Column, Description, Link }
 import ./output { Output, open_after, rows_among, text_of }
-import ./partitions { Partitions, SharedRows }
+import ./partitions { Partitions }
 import ./places
 import ./reading { read_row, value_at }
+import ./refusals { WrongWidth }
 import ./rows { Frame }
 import ./sample { Percent }
+import ./schema
 import ./sieve { Sieve }
 import ./statements { CutShort, Statement, Statements }
-import ./tables { Mismatch, TableId, Tables }
-import ./values { NotConstant }
+import ./tables { TableId, Tables }
 
 pub data Settings { start: Column, percent: Percent, seed: u64, dialect: sql.Dialect }
-
-// Why the dump can't be slimmed, and the line of the statement that showed it.
-pub data Refusal { line: Int, reason: Text }
-
-data WrongWidth { values: Size, columns: Size }
-
-fn WrongWidth.message(self) -> Text {
-  found = @values.with_noun("value", "values")
-  "a row has {found} for {@columns.with_noun("column", "columns")}"
-}
 
 // After this much of other statements, the rows that are waiting are taken to be their table's
 // last. Otherwise all the rest of the dump could be held, such as pg_dump's large objects.
@@ -77,7 +65,7 @@ pub fn Slimmer.add(edit self, chunk: [u8]) -> List<u8> {
   claim if succeeds { @returned() == (old self).returned() + result }
 
   @statements.add(chunk, statement => @filter.handle(statement)) catch CutShort(cut) {
-    fail cut_short(cut)
+    fail refusals.cut_short(cut.line)
   }
 
   @filter.output.take_bytes()
@@ -100,7 +88,7 @@ pub fn Slimmer.finish(edit self) -> List<u8> {
   claim if succeeds { is_complete(rows_among(@filter.output.pieces)) }
 
   rest = @statements.finish(statement => @filter.handle(statement)) catch CutShort(cut) {
-    fail cut_short(cut)
+    fail refusals.cut_short(cut.line)
   }
 
   @filter.end_table()
@@ -126,26 +114,8 @@ pub fn Slimmer.unblankable_links(self) -> List<Link> {
   )
 }
 
-fn cut_short(cut: CutShort) -> Refusal {
-  Refusal { line: cut.line, reason: "the dump ends in this statement" }
-}
-
 fn Filter.handle(edit self, statement: Statement) {
-  @route(statement) catch e {
-    reason: Text = match e {
-      Malformed(malformed) => "this isn't a simple INSERT: {malformed.message}"
-      Hazard(hazard) => hazard.message()
-      Mismatch(mismatch) => mismatch.message()
-      SharedRows(shared) => shared.message()
-      UnreadableKey(_) => "a foreign key can't be read, so the links can't be checked against it"
-      NotConstant(_) => "a key or a reference isn't a constant"
-      MixedQuoting(_) =>
-        "a key column has numbers with and without quotes, which SQLite may keep apart"
-      WrongWidth(width) => width.message()
-    }
-
-    fail Refusal { line: statement.line, reason }
-  }
+  refusals.at_line(statement.line, () => @route(statement))
 }
 
 fn Filter.route(edit self, statement: Statement) {
@@ -156,9 +126,9 @@ fn Filter.route(edit self, statement: Statement) {
 
   name = inserts.read_target(edit cursor) else {
     if hazards.find(cursor, @tables, @partitions) is some(hazard) { fail hazard }
-    follow_schema(cursor, edit @tables, edit @partitions)
-    opened = hidden.with_comments_opened(statement.text, @settings.dialect)
-    @constraints.read(if opened is some(text) { Cursor(text, @settings.dialect) } else { cursor })
+    if schema.new_definition(cursor) is some(definition) { @tables.define(definition) }
+    for partition in schema.new_partitions(cursor) { @partitions.add(partition, @tables) }
+    @constraints.read(cursor)
     if places.is_move(cursor) { @move(statement) }
     return @copy_whole(statement)
   }
@@ -173,21 +143,6 @@ fn Filter.route(edit self, statement: Statement) {
 
   id = table else return @copy_whole(statement)
   @sift(id, statement, inserts.read_rows(cursor))
-}
-
-// Notes what a CREATE TABLE or an ALTER TABLE does to columns and partitions.
-fn follow_schema(cursor: Cursor, edit tables: Tables, edit known: Partitions) {
-  if definitions.read(cursor) is some(definition) { tables.define(definition) }
-  for partition in partitions.read(cursor) { known.add(partition, tables) }
-  alteration = alterations.read(cursor) else return
-  for action in alteration.actions {
-    match action {
-      :joins(partition) => known.add(partition, tables)
-      :moves_columns | :drops_column =>
-        tables.define(Definition { table: copy alteration.table, columns: none })
-      :loses_values | :replaces_rows | :harmless => {}
-    }
-  }
 }
 
 fn Filter.move(edit self, statement: Statement) {

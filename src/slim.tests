@@ -1,3 +1,5 @@
+import ./refusals { Refusal }
+
 // Under the default settings here, customers 1 and 4 are in the sample, and 2 and 3 aren't.
 const shop = """
   orders.customer_id -> customers.id
