@@ -29,12 +29,16 @@ pub fn Hazard.message(self) -> Text {
 
 // For any statement, since it may not be what it seems to be. `lead` is the comments before it.
 pub fn find_hidden(lead: [u8], cursor: Cursor, tables: Tables, partitions: Partitions) -> Hazard? {
+  if find_misquoting(lead, cursor) is some(hazard) { return hazard }
+  opened = try hidden.with_comments_opened(cursor.source, cursor.dialect)
+  find(Cursor(opened, cursor.dialect), tables, partitions).map(_ => Hazard.code_in_comment)
+}
+
+pub fn find_misquoting(lead: [u8], cursor: Cursor) -> Hazard? {
   // mysqldump begins with comments such as /*!40101 SET NAMES utf8 */. Read by another dialect's
   // rules, its strings would end in the wrong places.
   if cursor.dialect != :mysql and lead.contains("/*!4") { return :mysql_quoting }
-  if hidden.has_stray_backslash(cursor) { return :stray_backslash }
-  opened = try hidden.with_comments_opened(cursor.source, cursor.dialect)
-  find(Cursor(opened, cursor.dialect), tables, partitions).map(_ => Hazard.code_in_comment)
+  if hidden.has_stray_backslash(cursor) { :stray_backslash } else { none }
 }
 
 // Many dumps empty a table before they fill it, so to remove rows is only a hazard after that.
@@ -51,6 +55,11 @@ pub fn find(take cursor: Cursor, tables: Tables, partitions: Partitions) -> Haza
       try partitions.with_sharers(names).first_where(name => tables.is_described(name))
     )
   }
+}
+
+// The same, for the hazards that don't depend on the links.
+pub fn find_certain(cursor: Cursor) -> Hazard? {
+  if risk_of(cursor) is :certain(hazard) { hazard } else { none }
 }
 
 const harmless_verbs: [Str] = [

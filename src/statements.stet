@@ -6,8 +6,28 @@ pub data Statement {
   line: Int,   // The line that `text` starts on.
   lead: [u8],  // The comments and whitespace since the statement before.
   text: [u8],
-  ending: [u8],  // The semicolon, and the rest of its line if that's blank.
+  ending: [u8],                 // The semicolon, and the rest of its line if that's blank.
+  offset: Size,                 // Where `text` starts in the dump.
+  splitter: read sql.Splitter,  // It knows the DELIMITER that applies.
 }
+
+// Some statements in a row, and what it takes to cut them apart again without reading the others.
+pub type Stretch {
+  pub readonly start: Size,
+  pub readonly end: Size,
+  line: Int,
+  splitter: sql.Splitter,
+}
+
+pub fn Stretch.new(first: Statement) -> Stretch {
+  var splitter = copy first.splitter
+  splitter.position = 0
+  Stretch { start: first.offset, end: first.end(), line: first.line, splitter }
+}
+
+pub fn Stretch.extend_to(edit self, last: Statement) { @end = last.end() }
+
+fn Statement.end(self) -> Size { @offset + @text.size + @ending.size }
 
 // The dump ended before the semicolon of the statement that starts on this line.
 pub data CutShort { line: Int }
@@ -15,6 +35,7 @@ pub data CutShort { line: Int }
 pub type Statements {
   splitter: sql.Splitter,
   buffer: List<u8> = [],
+  offset: Size = 0,      // Where `buffer` starts in the dump.
   start: Size = 0,       // Where the next statement's lead starts in `buffer`.
   line: Int = 1,         // The line that `start` is on.
   retry_size: Size = 0,  // How much has to be buffered before it's worth splitting again.
@@ -30,6 +51,11 @@ pub fn Statements.new(dialect: sql.Dialect) -> Statements {
   Statements { splitter: sql.Splitter.new(dialect, as_client: true) }
 }
 
+// For the chunks of that stretch alone.
+pub fn Statements.of(stretch: Stretch) -> Statements {
+  Statements { splitter: stretch.splitter, offset: stretch.start, line: stretch.line }
+}
+
 // Passes on each statement that this chunk completes.
 pub fn Statements.add<E>(edit self, chunk: [u8], handle: fn(Statement) fails E) {
   @buffer.extend(chunk)
@@ -40,6 +66,7 @@ pub fn Statements.add<E>(edit self, chunk: [u8], handle: fn(Statement) fails E) 
   done = min(@start, @splitter.position) - 1
   if done > 0 {
     @buffer.remove_range(0, done)
+    @offset += done
     @start -= done
     @splitter.position -= done
   }
@@ -70,6 +97,8 @@ fn Statements.split<E>(edit self, is_at_end: Bool, handle: fn(Statement) fails E
       lead,
       text: @buffer[part.start..part.end],
       ending: @buffer[part.end..end],
+      offset: @offset + part.start,
+      splitter,
     })
 
     @line = line + count_lines(@buffer[part.start..end])

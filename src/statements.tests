@@ -46,3 +46,26 @@ test "a statement can be much longer than a chunk" {
   long = "a '{"x".repeat(300_000)}'"
   expect cut("{long};\nb;\n", chunk_size: 4096) == ["1:|{long}|;\n", "2:|b|;\n", ""]
 }
+
+test "any stretch of statements can be cut apart again by itself" {
+  sample = each(Sample.all)
+  var statements = Statements(sample.dialect), stretches = List<Stretch>(), all = List<Text>()
+  first = each(0..cut(sample.dump, sample.dialect).size - 1)
+  for chunk in "{sample.dump}\n".bytes.chunks(each(1, 5, 1000)) {
+    statements.add(chunk, statement => {
+      all.push(describe(Statement { ..statement, lead: [] }))
+      if all.size <= first { return }
+      var stretch = stretches.last() else Stretch(statement)
+      stretch.extend_to(statement)
+      stretches.push(stretch)
+    })
+  }
+
+  for extra, stretch in stretches {
+    var again = Statements.of(stretch), found = List<Text>()
+    bytes = "{sample.dump}\n".into_bytes()[stretch.start..stretch.end]
+    again.add(bytes, statement => found.push(describe(Statement { ..statement, lead: [] })))
+    _ = again.finish(statement => found.push(describe(Statement { ..statement, lead: [] })))
+    expect found == all[first..=first + extra]
+  }
+}

@@ -1,0 +1,74 @@
+// The first reading of a dump file. It notes what the dump declares and where each table's rows
+// are, without reading them, so it needs no links.
+import sql
+import ./constraints { Constraints }
+import ./cursor { Cursor, TableName }
+import ./hazards
+import ./inserts
+import ./partitions { Partition }
+import ./refusals
+import ./schema
+import ./statements { CutShort, Statement, Statements, Stretch }
+
+pub data Survey {
+  tables: Map<TableName, Sighting> = Map(),  // Those that are defined or filled, by each spelling.
+  constraints: Constraints = Constraints(),
+  partitions: List<Partition> = [],
+}
+
+pub data Sighting {
+  line: Int,                    // Where the table is first named.
+  columns: List<Text>? = none,  // Their order when its rows begin.
+  rows: Stretch? = none,        // From its first INSERT to its last, with whatever is between.
+}
+
+pub type Surveyor { dialect: sql.Dialect, statements: Statements, survey: Survey = Survey {} }
+
+pub fn Surveyor.new(dialect: sql.Dialect) -> Surveyor {
+  Surveyor { dialect, statements: Statements(dialect) }
+}
+
+// Takes the next chunk of the dump.
+pub fn Surveyor.add(edit self, chunk: [u8]) {
+  @statements.add(chunk, statement => @survey.handle(statement, @dialect)) catch CutShort(cut) {
+    fail refusals.cut_short(cut.line)
+  }
+}
+
+pub fn Surveyor.finish(take self) -> Survey {
+  _ = @statements.finish(statement => @survey.handle(statement, @dialect)) catch CutShort(cut) {
+    fail refusals.cut_short(cut.line)
+  }
+
+  take @survey
+}
+
+fn Survey.handle(edit self, statement: Statement, dialect: sql.Dialect) {
+  refusals.at_line(statement.line, () => {
+    // After these hazards, the rest could be misread and refused for the wrong reason.
+    var cursor = Cursor(statement.text, dialect)
+    if hazards.find_misquoting(statement.lead, cursor) is some(hazard) { fail hazard }
+    if inserts.read_target(edit cursor) is some(name) { return @note_insert(name, statement) }
+    if hazards.find_certain(cursor) is some(hazard) { fail hazard }
+    @note_schema(cursor, statement.line)
+  })
+}
+
+fn Survey.note_insert(edit self, name: TableName, statement: Statement) {
+  edit table = @tables.get_or_insert(name, Sighting { line: statement.line })
+  if edit table.rows is some(rows) {
+    rows.extend_to(statement)
+  } else {
+    table.rows = Stretch(statement)
+  }
+}
+
+fn Survey.note_schema(edit self, cursor: Cursor, line: Int) {
+  if schema.new_definition(cursor) is some(definition) {
+    edit table = @tables.get_or_insert(definition.table, Sighting { line })
+    if table.rows is none { table.columns = definition.columns }
+  }
+
+  @partitions.append(schema.new_partitions(cursor))
+  @constraints.read(cursor)
+}
