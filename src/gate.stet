@@ -1,13 +1,14 @@
 // Lets each row through as soon as its parents have been kept, and holds it until then.
-import ./kept { Kept, is_complete, is_ready }
+import ./kept { Kept, is_ready, will_be_complete }
 import ./rows { Key, Row }
 
 pub data Pending { arrival: Int, row: Row }
 
 pub type Gate {
-  pub readonly kept: Kept = Kept(),
+  pub readonly kept: Kept,
   waiting: Map<Key, List<Pending>> = Map(),  // Each row is under the first key that it lacks.
 }
+  claim every method { identical(@kept.keys.promised, old @kept.keys.promised) }
 
 pub spec fn rows_of(list: [Pending]) -> [Row] { list.map(pending => pending.row) }
 
@@ -18,10 +19,10 @@ pub spec fn Gate.waiting_rows(self) -> [Row] { rows_in(@waiting.values()) }
 // Every row that has been placed and not taken back.
 pub spec fn Gate.rows(self) -> [Row] { @kept.output() + @waiting_rows() }
 
-pub fn Gate.new() -> Gate {
-  claim result.rows().is_empty()
+pub fn Gate.new(take promised: Set<Key>) -> Gate {
+  claim result.rows().is_empty() and identical(result.kept.keys.promised, old promised)
 
-  Gate {}
+  Gate { kept: Kept(promised) }
 }
 
 pub fn Gate.has_waiting_rows(self) -> Bool { not @waiting.is_empty() }
@@ -127,7 +128,7 @@ pub fn Gate.place_all(edit self, take list: List<Pending>) {
 
 // Lets the rows that are waiting through together, in the dump's order.
 pub fn Gate.admit_waiting(edit self) {
-  proved require is_complete(@rows())
+  proved require will_be_complete(@rows(), @kept.keys.promised)
   claim not @has_waiting_rows()
   claim is_permutation(@rows(), (old self).rows())
 

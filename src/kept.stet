@@ -1,25 +1,27 @@
 // The only way into the output. It remembers the keys of the rows that it has let through, and lets
-// a row through only if its references point at those.
+// a row through only if its references point at those, or at keys that were promised.
+import ./keys { Keys, is_promised }
 import ./rows { Key, Reference, Row }
 
 pub type Kept {
-  pub readonly keys: Set<Key> = Set(),
+  pub readonly keys: Keys,
   ready: List<Row> = [],
   pub readonly taken: ProofOnly<List<Row>> = proof_only([]),  // All that `take_ready` has returned.
 }
   claim every row in @taken + @ready { is_satisfied(row, @keys) }
-  claim every key: Key { @keys.has(key) == has_key(@taken + @ready, key) }
+  claim every key: Key { @keys.kept.has(key) == has_key(@taken + @ready, key) }
+  claim every method { identical(@keys.promised, old @keys.promised) }
 
 // All the rows that have been let through, in order.
 pub spec fn Kept.output(self) -> [Row] { @taken + @ready }
 
-spec fn is_satisfied(row: Row, keys: Set<Key>) -> Bool {
-  every reference in row.references { reference.is_blanked or keys.has(reference.target) }
+spec fn is_satisfied(row: Row, keys: Keys) -> Bool {
+  every reference in row.references { reference.is_blanked or keys.cover(reference) }
 }
 
-pub spec fn is_ready(row: Row, keys: Set<Key>) -> Bool {
+pub spec fn is_ready(row: Row, keys: Keys) -> Bool {
   every reference in row.references {
-    reference.is_blanked or keys.has(reference.target) or row.keys.has(reference.target)
+    reference.is_blanked or keys.cover(reference) or row.keys.has(reference.target)
   }
 }
 
@@ -34,17 +36,26 @@ pub spec fn is_complete(rows: [Row]) -> Bool {
   }
 }
 
-pub proof fn order_is_no_matter(a: [Row], b: [Row]) {
+// The same, if the promised rows come too.
+pub spec fn will_be_complete(rows: [Row], promised: Set<Key>) -> Bool {
+  every row in rows {
+    every reference in row.references {
+      reference.is_blanked or has_key(rows, reference.target) or is_promised(reference, promised)
+    }
+  }
+}
+
+pub proof fn order_is_no_matter(a: [Row], b: [Row], promised: Set<Key>) {
   require is_permutation(a, b)
   claim every row: Row { a.has(row) == b.has(row) }
   claim every key: Key { has_key(a, key) == has_key(b, key) }
-  claim is_complete(a) == is_complete(b)
+  claim will_be_complete(a, promised) == will_be_complete(b, promised)
 }
 
-pub fn Kept.new() -> Kept {
-  claim result.output().is_empty()
+pub fn Kept.new(take promised: Set<Key>) -> Kept {
+  claim result.output().is_empty() and identical(result.keys.promised, old promised)
 
-  Kept {}
+  Kept { keys: Keys(promised) }
 }
 
 // Returns a key that the row can't be let through without. A row may be its own parent.
@@ -52,7 +63,7 @@ pub fn Kept.missing_key(self, row: Row) -> Key? {
   claim (result is none) == is_ready(row, @keys)
 
   missing = row.references.first_where(reference => {
-    not (reference.is_blanked or @keys.has(reference.target) or row.keys.has(reference.target))
+    not (reference.is_blanked or @keys.has_parent(reference) or row.keys.has(reference.target))
   })
 
   missing?.target
@@ -62,16 +73,16 @@ pub fn Kept.admit(edit self, take row: Row) {
   proved require is_ready(row, @keys)
   claim @output() == (old self).output() + [old row]
 
-  @keys.extend(row.keys)
+  @keys.keep(row.keys)
   @ready.push(row)
 }
 
 // Lets through rows that refer to each other, so that none of them could go first.
 pub fn Kept.admit_together(edit self, take group: List<Row>) {
-  proved require is_complete(@output() + group)
+  proved require will_be_complete(@output() + group, @keys.promised)
   claim @output() == (old self).output() + old group
 
-  for row in group { @keys.extend(row.keys) }
+  for row in group { @keys.keep(row.keys) }
   @ready.append(group)
 }
 
@@ -84,9 +95,10 @@ pub fn Kept.take_ready(edit self) -> List<Row> {
   replace(edit @ready, [])
 }
 
-// Every reference in the output points to a row that is also there, and a required one is never
-// blanked. So no row is in the output without its required parents.
+// Once no promised row is still to come, every reference in the output points to a row that is also
+// there, and a required one is never blanked. So no row is there without its required parents.
 pub proof fn no_reference_dangles(kept: Kept) {
+  require kept.keys.are_promises_kept()
   claim every row in kept.output() {
     every reference in row.references {
       (reference.is_optional and reference.is_blanked)

@@ -1,11 +1,14 @@
 // Finds which of the rows that wait at a table's end have lost a required parent.
 import ./gate { Pending }
-import ./rows { Key }
+import ./keys { Keys }
+import ./rows { Key, Reference }
 
-spec fn needs(pending: Pending, key: Key, kept_keys: Set<Key>) -> Bool {
-  not kept_keys.has(key) and any reference in pending.row.references {
-    not reference.is_optional and reference.target == key
-  }
+spec fn needs(pending: Pending, key: Key, kept_keys: Keys) -> Bool {
+  any reference in pending.row.references { lacks(reference, key, kept_keys) }
+}
+
+spec fn lacks(reference: Reference, key: Key, kept_keys: Keys) -> Bool {
+  not reference.is_optional and reference.target == key and not kept_keys.cover(reference)
 }
 
 pub spec fn supplies(group: [Pending], key: Key) -> Bool {
@@ -13,21 +16,21 @@ pub spec fn supplies(group: [Pending], key: Key) -> Bool {
 }
 
 // Whether each of its required parents is kept or is in the group.
-pub spec fn is_supported(pending: Pending, kept_keys: Set<Key>, group: [Pending]) -> Bool {
+pub spec fn is_supported(pending: Pending, kept_keys: Keys, group: [Pending]) -> Bool {
   every reference in pending.row.references {
-    reference.is_optional or kept_keys.has(reference.target) or supplies(group, reference.target)
+    reference.is_optional or kept_keys.cover(reference) or supplies(group, reference.target)
   }
 }
 
 // Whether the group is some of the rows, and could be kept without the others.
-pub spec fn stands_alone(group: [Pending], rows: [Pending], kept_keys: Set<Key>) -> Bool {
+pub spec fn stands_alone(group: [Pending], rows: [Pending], kept_keys: Keys) -> Bool {
   every pending in group {
     rows.has(pending) and is_supported(pending, kept_keys, group)
   }
 }
 
 // Drops each row with a required parent that's neither kept nor among the rows that remain.
-pub fn without_orphans(take rows: List<Pending>, kept_keys: Set<Key>) -> List<Pending> {
+pub fn without_orphans(take rows: List<Pending>, kept_keys: Keys) -> List<Pending> {
   claim result == (old rows).filter(pending => is_supported(pending, kept_keys, result))
 
   // It drops as few as it can, so a cycle isn't dropped just for lack of itself.
@@ -65,11 +68,11 @@ spec fn has_parents(
   pending: Pending,
   rows: [Pending],
   is_dropped: [Bool],
-  kept_keys: Set<Key>,
+  kept_keys: Keys,
 ) -> Bool {
   every reference in pending.row.references {
     reference.is_optional
-      or kept_keys.has(reference.target)
+      or kept_keys.cover(reference)
       or is_held(rows, is_dropped, reference.target)
   }
 }
@@ -96,7 +99,7 @@ proof fn dropping(rows: [Pending], is_dropped: [Bool], index: Int, key: Key) {
       - if index < rows.size { rows[index].row.keys.count_of(key) } else { 0 }
 }
 
-spec fn spares_groups(rows: [Pending], is_dropped: [Bool], kept_keys: Set<Key>) -> Bool {
+spec fn spares_groups(rows: [Pending], is_dropped: [Bool], kept_keys: Keys) -> Bool {
   every group: List<Pending> {
     if stands_alone(group, rows, kept_keys) {
       every index in 0..rows.size {
@@ -107,7 +110,7 @@ spec fn spares_groups(rows: [Pending], is_dropped: [Bool], kept_keys: Set<Key>) 
 }
 
 // Returns whether each row is dropped. A key is lost once no row that remains has it.
-fn find_orphans(rows: [Pending], kept_keys: Set<Key>) -> List<Bool> {
+fn find_orphans(rows: [Pending], kept_keys: Keys) -> List<Bool> {
   claim result.size == rows.size
   claim every index in 0..rows.size {
     result[index] != has_parents(rows[index], rows, result, kept_keys)
@@ -159,7 +162,7 @@ proof fn groups_lack_orphans(
   rows: [Pending],
   before: [Bool],
   after: [Bool],
-  kept_keys: Set<Key>,
+  kept_keys: Keys,
   lost_key: Key,
 ) {
   require before.size == rows.size, after.size == rows.size
@@ -256,7 +259,7 @@ fn count_holders(rows: [Pending]) -> Map<Key, Int> {
 }
 
 // Returns the rows that require each key that isn't kept.
-fn list_dependents(rows: [Pending], kept_keys: Set<Key>) -> Map<Key, List<Size>> {
+fn list_dependents(rows: [Pending], kept_keys: Keys) -> Map<Key, List<Size>> {
   claim every key: Key {
     every index: Size {
       (result.get(key) else []).has(index)
@@ -271,13 +274,12 @@ fn list_dependents(rows: [Pending], kept_keys: Set<Key>) -> Map<Key, List<Size>>
         every i: Size {
           (dependents.get(key) else []).has(i)
             == ((i < index and needs(rows[i], key, kept_keys))
-              or (i == index and not kept_keys.has(key) and any r in pending.row.references[..at] {
-                not r.is_optional and r.target == key
-              }))
+              or (i == index
+                and any r in pending.row.references[..at] { lacks(r, key, kept_keys) }))
         }
       }
 
-      if reference.is_optional or kept_keys.has(reference.target) { continue }
+      if reference.is_optional or kept_keys.has_parent(reference) { continue }
       dependents.get_or_insert(reference.target, []).push(index)
     }
   }

@@ -78,3 +78,26 @@ test "a key that two rows have is kept if either is" {
   expect sift([row(100, [:must(101)]), row(101, [:must(199)]), row(101, [:may(199)])])
     == ["101 NULL", "100 101"]
 }
+
+test "a promised parent in another table counts at once, and is owed until its row comes" {
+  var sieve = Sieve(Set.of([key(1), key(2)]))
+  sieve.offer(row(3, [:must(1), :may(2), :may(9)]))
+  sieve.offer(row(4, [:must(9)]))
+  expect sieve.written() == ["3 1 2 NULL"]
+  for id in [1, 1, 2] {
+    expect not sieve.gate.kept.keys.are_promises_kept()
+    sieve.offer(row(id))
+  }
+
+  expect sieve.gate.kept.keys.are_promises_kept()
+}
+
+test "a row still waits for a promised parent in its own table" {
+  var sieve = Sieve(Set.of([key(1), key(100), key(101), key(102)]))
+  sieve.offer(row(100, [:must(101)]))
+  sieve.offer(row(102, [:must(1), :may(199)]))
+  expect sieve.written() == []
+  sieve.offer(row(101))
+  sieve.end_table()
+  expect sieve.written() == ["101", "100 101", "102 1 NULL"]
+}
