@@ -138,3 +138,5 @@ pub fn Gate.admit_waiting(edit self) {
 
 // Returns the rows that can be written now.
 pub fn Gate.take_ready(edit self) -> List<Row> { @kept.take_ready() }
+
+pub fn Gate.into_keys(take self) -> Set<Key> { (take @kept).into_keys() }

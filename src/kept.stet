@@ -95,6 +95,8 @@ pub fn Kept.take_ready(edit self) -> List<Row> {
   replace(edit @ready, [])
 }
 
+pub fn Kept.into_keys(take self) -> Set<Key> { (take @keys).into_set() }
+
 // Once no promised row is still to come, every reference in the output points to a row that is also
 // there, and a required one is never blanked. So no row is there without its required parents.
 pub proof fn no_reference_dangles(kept: Kept) {

@@ -3,20 +3,24 @@ import cli
 import io
 import sql
 import system
-import ./links { BadLine }
-import ./refusals { Refusal }
+import ./dump_file { DumpFile, NotRegular }
+import ./links { BadLine, Description }
+import ./order { Circles }
+import ./refusals { Changed, Refusal }
 import ./sample { Percent }
 import ./slim { Settings, Slimmer }
+import ./survey { Surveyor }
 
 // Cuts a dump of INSERT statements down to a sample of one table and the rows that depend on it.
 data Options {
   dump: cli.FileOrDash?,
-  links: cli.File,                   // the description of which columns refer to which tables
-  start: StartColumn,                // the table to sample and its key, such as customers.id
-  percent: Percent,                  // how much of that table to keep, from 0 to 100
-  seed: u64 = 0,                     // another seed gives another sample
+  links: cli.File,  // the description of which columns refer to which tables
+  start: StartColumn,  // the table to sample and its key, such as customers.id
+  percent: Percent,  // how much of that table to keep, from 0 to 100
+  seed: u64 = 0,  // another seed gives another sample
   dialect: sql.Dialect = :postgres,  // whose quoting the dump uses
-  allow_missing: Bool,               // take a described table that isn't in the dump to be empty
+  allow_missing: Bool,  // take a described table that isn't in the dump to be empty
+  as_dumped: Bool,  // read the file more than once, so that its tables may come in any order
 }
 
 Options is cli.Cli {
@@ -42,12 +46,11 @@ fn run(options: Options) {
     dialect: options.dialect,
   }
 
-  var input = io.reader_or_stdin(options.dump?.path())
-  var slimmer = Slimmer(description, settings)
-  io.with_stdout(write => {
-    while input.next() is some(chunk) { write(slimmer.add(chunk)) }
-    write(slimmer.finish())
-  })
+  slimmer = if options.as_dumped {
+    slim_as_dumped(options.dump?.path(), description, settings)
+  } else {
+    slim_stream(options.dump?.path(), description, settings)
+  }
 
   var messages =
     slimmer.unlinked_keys().map(key => "{key.text()}, but no link covers that foreign key")
@@ -64,6 +67,32 @@ fn run(options: Options) {
   if not messages.is_empty() { fail Gaps { messages } }
 }
 
+fn slim_stream(path: Path?, description: Description, settings: Settings) -> Slimmer {
+  var input = io.reader_or_stdin(path)
+  var slimmer = Slimmer(description, settings)
+  io.with_stdout(write => {
+    while input.next() is some(chunk) { write(slimmer.add(chunk)) }
+    write(slimmer.finish())
+  })
+
+  slimmer
+}
+
+fn slim_as_dumped(path: Path?, description: Description, settings: Settings) -> Slimmer {
+  var file = DumpFile(path), surveyor = Surveyor(settings.dialect)
+  file.read_all(chunk => surveyor.add(chunk))
+  survey = surveyor.finish()
+
+  promised = slim.rehearse(description, settings, survey, (rows, handle) => file.read(rows, handle))
+  var slimmer = Slimmer(description, settings, promised)
+  io.with_stdout(write => {
+    file.read_all(chunk => write(slimmer.add(chunk)))
+    write(slimmer.finish())
+  })
+
+  slimmer
+}
+
 fn report(exit_code: u8, message: Str) -> u8 {
   io.report(exit_code, "slim-dump: {system.unquoted_line(message)}")
 }
@@ -77,6 +106,16 @@ fn main() -> u8 {
         for message in gaps.messages { _ = report(1, message) }
         1
       }
+      Circles(circles) => {
+        for group in circles.groups {
+          names = group.map(table => table.text()).sorted().join(", ")
+          _ = report(1, "a circle of required links needs an optional one: {names}")
+        }
+
+        1
+      }
+      Changed(_) => report(1, "the dump changed while it was being read")
+      NotRegular(_) => report(2, "with --as-dumped, DUMP has to be a regular file")
       BadLine(bad) => report(2, "{options.links.text()}: line {bad.line}: {bad.mistake.message}")
       io.Error(error) => report(2, "{error}")
     }

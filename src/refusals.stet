@@ -10,6 +10,9 @@ import ./values { NotConstant }
 // Why the dump can't be slimmed, and the line of the statement that showed it.
 pub data Refusal { line: Int, reason: Text }
 
+// Two readings of a dump file don't agree.
+pub data Changed {}
+
 pub data WrongWidth { values: Size, columns: Size }
 
 fn WrongWidth.message(self) -> Text {
@@ -37,8 +40,4 @@ pub fn at_line(
 
     fail Refusal { line, reason }
   }
-}
-
-pub fn cut_short(line: Int) -> Refusal {
-  Refusal { line, reason: "the dump ends in this statement" }
 }

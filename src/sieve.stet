@@ -121,6 +121,8 @@ spec fn is_self_sufficient(group: [Row], among: [Row], keys: Keys) -> Bool {
   }
 }
 
+pub fn Sieve.into_keys(take self) -> Set<Key> { (take @gate).into_keys() }
+
 // Returns the rows that can be written now.
 pub fn Sieve.take_ready(edit self) -> List<Row> { @gate.take_ready() }
 

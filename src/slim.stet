@@ -1,23 +1,28 @@
 // The whole filter, from the dump's bytes to the output's. It uses no files.
+part rehearsal
+
 import sql
 import ./constraints { Constraints, ForeignKey }
 import ./cursor { Cursor, TableName }
 import ./declared
+import ./definitions { Definition }
 import ./hazards
 import ./inserts { Insert, RowText }
 import ./kept { is_complete }
 import ./key_quoting { KeyQuoting }
 import ./links { Column, Description, Link }
+import ./order
 import ./output { Output, open_after, rows_among, text_of }
 import ./partitions { Partitions }
 import ./places
 import ./reading { read_row, value_at }
-import ./refusals { WrongWidth }
-import ./rows { Frame }
+import ./refusals { Changed, Refusal, WrongWidth }
+import ./rows { Frame, Key }
 import ./sample { Percent }
 import ./schema
 import ./sieve { Sieve }
-import ./statements { CutShort, Statement, Statements }
+import ./statements { Statement, Statements, Stretch }
+import ./survey { Sighting, Survey }
 import ./tables { TableId, Tables }
 
 pub data Settings { start: Column, percent: Percent, seed: u64, dialect: sql.Dialect }
@@ -31,6 +36,7 @@ pub type Slimmer { description: Description, statements: Statements, filter: Fil
 type Filter {
   settings: Settings,
   tables: Tables,
+  takes_any_order: Bool = false,
   partitions: Partitions = Partitions(),
   constraints: Constraints = Constraints(),
   key_quoting: KeyQuoting = KeyQuoting(),
@@ -50,13 +56,23 @@ type Filter {
 // All the bytes that `add` and `finish` have returned.
 spec fn Slimmer.returned(self) -> [u8] { @filter.output.taken }
 
-pub fn Slimmer.new(description: Description, take settings: Settings) -> Slimmer {
+// With the keys that `rehearse` has promised, tables may come in any order.
+pub fn Slimmer.new(
+  description: Description,
+  take settings: Settings,
+  take promised: Set<Key>? = none,
+) -> Slimmer {
   claim result.returned().is_empty()
 
   Slimmer {
     description,
     statements: Statements(settings.dialect),
-    filter: Filter { tables: Tables(description, settings.start), settings },
+    filter: Filter {
+      tables: Tables(description, settings.start),
+      settings,
+      takes_any_order: promised is not none,
+      sieve: Sieve(promised else Set()),
+    },
   }
 }
 
@@ -64,10 +80,7 @@ pub fn Slimmer.new(description: Description, take settings: Settings) -> Slimmer
 pub fn Slimmer.add(edit self, chunk: [u8]) -> List<u8> {
   claim if succeeds { @returned() == (old self).returned() + result }
 
-  @statements.add(chunk, statement => @filter.handle(statement)) catch CutShort(cut) {
-    fail refusals.cut_short(cut.line)
-  }
-
+  @statements.add(chunk, statement => @filter.handle(statement))
   @filter.output.take_bytes()
 }
 
@@ -87,11 +100,9 @@ pub fn Slimmer.finish(edit self) -> List<u8> {
   // No row that was written refers to one that wasn't.
   claim if succeeds { is_complete(rows_among(@filter.output.pieces)) }
 
-  rest = @statements.finish(statement => @filter.handle(statement)) catch CutShort(cut) {
-    fail refusals.cut_short(cut.line)
-  }
-
+  rest = @statements.finish(statement => @filter.handle(statement))
   @filter.end_table()
+  if not @filter.sieve.gate.kept.keys.are_promises_kept() { fail Changed {} }
   @filter.output.add_text(rest)
   @filter.output.take_bytes()
 }
@@ -137,7 +148,7 @@ fn Filter.route(edit self, statement: Statement) {
   table = @tables.find(name)
   if table != @current {
     @end_table()
-    if table is some(id) { @tables.begin_rows(id) }
+    if table is some(id) { @tables.begin_rows(id, @takes_any_order) }
     @current = table
   }
 

@@ -86,7 +86,8 @@ test "a dump that can't be slimmed safely is refused" {
     == "1: this INSERT has no value for orders.customer_id"
 
   expect refusal("INSERT INTO orders VALUES (1, 1, 1);\nINSERT INTO customers VALUES (1, 'Ann');")
-    == "2: rows of customers follow rows of orders, but parents have to come first"
+    == "2: rows of customers follow rows of orders, but parents have to come first "
+      + "(try --as-dumped)"
 }
 
 const referrals = "customers.referrer -> customers.id optional\ncustomers (id, referrer)"

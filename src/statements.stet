@@ -1,6 +1,7 @@
 // Cuts a dump into statements as it arrives, in chunks of any size. The statements and the text
 // that's left at the end add up to the whole dump.
 import sql
+import ./refusals { Refusal }
 
 pub data Statement {
   line: Int,   // The line that `text` starts on.
@@ -28,9 +29,6 @@ pub fn Stretch.new(first: Statement) -> Stretch {
 pub fn Stretch.extend_to(edit self, last: Statement) { @end = last.end() }
 
 fn Statement.end(self) -> Size { @offset + @text.size + @ending.size }
-
-// The dump ended before the semicolon of the statement that starts on this line.
-pub data CutShort { line: Int }
 
 pub type Statements {
   splitter: sql.Splitter,
@@ -91,7 +89,10 @@ fn Statements.split<E>(edit self, is_at_end: Bool, handle: fn(Statement) fails E
 
     lead = @buffer[@start..part.start]
     line = @line + count_lines(lead)
-    if splitter.position == part.outer_end and not part.is_for_client { fail CutShort { line } }
+    if splitter.position == part.outer_end and not part.is_for_client {
+      fail Refusal { line, reason: "the dump ends in this statement" }
+    }
+
     handle(Statement {
       line,
       lead,

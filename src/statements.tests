@@ -27,8 +27,9 @@ test "a backslash escapes a quote only in MySQL" {
 }
 
 test "a dump that ends inside a statement is refused" {
-  expect cut("a;\nINSERT INTO t VALUES (1)") fails CutShort { line: 2 }
-  expect cut("a 'b;\nc;\n") fails CutShort { line: 1 }
+  reason = "the dump ends in this statement"
+  expect cut("a;\nINSERT INTO t VALUES (1)") fails Refusal { line: 2, reason }
+  expect cut("a 'b;\nc;\n") fails Refusal { line: 1, reason }
 }
 
 table Sample | dialect: sql.Dialect | dump: Str {

@@ -8,7 +8,7 @@ import ./inserts
 import ./partitions { Partition }
 import ./refusals
 import ./schema
-import ./statements { CutShort, Statement, Statements, Stretch }
+import ./statements { Statement, Statements, Stretch }
 
 pub data Survey {
   tables: Map<TableName, Sighting> = Map(),  // Those that are defined or filled, by each spelling.
@@ -30,16 +30,11 @@ pub fn Surveyor.new(dialect: sql.Dialect) -> Surveyor {
 
 // Takes the next chunk of the dump.
 pub fn Surveyor.add(edit self, chunk: [u8]) {
-  @statements.add(chunk, statement => @survey.handle(statement, @dialect)) catch CutShort(cut) {
-    fail refusals.cut_short(cut.line)
-  }
+  @statements.add(chunk, statement => @survey.handle(statement, @dialect))
 }
 
 pub fn Surveyor.finish(take self) -> Survey {
-  _ = @statements.finish(statement => @survey.handle(statement, @dialect)) catch CutShort(cut) {
-    fail refusals.cut_short(cut.line)
-  }
-
+  _ = @statements.finish(statement => @survey.handle(statement, @dialect))
   take @survey
 }
 

@@ -96,7 +96,8 @@ pub fn Mismatch.message(self) -> Text {
       "{name.text()} also had rows before a change of database or schema, so it may be two tables"
     :split_table(name) => "{name.text()} refers to itself, so its rows have to be together"
     :parent_after_child(parent, child) =>
-      "rows of {parent.text()} follow rows of {child.text()}, but parents have to come first"
+      "rows of {parent.text()} follow rows of {child.text()}, but parents have to come first "
+        + "(try --as-dumped)"
     :unknown_columns(name) =>
       "the order of the columns of {name.text()} isn't known, so list them in the links file"
     :missing_column(column) => "this INSERT has no value for {column.text()}"
@@ -186,6 +187,8 @@ pub fn Tables.missing(self) -> List<TableName> {
   @tables.filter(table => table.name_in_dump is none).map(table => table.name)
 }
 
+pub fn Tables.name(self, id: TableId) -> TableName { @tables[id].name }
+
 pub fn Tables.is_described(self, name: TableName) -> Bool {
   @tables.any(table => table.name.may_be(name))
 }
@@ -205,14 +208,14 @@ pub fn Tables.leave_behind(edit self) {
 }
 
 // Notes that a run of this table's rows begins. Rows that refer to it mustn't have been decided
-// yet, since the new rows could have been their parents.
-pub fn Tables.begin_rows(edit self, id: TableId) {
+// yet, since the new rows could have been their parents, unless they had its keys as a promise.
+pub fn Tables.begin_rows(edit self, id: TableId, is_promised: Bool = false) {
   parent = @tables[id].name
   if @tables[id].is_left_behind { fail Mismatch.two_places(parent) }
   for child in @tables {
     if child.has_rows and child.links.any(link => link.to.table == parent) {
       if child.name == parent { fail Mismatch.split_table(parent) }
-      fail Mismatch.parent_after_child(parent, child.name)
+      if not is_promised { fail Mismatch.parent_after_child(parent, child.name) }
     }
   }
 

@@ -1,0 +1,127 @@
+// These tests run the real main with --as-dumped. Of the keys 1 to 4, 1 and 4 are in the sample.
+import sql
+import server/scenarios { CommandResult, run_command }
+import ./main
+
+fn run(options: Str, links: Str, dump: Str) -> CommandResult {
+  var outcome = CommandResult {}
+  files = [("links", links.bytes), ("dump", dump.bytes)]
+  scenarios.run(main.main, autostart: false, files: files, () => {
+    outcome = run_command("-s customers.id -p 50 {options}", input: dump)
+  })
+
+  outcome
+}
+
+fn slim(links: Str, dump: Str, dialect: sql.Dialect = :postgres) -> CommandResult {
+  run("--as-dumped -l links --dialect {dialect.name} dump", links, dump)
+}
+
+fn failure(exit_code: u8, message: Str) -> CommandResult {
+  CommandResult { exit_code, stderr: "slim-dump: {message}\n" }
+}
+
+const order_link = "orders.customer_id -> customers.id\n"
+
+test "tables come in any order, even among each other, and can refer to each other" with scenarios {
+  links = """
+    {order_link}items.order_id -> orders.id
+    customers.last_order -> orders.id optional
+    """
+
+  var left: List<(Str, Str)> = [
+    (
+      "customers (id, last_order) VALUES (1, 11), (2, 11)",
+      "customers (id, last_order) VALUES (1, NULL)",
+    ),
+    ("customers (last_order, id) VALUES (10, 4)", "customers (last_order, id) VALUES (10, 4)"),
+    ("orders (id, customer_id) VALUES (10, 4), (11, 2)", "orders (id, customer_id) VALUES (10, 4)"),
+    ("items (order_id) VALUES (11), (10)", "items (order_id) VALUES (10)"),
+  ]
+
+  var dump = "", stdout = ""
+  while not left.is_empty() {
+    (whole, slimmed) = left.remove(each(0..left.size))
+    dump.add("INSERT INTO {whole};\n")
+    stdout.add("INSERT INTO {slimmed};\n")
+  }
+
+  expect slim(links, dump) == CommandResult { stdout }
+}
+
+test "a parent's rows are read by the columns and the delimiter that they have" with scenarios {
+  dump = """
+    INSERT INTO orders (customer_id) VALUES (1), (2), (3), (4);
+    CREATE TABLE customers (id int, rank int);
+    DELIMITER //
+    INSERT INTO customers VALUES (1, 2), (2, 1)//
+    DELIMITER ;
+    ALTER TABLE customers MODIFY rank int FIRST;
+    INSERT INTO customers VALUES (3, 4), (4, 3);
+    """
+
+  stdout = dump.replace(", (2), (3)", "").replace(", (2, 1)", "").replace(", (4, 3)", "")
+  expect slim("{order_link}customers (rank, id)", dump, :mysql) == CommandResult { stdout }
+}
+
+test "a circle of required links is refused before any output, with its tables" with scenarios {
+  links = """
+    {order_link}items.order_id -> orders.id
+    customers.favorite -> items.id
+    notes.item -> items.id
+    """
+
+  dump = """
+    INSERT INTO notes (item) VALUES (20);
+    INSERT INTO customers (id, favorite) VALUES (1, 20);
+    INSERT INTO orders (id, customer_id) VALUES (10, 1);
+    INSERT INTO items (id, order_id) VALUES (20, 10);
+    """
+
+  expect slim(links, dump)
+    == failure(1, "a circle of required links needs an optional one: customers, items, orders")
+}
+
+test "a circle with an empty table slims as it does without the option" with scenarios {
+  links = "{order_link}customers.first_order -> orders.id"
+  dump = """
+    CREATE TABLE orders (id int, customer_id int);
+    INSERT INTO customers (id, first_order) VALUES (1, NULL), (2, NULL), (4, 10);
+    """
+
+  expect run("-l links {each("", "--as-dumped")} dump", links, dump)
+    == CommandResult { stdout: dump.replace(", (2, NULL), (4, 10)", "") }
+}
+
+test "the other refusals stay, with their lines" with scenarios {
+  links = "{order_link}customers.referrer -> customers.id optional\ncustomers (id, referrer)"
+  row = "INSERT INTO customers VALUES (1, NULL);"
+  (rest, reason) = each(
+    (
+      "INSERT INTO log VALUES (1);{row}",
+      "customers refers to itself, so its rows have to be together",
+    ),
+    ("INSERT INTO a.customers VALUES (4, 1);", "customers could be customers or a.customers"),
+    ("INSERT INTO customers VALUES (4);", "a row has 1 value for 2 columns"),
+    ("INSERT INTO customers VALUES (4, DEFAULT);", "a key or a reference isn't a constant"),
+    ("DELETE FROM orders;", "this statement may change rows of orders, and isn't an INSERT"),
+    (
+      "COPY log FROM stdin;\n'\n",
+      "rows have to be in INSERT statements, as from pg_dump --inserts",
+    ),
+    ("INSERT INTO log", "the dump ends in this statement"),
+    (
+      "SET search_path = a;{row}",
+      "customers also had rows before a change of database or schema, so it may be two tables",
+    ),
+  )
+
+  outcome = slim(links, "INSERT INTO orders (customer_id) VALUES (1);\n{row}\n{rest}")
+  expect (outcome.exit_code, outcome.stderr) == (1, "slim-dump: line 3: {reason}\n")
+}
+
+test "the dump has to be a regular file" with scenarios {
+  dump = "INSERT INTO customers (id) VALUES (1);"
+  expect run("--as-dumped -l links {each("", "-", ".")}", "", dump)
+    == failure(2, "with --as-dumped, DUMP has to be a regular file")
+}

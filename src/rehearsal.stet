@@ -1,0 +1,63 @@
+// The second reading of a dump file. It puts the rows of each parent table through the filter, in
+// an order that suits the links, to learn which keys will be kept. What it writes is thrown away.
+part of slim
+
+// Returns the keys that can be promised. `read` passes on the chunks of one stretch of the dump.
+pub fn rehearse<E>(
+  description: Description,
+  settings: Settings,
+  survey: Survey,
+  read: fn(Stretch, fn([u8]) fails Refusal) fails E,
+) -> Set<Key> {
+  var filter = Filter { tables: Tables(description, settings.start), settings }
+  var filled = Map<TableName, TableName>()  // From the links' name for a table to the dump's.
+  for name, table in survey.tables {
+    refusals.at_line(table.line, () => {
+      if filter.tables.find(name) is some(id) and table.rows is not none {
+        filled[filter.tables.name(id)] = name
+      }
+    })
+  }
+
+  // A circle with an empty table can be slimmed without --as-dumped, so it has to be here too.
+  in_force = description.links.filter(link => filled.has(link.from.table))
+  for parent in order.parents_in_order(in_force) {
+    name = filled.get(parent) else continue
+    table = survey.tables[name]
+    filter.rehearse_table(Definition { table: name, columns: table.columns }, table, read)
+  }
+
+  (take filter.sieve).into_keys()
+}
+
+fn Filter.rehearse_table<E>(
+  edit self,
+  definition: Definition,
+  table: Sighting,
+  read: fn(Stretch, fn([u8]) fails Refusal) fails E,
+) {
+  rows = table.rows else panic("only a table that has rows is rehearsed")
+  refusals.at_line(table.line, () => @tables.define(definition))
+  var statements = Statements.of(rows)
+  read(rows, chunk => statements.add(chunk, statement => @rehearse(statement, definition.table)))
+  _ = statements.finish(statement => @rehearse(statement, definition.table))
+  @end_table()
+  _ = @output.take_bytes()
+}
+
+// Other tables' rows are passed over, and hazards are left for the last reading to find.
+fn Filter.rehearse(edit self, statement: Statement, table: TableName) {
+  refusals.at_line(statement.line, () => {
+    var cursor = Cursor(statement.text, @settings.dialect)
+    name = inserts.read_target(edit cursor) else {
+      if schema.new_definition(cursor) is some(definition) { @tables.define(definition) }
+      return
+    }
+
+    if name == table and @tables.find(name) is some(id) {
+      @sift(id, statement, inserts.read_rows(cursor))
+    }
+  })
+
+  _ = @output.take_bytes()
+}
