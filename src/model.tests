@@ -4,6 +4,7 @@ import sql
 import ./links
 import ./sample { Percent }
 import ./slim { Settings, Slimmer }
+import ./survey { Surveyor }
 import ./values
 
 // With so few ids, rows often refer to each other, form cycles and share a key.
@@ -325,6 +326,33 @@ fn expect_model(schema: Schema, records: [Record], percent: Percent, seed: u64, 
 
     done = end
   }
+
+  // Read as a file, it gives the same bytes, and with its tables moved it gives the same tables.
+  expect as_dumped(dump.text(), schema, settings, chunk_size) == output.utf8_lossy()
+  moved = dump.with_tables_moved(dump.text(), seed)
+  expect as_dumped(moved, schema, settings, chunk_size)
+    == dump.with_tables_moved(output.utf8_lossy(), seed)
+}
+
+// Puts the INSERTs of the dump or of its output in another order of tables.
+fn Dump.with_tables_moved(self, text: Str, seed: u64) -> Text {
+  var tables = Table.all.map(table => table.name), rng = random.new(seed)
+  rng.shuffle(edit tables)
+  inserts = text.trim_prefix(@opening()).split_text(";\n").list()
+  moved = tables.flat_map(table => inserts.filter(insert => insert.contains(table)))
+  @opening() + moved.map(insert => "{insert};\n").join("") + "COMMIT;\n"
+}
+
+fn as_dumped(dump: Str, schema: Schema, settings: Settings, chunk_size: Size) -> Text {
+  var surveyor = Surveyor(schema.dialect)
+  for chunk in dump.bytes.chunks(chunk_size) { surveyor.add(chunk) }
+  description = links.parse(schema.description())
+  promised = slim.rehearse(description, settings, surveyor.finish(), (rows, handle) => {
+    for chunk in dump.bytes[rows.start..rows.end].chunks(chunk_size) { handle(chunk) }
+  })
+
+  var slimmer = Slimmer(description, settings, promised)
+  (slimmer.add(dump) + slimmer.finish()).utf8_lossy()
 }
 
 test "the output has the model's rows, in its order" (

@@ -1,5 +1,3 @@
-import ./refusals { Refusal }
-
 // Under the default settings here, customers 1 and 4 are in the sample, and 2 and 3 aren't.
 const shop = """
   orders.customer_id -> customers.id
@@ -357,4 +355,13 @@ test "a reference to a nocase column finds its row in any case, also in its own 
     INSERT INTO orders (id, email) VALUES (12, 'di@X.ORG');
 
     """
+}
+
+test "a run fails if a promised row never comes" {
+  start = links.parse_column("customers.id") else panic("it's a column")
+  settings = Settings { start, percent: 50, seed: 0, dialect: :postgres }
+  var filter = Slimmer(links.parse(shop), settings, Set.of([Key { column: 0, value: :integer(1) }]))
+  order = "INSERT INTO orders VALUES (10, 1, NULL);\n"
+  expect filter.add("{order}INSERT INTO customers VALUES (4, 'Di');") == order.bytes
+  expect filter.finish() fails Changed {}
 }
