@@ -35,6 +35,20 @@ pub data BadLine { line: Int, mistake: Mistake }
 
 pub fn Column.text(self) -> Text { "{@table.text()}.{@name}" }
 
+// Returns a line that `parse` reads as this link.
+pub fn Link.line(self) -> Text {
+  "{@from.quoted()} -> {@to.quoted()}{if @is_optional { " optional" } else { "" }}"
+}
+
+const word_bytes = ascii_set_where(byte => byte is 'a'..='z' | '0'..='9' | '_')
+
+fn Column.quoted(self) -> Text { (@table.parts + [@name]).map(quoted).join(".") }
+
+fn quoted(name: Str) -> Text {
+  is_word = name.get(0) is some('a'..='z' | '_') and name.skip(0, word_bytes) == name.size
+  if is_word { name } else { "\"{name.replace("\"", "\"\"")}\"" }
+}
+
 pub fn Column.is_same_as(self, other: Column) -> Bool {
   @table == other.table and @name.equals_no_case_ascii(other.name)
 }

@@ -64,3 +64,20 @@ test "a column is named with its table" {
   expect parse_column("Shop.Customers.ID")?.text() == "shop.customers.id"
   expect parse_column(each("customers", "customers.id x", "")) is none
 }
+
+test "a link is written as a line of the file, with quotes only where it needs them" {
+  line = each(
+    "shop.orders.customer_id -> customers.id",
+    `"order lines"."2nd" -> "a.b"."say ""#""" optional`,
+    "optional.e -> u.optional",
+  )
+
+  expect parse(line).links.map(link => link.line()) == [line]
+}
+
+test "any name on one line is read back as it was written" (text: Text, is_optional: Bool) {
+  name = text.replace("\n", "").lower_ascii()
+  table = TableName { parts: [name] }
+  link = Link { from: Column { table, name }, to: Column { table, name: "{name}2" }, is_optional }
+  expect parse(link.line()).links == [link]
+}
