@@ -12,6 +12,7 @@ pub data ForeignKey {
   target: TableName,
   target_columns: List<Text>?,
   is_all_or_none: Bool,  // Whether its columns can only be NULL together, as under MATCH FULL.
+  cascades: Bool,        // Whether it's ON DELETE CASCADE.
 }
 
 // A key that can't be read may be one that needs a link.
@@ -142,20 +143,35 @@ fn Constraints.add_primary_key(edit self, table: TableName, columns: [Text]) {
   for column in columns { @not_null.add(table, column) }
 }
 
+const action_words: [Str] = [
+  "update", "insert", "cascade", "restrict", "no", "action", "set", "null", "default",
+]
+
 fn read_reference(table: TableName, columns: List<Text>?, edit cursor: Cursor) -> ForeignKey? {
   target = try cursor.eat_plain_table_name()
   target_columns = if cursor.symbol() == '(' { try read_key_columns(edit cursor) } else { none }
   names = try columns
+  var is_full = false, cascades = false
+  loop {
+    if cursor.eat_keyword("match") {
+      // MySQL and SQLite ignore it.
+      is_full = cursor.dialect == :postgres and cursor.is_keyword("full")
+      cursor.eat_any(["full", "partial", "simple"])
+    } else if cursor.eat_keyword("on") {
+      if cursor.eat_keyword("delete") and cursor.is_keyword("cascade") { cascades = true }
+      while cursor.eat_any(action_words) {}
+    } else {
+      break
+    }
+  }
 
-  // MySQL and SQLite ignore it.
-  is_full =
-    cursor.dialect == :postgres and cursor.eat_keyword("match") and cursor.is_keyword("full")
   ForeignKey {
     table,
     columns: names,
     target,
     target_columns,
     is_all_or_none: is_full and names.size > 1,
+    cascades,
   }
 }
 

@@ -438,3 +438,9 @@ test "blanking only breaks a key of several columns under Postgres's MATCH FULL"
   shop(link, dump, dialect).expect_unlinked(keys)
   if is_named { shop("{link}reviews.b unchecked", dump).expect_unlinked([]) }
 }
+
+test "a key that's declared twice is named once, whatever it does on a delete" with scenarios {
+  key = "ALTER TABLE reviews ADD FOREIGN KEY (author) REFERENCES customers"
+  shop("", "{shop_rows}{key};{key} {each("", "ON DELETE CASCADE")};")
+    .expect_unlinked(["reviews.author refers to customers"])
+}

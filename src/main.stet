@@ -52,8 +52,8 @@ fn run(options: Options) {
     slim_stream(options.dump?.path(), description, settings)
   }
 
-  var messages =
-    slimmer.unlinked_keys().map(key => "{key.text()}, but no link covers that foreign key")
+  keys = Set.of(slimmer.unlinked_keys().map(key => key.text()))  // One may be declared twice.
+  var messages = keys.map(key => "{key}, but no link covers that foreign key")
 
   for link in slimmer.unblankable_links() {
     messages.push("{link.from.text()} can't be NULL, so its link can't be optional")
