@@ -31,6 +31,7 @@ pub type Constraints {
   references: Set<ForeignKey> = Set(),
   primary_keys: Set<PrimaryKey> = Set(),
   pub readonly not_null: NotNull = NotNull(),  // That includes the columns of primary keys.
+  pub readonly misread_tables: Set<TableName> = Set(),  // U&"orders" passes for a table called u.
 }
 
 pub fn Constraints.new() -> Constraints { Constraints {} }
@@ -72,6 +73,7 @@ fn Constraints.read_code(edit self, take cursor: Cursor) {
 
 fn Constraints.read_create(edit self, take cursor: Cursor) {
   table = definitions.read_name(edit cursor) else return
+  if cursor.symbol() == '&' { @misread_tables.add(table) }
   @read_like(table, cursor)
   while not (cursor.is_at_end() or cursor.is_keyword("as") or cursor.symbol() == '(') {
     cursor.advance()
@@ -82,6 +84,7 @@ fn Constraints.read_create(edit self, take cursor: Cursor) {
 
 fn Constraints.read_alter(edit self, take cursor: Cursor) {
   table = alterations.read_name(edit cursor) else return
+  if cursor.symbol() == '&' { @misread_tables.add(table) }
   while not cursor.is_at_end() {
     changes = cursor.is_keyword("change")
     if cursor.eat_any(["add", "change", "modify"]) {

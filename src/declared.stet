@@ -39,7 +39,7 @@ fn is_linked(key: ForeignKey, target: TableName, description: Description) -> Bo
 }
 
 // The links may leave out a table's schema, but the dump's `orders` needn't be their shop.orders.
-fn has_column(key: ForeignKey, column: Column) -> Bool {
+pub fn has_column(key: ForeignKey, column: Column) -> Bool {
   column.table.may_be(key.table)
     and column.table.parts.size <= key.table.parts.size
     and has_name(key.columns, column.name)

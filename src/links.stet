@@ -61,7 +61,10 @@ pub fn parse_column(text: Str) -> Column? {
   if cursor.is_at_end() { column } else { none }
 }
 
-pub fn parse(text: Str) -> Description {
+pub fn parse(text: Str) -> Description { parse_lines(text).with_links([], (_, _) => false) }
+
+// The same, but leaves the nocase lines for `with_links` to check.
+pub fn parse_lines(text: Str) -> Description {
   var description = Description {}
   lower = text.trim_prefix("\u{feff}").lower_ascii()
   for index, line in lower.lines() {
@@ -70,13 +73,28 @@ pub fn parse(text: Str) -> Description {
     }
   }
 
-  for column, line in description.nocase {
-    if not description.links.any(link => link.to == column) {
-      fail BadLine { line, mistake: :unused_nocase }
-    }
+  description
+}
+
+// Adds links that don't contradict the lines. `may_mean` says whether the column of a nocase line
+// is the one that such a link ends at. Some link has to end at each.
+pub fn Description.with_links(
+  take self,
+  more: [Link],
+  may_mean: fn(Column, Column) -> Bool,
+) -> Description {
+  for link in more {
+    @add_link(link) catch _ { panic("the caller has ruled that out") }
   }
 
-  description
+  for column, line in replace(edit @nocase, Map()) {
+    served =
+      @links.filter(link => link.to == column) + more.filter(link => may_mean(column, link.to))
+    if served.is_empty() { fail BadLine { line, mistake: :unused_nocase } }
+    for link in served { @nocase.put(link.to, line) }
+  }
+
+  self
 }
 
 fn Description.add_line(edit self, take cursor: Cursor, line: Int) {

@@ -4,6 +4,7 @@ import io
 import sql
 import system
 import ./dump_file { DumpFile, NotRegular }
+import ./implied
 import ./links { BadLine, Description }
 import ./order { Circles }
 import ./refusals { Changed, Refusal }
@@ -14,14 +15,15 @@ import ./survey { Surveyor }
 // Cuts a dump of INSERT statements down to a sample of one table and the rows that depend on it.
 data Options {
   dump: cli.FileOrDash?,
-  links: cli.File,  // the description of which columns refer to which tables
-  start: StartColumn,  // the table to sample and its key, such as customers.id
-  percent: Percent,  // how much of that table to keep, from 0 to 100
-  seed: u64 = 0,  // another seed gives another sample
+  links: cli.File?,                  // the description of which columns refer to which tables
+  start: StartColumn,                // the table to sample and its key, such as customers.id
+  percent: Percent,                  // how much of that table to keep, from 0 to 100
+  seed: u64 = 0,                     // another seed gives another sample
   dialect: sql.Dialect = :postgres,  // whose quoting the dump uses
-  allow_missing: Bool,  // take a described table that isn't in the dump to be empty
-  as_dumped: Bool,  // read the file more than once, so that its tables may come in any order
-}
+  allow_missing: Bool,               // take a described table that isn't in the dump to be empty
+  // read the file more than once, so that its tables may come in any order, and take links from it
+  as_dumped: Bool,
+} where as_dumped or links is not none, "--links is needed"
 
 Options is cli.Cli {
   dump as "DUMP",
@@ -37,7 +39,7 @@ type StartColumn = Text where links.parse_column(it) is not none, "has to be lik
 data Gaps { messages: List<Text> }
 
 fn run(options: Options) {
-  description = links.parse(io.read_text(options.links.path()))
+  lines = if options.links is some(file) { io.read_text(file.path()) } else { "" }
   start = links.parse_column(options.start) else panic("StartColumn has checked it")
   settings = Settings {
     start,
@@ -47,9 +49,9 @@ fn run(options: Options) {
   }
 
   slimmer = if options.as_dumped {
-    slim_as_dumped(options.dump?.path(), description, settings)
+    slim_as_dumped(options.dump?.path(), links.parse_lines(lines), settings)
   } else {
-    slim_stream(options.dump?.path(), description, settings)
+    slim_stream(options.dump?.path(), links.parse(lines), settings)
   }
 
   keys = Set.of(slimmer.unlinked_keys().map(key => key.text()))  // One may be declared twice.
@@ -78,12 +80,22 @@ fn slim_stream(path: Path?, description: Description, settings: Settings) -> Sli
   slimmer
 }
 
-fn slim_as_dumped(path: Path?, description: Description, settings: Settings) -> Slimmer {
+fn slim_as_dumped(path: Path?, own: Description, settings: Settings) -> Slimmer {
   var file = DumpFile(path), surveyor = Surveyor(settings.dialect)
   file.read_all(chunk => surveyor.add(chunk))
   survey = surveyor.finish()
 
-  promised = slim.rehearse(description, settings, survey, (rows, handle) => file.read(rows, handle))
+  description = implied.complete(own, survey, settings.start.table)
+  added = description.links[own.links.size..]
+  for link in added { io.print_error(link.line()) }
+
+  promised = slim.rehearse(
+    description,
+    settings,
+    survey,
+    not added.is_empty(),
+    (rows, handle) => file.read(rows, handle),
+  )
   var slimmer = Slimmer(description, settings, promised)
   io.with_stdout(write => {
     file.read_all(chunk => write(slimmer.add(chunk)))
@@ -116,7 +128,10 @@ fn main() -> u8 {
       }
       Changed(_) => report(1, "the dump changed while it was being read")
       NotRegular(_) => report(2, "with --as-dumped, DUMP has to be a regular file")
-      BadLine(bad) => report(2, "{options.links.text()}: line {bad.line}: {bad.mistake.message}")
+      BadLine(bad) => {
+        file = options.links else panic("only a links file has lines")
+        report(2, "{file.text()}: line {bad.line}: {bad.mistake.message}")
+      }
       io.Error(error) => report(2, "{error}")
     }
   }

@@ -46,6 +46,7 @@ test "a bad dump exits with 1, and a bad option or file with 2" with scenarios {
     expect run_command("-l links -s customers -p 1")
       == failure(2, "--start: has to be like customers.id (see --help)")
 
+    expect run_command("-s customers.id -p 1 dump") == failure(2, "--links is needed (see --help)")
     expect run_command("-l bad -s customers.id -p 1") == failure(
       2,
       "bad: line 2: expected `table.column -> table.column`, or `table (column, ...)`, "

@@ -347,7 +347,7 @@ fn as_dumped(dump: Str, schema: Schema, settings: Settings, chunk_size: Size) ->
   var surveyor = Surveyor(schema.dialect)
   for chunk in dump.bytes.chunks(chunk_size) { surveyor.add(chunk) }
   description = links.parse(schema.description())
-  promised = slim.rehearse(description, settings, surveyor.finish(), (rows, handle) => {
+  promised = slim.rehearse(description, settings, surveyor.finish(), false, (rows, handle) => {
     for chunk in dump.bytes[rows.start..rows.end].chunks(chunk_size) { handle(chunk) }
   })
 

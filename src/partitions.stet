@@ -48,6 +48,8 @@ pub type Partitions {
 
 pub fn Partitions.new() -> Partitions { Partitions {} }
 
+pub fn Partitions.of(all: [Partition]) -> Partitions { Partitions { all } }
+
 // Either table may have rows already.
 pub fn Partitions.add(edit self, take partition: Partition, tables: Tables) {
   kind = partition.kind

@@ -7,6 +7,7 @@ pub fn rehearse<E>(
   description: Description,
   settings: Settings,
   survey: Survey,
+  has_links_from_dump: Bool,
   read: fn(Stretch, fn([u8]) fails Refusal) fails E,
 ) -> Set<Key> {
   var filter = Filter { tables: Tables(description, settings.start), settings }
@@ -19,8 +20,9 @@ pub fn rehearse<E>(
     })
   }
 
-  // A circle with an empty table can be slimmed without --as-dumped, so it has to be here too.
-  in_force = description.links.filter(link => filled.has(link.from.table))
+  // The user's own circle can be slimmed without --as-dumped if one of its tables is empty, and
+  // then it has to be here too.
+  in_force = description.links.filter(link => has_links_from_dump or filled.has(link.from.table))
   for parent in order.parents_in_order(in_force) {
     name = filled.get(parent) else continue
     table = survey.tables[name]
