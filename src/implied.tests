@@ -203,3 +203,134 @@ test "a circle of required links from the dump is refused, with or without rows"
     ]),
   }
 }
+
+const customers = "CREATE TABLE customers (id int PRIMARY KEY, code int UNIQUE);\n"
+
+// For a dump with no rows, which is copied whole.
+fn expect_messages(schema: Str, links: Str, messages: [Text]) {
+  has_errors = messages.any(message => message.starts_with("slim-dump: "))
+  expect slim(customers + schema, links) == CommandResult {
+    exit_code: if has_errors { 1 } else { 0 },
+    stdout: customers + schema,
+    stderr: lines(messages),
+  }
+}
+
+test "a key whose target column the dump doesn't give has no link" with scenarios {
+  schema = """
+    CREATE TABLE orders (id int, n int, buyer int REFERENCES customers);
+    CREATE TABLE items (order_id int REFERENCES orders);
+    """
+
+  link = "orders.buyer -> customers.id optional"
+  expect_messages(schema, "", [link, named("items.order_id refers to orders")])
+  expect_messages(schema, "items.order_id -> orders.id", [link])
+  expect_messages("{schema}ALTER TABLE orders ADD PRIMARY KEY (id, n);", "", [
+    link,
+    named("items.order_id refers to orders (id, n)"),
+  ])
+}
+
+test "two keys that need different links from one column get none, nor bring in others"
+    with scenarios {
+  (second, text) =
+    each(("customers (code)", "customers (code)"), ("notes", "notes"), ("orders", "orders (id)"))
+  schema = """
+    CREATE TABLE notes (author int NOT NULL REFERENCES customers);
+    CREATE TABLE orders (id int PRIMARY KEY, buyer int REFERENCES customers REFERENCES {second});
+    CREATE TABLE items (order_id int REFERENCES orders);
+    """
+
+  var messages: List<Text> = [
+    "notes.author -> customers.id",
+    named("orders.buyer refers to customers (id)"),
+  ]
+
+  // Without a link, orders loses nothing, so a key to it needs none.
+  if second != "orders" { messages.push(named("orders.buyer refers to {text}")) }
+  expect_messages(schema, "", messages)
+}
+
+test "two keys from one column share a link if they agree, or if only one needs it" with scenarios {
+  (second, kind) = each(
+    ("public.Customers (ID)", " optional"),
+    ("customers ON DELETE CASCADE", ""),
+    ("people (id) ON DELETE CASCADE", " optional"),
+  )
+
+  schema = "CREATE TABLE orders (buyer int REFERENCES customers REFERENCES {second});"
+  expect_messages(schema, "", ["orders.buyer -> customers.id{kind}"])
+}
+
+test "the user's link isn't replaced or put at risk by one from the dump" with scenarios {
+  schema = """
+    CREATE TABLE profiles (owner int UNIQUE REFERENCES customers);
+    CREATE TABLE avatars (owner int REFERENCES profiles (owner));
+    """
+
+  expect_messages(schema, "profiles.owner -> customers.code", [
+    "avatars.owner -> profiles.owner optional",
+    named("profiles.owner refers to customers (id)"),
+  ])
+
+  expect_messages(schema, "profiles.owner -> customers.id optional", [
+    named("avatars.owner refers to profiles (owner)"),
+  ])
+
+  expect_messages(schema, "avatars.owner -> profiles.owner optional", [
+    "profiles.owner -> customers.id",
+  ])
+
+  expect_messages(schema, "profiles.owner unchecked", [])
+}
+
+test "the user's optional link from a NOT NULL column is named here too" with scenarios {
+  schema = "CREATE TABLE orders (buyer int NOT NULL REFERENCES customers);"
+  expect_messages(schema, "orders.buyer -> customers.id optional", [
+    "slim-dump: orders.buyer can't be NULL, so its link can't be optional",
+  ])
+}
+
+test "a key gets no link if it isn't clear which tables it joins" with scenarios {
+  schema = """
+    CREATE TABLE a.notes (id int, author int NOT NULL REFERENCES customers);
+    CREATE TABLE b.notes (id int);
+    CREATE TABLE b.likes (note int REFERENCES notes (id));
+    CREATE TABLE U&"reviews" (author int REFERENCES customers);
+    """
+
+  expect_messages(schema, "", [
+    "a.notes.author -> customers.id",
+    named("b.likes.note refers to notes (id)"),
+    named("u.author refers to customers (id)"),
+  ])
+}
+
+test "a key to a slimmed table's partitioned parent gets no link" with scenarios {
+  schema = """
+    CREATE TABLE sales (id int, buyer int NOT NULL) PARTITION BY RANGE (id);
+    CREATE TABLE orders PARTITION OF sales (buyer REFERENCES customers) DEFAULT;
+    CREATE TABLE payments (sale int REFERENCES sales (id));
+    """
+
+  expect_messages(schema, "", [
+    "orders.buyer -> customers.id",
+    named("payments.sale refers to sales (id)"),
+  ])
+}
+
+test "lines that leave out a schema serve tables that only the dump links" with scenarios {
+  dump = """
+    INSERT INTO shop."Gift Cards" VALUES ('ab', 1), ('cd', 2);
+    INSERT INTO shop.customers (id) VALUES (1), (2);
+    INSERT INTO shop.uses (card) VALUES ('AB'), ('CD');
+    ALTER TABLE shop."Gift Cards" ADD FOREIGN KEY ("Owner") REFERENCES customers (id) ON DELETE CASCADE;
+    ALTER TABLE uses ADD FOREIGN KEY (card) REFERENCES shop."Gift Cards" (code);
+    """
+
+  own = "\"gift cards\" (code, owner)\n\"gift cards\".code nocase\n"
+  stdout = dump.replace(", ('cd', 2)", "").replace(", (2)", "").replace("'CD'", "NULL")
+  stderr = lines([`"gift cards".owner -> customers.id`, `uses.card -> "gift cards".code optional`])
+  expect slim(dump, own) == CommandResult { stdout, stderr }
+  expect slim(dump, own + stderr) == CommandResult { stdout }
+}
