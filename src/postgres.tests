@@ -4,8 +4,10 @@ import fake_net
 import sql
 import server/db
 import server/test_db
+import ./implied
 import ./links
-import ./slim { Settings, Slimmer }
+import ./slim { Settings, Slimmer, rehearse }
+import ./survey { Surveyor }
 
 const shop_script: Str = embed "postgres/shop.sql"
 const dump_script: Str = embed "postgres/dump.sql"
@@ -83,5 +85,39 @@ test "a link that's left out is named, and Postgres refuses that dump" {
     (slimmed, unlinked) = slim(dump_of_shop(:row_each), lines.join("\n"))
     expect unlinked == [link.cut_text(" -> ").0.replace("\"", "")]
     expect error_of_loading(slimmed) == "a link to another record doesn't allow this change"
+  })
+}
+
+// Turns around the order of the tables' rows, so that children come first.
+fn children_first(rows: Str) -> Text {
+  mark = "\n--\n-- Data for "
+  rows.split_text(mark).list()[1..].reversed().map(table => mark + table).join("")
+}
+
+test "a dump with its children first gets Postgres's own links, and loads with the right rows" {
+  set_time_limit(120s)
+  test_db.connect(connection => with db.Pool = db.new_pool(), db.Db = connection {
+    run(shop_script + dump_script)
+    dump = text("select dump_tables()")
+      + children_first(text("select dump_rows(7, false)"))
+      + text("select dump_constraints()")
+
+    var surveyor = Surveyor(:postgres)
+    surveyor.add(dump)
+    survey = surveyor.finish()
+    start = links.parse_column("shop.customers.id") else panic("it's a column")
+    description = implied.complete(links.parse(""), survey, start.table)
+    expect Set.of(description.links) == Set.of(links.parse(text("select dump_links()")).links)
+
+    settings = Settings { start, percent: 60, seed: 0, dialect: :postgres }
+    promised = rehearse(description, settings, survey, true, (rows, handle) => {
+      handle(dump.bytes[rows.start..rows.end])
+    })
+
+    var slimmer = Slimmer(description, settings, promised)
+    load((slimmer.add(dump) + slimmer.finish()).utf8_lossy())
+    run(check_script)
+    expect db.all<Text>("select difference from differences") == []
+    expect text(`select count(*) from shop."order notes"`) == "52"
   })
 }

@@ -1,0 +1,128 @@
+#!/usr/bin/env python3
+"""Draws schemas whose tables refer to any others, and slims each in several orders with no links
+file. SQLite says what's declared and loads the result, which a plain model has to agree with."""
+import os
+import random
+import sqlite3
+import subprocess
+
+TABLES = ["countries", "customers", "items", "notes", "orders"]
+COLUMNS = ["id", "code", "a", "b"]
+
+
+def draw_table(rng, table):
+    """Any column but id may refer to any table. Some references are to no row."""
+    columns = ["id INT PRIMARY KEY"]
+    for column in COLUMNS[1:]:
+        rules = ["UNIQUE"] if column == "code" else []
+        if rng.random() < 0.2:
+            rules.append("NOT NULL")
+        if rng.random() < (0.2 if column == "code" else 0.7):
+            rules.append("REFERENCES " + rng.choice(TABLES) + rng.choice(["", "(id)", "(code)"]))
+            rules.append(rng.choice(["", "", "", "ON UPDATE CASCADE", "ON DELETE CASCADE"]))
+        columns.append(" ".join([column, "INT", *rules]))
+    return f"CREATE TABLE {table} ({', '.join(columns)});\n" + "".join(
+        f"INSERT INTO {table} VALUES ({n}, {code}, {rng.randint(1, 9)}, {rng.randint(1, 8)});\n"
+        for n, code in enumerate(rng.sample(range(1, 9), 8), 1))
+
+
+def load(dump):
+    database = sqlite3.connect(":memory:")
+    database.executescript(dump)
+    return database
+
+
+def rows_of(database):
+    return {table: set(database.execute(f"SELECT * FROM {table}")) for table in TABLES}
+
+
+def slim(dump, *options):
+    with open("dump.sql", "w") as file:
+        file.write(dump)
+    common = "--start customers.id --percent 70 --dialect sqlite dump.sql".split()
+    return subprocess.run([os.environ["PROGRAM"], *options, *common], capture_output=True,
+                          text=True)
+
+
+def links_of(database):
+    """Returns each as (table, column, parent, key, is_required)."""
+    keys = [(table, column, parent, key or "id", on_delete == "CASCADE") for table in TABLES
+            for _, _, parent, column, key, _, on_delete, _
+            in database.execute(f"PRAGMA foreign_key_list({table})")]
+    not_null = {(table, row[1]) for table in TABLES
+                for row in database.execute(f"PRAGMA table_info({table})") if row[3]}
+    needed = []
+    for _ in TABLES * 2:
+        needed = [key for key in keys if key[2] in ["customers"] + [other[0] for other in needed]]
+    targets = {key[2:4] for key in needed}
+    return [(*key[:4], key[4] or key[:2] in not_null | targets) for key in needed]
+
+
+def tables_in_circles(links):
+    needs = {(link[0], link[2]) for link in links if link[4] and link[0] != link[2]}
+    for _ in TABLES:
+        needs |= {(a, d) for a, b in needs for c, d in needs if b == c}
+    return {a for a, b in needs if a == b}
+
+
+def model(rows, links, sample):
+    def lost(table, row, is_required):
+        return {column for child, column, parent, key, required in links
+                if (child, required) == (table, is_required) and row[COLUMNS.index(column)]
+                not in [other[COLUMNS.index(key)] for other in rows[parent]]}
+
+    rows["customers"] = {row for row in rows["customers"] if row[0] in sample}
+    while orphans := [(table, row) for table in TABLES for row in rows[table]
+                      if lost(table, row, True)]:
+        for table, row in orphans:
+            rows[table].remove(row)
+    return {table: {tuple(None if column in lost(table, row, False) else value
+                          for column, value in zip(COLUMNS, row)) for row in rows[table]}
+            for table in TABLES}
+
+
+sampled = slim("CREATE TABLE customers (id);" + "".join(
+    f"INSERT INTO customers VALUES ({n});" for n in range(1, 9)), "--as-dumped")
+sample = {n for n, in load(sampled.stdout).execute("SELECT id FROM customers")}
+assert 0 < len(sample) < 8
+
+counts = {"refused": 0, "streamed": 0, "only as dumped": 0}
+for seed in range(400):
+    rng = random.Random(seed)
+    parts = [draw_table(rng, table) for table in TABLES]
+    whole = load("".join(parts))
+    links = links_of(whole)
+    lines = sorted(f"{table}.{column} -> {parent}.{key}{'' if is_required else ' optional'}"
+                   for table, column, parent, key, is_required in links)
+    with open("links", "w") as file:
+        file.write("\n".join(lines))
+    expected = model(rows_of(whole), links, sample)
+
+    for _ in range(3):
+        rng.shuffle(parts)
+        run = slim("".join(parts), "--as-dumped")
+        messages = run.stderr.splitlines()
+        assert sorted(messages[:len(lines)]) == lines, (seed, run.stderr)
+        named = {name for line in messages[len(lines):] for name in line.split(": ")[2].split(", ")}
+        assert named == tables_in_circles(links), (seed, run.stderr)
+        if named:
+            assert (run.returncode, run.stdout) == (1, ""), seed
+            counts["refused"] += 1
+            continue
+
+        assert run.returncode == 0, seed
+        small = load(run.stdout)
+        assert rows_of(small) == expected, seed
+
+        # A key to a table that loses nothing has no link, and may have been broken already.
+        slimmed = {"customers"} | {link[0] for link in links}
+        assert not slimmed & {row[2] for row in small.execute("PRAGMA foreign_key_check")}, seed
+
+        streamed = slim("".join(parts), "--links", "links")
+        if streamed.returncode == 0:
+            assert streamed.stdout == run.stdout, seed
+        else:
+            assert "--as-dumped" in streamed.stderr, (seed, streamed.stderr)
+        counts["only as dumped" if streamed.returncode else "streamed"] += 1
+
+assert min(counts.values()) >= 100, counts
