@@ -5,13 +5,13 @@ import ./links { Column }
 import ./partitions { Partitions }
 
 pub type NotNull {
-  columns: Map<Text, Set<Column>> = Map(),  // Under their table's `bare` name.
+  columns: Map<Text, Map<TableName, Set<Text>>> = Map(),  // By `bare` name, and then by table.
 }
 
 pub fn NotNull.new() -> NotNull { NotNull {} }
 
 pub fn NotNull.add(edit self, table: TableName, name: Str) {
-  @columns.get_or_insert(table.bare(), Set()).put(Column { table, name })
+  @columns.get_or_insert(table.bare(), Map()).get_or_insert(table, Set()).add(name)
 }
 
 // A table that's LIKE another starts with the same rules.
@@ -27,8 +27,13 @@ pub fn NotNull.has(self, column: Column, partitions: Partitions) -> Bool {
 }
 
 fn NotNull.names_in(self, table: TableName) -> List<Text> {
-  columns = @columns.get(table.bare()) else return []
-  columns.filter(column => column.table.may_be(table)).map(column => column.name)
+  tables = @columns.get(table.bare()) else return []
+  var found = List<Text>()
+  for other, names in tables {
+    if other.may_be(table) { found.append(names.keys()) }
+  }
+
+  found
 }
 
 const serial_types: [Str] = ["serial", "smallserial", "bigserial", "serial2", "serial4", "serial8"]
