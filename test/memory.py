@@ -25,25 +25,32 @@ ONE_ORDER = "INSERT INTO orders VALUES (1, NULL, NULL);\n"
 ONE_WAITING = "INSERT INTO posts VALUES (1, 2, '');\n"
 
 
-def peak_bytes(percent, opening, line, count):
+def peak_bytes(percent, opening, line, count, as_dumped):
     """Streams the dump, since a child's peak counts this script's memory too."""
     options = f"--links links --start customers.id --percent {percent} --allow-missing".split()
+    if as_dumped:
+        with open("dump", "w") as dump:
+            dump.write(opening)
+            dump.writelines(map(line, range(count)))
+        options += ["--as-dumped", "dump"]
     child = subprocess.Popen([os.environ["PROGRAM"], *options], stdin=subprocess.PIPE,
                              stdout=subprocess.DEVNULL, text=True)
-    child.stdin.write(opening)
-    child.stdin.writelines(map(line, range(count)))
+    if not as_dumped:
+        child.stdin.write(opening)
+        child.stdin.writelines(map(line, range(count)))
     child.stdin.close()
     _, status, usage = os.wait4(child.pid, 0)
     assert status == 0
     return usage.ru_maxrss * (1 if sys.platform == "darwin" else 1024)
 
 
-def check(name, count, line, opening="", percent=100, bytes_each=0):
+def check(name, count, line, opening="", percent=100, bytes_each=0, modes=(False, True)):
     """Each line may cost `bytes_each`, and all of them 6 MB more than ten lines do."""
-    growth = peak_bytes(percent, opening, line, count) - peak_bytes(percent, opening, line, 10)
-    print(f"{name}: {growth / MB:.1f} MB")
-    assert growth <= 6 * MB + count * bytes_each, name
-    return growth
+    growths = [peak_bytes(percent, opening, line, count, as_dumped)
+               - peak_bytes(percent, opening, line, 10, as_dumped) for as_dumped in modes]
+    print(f"{name}: {max(growths) / MB:.1f} MB")
+    assert max(growths) <= 6 * MB + count * bytes_each, (name, growths)
+    return min(growths)
 
 
 check("customers outside the sample", 1_000_000,
@@ -63,6 +70,14 @@ check("kept rows", 20_000,
       lambda n: f"INSERT INTO customers VALUES ({n}, {TEXT});\n", bytes_each=200)
 check("rows that wait for the next one", 20_000,
       lambda n: f"INSERT INTO notes VALUES ({n}, {n | 1}, {TEXT});\n", bytes_each=200)
+
+# With --as-dumped, a row isn't held for a parent that comes later, nor is its place remembered.
+check("rows before their parents, and among them", 300_000,
+      lambda n: f"INSERT INTO orders VALUES ({n}, {n}, NULL);\n"
+                f"INSERT INTO customers VALUES ({n}, 'Ann');\n", percent=0, modes=[True])
+check("kept rows before their parents", 20_000,
+      lambda n: f"INSERT INTO orders VALUES ({n}, {n}, NULL);\n"
+                f"INSERT INTO customers VALUES ({n}, {TEXT});\n", bytes_each=400, modes=[True])
 
 # A waiting row is held once, and once more as it's written. The measure has to notice that.
 growth = check("rows that wait to the end", 10_000,
