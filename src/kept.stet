@@ -82,7 +82,15 @@ pub fn Kept.admit_together(edit self, take group: List<Row>) {
   proved require will_be_complete(@output() + group, @keys.promised)
   claim @output() == (old self).output() + old group
 
-  for row in group { @keys.keep(row.keys) }
+  for at, row in group {
+    invariant identical(@keys.promised, old @keys.promised)
+    invariant every key: Key {
+      @keys.kept.has(key) == ((old @keys).kept.has(key) or has_key(group[..at], key))
+    }
+
+    @keys.keep(row.keys)
+  }
+
   @ready.append(group)
 }
 

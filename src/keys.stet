@@ -5,7 +5,7 @@ import ./rows { Key, Reference }
 pub type Keys {
   known: Set<Key>,      // Both kinds, so that no key is held twice. The promised ones come first.
   is_owed: List<Bool>,  // For each of those, whether its row is still to come.
-  pub readonly kept: ProofOnly<Set<Key>>,
+  pub readonly kept: ProofOnly<SpecSet<Key>>,
   pub readonly promised: ProofOnly<Set<Key>>,
 }
   claim @is_owed.size <= @known.size
@@ -31,7 +31,7 @@ pub fn Keys.new(take promised: Set<Key>) -> Keys {
 
   Keys {
     is_owed: List.filled(promised.size, true),
-    kept: proof_only(Set()),
+    kept: proof_only(SpecSet<Key>()),
     promised: proof_only(promised),
     known: promised,
   }
@@ -60,7 +60,7 @@ fn Keys.keep_one(edit self, key: Key) {
     @is_owed[at] = false
   }
 
-  @kept = proof_only(@kept.union(Set.of([key])))
+  @kept = proof_only(@kept.with_key(key))
 }
 
 pub fn Keys.are_promises_kept(self) -> Bool {

@@ -83,6 +83,8 @@ pub fn Description.with_links(
   more: [Link],
   may_mean: fn(Column, Column) -> Bool,
 ) -> Description {
+  claim if succeeds { result.links == old @links + more }
+
   for link in more {
     @add_link(link) catch _ { panic("the caller has ruled that out") }
   }

@@ -25,26 +25,30 @@ pub fn rehearse<E>(
   in_force = description.links.filter(link => has_links_from_dump or filled.has(link.from.table))
   for parent in order.parents_in_order(in_force) {
     name = filled.get(parent) else continue
-    table = survey.tables[name]
-    filter.rehearse_table(Definition { table: name, columns: table.columns }, table, read)
+    rehearse_table(edit filter, name, survey.tables[name], read)
   }
 
   (take filter.sieve).into_keys()
 }
 
-fn Filter.rehearse_table<E>(
-  edit self,
-  definition: Definition,
+fn rehearse_table<E>(
+  edit filter: Filter,
+  name: TableName,
   table: Sighting,
   read: fn(Stretch, fn([u8]) fails Refusal) fails E,
 ) {
+  definition = Definition { table: name, columns: table.columns }
+  refusals.at_line(table.line, () => filter.tables.define(definition))
   rows = table.rows else panic("only a table that has rows is rehearsed")
-  refusals.at_line(table.line, () => @tables.define(definition))
   var statements = Statements.of(rows)
-  read(rows, chunk => statements.add(chunk, statement => @rehearse(statement, definition.table)))
-  _ = statements.finish(statement => @rehearse(statement, definition.table))
-  @end_table()
-  _ = @output.take_bytes()
+  read(rows, chunk => {
+    statements.add(chunk, statement => filter.rehearse(statement, name))
+    _ = filter.output.take_bytes()
+  })
+
+  _ = statements.finish(statement => filter.rehearse(statement, name))
+  filter.end_table()
+  _ = filter.output.take_bytes()
 }
 
 // Other tables' rows are passed over, and hazards are left for the last reading to find.
@@ -60,6 +64,4 @@ fn Filter.rehearse(edit self, statement: Statement, table: TableName) {
       @sift(id, statement, inserts.read_rows(cursor))
     }
   })
-
-  _ = @output.take_bytes()
 }

@@ -220,4 +220,11 @@ proof fn group_survives(
   }
 
   prove stands_alone(members, waiting, old_keys)
+  prove every key: Key {
+    if has_key(group, key) { keys.kept.has(key) }
+  }
+
+  prove every reference: Reference {
+    if old_keys.cover(reference) { keys.cover(reference) }
+  }
 }
