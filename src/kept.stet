@@ -83,7 +83,6 @@ pub fn Kept.admit_together(edit self, take group: List<Row>) {
   claim @output() == (old self).output() + old group
 
   for at, row in group {
-    invariant identical(@keys.promised, old @keys.promised)
     invariant every key: Key {
       @keys.kept.has(key) == ((old @keys).kept.has(key) or has_key(group[..at], key))
     }

@@ -50,6 +50,7 @@ pub fn Sieve.offer(edit self, take row: Row) {
   }
 
   row.blank_where(reference => was_dropped(reference, @gate.kept.keys))
+  prove on_arrival(old row, @gate.kept.keys) == [row]
   @arrivals += 1
   @gate.place(Pending { arrival: @arrivals, row })
 }
@@ -183,6 +184,7 @@ proof fn survivors_are_left(
   require is_blanked_version(blanked, survivors, old_keys), adds_keys(keys, old_keys, survivors)
   claim rows_of(blanked) == left_of(rows_of(waiting), keys)
 
+  // The keys at the end are just the old ones and the survivors', so the two tests agree.
   prove every pending in waiting {
     is_supported(pending, old_keys, survivors) == has_required_parents(pending.row, keys)
   }
@@ -220,11 +222,4 @@ proof fn group_survives(
   }
 
   prove stands_alone(members, waiting, old_keys)
-  prove every key: Key {
-    if has_key(group, key) { keys.kept.has(key) }
-  }
-
-  prove every reference: Reference {
-    if old_keys.cover(reference) { keys.cover(reference) }
-  }
 }
