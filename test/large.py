@@ -18,9 +18,14 @@ def inserts(table, rows):
 
 
 def slim(dump, percent):
+    """Streams the dump, and checks that it gives the same as a file."""
     options = f"--links links --start customers.id --percent {percent} --allow-missing".split()
-    return subprocess.check_output([os.environ["PROGRAM"], *options], input=dump.encode(),
-                                   timeout=50).decode()
+    command = [os.environ["PROGRAM"], *options]
+    output = subprocess.check_output(command, input=dump.encode(), timeout=50)
+    with open("dump", "w") as file:
+        file.write(dump)
+    assert subprocess.check_output([*command, "--as-dumped", "dump"], timeout=50) == output
+    return output.decode()
 
 
 # Many rows, of which few are kept.

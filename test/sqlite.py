@@ -50,6 +50,13 @@ with open("links", "w") as links:
 dump = subprocess.check_output(["sqlite3", "full.db", ".dump"])
 options = "--links links --start customers.id --percent 30 --dialect sqlite".split()
 slimmed = subprocess.check_output([os.environ["PROGRAM"], *options], input=dump)
+
+# The dump declares those same links.
+with open("dump", "wb") as file:
+    file.write(dump)
+as_dumped = [os.environ["PROGRAM"], *options[2:], "--as-dumped", "dump"]
+assert subprocess.check_output(as_dumped, stderr=subprocess.DEVNULL) == slimmed
+
 subprocess.run(["sqlite3", "-bail", "small.db"], input=slimmed, check=True)
 small = sqlite3.connect("small.db")
 
