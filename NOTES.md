@@ -28,7 +28,7 @@
 - A row waits until its parent in its own table is kept, or until that table's rows end.
 - A sampled row whose required parent wasn't sampled is dropped, so the sample can be smaller than
   was asked for.
-- Without `--as-dumped`, tables that refer to each other are refused, since parents can't come first.
+- Without `--as-dumped`, tables that refer to each other are refused, as parents can't come first.
 - A dump that has `orders` where the links say `shop.orders` is refused. Links that leave out the
   schema match it.
 - A column that others refer to can't be an optional reference itself, since blanking it would take
@@ -49,6 +49,7 @@
   optional, or if its name for a table could mean several, or is written as `U&"…"`.
 - Two keys from one column to the same column share a link, which is required if either cascades.
 - A table that a link from the dump starts from is a described table, with all the same refusals.
+- A dump file counts as changed if another file takes its name during the run.
 - An `unchecked` that excuses no key is no mistake.
 - A NULL refers to nothing, so it never drops a row, even in a required reference.
 - A reference that already pointed at a missing row is treated as one to a dropped row.

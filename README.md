@@ -27,17 +27,24 @@ INSERT INTO customers (id, name, referrer) VALUES (4, 'Di', NULL),(1, 'O''Hara',
 INSERT INTO orders (id, customer_id) VALUES (10, 1);
 ```
 
+A dump file that declares its foreign keys needs no links file, and no order of tables:
+
+```sh
+tmp/slim-dump --as-dumped --start customers.id --percent 5 shop.sql
+```
+
 ## Options
 `slim-dump [options] [DUMP]` reads DUMP or standard input, and writes to standard output.
 
 | Option | |
 |-|-|
-| `-l`, `--links FILE` | Which columns refer to which tables. |
+| `-l`, `--links FILE` | Which columns refer to which tables. It's needed without `--as-dumped`. |
 | `-s`, `--start TABLE.KEY` | The table to sample, and the column whose hash chooses its rows. |
 | `-p`, `--percent N` | About how much of it to keep, such as 0.5. A larger sample includes a smaller one. |
 | `--seed N` | Gives another sample. The same seed always chooses the same keys. |
 | `--dialect NAME` | `postgres` (the default), `mysql` or `sqlite`, whose quoting differs. |
 | `--allow-missing` | Accepts a described table that has no CREATE TABLE or INSERT in the dump. |
+| `--as-dumped` | Takes the tables in any order, and links from the dump. See below. |
 
 It exits with 1 if the dump can't be slimmed safely, and with 2 for a bad option, links file or
 path. Output is written as it goes, so **don't use the output of a run that failed**.
@@ -83,13 +90,44 @@ slim-dump: reviews.customer_id refers to customers (id), but no link covers that
 No links can cover a key of several columns. If one needs a link, it's named in the same way, unless
 one of its columns is `unchecked`.
 
-## The dump
-The dump has to be `INSERT … VALUES` statements, with one row or many, and parent tables first.
-NOTES.md has the finer rules.
+So is each optional link from a column that the dump declares NOT NULL or part of the primary key:
 
-It holds the kept keys, the dump's foreign and primary keys, one statement, and any rows that are
+```text
+slim-dump: orders.customer_id can't be NULL, so its link can't be optional
+```
+
+## The dump
+The dump has to be `INSERT … VALUES` statements, with one row or many. Without `--as-dumped`, parent
+tables have to come first. NOTES.md has the finer rules.
+
+It holds the kept keys, what the dump declares of its tables, one statement, and any rows that are
 waiting for a parent in their own table. A row whose parent there was dropped waits until that table
 ends. Keeping 1% of an 860 MB dump of six million rows took about 8 s and 13 MB.
+
+## With `--as-dumped`
+DUMP has to be a regular file, and not standard input or a pipe. It's read once for what it
+declares, then each parent table's rows are read for their keys, and then it's all read again to be
+slimmed. If it changes meanwhile, the exit code is 1. Nothing is written to disk, and no more rows
+are held. That takes two or three times as long as streaming, or more if a parent table has other
+tables' rows among its own.
+
+Tables may come in any order, which the output keeps, but one that refers to itself still needs its
+rows together. They may refer to each other if each circle has an optional link. A circle of
+required links is refused before any output.
+
+Each foreign key that needs a link is given one, unless the links file has a link from its column or
+marks it `unchecked`. Those count as links too, so orders bring in their items. A link is required
+if the dump declares its column NOT NULL or part of the primary key, if the key is ON DELETE
+CASCADE, or if another link ends at its column. Otherwise it's optional. Each is written on standard
+error as a line for the links file:
+
+```text
+orders.customer_id -> customers.id
+reviews.customer_id -> customers.id optional
+```
+
+A key that can't be given a link is named as above. Such are a key of several columns, one whose
+target column the dump doesn't give, and two that need different links from one column.
 
 ## Limits
 Besides an `unchecked` or a mistaken `nocase`, these can give a wrong dump with exit code 0:
@@ -100,15 +138,18 @@ Besides an `unchecked` or a mistaken `nocase`, these can give a wrong dump with 
   number are dropped.
 - Apart from `nocase`, no type or collation is followed. A row is dropped or blanked if it has 'É'
   for 'é', '007' for the integer 7, or 0x61 for 'a'.
+- CHECK constraints and domains aren't seen, so a column that only they keep from being NULL may be
+  blanked. Nor is a PRIMARY KEY USING INDEX, or a NOT NULL under a name that's written as `U&"…"`.
 - If neither a foreign key nor a PRIMARY KEY lists the column that the key refers to, the link's
   column is taken on trust.
 
 ## What's proved, and what's tested
-**Proved of deciding rows,** from their keys and references (src/kept.stet, src/gate.stet,
-src/orphans.stet and src/sieve.stet):
+**Proved of deciding rows,** from their keys and references (src/keys.stet, src/kept.stet,
+src/gate.stet, src/orphans.stet and src/sieve.stet). With `--as-dumped`, a parent in another table
+counts as kept here if the reading for keys has promised that it will be.
 - Every reference in a kept row is blanked or points to a kept row, and a required one is never
   blanked. That includes rows in or under a cycle.
-- As a row arrives, it's dropped or blanked only for a parent that's missing from an earlier table.
+- As a row arrives, it's dropped or blanked only for a parent that's missing from another table.
   One whose parents have all been kept is kept at once, unchanged.
 - Waiting loses no row, repeats none and changes none.
 - A row that waits to its table's end is kept, once, just if its required parents are, and a
@@ -125,6 +166,7 @@ src/values.stet, src/rows.stet, src/output.stet and src/slim.stet):
 - A row is written as its own text, with NULL in place of each blanked reference.
 - The bytes that the filter returns are copied text and all the kept rows, each once, between a
   statement's head and tail. None is left waiting, and none refers to a row that isn't written.
+  With `--as-dumped`, that rests on a check in every run, which fails if a promised row never came.
 
 The proofs are about runs that finish. They don't rule out a panic, which exits with 101.
 
@@ -136,11 +178,15 @@ The proofs are about runs that finish. They don't rule out a panic, which exits 
   once to be decided.
 - Telling where a table's rows end.
 - Reading the dump's foreign keys, and telling which lack a link or are `unchecked`.
-- Refusing unsafe dumps, such as one whose parent tables don't come first.
+- Reading which columns are NOT NULL, and naming the optional links from them.
+- With `--as-dumped`: which links come from the dump, that every parent that will be kept is
+  promised, and so that neither the order of tables nor the option changes which rows are kept.
+- Refusing unsafe dumps, such as one whose parent tables don't come first, one with a circle of
+  required links, or a file that changes.
 - The order of rows that waited, and that the head and tail around a row are its own statement's.
 - That the copied text is just the dump's comments, other statements and other tables.
 - Printing the filter's bytes, and the exit codes.
-- Memory and time, which test/memory.py and test/large.py measure on large dumps.
+- Memory and time, which test/memory.py, test/large.py and test/as_dumped.py measure on large dumps.
 
 The tests compare whole outputs, and their order, with a slow model, in each dialect and with
 several kinds of key and orders of columns. Slimmed dumps are loaded into a real SQLite and a real
@@ -148,3 +194,5 @@ Postgres, with their foreign keys. That Postgres writes its dump by a query, and
 samples of pg_dump's and mysqldump's layout were written by hand, and nothing is loaded into MySQL.
 SQLite also judges which lookalike keys are the same, in each type of column. And for drawn
 schemas with faulty links, it says which keys should be named and whether the rest hold.
+With `--as-dumped`, each of the model's dumps is run again in its own order and in another. Drawn
+schemas with circles are slimmed in several orders with no links file, and loaded into SQLite.
