@@ -3,7 +3,7 @@
 ## Open questions about the spec
 - **Should `--as-dumped` refuse a circle of required links if one of its tables has no rows?** The
   ticket refuses every such circle, but also wants the same output for a dump that slims without the
-  option, as that one may. So it's let through if no link comes from the dump, and refused otherwise.
+  option, as that one may. So it's let through, but only if no link comes from the dump.
 
 ## Rules that must always hold
 1. Every linked reference in my small dump points to a row that is also in it.

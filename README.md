@@ -186,7 +186,7 @@ The proofs are about runs that finish. They don't rule out a panic, which exits 
 - The order of rows that waited, and that the head and tail around a row are its own statement's.
 - That the copied text is just the dump's comments, other statements and other tables.
 - Printing the filter's bytes, and the exit codes.
-- Memory and time, which test/memory.py, test/large.py and test/as_dumped.py measure on large dumps.
+- Memory and time, which test/memory.py, test/large.py and test/as_dumped.py measure.
 
 The tests compare whole outputs, and their order, with a slow model, in each dialect and with
 several kinds of key and orders of columns. Slimmed dumps are loaded into a real SQLite and a real
