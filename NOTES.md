@@ -1,17 +1,18 @@
 # Notes
 
 ## Open questions about the spec
-- **Should `--as-dumped` refuse a circle of required links if one of its tables has no rows?** The
-  ticket refuses every such circle, but also wants the same output for a dump that slims without the
-  option, as that one may. So it's let through, but only if no link comes from the dump.
+- **Should `empty` reach a table that INHERITS from the emptied one?** Postgres shows an heir's rows
+  in its parent too. As with a link, it doesn't: the heir has to be described, and keeps its rows by
+  its own links unless it's `empty` too.
 
 ## Rules that must always hold
 1. Every linked reference in my small dump points to a row that is also in it.
 2. A row is dropped when any of its required parents was dropped. A required reference is never
    blanked to save it.
 3. Apart from blanked optional references, my values are copied exactly, with their quoting.
-4. Nothing else is lost: a row is dropped only if it isn't in the sample or lacks a required parent,
-   and a reference is blanked only if its row isn't in the output. No row is written twice.
+4. Nothing else is lost: a row is dropped only if it isn't in the sample, lacks a required parent or
+   is in a table that I've marked `empty`, and a reference is blanked only if its row isn't in the
+   output. No row is written twice.
 5. The dump streams through: of its rows, only kept keys and waiting rows are remembered.
 6. No row is dropped, and no reference blanked, merely for the case of A to Z in a reference to a
    `nocase` column.
@@ -23,12 +24,16 @@
    tables come.
 10. If my dump slims without `--as-dumped`, it gives the same output with it, byte for byte.
 11. If a run exits with 0, no column that my dump declares NOT NULL has been blanked.
+12. If a run exits with 0, the output has no row of a table that I've marked `empty`.
+13. However many rows that table has, they take no more memory than one statement does.
 
 ## Other rules
 - A row waits until its parent in its own table is kept, or until that table's rows end.
 - A sampled row whose required parent wasn't sampled is dropped, so the sample can be smaller than
   was asked for.
 - Without `--as-dumped`, tables that refer to each other are refused, as parents can't come first.
+- With it, my own circle of required links is let through if one of its tables has no rows in the
+  dump, but only if no link comes from the dump.
 - A dump that has `orders` where the links say `shop.orders` is refused. Links that leave out the
   schema match it.
 - A column that others refer to can't be an optional reference itself, since blanking it would take
@@ -51,6 +56,13 @@
 - A table that a link from the dump starts from is a described table, with all the same refusals.
 - A dump file counts as changed if another file takes its name during the run.
 - An `unchecked` that excuses no key is no mistake.
+- An `empty` line has to name its table as my links do, with or without a schema. It counts as
+  emptying the starting table if it may mean that one, as `shop.customers` may mean `customers`.
+- A link from an emptied table needs no order of tables, makes no circle, and may be optional on a
+  NOT NULL column. The table that it ends at is still a described one.
+- The foreign keys of an emptied table's partitions need no links either.
+- An emptied table's INSERTs have to be simple ones, but their values aren't read or counted.
+- Without `--as-dumped`, an emptied table still has to come before the tables that refer to it.
 - A NULL refers to nothing, so it never drops a row, even in a required reference.
 - A reference that already pointed at a missing row is treated as one to a dropped row.
 - Keys are compared exactly, apart from `nocase`, quoting and a number's spelling: 7, 7.0 and '7'
