@@ -12,7 +12,7 @@ pub fn unlinked_keys(
   start: TableName,
 ) -> List<ForeignKey> {
   // Only these lose rows or values, and with them the tables that they share rows with.
-  slimmed = Set.of([start] + description.links.map(link => link.from.table))
+  slimmed = Set.of(description.slimmed_tables(start))
   sharers = slimmed.keys().flat_map(table => partitions.above_and_below(table))
   constraints.foreign_keys().filter(key => {
     if description.unchecked.any(column => has_column(key, column)) { return false }

@@ -21,7 +21,7 @@ pub fn complete(description: Description, survey: Survey, start: TableName) -> D
     .filter_map(key => wish_of(key, description, spellings))
 
   // A column has just one link. Without it, its table may lose nothing, and bring in no others.
-  slimmed = [start] + description.links.map(link => link.from.table)
+  slimmed = description.slimmed_tables(start)
   by_column = needed(wishes, slimmed).group_by(wish => wish.from)
   agreed = by_column.values().filter_map(group => merged(group))
   description.with_links(links_for(needed(agreed, slimmed), description, survey), (own, column) => {

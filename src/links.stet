@@ -5,6 +5,7 @@
 //     orders (id, customer_id, coupon_id)
 //     reviews.customer_id unchecked
 //     customers.email nocase
+//     audit_log empty
 //
 // Its names are kept in lower case.
 import ./cursor { Cursor, TableName }
@@ -15,8 +16,9 @@ pub data Link { from: Column, to: Column, is_optional: Bool }
 pub type Description {
   pub readonly links: List<Link> = [],
   pub readonly column_orders: Map<TableName, List<Text>> = Map(),
-  pub readonly unchecked: Set<Column> = Set(),    // Their foreign keys need no links.
-  pub readonly nocase: Map<Column, Int> = Map(),  // Each has the number of its line.
+  pub readonly unchecked: Set<Column> = Set(),        // Their foreign keys need no links.
+  pub readonly nocase: Map<Column, Int> = Map(),      // Each has the number of its line.
+  pub readonly emptied: Map<TableName, Int> = Map(),  // So has each of these.
 }
   // No column refers to two tables.
   claim every at, link in @links {
@@ -24,7 +26,7 @@ pub type Description {
   }
 
 pub table Mistake | message: Str {
-  syntax          | "expected `table.column -> table.column`, or `table (column, ...)`, or a column and `unchecked` or `nocase`"
+  syntax          | "expected `table.column -> table.column`, or `table (column, ...)`, or a column and `unchecked` or `nocase`, or a table and `empty`"
   linked_twice    | "this column already refers to a table"
   listed_twice    | "this table's columns are already listed"
   optional_key    | "a column that others refer to can't be an optional reference"
@@ -32,6 +34,7 @@ pub table Mistake | message: Str {
 }
 
 pub data BadLine { line: Int, mistake: Mistake }
+pub data EmptiedStart { line: Int, table: TableName }
 
 pub fn Column.text(self) -> Text { "{@table.text()}.{@name}" }
 
@@ -99,6 +102,23 @@ pub fn Description.with_links(
   self
 }
 
+// Fails if an `empty` line may mean the starting table.
+pub fn Description.check_start(self, start: TableName) {
+  for table, line in @emptied {
+    if table.may_be(start) { fail EmptiedStart { line, table } }
+  }
+}
+
+// Returns the tables that may lose rows or values.
+pub fn Description.slimmed_tables(self, start: TableName) -> List<TableName> {
+  [start] + @links.map(link => link.from.table) + @emptied.keys()
+}
+
+// Returns those, and the tables that links end at.
+pub fn Description.described_tables(self, start: TableName) -> List<TableName> {
+  [start] + @links.flat_map(link => [link.from.table, link.to.table]) + @emptied.keys()
+}
+
 fn Description.add_line(edit self, take cursor: Cursor, line: Int) {
   if is_line_end(cursor) { return }
   name = cursor.eat_table_name() else fail Mistake.syntax
@@ -110,6 +130,8 @@ fn Description.add_line(edit self, take cursor: Cursor, line: Int) {
     @unchecked.put(as_column(name) else fail Mistake.syntax)
   } else if cursor.eat_keyword("nocase") {
     @nocase.put(as_column(name) else fail Mistake.syntax, line)
+  } else if cursor.eat_keyword("empty") {
+    @emptied.put(name, line)
   } else {
     @add_link(read_link(name, edit cursor) else fail Mistake.syntax)
   }

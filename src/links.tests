@@ -48,6 +48,18 @@ test "a nocase column needs a link that ends at it, on any line" {
   expect parse(line) fails BadLine { line: 1, mistake: :syntax }
 }
 
+test "a table can be marked empty, whatever it's called and however often" {
+  description = parse("""
+    Shop."Web sessions" EMPTY  # Nobody needs them.
+    empty empty
+    "Empty" empty
+    """)
+
+  expect description.emptied.keys().map(table => table.text()) == ["shop.web sessions", "empty"]
+  line = each("empty", "a empty b", "a, b empty", "a (b) empty", "a.b -> c.d empty")
+  expect parse(line) fails BadLine { line: 1, mistake: :syntax }
+}
+
 test "a line that can't be read is named" {
   line = each("a.b", "a -> b.c", "a.b -> c", "a.b -> c.d maybe", "a (b", "a (b) c", `"a.b -> c.d`)
   expect parse("\n{line}") fails BadLine { line: 2, mistake: :syntax }

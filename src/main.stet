@@ -5,7 +5,7 @@ import sql
 import system
 import ./dump_file { DumpFile, NotRegular }
 import ./implied
-import ./links { BadLine, Description }
+import ./links { BadLine, Description, EmptiedStart }
 import ./order { Circles }
 import ./refusals { Changed, Refusal }
 import ./sample { Percent }
@@ -48,10 +48,12 @@ fn run(options: Options) {
     dialect: options.dialect,
   }
 
+  description = if options.as_dumped { links.parse_lines(lines) } else { links.parse(lines) }
+  description.check_start(start.table)
   slimmer = if options.as_dumped {
-    slim_as_dumped(options.dump?.path(), links.parse_lines(lines), settings)
+    slim_as_dumped(options.dump?.path(), description, settings)
   } else {
-    slim_stream(options.dump?.path(), links.parse(lines), settings)
+    slim_stream(options.dump?.path(), description, settings)
   }
 
   keys = Set.of(slimmer.unlinked_keys().map(key => key.text()))  // One may be declared twice.
@@ -109,6 +111,11 @@ fn report(exit_code: u8, message: Str) -> u8 {
   io.report(exit_code, "slim-dump: {system.unquoted_line(message)}")
 }
 
+fn report_line(options: Options, line: Int, message: Str) -> u8 {
+  file = options.links else panic("only a links file has lines")
+  report(2, "{file.text()}: line {line}: {message}")
+}
+
 fn main() -> u8 {
   options = cli.read<Options>("slim-dump") catch e { return cli.report(e) }
   run(options) catch e {
@@ -128,10 +135,9 @@ fn main() -> u8 {
       }
       Changed(_) => report(1, "the dump changed while it was being read")
       NotRegular(_) => report(2, "with --as-dumped, DUMP has to be a regular file")
-      BadLine(bad) => {
-        file = options.links else panic("only a links file has lines")
-        report(2, "{file.text()}: line {bad.line}: {bad.mistake.message}")
-      }
+      BadLine(bad) => report_line(options, bad.line, bad.mistake.message)
+      EmptiedStart(bad) =>
+        report_line(options, bad.line, "the starting table, {bad.table.text()}, can't be emptied")
       io.Error(error) => report(2, "{error}")
     }
   }

@@ -50,7 +50,7 @@ test "a bad dump exits with 1, and a bad option or file with 2" with scenarios {
     expect run_command("-l bad -s customers.id -p 1") == failure(
       2,
       "bad: line 2: expected `table.column -> table.column`, or `table (column, ...)`, "
-        + "or a column and `unchecked` or `nocase`",
+        + "or a column and `unchecked` or `nocase`, or a table and `empty`",
     )
   })
 }

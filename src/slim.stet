@@ -189,12 +189,14 @@ fn Filter.write_held(edit self) {
 }
 
 fn Filter.sift(edit self, table: TableId, statement: Statement, insert: Insert) {
-  layout = @tables.layout(table, insert.columns)
   @write_held()
 
   // Comments stay even if their statement goes, but blank lines go with it.
   has_comments = not statement.lead.trim().is_empty()
   if has_comments { @output.add_text(statement.lead) }
+  if @tables.is_emptied(table) { return }
+
+  layout = @tables.layout(table, insert.columns)
   @insert_count += 1
   frame = Frozen.of(Frame {
     number: @insert_count,

@@ -6,7 +6,7 @@ import ./links { Description }
 // Each has its names under their `bare` name.
 pub type Spellings {
   in_dump: Map<Text, List<TableName>>,
-  described: Map<Text, List<TableName>>,  // Those of --start and of the user's links.
+  described: Map<Text, List<TableName>>,  // Those of --start, the user's links and `empty` lines.
   mentioned: Map<Text, List<TableName>>,  // Those of the user's nocase lines and lists of columns.
 }
 
@@ -15,11 +15,10 @@ pub fn Spellings.new(
   description: Description,
   start: TableName,
 ) -> Spellings {
-  linked = description.links.flat_map(link => [link.from.table, link.to.table])
   nocase = description.nocase.keys().map(column => column.table)
   Spellings {
     in_dump: filed(in_dump),
-    described: filed([start] + linked),
+    described: filed(description.described_tables(start)),
     mentioned: filed(nocase + description.column_orders.keys()),
   }
 }

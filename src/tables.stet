@@ -5,11 +5,12 @@ import ./links { Column, Description, Link }
 
 pub type TableId = index of Tables.tables
 
-// A table that's the starting one or is in a link.
+// A table that's the starting one, is in a link or is marked empty.
 pub type Table {
   pub readonly name: TableName,  // As the description has it.
   links: List<Link>,             // Those that start here.
   keys: List<Column>,            // Its columns that links end at.
+  is_emptied: Bool,
   name_in_dump: TableName? = none,
   // The order of the columns in the description, and in the dump's CREATE TABLE.
   described_columns: List<Text>?,
@@ -110,12 +111,13 @@ pub fn Tables.new(description: Description, start: Column) -> Tables {
   claim result.nocase == description.nocase.keys()
 
   links = description.links
-  names = Set.of([start.table] + links.flat_map(link => [link.from.table, link.to.table]))
+  names = Set.of(description.described_tables(start.table))
   key_columns = Set.of(links.map(link => link.to))
   tables = names.map(name => Table {
     name,
     links: links_from(name, description),
     keys: keys_of(name, links),
+    is_emptied: description.emptied.has(name),
     described_columns: description.column_orders.get(name),
   })
 
@@ -188,6 +190,8 @@ pub fn Tables.missing(self) -> List<TableName> {
 }
 
 pub fn Tables.name(self, id: TableId) -> TableName { @tables[id].name }
+
+pub fn Tables.is_emptied(self, id: TableId) -> Bool { @tables[id].is_emptied }
 
 pub fn Tables.is_described(self, name: TableName) -> Bool {
   @tables.any(table => table.name.may_be(name))

@@ -1,0 +1,183 @@
+// Tables that are marked `empty`. These tests run the real main. Of the keys 1 to 4, 1 and 4 are in
+// the sample.
+import server/scenarios { CommandResult, run_command }
+import ./main
+
+fn slim(links: Str, dump: Str, options: Str = "") -> CommandResult {
+  var outcome = CommandResult {}
+  files = [("links", links.bytes), ("dump", dump.bytes)]
+  scenarios.run(main.main, autostart: false, files: files, () => {
+    outcome = run_command("--links links --start customers.id --percent 50 {options} dump")
+  })
+
+  outcome
+}
+
+const modes: [Str] = ["", "--as-dumped"]
+const customer = "INSERT INTO customers (id) VALUES (1);\n"
+
+// Leaves out each line that has one of the texts.
+fn without(dump: Str, texts: [Str]) -> Text {
+  dump.split('\n').filter(line => not texts.any(text => line.contains(text))).join("\n")
+}
+
+test "an emptied table loses its INSERTs, and keeps its other statements" with scenarios {
+  dump = """
+    BEGIN TRANSACTION;
+    CREATE TABLE customers(id integer primary key, name text);
+    INSERT INTO customers VALUES(1,'Ann');
+    INSERT INTO customers VALUES(2,'Bo');
+    CREATE TABLE audit_log(id integer primary key, what text);
+    INSERT INTO audit_log VALUES(1,'logged in; it''s (fine)');
+    INSERT INTO audit_log VALUES(2,replace('a\\nb','\\n',char(10)));
+    CREATE TABLE audit_log_kinds(name text);
+    INSERT INTO audit_log_kinds VALUES('login');
+    CREATE TABLE orders(id integer primary key, customer_id int references customers);
+    INSERT INTO orders VALUES(10,1);
+    INSERT INTO orders VALUES(11,2);
+    CREATE INDEX by_what ON audit_log(what);
+    COMMIT;
+
+    """
+
+  links = "orders.customer_id -> customers.id\naudit_log empty\n"
+  expect slim(links, dump, "--dialect sqlite {each(modes)}")
+    == CommandResult { stdout: without(dump, ["'Bo'", "INTO audit_log VALUES", "(11,2)"]) }
+}
+
+test "comments stay and blank lines go, as for any INSERT that loses its rows" with scenarios {
+  dump = "{customer}-- Log\nINSERT INTO log (id) VALUES (2);\n\n"
+    + "INSERT INTO log (id) VALUES\n  (2),\n  (3) ON CONFLICT DO NOTHING; -- End\n"
+
+  expect slim(each("log empty", "log.id -> customers.id"), dump, each(modes))
+    == CommandResult { stdout: "{customer}-- Log\n-- End\n" }
+}
+
+test "an emptied table's values aren't read or counted" with scenarios {
+  schema = "{customer}CREATE TABLE log (id int, what text);\n"
+  row = each("VALUES (1)", "VALUES (DEFAULT, now())", "(what) VALUES ('in')")
+  links = "log empty\nnotes.log_id -> log.id"
+  expect slim(links, "{schema}INSERT INTO log {row};\n", "--allow-missing {each(modes)}")
+    == CommandResult { stdout: schema }
+}
+
+const three_inserts = """
+  INSERT INTO customers (id) VALUES (1);
+  INSERT INTO customers (id) VALUES (2);
+  INSERT INTO audit_log VALUES (1, 'in');
+
+  """
+
+test "an emptied table has to be in the dump, unless it may be missing" with scenarios {
+  mode = each(modes)
+  expect slim("audit_lgo empty\n", three_inserts, mode) == CommandResult {
+    exit_code: 1,
+    stdout: without(three_inserts, ["(2)"]),
+    stderr: "slim-dump: not in the dump: audit_lgo (if empty, pass --allow-missing)\n",
+  }
+
+  expect slim("audit_log empty\nsessions empty\n", three_inserts, "--allow-missing {mode}")
+    == CommandResult { stdout: customer }
+}
+
+test "the starting table can't be emptied, by any of its names" with scenarios {
+  name = each("customers", "shop.customers")
+  expect slim("audit_log empty\n{name} empty\n", three_inserts, each(modes)) == CommandResult {
+    exit_code: 2,
+    stderr: "slim-dump: links: line 2: the starting table, {name}, can't be emptied\n",
+  }
+}
+
+const log_with_children = """
+  CREATE TABLE public.customers (id int PRIMARY KEY);
+  CREATE TABLE public.log (id int PRIMARY KEY);
+  CREATE TABLE public.details (id int PRIMARY KEY, log_id int NOT NULL REFERENCES public.log);
+  CREATE TABLE public.notes (log_id int REFERENCES public.log, detail int REFERENCES public.details);
+  INSERT INTO public.log VALUES (7);
+  INSERT INTO public.details VALUES (8, 7);
+  INSERT INTO public.notes VALUES (7, 8);
+
+  """
+
+test "a row that refers to an emptied table is dropped or blanked" with scenarios {
+  links = """
+    public.details.log_id -> log.id
+    public.notes.log_id -> log.id optional
+    public.notes.detail -> public.details.id optional
+
+    """
+
+  stdout = without(log_with_children, ["(7)", "(8, 7)"]).replace("(7, 8)", "(NULL, NULL)")
+  expect slim("log empty\n{links}", log_with_children, each(modes)) == CommandResult { stdout }
+  expect slim("log empty", log_with_children, "--as-dumped")
+    == CommandResult { stdout, stderr: links }
+}
+
+test "a foreign key to an emptied table needs a link" with scenarios {
+  stderr = ["details", "notes"].map(table => {
+    "slim-dump: public.{table}.log_id refers to public.log (id), "
+      + "but no link covers that foreign key\n"
+  })
+
+  expect slim("log empty", log_with_children) == CommandResult {
+    exit_code: 1,
+    stdout: without(log_with_children, ["(7)"]),
+    stderr: stderr.join(""),
+  }
+}
+
+test "an emptied table has a described table's refusals" with scenarios {
+  row = "INSERT INTO log VALUES (1);"
+  changes = "this statement may change rows of log, and isn't an INSERT"
+  (rest, reason) = each(
+    ("INSERT INTO log SELECT 1;", "this isn't a simple INSERT: expected VALUES"),
+    (
+      "INSERT INTO log VALUES (1), 2;",
+      "this isn't a simple INSERT: expected a row of values in parentheses",
+    ),
+    (
+      "INSERT INTO log VALUES (1) RETURNING id;",
+      "this isn't a simple INSERT: only ON CONFLICT DO NOTHING may follow the rows",
+    ),
+    ("WITH a AS (SELECT 1) {row}", changes),
+    ("CREATE TABLE log AS SELECT 1;", changes),
+    ("ALTER TABLE old RENAME TO log;", changes),
+    ("{row}DELETE FROM log;", changes),
+    ("COPY log FROM stdin;", "rows have to be in INSERT statements, as from pg_dump --inserts"),
+    ("{row}INSERT INTO a.log VALUES (1);", "log could be log or a.log"),
+    (
+      "{row}SET search_path = a;{row}",
+      "log also had rows before a change of database or schema, so it may be two tables",
+    ),
+    (
+      "CREATE TABLE may PARTITION OF log DEFAULT; INSERT INTO may VALUES (1);",
+      "may shares its rows with log, so the links and the INSERTs have to name the same one "
+        + "(try pg_dump --load-via-partition-root)",
+    ),
+    (
+      "CREATE TABLE may () INHERITS (log); INSERT INTO may VALUES (1);",
+      "may inherits from log, so it has to be in the links too",
+    ),
+  )
+
+  outcome = slim("log empty", customer + rest, each(modes))
+  expect (outcome.exit_code, outcome.stderr) == (1, "slim-dump: line 2: {reason}\n")
+}
+
+test "no spelling of an emptied table's name gets its rows into the output" with scenarios {
+  in_links = each("LOG", "\"Log\"", "shop.log", "\"shop\".\"log\"")
+  in_dump = each("log", "\"LOG\"", "Shop.Log", "live.shop.log")
+  outcome = slim("{in_links} empty", "{customer}INSERT INTO {in_dump} VALUES (1);\n", each(modes))
+  if in_links.has('.') and not in_dump.has('.') {
+    expect outcome.exit_code == 1 and outcome.stderr.contains("the dump leaves out its schema")
+  } else {
+    expect outcome == CommandResult { stdout: customer }
+  }
+}
+
+test "an empty line and a link have to spell their table alike" with scenarios {
+  links = "log empty\nshop.log.id -> customers.id"
+  outcome = slim(links, "{customer}INSERT INTO shop.log (id) VALUES (1);\n", each(modes))
+  expect (outcome.exit_code, outcome.stderr)
+    == (1, "slim-dump: line 2: shop.log and log both name this table\n")
+}
