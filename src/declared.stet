@@ -14,12 +14,22 @@ pub fn unlinked_keys(
   // Only these lose rows or values, and with them the tables that they share rows with.
   slimmed = Set.of(description.slimmed_tables(start))
   sharers = slimmed.keys().flat_map(table => partitions.above_and_below(table))
-  constraints.foreign_keys().filter(key => {
+  keys_in_use(constraints, partitions, description).filter(key => {
     if description.unchecked.any(column => has_column(key, column)) { return false }
     could_blank_part(key, description)
       or sharers.any(table => table.may_be(key.target))
       or slimmed.any(table => table.may_be(key.target) and not is_linked(key, table, description))
   })
+}
+
+// Returns the foreign keys but for those of emptied tables, which have no rows to break them.
+pub fn keys_in_use(
+  constraints: Constraints,
+  partitions: Partitions,
+  description: Description,
+) -> List<ForeignKey> {
+  emptied = description.emptied.keys().flat_map(table => partitions.with_own_partitions(table))
+  constraints.foreign_keys().filter(key => not emptied.any(table => is_on(key, table)))
 }
 
 fn could_blank_part(key: ForeignKey, description: Description) -> Bool {
@@ -38,11 +48,13 @@ fn is_linked(key: ForeignKey, target: TableName, description: Description) -> Bo
   })
 }
 
-// The links may leave out a table's schema, but the dump's `orders` needn't be their shop.orders.
 pub fn has_column(key: ForeignKey, column: Column) -> Bool {
-  column.table.may_be(key.table)
-    and column.table.parts.size <= key.table.parts.size
-    and has_name(key.columns, column.name)
+  is_on(key, column.table) and has_name(key.columns, column.name)
+}
+
+// The links may leave out a table's schema, but the dump's `orders` needn't be their shop.orders.
+fn is_on(key: ForeignKey, table: TableName) -> Bool {
+  table.may_be(key.table) and table.parts.size <= key.table.parts.size
 }
 
 fn has_name(names: [Text], name: Str) -> Bool {

@@ -181,3 +181,69 @@ test "an empty line and a link have to spell their table alike" with scenarios {
   expect (outcome.exit_code, outcome.stderr)
     == (1, "slim-dump: line 2: shop.log and log both name this table\n")
 }
+
+test "an emptied table's foreign keys need no links, and get none from the dump" with scenarios {
+  dump = """
+    CREATE TABLE addresses (id int PRIMARY KEY, customer_id int NOT NULL REFERENCES customers (id), n int);
+    CREATE TABLE audit_log (id int PRIMARY KEY, customer_id int REFERENCES customers (id), address_id int, n int);
+    CREATE TABLE customers (id int PRIMARY KEY);
+    INSERT INTO addresses VALUES (10, 1, 1);
+    INSERT INTO addresses VALUES (11, 2, 1);
+    INSERT INTO audit_log VALUES (1, 1, 10, 1);
+    INSERT INTO audit_log VALUES (2, NULL, NULL, NULL);
+    INSERT INTO customers VALUES (1);
+    INSERT INTO customers VALUES (2);
+    ALTER TABLE audit_log ADD FOREIGN KEY (address_id, n) REFERENCES addresses (id, n);
+
+    """
+
+  expect slim("audit_log empty\n", dump, "--as-dumped") == CommandResult {
+    stdout: without(dump, ["(11, 2, 1)", "INTO audit_log", "VALUES (2)"]),
+    stderr: "addresses.customer_id -> customers.id\n",
+  }
+}
+
+test "a log like mysqldump's comes before the customers that it refers to" with scenarios {
+  dump = """
+    DROP TABLE IF EXISTS `audit_log`;
+    CREATE TABLE `audit_log` (`id` int NOT NULL, `customer_id` int NOT NULL, `what` text, PRIMARY KEY (`id`), CONSTRAINT `who` FOREIGN KEY (`customer_id`) REFERENCES `customers` (`id`));
+    LOCK TABLES `audit_log` WRITE;
+    /*!40000 ALTER TABLE `audit_log` DISABLE KEYS */;
+    INSERT INTO `audit_log` VALUES (1,1,'it\\'s in'),(2,2,'out');
+    /*!40000 ALTER TABLE `audit_log` ENABLE KEYS */;
+    UNLOCK TABLES;
+    CREATE TABLE `customers` (`id` int NOT NULL, PRIMARY KEY (`id`));
+    INSERT INTO `customers` VALUES (1),(2),(4);
+
+    """
+
+  expect slim("audit_log empty\n", dump, "--dialect mysql {each(modes)}")
+    == CommandResult { stdout: without(dump, ["INTO `audit_log`"]).replace("(2),", "") }
+}
+
+test "the keys of an emptied table's partitions need no links either" with scenarios {
+  schema = """
+    {customer}CREATE TABLE log (who int) PARTITION BY HASH (who);
+    CREATE TABLE may PARTITION OF log DEFAULT;
+    ALTER TABLE may ADD FOREIGN KEY (who) REFERENCES customers (id);
+
+    """
+
+  expect slim("log empty", "{schema}INSERT INTO log VALUES (2);\n", each(modes))
+    == CommandResult { stdout: schema }
+}
+
+test "a key that may be on a table with rows isn't excused" with scenarios {
+  (links, table, rest) = each(
+    ("shop.log empty", "log", "CREATE TABLE shop.log (who int);"),
+    ("may empty", "log", "CREATE TABLE may PARTITION OF log DEFAULT;"),
+    ("log empty", "may", "CREATE TABLE log (who int); CREATE TABLE may () INHERITS (log);"),
+  )
+
+  dump = "{customer}{rest}ALTER TABLE {table} ADD FOREIGN KEY (who) REFERENCES customers (id);"
+  expect slim(links, dump) == CommandResult {
+    exit_code: 1,
+    stdout: dump,
+    stderr: "slim-dump: {table}.who refers to customers (id), but no link covers that foreign key\n",
+  }
+}

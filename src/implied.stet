@@ -16,7 +16,7 @@ data Wish { from: Column, parent: TableName, to: Column?, cascades: Bool }
 pub fn complete(description: Description, survey: Survey, start: TableName) -> Description {
   keys = survey.constraints.foreign_keys()
   spellings = Spellings(survey.tables.keys() + keys.map(key => key.table), description, start)
-  wishes = keys
+  wishes = declared.keys_in_use(survey.constraints, Partitions.of(survey.partitions), description)
     .filter(key => not survey.constraints.misread_tables.has(key.table))
     .filter_map(key => wish_of(key, description, spellings))
 

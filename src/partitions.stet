@@ -90,6 +90,11 @@ pub fn Partitions.above_and_below(self, name: TableName) -> List<TableName> {
   Direction.all.flat_map(direction => copy @line_from(name, direction, :partition)[1..])
 }
 
+// Returns the table and its partitions, at any depth.
+pub fn Partitions.with_own_partitions(self, name: TableName) -> List<TableName> {
+  @line_from(name, :down, :partition)
+}
+
 // Returns the table, and those whose NOT NULLs its rows have to meet too.
 pub fn Partitions.with_rule_makers(self, name: TableName) -> List<TableName> {
   @line_from(name, :up, :heir) + @above_and_below(name)
