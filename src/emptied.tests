@@ -247,3 +247,63 @@ test "a key that may be on a table with rows isn't excused" with scenarios {
     stderr: "slim-dump: {table}.who refers to customers (id), but no link covers that foreign key\n",
   }
 }
+
+test "links from an emptied table may stay, and its lines may be repeated" with scenarios {
+  links = """
+    Audit_Log empty
+    audit_log.customer_id -> customers.id
+    public."web sessions" empty
+    audit_log empty
+
+    """
+
+  dump = """
+    SET client_encoding = 'UTF8';
+    INSERT INTO public.audit_log VALUES (1, 1, 'in');
+    INSERT INTO public.audit_log VALUES (2, 2, 'out');
+    INSERT INTO public.customers (id, name) VALUES (1, 'Ann');
+    INSERT INTO public.customers (id, name) VALUES (2, 'Bo');
+    INSERT INTO public."web sessions" VALUES ('abc', now());
+    SELECT pg_catalog.setval('public.audit_log_id_seq', 2, true);
+
+    """
+
+  expect slim(links, dump, each(modes))
+    == CommandResult { stdout: without(dump, ["INTO public.audit_log", "'Bo'", "web sessions"]) }
+}
+
+test "a link from an emptied table asks nothing of its rows or its columns" with scenarios {
+  link = each("log.previous -> log.id", "log.who -> customers.id optional")
+  schema = "CREATE TABLE log (id int, previous int, who int NOT NULL);\n"
+  row = "INSERT INTO log VALUES (1, 2, 1);\n"
+  expect slim("{link}\nlog empty", schema + row + customer + row, each(modes))
+    == CommandResult { stdout: schema + customer }
+}
+
+test "the table that such a link ends at is still a described one" with scenarios {
+  links = "log empty\nlog.who -> users.name\nusers.name nocase"
+  expect slim(links, "{customer}INSERT INTO log VALUES ('a');\n", each(modes)) == CommandResult {
+    exit_code: 1,
+    stdout: customer,
+    stderr: "slim-dump: not in the dump: users (if empty, pass --allow-missing)\n",
+  }
+}
+
+const log_circle = "log empty\nlog.who -> customers.id\ncustomers.last_entry -> log.id"
+const log_row = "INSERT INTO log (id, who) VALUES (7, 1);\n"
+const circled_rows = "INSERT INTO customers (id, last_entry) VALUES (1, 7), (4, NULL);\n"
+
+test "required links make no circle through an emptied table" with scenarios {
+  stdout = circled_rows.replace("(1, 7), ", "")
+  expect slim(log_circle, log_row + circled_rows, each(modes)) == CommandResult { stdout }
+
+  orders = "CREATE TABLE orders (who int NOT NULL REFERENCES customers (id));\n"
+  expect slim(log_circle, orders + circled_rows + log_row, "--as-dumped")
+    == CommandResult { stdout: orders + stdout, stderr: "orders.who -> customers.id\n" }
+}
+
+test "in a stream, an emptied table comes before those that refer to it" with scenarios {
+  outcome = slim(log_circle, circled_rows + log_row)
+  expect outcome.exit_code == 1
+  expect outcome.stderr.contains("line 2: rows of log follow rows of customers")
+}

@@ -109,6 +109,11 @@ pub fn Description.check_start(self, start: TableName) {
   }
 }
 
+// Returns the links that can drop or blank something, which those from an emptied table can't.
+pub fn Description.links_in_use(self) -> List<Link> {
+  @links.filter(link => not @emptied.has(link.from.table))
+}
+
 // Returns the tables that may lose rows or values.
 pub fn Description.slimmed_tables(self, start: TableName) -> List<TableName> {
   [start] + @links.map(link => link.from.table) + @emptied.keys()

@@ -22,8 +22,10 @@ pub fn rehearse<E>(
 
   // The user's own circle can be slimmed without --as-dumped if one of its tables is empty, and
   // then it has to be here too.
-  in_force = description.links.filter(link => has_links_from_dump or filled.has(link.from.table))
+  in_force =
+    description.links_in_use().filter(link => has_links_from_dump or filled.has(link.from.table))
   for parent in order.parents_in_order(in_force) {
+    if description.emptied.has(parent) { continue }
     name = filled.get(parent) else continue
     rehearse_table(edit filter, name, survey.tables[name], read)
   }

@@ -120,9 +120,8 @@ pub fn Slimmer.unlinked_keys(self) -> List<ForeignKey> {
 // Returns the optional links from columns that the dump has declared NOT NULL.
 pub fn Slimmer.unblankable_links(self) -> List<Link> {
   not_null = @filter.constraints.not_null
-  @description.links.filter(
-    link => link.is_optional and not_null.has(link.from, @filter.partitions)
-  )
+  @description.links_in_use()
+    .filter(link => link.is_optional and not_null.has(link.from, @filter.partitions))
 }
 
 fn Filter.handle(edit self, statement: Statement) {

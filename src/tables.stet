@@ -212,12 +212,15 @@ pub fn Tables.leave_behind(edit self) {
 }
 
 // Notes that a run of this table's rows begins. Rows that refer to it mustn't have been decided
-// yet, since the new rows could have been their parents, unless they had its keys as a promise.
+// yet, since the new rows could have been their parents, unless they had its keys as a promise
+// or were left out anyway.
 pub fn Tables.begin_rows(edit self, id: TableId, is_promised: Bool = false) {
   parent = @tables[id].name
   if @tables[id].is_left_behind { fail Mismatch.two_places(parent) }
   for child in @tables {
-    if child.has_rows and child.links.any(link => link.to.table == parent) {
+    if child.has_rows
+        and not child.is_emptied
+        and child.links.any(link => link.to.table == parent) {
       if child.name == parent { fail Mismatch.split_table(parent) }
       if not is_promised { fail Mismatch.parent_after_child(parent, child.name) }
     }
