@@ -1,7 +1,7 @@
 // Compares the filter's whole output with a slow model of the spec, on generated dumps.
 import random
 import sql
-import ./links
+import ./links { Description }
 import ./sample { Percent }
 import ./slim { Settings, Slimmer }
 import ./survey { Surveyor }
@@ -137,8 +137,8 @@ fn column_list(order: u8) -> Text {
   "({in_order(["id", "code", "owner", "payer", "parent", "twin", "note"], order)})"
 }
 
-fn Schema.description(self) -> Text {
-  var description = ""
+fn Schema.description(self, emptied: [Table]) -> Text {
+  var description = emptied.map(table => "{table.name} empty\n").join("")
   for table in Table.all {
     if @declared == :in_links {
       description.add("{table.name} {column_list(@column_order)}\n")
@@ -157,7 +157,7 @@ fn Schema.description(self) -> Text {
 }
 
 // A dump's rows are known by their numbers, which are their positions in `records`.
-data Dump { schema: Schema, records: List<Record> }
+data Dump { schema: Schema, records: List<Record>, emptied: List<Table> }
 
 fn Dump.numbers(self) -> List<Int> { List.filled_by(@records.size, number => number) }
 
@@ -226,10 +226,11 @@ fn Dump.is_sampled(self, number: Int, percent: Percent, seed: u64) -> Bool {
   record.table != :customers or sample.is_sampled(key, percent, seed)
 }
 
-// Starts with every row but the customers outside the sample, and drops rows until all that are
-// left have their required parents.
+// Starts with every row but the emptied tables' and the customers outside the sample, and drops
+// rows until all that are left have their required parents.
 fn Dump.kept(self, percent: Percent, seed: u64) -> List<Int> {
   var numbers = @numbers().filter(number => @is_sampled(number, percent, seed))
+  numbers.retain(number => not @emptied.has(@records[number].table))
   for _ in @records {
     present = copy numbers
     numbers.retain(number => {
@@ -301,11 +302,19 @@ fn rows_of(output: Str, opening: Str) -> List<(Int, Text)> {
   rows
 }
 
-fn expect_model(schema: Schema, records: [Record], percent: Percent, seed: u64, chunk_size: Size) {
-  dump = Dump { schema, records: records.sorted_by(record => Int(record.table)) }
+fn expect_model(
+  schema: Schema,
+  records: [Record],
+  percent: Percent,
+  seed: u64,
+  chunk_size: Size,
+  emptied: [Table] = [],
+) {
+  dump = Dump { schema, records: records.sorted_by(record => Int(record.table)), emptied }
   start = links.parse_column("customers.id") else panic("it's a column")
   settings = Settings { start, percent, seed, dialect: schema.dialect }
-  var slimmer = Slimmer(links.parse(schema.description()), settings), output = List<u8>()
+  description = links.parse(schema.description(emptied))
+  var slimmer = Slimmer(description, settings), output = List<u8>()
   for chunk in dump.text().bytes.chunks(chunk_size) { output.extend(slimmer.add(chunk)) }
   output.extend(slimmer.finish())
 
@@ -328,9 +337,9 @@ fn expect_model(schema: Schema, records: [Record], percent: Percent, seed: u64, 
   }
 
   // Read as a file, it gives the same bytes, and with its tables moved it gives the same tables.
-  expect as_dumped(dump.text(), schema, settings, chunk_size) == output.utf8_lossy()
+  expect as_dumped(dump.text(), description, settings, chunk_size) == output.utf8_lossy()
   moved = dump.with_tables_moved(dump.text(), seed)
-  expect as_dumped(moved, schema, settings, chunk_size)
+  expect as_dumped(moved, description, settings, chunk_size)
     == dump.with_tables_moved(output.utf8_lossy(), seed)
 }
 
@@ -343,10 +352,9 @@ fn Dump.with_tables_moved(self, text: Str, seed: u64) -> Text {
   @opening() + moved.map(insert => "{insert};\n").join("") + "COMMIT;\n"
 }
 
-fn as_dumped(dump: Str, schema: Schema, settings: Settings, chunk_size: Size) -> Text {
-  var surveyor = Surveyor(schema.dialect)
+fn as_dumped(dump: Str, description: Description, settings: Settings, chunk_size: Size) -> Text {
+  var surveyor = Surveyor(settings.dialect)
   for chunk in dump.bytes.chunks(chunk_size) { surveyor.add(chunk) }
-  description = links.parse(schema.description())
   promised = slim.rehearse(description, settings, surveyor.finish(), false, (rows, handle) => {
     for chunk in dump.bytes[rows.start..rows.end].chunks(chunk_size) { handle(chunk) }
   })
@@ -394,5 +402,7 @@ test "the output has the model's rows in a busy dump" {
     column_order: u8.of(rng.below(400)),
   })
 
+  emptied: List<Table> = [Table.orders, :items].filter(_ => rng.below(2) == 0)
   expect_model(schema, records, 80, u64(seed), 100)
+  if not emptied.is_empty() { expect_model(schema, records, 80, u64(seed), 100, emptied) }
 }

@@ -17,6 +17,9 @@ with open("links", "w") as links:
         items (order_id, gift_for)
         posts (id, parent, text)
         notes (id, parent, text)
+        audit empty
+        audit.previous -> audit.id
+        remarks.entry -> audit.id
     """)
 
 MB = 1 << 20
@@ -64,6 +67,11 @@ check("a table that's copied whole", 20_000,
 check("other statements", 20_000, lambda n: f"SELECT lowrite(0, {TEXT});\n", ONE_ORDER)
 check("other statements while a row waits", 20_000,
       lambda n: f"SELECT lowrite(0, {TEXT});\n", ONE_WAITING)
+
+check("an emptied table that's referred to, by itself too", 1_000_000,
+      lambda n: f"-- {n}\nINSERT INTO audit (id, previous) VALUES ({n}, {n + 1});\n", ONE_WAITING)
+check("an emptied table's long statements", 2000,
+      lambda n: f"INSERT INTO audit VALUES {f'({n}, NULL), ' * 2000}(0, 0);\n")
 
 # A kept row costs only its key, even if it has waited.
 check("kept rows", 20_000,

@@ -1,6 +1,7 @@
 #!/usr/bin/env python3
 """Draws schemas whose tables refer to any others, and slims each in several orders with no links
-file. SQLite says what's declared and loads the result, which a plain model has to agree with."""
+file. SQLite says what's declared and loads the result, which a plain model has to agree with.
+Then it does the same with some tables marked empty."""
 import os
 import random
 import sqlite3
@@ -44,16 +45,18 @@ def slim(dump, *options):
                           text=True)
 
 
-def links_of(database):
+def links_of(database, emptied):
     """Returns each as (table, column, parent, key, is_required)."""
-    keys = [(table, column, parent, key or "id", on_delete == "CASCADE") for table in TABLES
+    keys = [(table, column, parent, key or "id", on_delete == "CASCADE")
+            for table in TABLES if table not in emptied
             for _, _, parent, column, key, _, on_delete, _
             in database.execute(f"PRAGMA foreign_key_list({table})")]
     not_null = {(table, row[1]) for table in TABLES
                 for row in database.execute(f"PRAGMA table_info({table})") if row[3]}
     needed = []
     for _ in TABLES * 2:
-        needed = [key for key in keys if key[2] in ["customers"] + [other[0] for other in needed]]
+        slimmed = ["customers", *emptied] + [key[0] for key in needed]
+        needed = [key for key in keys if key[2] in slimmed]
     targets = {key[2:4] for key in needed}
     return [(*key[:4], key[4] or key[:2] in not_null | targets) for key in needed]
 
@@ -65,13 +68,14 @@ def tables_in_circles(links):
     return {a for a, b in needs if a == b}
 
 
-def model(rows, links, sample):
+def model(rows, links, sample, emptied):
     def lost(table, row, is_required):
         return {column for child, column, parent, key, required in links
                 if (child, required) == (table, is_required) and row[COLUMNS.index(column)]
                 not in [other[COLUMNS.index(key)] for other in rows[parent]]}
 
     rows["customers"] = {row for row in rows["customers"] if row[0] in sample}
+    rows.update({table: set() for table in emptied})
     while orphans := [(table, row) for table in TABLES for row in rows[table]
                       if lost(table, row, True)]:
         for table, row in orphans:
@@ -86,28 +90,33 @@ sampled = slim("CREATE TABLE customers (id);" + "".join(
 sample = {n for n, in load(sampled.stdout).execute("SELECT id FROM customers")}
 assert 0 < len(sample) < 8
 
-counts = {"refused": 0, "streamed": 0, "only as dumped": 0}
-for seed in range(400):
+counts = {(outcome, has_marks): 0 for outcome in ["refused", "streamed", "only as dumped"]
+          for has_marks in [False, True]}
+for seed in range(1200):
     rng = random.Random(seed)
     parts = [draw_table(rng, table) for table in TABLES]
     whole = load("".join(parts))
-    links = links_of(whole)
+    emptied = [] if seed < 400 else rng.sample([name for name in TABLES if name != "customers"],
+                                               rng.randint(1, 2))
+    links = links_of(whole, emptied)
     lines = sorted(f"{table}.{column} -> {parent}.{key}{'' if is_required else ' optional'}"
                    for table, column, parent, key, is_required in links)
-    with open("links", "w") as file:
-        file.write("\n".join(lines))
-    expected = model(rows_of(whole), links, sample)
+    marks = [f"{table} empty" for table in emptied]
+    for name, content in [("marks", marks), ("links", marks + lines)]:
+        with open(name, "w") as file:
+            file.write("\n".join(content))
+    expected = model(rows_of(whole), links, sample, emptied)
 
     for _ in range(3):
         rng.shuffle(parts)
-        run = slim("".join(parts), "--as-dumped")
+        run = slim("".join(parts), "--as-dumped", *(["--links", "marks"] if emptied else []))
         messages = run.stderr.splitlines()
         assert sorted(messages[:len(lines)]) == lines, (seed, run.stderr)
         named = {name for line in messages[len(lines):] for name in line.split(": ")[2].split(", ")}
         assert named == tables_in_circles(links), (seed, run.stderr)
         if named:
             assert (run.returncode, run.stdout) == (1, ""), seed
-            counts["refused"] += 1
+            counts["refused", bool(emptied)] += 1
             continue
 
         assert run.returncode == 0, seed
@@ -115,7 +124,7 @@ for seed in range(400):
         assert rows_of(small) == expected, seed
 
         # A key to a table that loses nothing has no link, and may have been broken already.
-        slimmed = {"customers"} | {link[0] for link in links}
+        slimmed = {"customers", *emptied} | {link[0] for link in links}
         assert not slimmed & {row[2] for row in small.execute("PRAGMA foreign_key_check")}, seed
 
         streamed = slim("".join(parts), "--links", "links")
@@ -123,6 +132,6 @@ for seed in range(400):
             assert streamed.stdout == run.stdout, seed
         else:
             assert "--as-dumped" in streamed.stderr, (seed, streamed.stderr)
-        counts["only as dumped" if streamed.returncode else "streamed"] += 1
+        counts["only as dumped" if streamed.returncode else "streamed", bool(emptied)] += 1
 
 assert min(counts.values()) >= 100, counts
