@@ -50,18 +50,7 @@ pub fn read_rows(take cursor: Cursor) -> Insert {
     result.head + joined(result.rows) + result.tail == (old cursor).source
   }
 
-  var columns: List<Text>? = none
-  if cursor.symbol() == '(' {
-    columns = cursor.eat_column_list() else fail Malformed.bad_columns
-  }
-
-  if cursor.eat_keyword("overriding") {
-    if not (cursor.eat_keyword("system") and cursor.eat_keyword("value")) {
-      fail Malformed.no_values
-    }
-  }
-
-  if not cursor.eat_any(["values", "value"]) { fail Malformed.no_values }
+  columns = read_head(edit cursor)
   source = cursor.source
   head = source[..cursor.start]
   var rows = List<RowText>(), done = cursor.start
@@ -78,11 +67,39 @@ pub fn read_rows(take cursor: Cursor) -> Insert {
     if not cursor.eat_symbol(',') { break }
   }
 
-  if not (cursor.is_at_end() or is_do_nothing(edit cursor)) { fail Malformed.bad_tail }
+  check_tail(cursor)
   Insert { columns, head, rows, tail: source[done..] }
 }
 
 spec fn joined(rows: [RowText]) -> [u8] { rows.flat_map(row => row.separator + row.text) }
+
+// Refuses what `read_rows` does, but holds only one row's places at a time.
+pub fn skip_rows(take cursor: Cursor) {
+  _ = read_head(edit cursor)
+  loop {
+    _ = read_values(edit cursor)
+    if not cursor.eat_symbol(',') { return check_tail(cursor) }
+  }
+}
+
+// Reads as far as the first row, and returns the statement's own list of columns.
+fn read_head(edit cursor: Cursor) -> List<Text>? {
+  claim cursor.follows(old cursor)
+
+  var columns: List<Text>? = none
+  if cursor.symbol() == '(' {
+    columns = cursor.eat_column_list() else fail Malformed.bad_columns
+  }
+
+  if cursor.eat_keyword("overriding") {
+    if not (cursor.eat_keyword("system") and cursor.eat_keyword("value")) {
+      fail Malformed.no_values
+    }
+  }
+
+  if not cursor.eat_any(["values", "value"]) { fail Malformed.no_values }
+  columns
+}
 
 fn read_values(edit cursor: Cursor) -> List<Span> {
   claim cursor.follows(old cursor)
@@ -99,6 +116,10 @@ fn read_values(edit cursor: Cursor) -> List<Span> {
     if cursor.eat_symbol(')') { return values }
     if not cursor.eat_symbol(',') { fail Malformed.bad_row }
   }
+}
+
+fn check_tail(take cursor: Cursor) {
+  if not (cursor.is_at_end() or is_do_nothing(edit cursor)) { fail Malformed.bad_tail }
 }
 
 // Any other tail, such as DO UPDATE, could store values that aren't in the rows.

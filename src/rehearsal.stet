@@ -62,8 +62,6 @@ fn Filter.rehearse(edit self, statement: Statement, table: TableName) {
       return
     }
 
-    if name == table and @tables.find(name) is some(id) {
-      @sift(id, statement, inserts.read_rows(cursor))
-    }
+    if name == table and @tables.find(name) is some(id) { @sift(id, statement, cursor) }
   })
 }

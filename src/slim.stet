@@ -7,7 +7,7 @@ import ./cursor { Cursor, TableName }
 import ./declared
 import ./definitions { Definition }
 import ./hazards
-import ./inserts { Insert, RowText }
+import ./inserts { RowText }
 import ./kept { is_complete }
 import ./key_quoting { KeyQuoting }
 import ./links { Column, Description, Link }
@@ -152,7 +152,7 @@ fn Filter.route(edit self, statement: Statement) {
   }
 
   id = table else return @copy_whole(statement)
-  @sift(id, statement, inserts.read_rows(cursor))
+  @sift(id, statement, cursor)
 }
 
 fn Filter.move(edit self, statement: Statement) {
@@ -187,14 +187,16 @@ fn Filter.write_held(edit self) {
   @held.clear()
 }
 
-fn Filter.sift(edit self, table: TableId, statement: Statement, insert: Insert) {
+// `cursor` is just past the table's name.
+fn Filter.sift(edit self, table: TableId, statement: Statement, take cursor: Cursor) {
   @write_held()
 
   // Comments stay even if their statement goes, but blank lines go with it.
   has_comments = not statement.lead.trim().is_empty()
   if has_comments { @output.add_text(statement.lead) }
-  if @tables.is_emptied(table) { return }
+  if @tables.is_emptied(table) { return inserts.skip_rows(cursor) }
 
+  insert = inserts.read_rows(cursor)
   layout = @tables.layout(table, insert.columns)
   @insert_count += 1
   frame = Frozen.of(Frame {

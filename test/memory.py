@@ -73,6 +73,13 @@ check("an emptied table that's referred to, by itself too", 1_000_000,
 check("an emptied table's long statements", 2000,
       lambda n: f"INSERT INTO audit VALUES {f'({n}, NULL), ' * 2000}(0, 0);\n")
 
+# One huge statement costs no more than it does when it's copied whole.
+copied, emptied = [
+    peak_bytes(100, f"INSERT INTO {table} VALUES (0)",
+               lambda n: ",(1)" if n < 3_000_000 else ";", 3_000_001, False)
+    for table in ["log", "audit"]]
+assert emptied <= copied + MB, (emptied, copied)
+
 # A kept row costs only its key, even if it has waited.
 check("kept rows", 20_000,
       lambda n: f"INSERT INTO customers VALUES ({n}, {TEXT});\n", bytes_each=200)
