@@ -12,7 +12,7 @@ import ./kept { is_complete }
 import ./key_quoting { KeyQuoting }
 import ./links { Column, Description, Link }
 import ./order
-import ./output { Output, open_after, rows_among, text_of }
+import ./output { Output, Piece, open_after, rows_among, text_of }
 import ./partitions { Partitions }
 import ./places
 import ./reading { read_row, value_at }
@@ -189,6 +189,20 @@ fn Filter.write_held(edit self) {
 
 // `cursor` is just past the table's name.
 fn Filter.sift(edit self, table: TableId, statement: Statement, take cursor: Cursor) {
+  // An emptied table's INSERT adds only the comments before it to the output, after the statements
+  // that were held. No row or key of it is kept, and none waits.
+  claim if (old @tables).is_emptied(table) {
+    comments: List<Piece> = if statement.lead.trim().is_empty() {
+      []
+    } else {
+      [:copied(statement.lead)]
+    }
+
+    @output.pieces == old @output.pieces + [:copied(old @held)] + comments
+      and @held.is_empty()
+      and identical(@sieve, old @sieve)
+  }
+
   @write_held()
 
   // Comments stay even if their statement goes, but blank lines go with it.

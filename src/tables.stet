@@ -26,13 +26,16 @@ pub type Tables {
   nocase: List<Column>,
   found: Map<TableName, TableId?> = Map(),  // So that each INSERT doesn't search all the tables.
   links: ProofOnly<List<Link>>,
+  emptied: ProofOnly<List<TableName>>,
 }
+  claim every table in @tables { table.is_emptied == @emptied.has(table.name) }
   claim every table in @tables { are_links_of(table.name, table.links, table.keys, @links) }
   claim every method {
     @links == old @links
       and @start == old @start
       and identical(@key_columns, old @key_columns)
       and @nocase == old @nocase
+      and @emptied == old @emptied
   }
 
 spec fn are_links_of(name: TableName, links: [Link], keys: [Column], all: [Link]) -> Bool {
@@ -108,7 +111,7 @@ pub fn Mismatch.message(self) -> Text {
 
 pub fn Tables.new(description: Description, start: Column) -> Tables {
   claim result.links == description.links and result.start == start
-  claim result.nocase == description.nocase.keys()
+  claim result.nocase == description.nocase.keys() and result.emptied == description.emptied.keys()
 
   links = description.links
   names = Set.of(description.described_tables(start.table))
@@ -121,7 +124,14 @@ pub fn Tables.new(description: Description, start: Column) -> Tables {
     described_columns: description.column_orders.get(name),
   })
 
-  Tables { tables, start, key_columns, nocase: description.nocase.keys(), links: proof_only(links) }
+  Tables {
+    tables,
+    start,
+    key_columns,
+    nocase: description.nocase.keys(),
+    links: proof_only(links),
+    emptied: proof_only(description.emptied.keys()),
+  }
 }
 
 fn links_from(name: TableName, description: Description) -> List<Link> {
@@ -231,6 +241,8 @@ pub fn Tables.begin_rows(edit self, id: TableId, is_promised: Bool = false) {
 
 // `listed` is the INSERT's own list of columns.
 pub fn Tables.layout(self, id: TableId, listed: List<Text>?) -> Layout {
+  // A row can't be read without a layout, so none of an emptied table's gets to be decided.
+  proved require not @is_emptied(id)
   claim if succeeds {
     (listed else @tables[id].defined_columns else @tables[id].described_columns) is some(columns)
       and @is_layout_of(result, @tables[id].name, columns)
