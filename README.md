@@ -66,22 +66,31 @@ reviews.customer_id unchecked
 # Links that end at this column match texts whatever the case of A to Z. One has to end there.
 customers.email nocase
 orders.email -> customers.email
+
+# None of this table's rows is written. Its CREATE TABLE and other statements are.
+audit_log empty
 ```
 
 The lines can be in any order. `nocase` changes neither the sample nor how values are written.
 
 Names ignore case, can be in double quotes, and can have a schema, as in `shop.orders.id`. A table
-that isn't in a link is copied whole, as are comments and statements such as CREATE INDEX. The links
-have to name a partitioned table as the INSERTs do, so dump it with
+that's neither in a link nor `empty` is copied whole, as are comments and statements such as CREATE
+INDEX. The links have to name a partitioned table as the INSERTs do, so dump it with
 `pg_dump --load-via-partition-root`. A table that INHERITS from a described one needs links of its
-own.
+own, or its own `empty`.
+
+### Emptied tables
+The `empty` line is all that its table needs: no order of columns, and no links from it. Any such
+links may stay, and it may come before the tables that it refers to. A row that refers to it is
+dropped, or blanked if the link is optional. Otherwise it's a described table, so it has to be in
+the dump unless you pass `--allow-missing`. Emptying the starting table gives exit code 2.
 
 ### The dump's own foreign keys
 A foreign key in a CREATE TABLE or an ALTER TABLE needs a link if it refers to the starting table,
-or to a table that a link starts from. The link, required or optional, has to go from the key's
-column to the key's table, and to its column there if the dump names one, in the key itself or as
-that table's PRIMARY KEY. If any key lacks its link, the dump is still slimmed to its end. Then each
-such key is named, and the exit code is 1:
+to an emptied table or to a table that a link starts from, unless its own table is emptied. The
+link, required or optional, has to go from the key's column to the key's table, and to its column
+there if the dump names one, in the key itself or as that table's PRIMARY KEY. If any key lacks its
+link, the dump is still slimmed to its end. Then each such key is named, and the exit code is 1:
 
 ```text
 slim-dump: reviews.customer_id refers to customers (id), but no link covers that foreign key
@@ -90,7 +99,8 @@ slim-dump: reviews.customer_id refers to customers (id), but no link covers that
 No links can cover a key of several columns. If one needs a link, it's named in the same way, unless
 one of its columns is `unchecked`.
 
-So is each optional link from a column that the dump declares NOT NULL or part of the primary key:
+So is each optional link from a column that the dump declares NOT NULL or part of the primary key,
+unless its table is emptied:
 
 ```text
 slim-dump: orders.customer_id can't be NULL, so its link can't be optional
@@ -113,7 +123,7 @@ tables' rows among its own.
 
 Tables may come in any order, which the output keeps, but one that refers to itself still needs its
 rows together. They may refer to each other if each circle has an optional link. A circle of
-required links is refused before any output.
+required links is refused before any output, unless it goes through an emptied table.
 
 Each foreign key that needs a link is given one, unless the links file has a link from its column or
 marks it `unchecked`. Those count as links too, so orders bring in their items. A link is required
@@ -164,6 +174,8 @@ src/values.stet, src/rows.stet, src/output.stet and src/slim.stet):
 - Once they're read, a key and a reference match just if they're equal, or if the key's column is
   `nocase` and they're texts that differ only in the case of A to Z.
 - A row is written as its own text, with NULL in place of each blanked reference.
+- Once an INSERT is matched with a table that's marked `empty`, it adds only the comments before it
+  to the output. No row or key of it is kept, and none waits. The matching is only tested.
 - The bytes that the filter returns are copied text and all the kept rows, each once, between a
   statement's head and tail. None is left waiting, and none refers to a row that isn't written.
   With `--as-dumped`, that rests on a check in every run, which fails if a promised row never came.
@@ -177,7 +189,8 @@ The proofs are about runs that finish. They don't rule out a panic, which exits 
 - Sampling, and that each sampled or dependent row is read by its own table's links and passed on
   once to be decided.
 - Telling where a table's rows end.
-- Reading the dump's foreign keys, and telling which lack a link or are `unchecked`.
+- Reading the dump's foreign keys, and telling which lack a link, or need none by `unchecked` or
+  `empty`.
 - Reading which columns are NOT NULL, and naming the optional links from them.
 - With `--as-dumped`: which links come from the dump, that every parent that will be kept is
   promised, and so that neither the order of tables nor the option changes which rows are kept.
@@ -195,4 +208,5 @@ samples of pg_dump's and mysqldump's layout were written by hand, and nothing is
 SQLite also judges which lookalike keys are the same, in each type of column. And for drawn
 schemas with faulty links, it says which keys should be named and whether the rest hold.
 With `--as-dumped`, each of the model's dumps is run again in its own order and in another. Drawn
-schemas with circles are slimmed in several orders with no links file, and loaded into SQLite.
+schemas with circles are slimmed in several orders with no links file, and loaded into SQLite. Both
+the model's dumps and those schemas are also slimmed with some tables emptied.
