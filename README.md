@@ -154,33 +154,39 @@ Besides an `unchecked` or a mistaken `nocase`, these can give a wrong dump with 
   column is taken on trust.
 
 ## What's proved, and what's tested
-**Proved of deciding rows,** from their keys and references (src/keys.stet, src/kept.stet,
-src/gate.stet, src/orphans.stet and src/sieve.stet). With `--as-dumped`, a parent in another table
-counts as kept here if the reading for keys has promised that it will be.
+The proofs don't show that your small dump loads. In them, a reference is a value in a linked
+column, as the program read it. If a link, a table or an order of columns is mistaken, they all
+still hold and the dump can be wrong. They're about runs that finish, and don't rule out a panic,
+which exits with 101.
+
+**Proved of deciding rows** (src/keys.stet, src/kept.stet, src/gate.stet, src/orphans.stet and
+src/sieve.stet):
 - Every reference in a kept row is blanked or points to a kept row, and a required one is never
-  blanked. That includes rows in or under a cycle.
-- As a row arrives, it's dropped or blanked only for a parent that's missing from another table.
-  One whose parents have all been kept is kept at once, unchanged.
+  blanked. That includes rows that refer to each other in a cycle.
+- A row whose parents have all been kept is kept at once, unchanged. As it arrives, a row is dropped
+  or blanked only for a parent in another table that hasn't been kept.
 - Waiting loses no row, repeats none and changes none.
-- A row that waits to its table's end is kept, once, just if its required parents are, and a
-  reference is blanked then only if its row isn't kept. A cycle that needs no dropped row is kept.
+- A row that waits to its table's end is kept, once, just if its required parents are. A reference
+  is blanked then only if its row isn't kept. A cycle that needs no dropped row is kept.
+
+With `--as-dumped`, an earlier reading of the file works out which parents will be kept, and these
+rules count those as kept already. That each is then written is checked in every run, which fails if
+one isn't. That the earlier reading misses none is only tested.
 
 **Proved of reading and writing rows** (src/inserts.stet, src/tables.stet, src/reading.stet,
 src/values.stet, src/rows.stet, src/output.stet and src/slim.stet):
-- An INSERT's head, rows and tail add up to the statement, and a row's values don't overlap.
+- Cutting an INSERT into rows loses none of its text, and a row's values don't overlap.
 - Given a row's table and its order of columns, its keys and references are just those that the
-  links name, apart from NULLs. The references go from left to right, as writing the row needs.
-  Only the starting table has a column to sample by, and it's the one that was asked for.
+  links name, apart from NULLs. Only the starting table has a column to sample by, and it's the one
+  that you asked for.
 - Once they're read, a key and a reference match just if they're equal, or if the key's column is
   `nocase` and they're texts that differ only in the case of A to Z.
 - A row is written as its own text, with NULL in place of each blanked reference.
-- Once an INSERT is matched with a table that's marked `empty`, it adds only the comments before it
-  to the output. No row or key of it is kept, and none waits. The matching is only tested.
-- The bytes that the filter returns are copied text and all the kept rows, each once, between a
-  statement's head and tail. None is left waiting, and none refers to a row that isn't written.
-  With `--as-dumped`, that rests on a check in every run, which fails if a promised row never came.
-
-The proofs are about runs that finish. They don't rule out a panic, which exits with 101.
+- The code that skips an emptied table's INSERT writes only the comments before it. It keeps no row
+  or key, and leaves none waiting. That all of that table's INSERTs reach this code is only tested.
+- The output is each kept row, once, and text that's copied. No row is left waiting, and no kept row
+  refers to one that isn't written. That no row of a slimmed table is among the copied text is only
+  tested.
 
 **Only tested:**
 - Reading the links file, and cutting the SQL into statements and values where a database would.
@@ -192,13 +198,13 @@ The proofs are about runs that finish. They don't rule out a panic, which exits 
 - Reading the dump's foreign keys, and telling which lack a link, or need none by `unchecked` or
   `empty`.
 - Reading which columns are NOT NULL, and naming the optional links from them.
-- With `--as-dumped`: which links come from the dump, that every parent that will be kept is
-  promised, and so that neither the order of tables nor the option changes which rows are kept.
+- With `--as-dumped`: which links come from the dump, and that neither the order of tables nor the
+  option changes which rows are kept.
 - Refusing unsafe dumps, such as one whose parent tables don't come first, one with a circle of
   required links, or a file that changes.
-- The order of rows that waited, and that the head and tail around a row are its own statement's.
+- The order of rows that waited, and that each row is written under its own `INSERT INTO …`.
 - That the copied text is just the dump's comments, other statements and other tables.
-- Printing the filter's bytes, and the exit codes.
+- Printing the output, and the exit codes.
 - Memory and time, which test/memory.py, test/large.py and test/as_dumped.py measure.
 
 The tests compare whole outputs, and their order, with a slow model, in each dialect and with
