@@ -1,9 +1,9 @@
 # Notes
 
 ## Open questions about the spec
-- **Should `empty` reach a table that INHERITS from the emptied one?** Postgres shows an heir's rows
-  in its parent too. As with a link, it doesn't: the heir has to be described, and keeps its rows by
-  its own links unless it's `empty` too.
+- **What does a name without a schema mean if the dump has no such table,** as `--allow-missing`
+  permits? The dump then gives it no schema, so a key to `auth.users` gets no link from the dump to
+  my `users`, and is named. Writing `auth.users` myself settles it.
 
 ## Rules that must always hold
 1. Every linked reference in my small dump points to a row that is also in it.
@@ -26,6 +26,8 @@
 11. If a run exits with 0, no column that my dump declares NOT NULL has been blanked.
 12. If a run exits with 0, the output has no row of a table that I've marked `empty`.
 13. However many rows that table has, they take no more memory than one statement does.
+14. A row is never dropped, or a value blanked, by a foreign key that's about another table or
+    column.
 
 ## Other rules
 - A row waits until its parent in its own table is kept, or until that table's rows end.
@@ -52,7 +54,9 @@
 - A link from the dump spells a table as my lines or `--start` do, and otherwise as the dump does.
 - A key also gets no link from the dump, and so is named, if it ends at a column that I've linked as
   optional, or if its name for a table could mean several, or is written as `U&"…"`.
+- Nor does a key that's declared on `shop.orders` get one if the dump defines or fills `orders`.
 - Two keys from one column to the same column share a link, which is required if either cascades.
+  If one is to `users` and the other to `auth.users` in a dump that has `users`, both are named.
 - A table that a link from the dump starts from is a described table, with all the same refusals.
 - A dump file counts as changed if another file takes its name during the run.
 - An `unchecked` that excuses no key is no mistake.
@@ -76,6 +80,7 @@
 - Once an ALTER TABLE has added, dropped or moved a column, the order of the columns has to come
   from the INSERTs or the links file.
 - A link to or from a table doesn't cover the rows of its heirs, just as a foreign key doesn't.
+  Nor does `empty` reach them.
 - Rows keep their order, except that one that waited comes after its parent, or at its table's end.
   Rows that refer to each other in a cycle are kept, unless one of them requires a dropped row.
 - The rows of a table that refers to itself can't have another table's rows among them. Nor can

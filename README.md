@@ -73,9 +73,11 @@ audit_log empty
 
 The lines can be in any order. `nocase` changes neither the sample nor how values are written.
 
-Names ignore case, can be in double quotes, and can have a schema, as in `shop.orders.id`. A table
-that's neither in a link nor `empty` is copied whole, as are comments and statements such as CREATE
-INDEX. The links have to name a partitioned table as the INSERTs do, so dump it with
+Names ignore case, can be in double quotes, and can have a schema, as in `shop.orders.id`. One
+without a schema, here or in `--start`, means the table that the dump has. A table that's neither in
+a link nor `empty` is copied whole, as are comments and statements such as CREATE INDEX.
+
+The links have to name a partitioned table as the INSERTs do, so dump it with
 `pg_dump --load-via-partition-root`. A table that INHERITS from a described one needs links of its
 own, or its own `empty`.
 
@@ -95,6 +97,10 @@ link, the dump is still slimmed to its end. Then each such key is named, and the
 ```text
 slim-dump: reviews.customer_id refers to customers (id), but no link covers that foreign key
 ```
+
+If the dump has `public.users`, a key to `auth.users` needs no link and gets none. If it has just
+`users`, as in MySQL, nobody can tell whether the two are one table. Such a key is named, even with
+`--as-dumped`, until you link it or mark it `unchecked`.
 
 No links can cover a key of several columns. If one needs a link, it's named in the same way, unless
 one of its columns is `unchecked`.

@@ -26,6 +26,8 @@ pub data TableName { parts: List<Text> } where parts.size > 0
 
 pub fn TableName.text(self) -> Text { @parts.join(".") }
 
+pub fn TableName.has_schema(self) -> Bool { @parts.size > 1 }
+
 // What it has in common with every name that it may be, and so can be filed under.
 pub fn TableName.bare(self) -> Text { @parts[@parts.size - 1].lower_ascii() }
 

@@ -5,20 +5,24 @@ import ./links { Column, Description }
 import ./partitions { Partitions }
 
 // Returns the keys that slimming may have broken and that aren't excused, in the dump's order.
+// `in_dump` has the dump's name for each described table.
 pub fn unlinked_keys(
   constraints: Constraints,
   partitions: Partitions,
   description: Description,
   start: TableName,
+  in_dump: Map<TableName, TableName>,
 ) -> List<ForeignKey> {
   // Only these lose rows or values, and with them the tables that they share rows with.
-  slimmed = Set.of(description.slimmed_tables(start))
-  sharers = slimmed.keys().flat_map(table => partitions.above_and_below(table))
+  slimmed = Set.of(description.slimmed_tables(start)).map(own => (own, in_dump[own]))
+  sharers = slimmed.flat_map(((_, table)) => partitions.above_and_below(table))
   keys_in_use(constraints, partitions, description).filter(key => {
     if description.unchecked.any(column => has_column(key, column)) { return false }
     could_blank_part(key, description)
       or sharers.any(table => table.may_be(key.target))
-      or slimmed.any(table => table.may_be(key.target) and not is_linked(key, table, description))
+      or slimmed.any(((own, table)) => {
+        table.may_be(key.target) and not is_linked(key, own, description)
+      })
   })
 }
 

@@ -15,7 +15,7 @@ data Wish { from: Column, parent: TableName, to: Column?, cascades: Bool }
 // Returns the description with the dump's links after its own.
 pub fn complete(description: Description, survey: Survey, start: TableName) -> Description {
   keys = survey.constraints.foreign_keys()
-  spellings = Spellings(survey.tables.keys() + keys.map(key => key.table), description, start)
+  spellings = Spellings(survey.tables.keys(), description, start, keys.map(key => key.table))
   wishes = declared.keys_in_use(survey.constraints, Partitions.of(survey.partitions), description)
     .filter(key => not survey.constraints.misread_tables.has(key.table))
     .filter_map(key => wish_of(key, description, spellings))
@@ -33,10 +33,12 @@ fn wish_of(key: ForeignKey, description: Description, spellings: Spellings) -> W
   [name] = key.columns else return none
   if description.links.any(link => declared.has_column(key, link.from)) { return none }
   if description.unchecked.any(column => declared.has_column(key, column)) { return none }
+  if spellings.is_in_doubt(key.table) { return none }
   from = Column { table: try spellings.choose(key.table), name: name.lower_ascii() }
   if not declared.has_column(key, from) { return none }
   parent = try spellings.choose(key.target)
-  Wish { from, parent, to: target_of(key, parent, description), cascades: key.cascades }
+  to = if spellings.is_in_doubt(key.target) { none } else { target_of(key, parent, description) }
+  Wish { from, parent, to, cascades: key.cascades }
 }
 
 fn target_of(key: ForeignKey, parent: TableName, description: Description) -> Column? {

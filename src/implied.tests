@@ -253,13 +253,23 @@ test "two keys that need different links from one column get none, nor bring in 
 
 test "two keys from one column share a link if they agree, or if only one needs it" with scenarios {
   (second, kind) = each(
-    ("public.Customers (ID)", " optional"),
+    ("Customers (ID)", " optional"),
     ("customers ON DELETE CASCADE", ""),
     ("people (id) ON DELETE CASCADE", " optional"),
   )
 
   schema = "CREATE TABLE orders (buyer int REFERENCES customers REFERENCES {second});"
   expect_messages(schema, "", ["orders.buyer -> customers.id{kind}"])
+}
+
+test "two keys from one column share a link if just one has the dump's schema" with scenarios {
+  dump = """
+    CREATE TABLE public.customers (id int PRIMARY KEY);
+    CREATE TABLE orders (buyer int REFERENCES customers REFERENCES public.Customers (ID));
+    """
+
+  expect slim(dump)
+    == CommandResult { stdout: dump, stderr: "orders.buyer -> customers.id optional\n" }
 }
 
 test "the user's link isn't replaced or put at risk by one from the dump" with scenarios {

@@ -114,7 +114,8 @@ pub fn Slimmer.missing_tables(self) -> List<TableName> { @filter.tables.missing(
 // Returns the foreign keys that the dump has declared, and that need a link but have none.
 pub fn Slimmer.unlinked_keys(self) -> List<ForeignKey> {
   start = @filter.settings.start.table
-  declared.unlinked_keys(@filter.constraints, @filter.partitions, @description, start)
+  in_dump = @filter.tables.names_in_dump()
+  declared.unlinked_keys(@filter.constraints, @filter.partitions, @description, start, in_dump)
 }
 
 // Returns the optional links from columns that the dump has declared NOT NULL.

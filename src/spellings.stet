@@ -5,19 +5,22 @@ import ./links { Description }
 
 // Each has its names under their `bare` name.
 pub type Spellings {
-  in_dump: Map<Text, List<TableName>>,
+  present: Map<Text, List<TableName>>,    // Those of the tables that the dump defines or fills.
+  in_dump: Map<Text, List<TableName>>,    // Those, and the names that it declares keys on.
   described: Map<Text, List<TableName>>,  // Those of --start, the user's links and `empty` lines.
   mentioned: Map<Text, List<TableName>>,  // Those of the user's nocase lines and lists of columns.
 }
 
 pub fn Spellings.new(
-  in_dump: [TableName],
+  present: [TableName],
   description: Description,
   start: TableName,
+  with_keys: [TableName] = [],
 ) -> Spellings {
   nocase = description.nocase.keys().map(column => column.table)
   Spellings {
-    in_dump: filed(in_dump),
+    present: filed(present),
+    in_dump: filed(present + with_keys),
     described: filed(description.described_tables(start)),
     mentioned: filed(nocase + description.column_orders.keys()),
   }
@@ -32,15 +35,29 @@ pub fn Spellings.may_mean(self, own: TableName, chosen: TableName) -> Bool {
   own.may_be(chosen) and fits_all(own, matches(@in_dump, chosen))
 }
 
+// Whether nobody can tell which table it is, as with auth.users in a dump that has users.
+pub fn Spellings.is_in_doubt(self, name: TableName) -> Bool {
+  name.has_schema() and matches(@present, name).any(table => not table.has_schema())
+}
+
 // Returns the user's name for the table if there is one, and otherwise the dump's shortest. Returns
 // none if `name` could mean several tables.
 pub fn Spellings.choose(self, name: TableName) -> TableName? {
+  // A name without a schema means a table that the dump has, and not one that it only mentions.
+  if name.has_schema() and matches(@present, name).is_empty() {
+    return matches(@described, name).first_where(own => own.has_schema()) else in_lower_case(name)
+  }
+
   found = matches(@in_dump, name)
   shortest = found.min_by(other => other.parts.size) else name
   if not fits_all(shortest, found) { return none }
   mentioned = matches(@mentioned, name).filter(own => own.parts.size <= shortest.parts.size)
   (matches(@described, name) + mentioned).first_where(own => fits_all(own, found))
-    else TableName { parts: shortest.parts.map(part => part.lower_ascii()) }
+    else in_lower_case(shortest)
+}
+
+fn in_lower_case(name: TableName) -> TableName {
+  TableName { parts: name.parts.map(part => part.lower_ascii()) }
 }
 
 fn matches(names: Map<Text, List<TableName>>, name: TableName) -> List<TableName> {

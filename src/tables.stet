@@ -199,6 +199,11 @@ pub fn Tables.missing(self) -> List<TableName> {
   @tables.filter(table => table.name_in_dump is none).map(table => table.name)
 }
 
+// Returns what the dump calls each table, by the description's name. A missing one keeps that name.
+pub fn Tables.names_in_dump(self) -> Map<TableName, TableName> {
+  Map.of(@tables, table => (table.name, table.name_in_dump else table.name))
+}
+
 pub fn Tables.name(self, id: TableId) -> TableName { @tables[id].name }
 
 pub fn Tables.is_emptied(self, id: TableId) -> Bool { @tables[id].is_emptied }
