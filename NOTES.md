@@ -98,4 +98,7 @@
 - Those rules cover what's in a comment that MySQL runs, such as `/*!40000 … */`. An INSERT into a
   described table can't have such a comment.
 - An INSERT into a table whose name is written as `U&"…"` is refused, and so is a key to one.
+- Outside SQLite, square brackets count as a name after a comma, an operator, an opening parenthesis
+  or a keyword such as REFERENCES, unless they're inside an array's. A keyword that can also be a
+  name in Postgres, such as ADD, needs a space before the bracket.
 - A backslash outside quotes is refused, unless it starts a command for psql.

@@ -147,6 +147,9 @@ target column the dump doesn't give, and two that need different links from one 
 
 ## Limits
 Besides an `unchecked` or a mistaken `nocase`, these can give a wrong dump with exit code 0:
+- A wrong `--dialect` isn't always noticed. Outside `sqlite`, a dump is refused if it has a PRAGMA,
+  or a table or a column in [brackets] in a CREATE TABLE, an ALTER TABLE or an INSERT. Outside
+  `mysql`, so is one with mysqldump's opening comments. A dump with no such sign may be misread.
 - A reference that's neither linked nor declared can't be seen, so it may point at a dropped row.
 - Code that writes rows or adds keys during the load isn't checked. Functions, triggers, rules and
   views are copied, as are SQL that's built in a variable and an INSERT into a view.

@@ -57,12 +57,12 @@ const named_statements: [Str] = [
 test "a name in brackets is refused wherever it stands, except in SQLite" with scenarios {
   pieces = each(named_statements).split('%').list()
   (chosen, name) = (each(1..pieces.size), each("a", "2 b's"))
-  var dump = "CREATE TABLE customers (id int);\n{pieces[0]}"
+  var dump = copy pieces[0]
   for at in 1..pieces.size {
     dump.add(if at == chosen { "[{name}]{pieces[at][1..]}" } else { copy pieces[at] })
   }
 
-  dump.add(";\n")
+  dump.add(";\nCREATE TABLE customers (id int);\n")
   expect_refused(each("--as-dumped", "--dialect mysql"), dump)
   expect slim("--dialect sqlite", "", dump).stdout == dump
 }
@@ -75,8 +75,13 @@ test "a PRAGMA is refused wherever it comes, and a bracket needs no space" with 
   )
 
   row = "INSERT INTO customers (id) VALUES (1);\n"
-  dump = each("{row}{statement};", "{statement};{row}")
+  dump = each("{row}{statement};\n", "{statement};{row}")
   expect_refused("--dialect {each("postgres", "mysql")} {each(modes)}", dump)
+}
+
+test "no string or comment hides the name after it" with scenarios {
+  value = each(`'['`, `E'\''`, "$a$'$a$", `"'"`, "1 /* ' */", "1 -- '\n", "ARRAY['a']")
+  expect_refused("", "INSERT INTO t VALUES ({value}, (SELECT [a]), '');\n")
 }
 
 const lookalikes: [Str] = [

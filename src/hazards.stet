@@ -6,6 +6,7 @@ import ./cursor { Cursor, TableName }
 import ./definitions
 import ./hidden
 import ./partitions { Partitions }
+import ./sqlite_signs
 import ./tables { Tables }
 
 pub type Hazard =
@@ -14,6 +15,7 @@ pub type Hazard =
   | client_command
   | code_in_comment
   | mysql_quoting
+  | sqlite_syntax
   | stray_backslash
 
 pub fn Hazard.message(self) -> Text {
@@ -23,6 +25,7 @@ pub fn Hazard.message(self) -> Text {
     :client_command => "this command for the database's client may run SQL that can't be checked"
     :code_in_comment => "MySQL runs a comment in this statement, which may change described rows"
     :mysql_quoting => "this looks like a MySQL dump, which needs --dialect mysql"
+    :sqlite_syntax => "this looks like a SQLite dump, which needs --dialect sqlite"
     :stray_backslash => "a backslash is outside quotes, so --dialect may be wrong"
   }
 }
@@ -38,6 +41,7 @@ pub fn find_misquoting(lead: [u8], cursor: Cursor) -> Hazard? {
   // mysqldump begins with comments such as /*!40101 SET NAMES utf8 */. Read by another dialect's
   // rules, its strings would end in the wrong places.
   if cursor.dialect != :mysql and lead.contains("/*!4") { return :mysql_quoting }
+  if sqlite_signs.is_for_sqlite(cursor) { return :sqlite_syntax }
   if hidden.has_stray_backslash(cursor) { :stray_backslash } else { none }
 }
 

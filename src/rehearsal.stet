@@ -42,7 +42,7 @@ fn rehearse_table<E>(
   definition = Definition { table: name, columns: table.columns }
   refusals.at_line(table.line, () => filter.tables.define(definition))
   rows = table.rows else panic("only a table that has rows is rehearsed")
-  var statements = Statements.of(rows)
+  var statements = Statements.of(rows, filter.settings.dialect)
   read(rows, chunk => {
     statements.add(chunk, statement => filter.rehearse(statement, name))
     _ = filter.output.take_bytes()

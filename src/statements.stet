@@ -1,7 +1,10 @@
 // Cuts a dump into statements as it arrives, in chunks of any size. The statements and the text
 // that's left at the end add up to the whole dump.
 import sql
+import ./cursor { Cursor }
+import ./hazards { Hazard }
 import ./refusals { Refusal }
+import ./sqlite_signs
 
 pub data Statement {
   line: Int,   // The line that `text` starts on.
@@ -31,6 +34,7 @@ pub fn Stretch.extend_to(edit self, last: Statement) { @end = last.end() }
 fn Statement.end(self) -> Size { @offset + @text.size + @ending.size }
 
 pub type Statements {
+  dialect: sql.Dialect,
   splitter: sql.Splitter,
   buffer: List<u8> = [],
   offset: Size = 0,      // Where `buffer` starts in the dump.
@@ -46,12 +50,12 @@ const blanks = ascii_set(" \t\r")
 const long_statement_bytes = 1 << 16
 
 pub fn Statements.new(dialect: sql.Dialect) -> Statements {
-  Statements { splitter: sql.Splitter.new(dialect, as_client: true) }
+  Statements { dialect, splitter: sql.Splitter.new(dialect, as_client: true) }
 }
 
 // For the chunks of that stretch alone.
-pub fn Statements.of(stretch: Stretch) -> Statements {
-  Statements { splitter: stretch.splitter, offset: stretch.start, line: stretch.line }
+pub fn Statements.of(stretch: Stretch, dialect: sql.Dialect) -> Statements {
+  Statements { dialect, splitter: stretch.splitter, offset: stretch.start, line: stretch.line }
 }
 
 // Passes on each statement that this chunk completes.
@@ -90,7 +94,7 @@ fn Statements.split<E>(edit self, is_at_end: Bool, handle: fn(Statement) fails E
     lead = @buffer[@start..part.start]
     line = @line + count_lines(lead)
     if splitter.position == part.outer_end and not part.is_for_client {
-      fail Refusal { line, reason: "the dump ends in this statement" }
+      fail Refusal { line, reason: why_unfinished(Cursor(@buffer[part.start..], @dialect)) }
     }
 
     handle(Statement {
@@ -106,6 +110,12 @@ fn Statements.split<E>(edit self, is_at_end: Bool, handle: fn(Statement) fails E
     @start = end
     @splitter = splitter
   }
+}
+
+// Outside SQLite, the quote in a name such as [Owner's id] starts a string.
+fn why_unfinished(statement: Cursor) -> Text {
+  if sqlite_signs.is_for_sqlite(statement) { return Hazard.sqlite_syntax.message() }
+  "the dump ends in this statement"
 }
 
 // Returns the end of the line that `at` is on if the rest of it is blank, or else of the blanks.

@@ -63,7 +63,7 @@ test "any stretch of statements can be cut apart again by itself" {
   }
 
   for extra, stretch in stretches {
-    var again = Statements.of(stretch), found = List<Text>()
+    var again = Statements.of(stretch, sample.dialect), found = List<Text>()
     bytes = "{sample.dump}\n".into_bytes()[stretch.start..stretch.end]
     again.add(bytes, statement => found.push(describe(Statement { ..statement, lead: [] })))
     _ = again.finish(statement => found.push(describe(Statement { ..statement, lead: [] })))
