@@ -1,6 +1,7 @@
 // Names that aren't UTF-8. These tests run the real main. Of the keys 1 to 4, 1 and 4 are in the
 // sample.
 import server/scenarios { start_command }
+import ./cursor { Cursor }
 import ./main
 
 data Outcome { exit_code: Int? = 0, stdout: List<u8>, stderr: Text = "" }
@@ -38,4 +39,61 @@ test "a dump in Windows-1251 loses only the rows that depend on a dropped one" w
     stdout: windows_1251(kept),
     stderr: `e'\xe7\xe0\xea\xe0\xe7\xfb'.e'\xea\xeb\xe8\xe5\xed\xf2' -> customers.id` + "\n",
   }
+}
+
+// Bytes that aren't UTF-8, or are only together, and what a program might write in their place.
+fn piece(number: u8) -> List<u8> {
+  bytes: List<u8> = [0xe7, 0xe0, 0xd0, 0xb8]
+  texts = ["\u{fffd}", "?", "ç", `\xe7`, `\x5c`, `\`, "x", "e7", "'"]
+  (bytes.map(byte => List.filled(1, byte)) + texts.map(text => copy text.bytes))[number % 13]
+}
+
+fn quoted(pieces: [u8]) -> List<u8> { concat(["\"n", pieces.flat_map(piece), "\""]) }
+
+test "two names are read as one just if they have the same bytes" {
+  var names = Map<Text?, List<u8>>()
+  for number in 0..13 * 13 * 13 {
+    pieces: [u8; 3] = [u8(number / 169), u8(number / 13 % 13), u8(number % 13)]
+    for size in 0..=3 {
+      written = quoted(pieces[..size])
+      var cursor = Cursor(written, :postgres)
+      expect names.get_or_insert(cursor.eat_name(), written) == written
+    }
+  }
+}
+
+test "tables and columns stay apart, whatever bytes they differ in" (one: [u8], two: [u8])
+    with scenarios {
+  (a, b) = (quoted(one), quoted(two))
+  if a == b { return }
+  dump = concat([
+    "CREATE TABLE customers (id int PRIMARY KEY);\nINSERT INTO customers VALUES (1),(2);\n",
+    concat(["CREATE TABLE ", a, " (", b, " int NOT NULL, ", a, " int REFERENCES customers);\n"]),
+    concat(["CREATE TABLE ", b, " (", b, " int REFERENCES customers, ", a, " int NOT NULL);\n"]),
+    concat(["INSERT INTO ", a, " VALUES (3, 2);\nINSERT INTO ", b, " VALUES (2, 3);\n"]),
+  ])
+
+  outcome = slim("--percent 50", dump)
+  kept = dump.replace(",(2)", "").replace("(3, 2)", "(3, NULL)").replace("(2, 3)", "(NULL, 3)")
+  expect (outcome.exit_code, outcome.stdout) == (0, kept)
+  expect Set.of(outcome.stderr.lines()).size == 2
+
+  // The links file takes the printed links just if it can name their tables.
+  again = slim("--percent 50", dump, outcome.stderr)
+  if dump.utf8() is none {
+    expect again.exit_code == 2
+  } else {
+    expect again == Outcome { stdout: kept }
+  }
+}
+
+test "code in a string is refused just if it names the described table" with scenarios {
+  name = each("заказы", "товары")
+  dump = """
+    CREATE TABLE customers (id int PRIMARY KEY);
+    CREATE TABLE заказы (клиент int REFERENCES customers);
+    DO $$ BEGIN EXECUTE 'DELETE FROM {name}'; END $$;
+    """
+
+  expect slim("--percent 50", windows_1251(dump)).exit_code == Int(name == "заказы")
 }
