@@ -97,6 +97,7 @@
   column with USING.
 - Those rules cover what's in a comment that MySQL runs, such as `/*!40000 … */`. An INSERT into a
   described table can't have such a comment.
+- A message shows a name's byte that isn't UTF-8 like `\xe7`, and a backslash before an x as `\x5c`.
 - An INSERT into a table whose name is written as `U&"…"` is refused, and so is a key to one.
 - Outside SQLite, square brackets count as a name after a comma, an operator, an opening parenthesis
   or a keyword such as REFERENCES, unless they're inside an array's. A keyword that can also be a

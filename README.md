@@ -81,6 +81,10 @@ The links have to name a partitioned table as the INSERTs do, so dump it with
 `pg_dump --load-via-partition-root`. A table that INHERITS from a described one needs links of its
 own, or its own `empty`.
 
+The links file is UTF-8, so it can't name a table or a column whose name in the dump isn't, and nor
+can `--start`. `--as-dumped` still links those, and prints such a name with its bytes spelled out,
+as in `e'\xea\xee\xe4'`. The links file doesn't accept that line.
+
 ### Emptied tables
 The `empty` line is all that its table needs: no order of columns, and no links from it. Any such
 links may stay, and it may come before the tables that it refers to. A row that refers to it is
@@ -159,6 +163,8 @@ Besides an `unchecked` or a mistaken `nocase`, these can give a wrong dump with 
   for 'é', '007' for the integer 7, or 0x61 for 'a'.
 - CHECK constraints and domains aren't seen, so a column that only they keep from being NULL may be
   blanked. Nor is a PRIMARY KEY USING INDEX, or a NOT NULL under a name that's written as `U&"…"`.
+- A byte from A to Z counts as a letter even inside a character, as in Shift JIS. So two names that
+  differ only in the case of such a byte may be taken for one.
 - If neither a foreign key nor a PRIMARY KEY lists the column that the key refers to, the link's
   column is taken on trust.
 

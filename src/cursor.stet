@@ -1,6 +1,7 @@
 // Steps through the tokens of some SQL, skipping whitespace and comments. It works on bytes, since
 // a dump needn't be UTF-8.
 import sql
+import ./names { decode_name }
 
 pub type Cursor {
   pub readonly source: [u8],
@@ -105,7 +106,7 @@ pub fn Cursor.eat_name(edit self) -> Text? {
 
   ignores_case = @dialect == :sqlite or (@dialect == :postgres and @kind == :word)
   @advance()
-  (if ignores_case { name.lower_ascii() } else { name }).utf8_lossy()
+  decode_name(if ignores_case { name.lower_ascii() } else { name })
 }
 
 fn unquote_name(token: [u8]) -> List<u8>? {

@@ -5,6 +5,7 @@ import ./alterations { Alteration }
 import ./cursor { Cursor, TableName }
 import ./definitions
 import ./hidden
+import ./names { decode_name }
 import ./partitions { Partitions }
 import ./sqlite_signs
 import ./tables { Tables }
@@ -169,7 +170,7 @@ fn names_in_strings(take cursor: Cursor) -> List<TableName> {
 
       // The code may have strings of its own, to any depth, so each of its words counts too.
       for word in code.split_where(byte => not is_in_word(byte)) {
-        if not word.is_empty() { names.push(TableName { parts: [word.utf8_lossy()] }) }
+        if not word.is_empty() { names.push(TableName { parts: [decode_name(word)] }) }
       }
     }
 

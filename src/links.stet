@@ -9,6 +9,7 @@
 //
 // Its names are kept in lower case.
 import ./cursor { Cursor, TableName }
+import ./names
 
 pub data Column { table: TableName, name: Text }
 pub data Link { from: Column, to: Column, is_optional: Bool }
@@ -38,7 +39,7 @@ pub data EmptiedStart { line: Int, table: TableName }
 
 pub fn Column.text(self) -> Text { "{@table.text()}.{@name}" }
 
-// Returns a line that `parse` reads as this link.
+// Returns a line that `parse` reads as this link, unless it has a name that isn't UTF-8.
 pub fn Link.line(self) -> Text {
   "{@from.quoted()} -> {@to.quoted()}{if @is_optional { " optional" } else { "" }}"
 }
@@ -47,7 +48,8 @@ const word_bytes = ascii_set_where(byte => byte is 'a'..='z' | '0'..='9' | '_')
 
 fn Column.quoted(self) -> Text { (@table.parts + [@name]).map(quoted).join(".") }
 
-fn quoted(name: Str) -> Text {
+fn quoted(kept: Str) -> Text {
+  name = names.original_text(kept) else return "e'{kept.replace("'", "''")}'"
   is_word = name.get(0) is some('a'..='z' | '_') and name.skip(0, word_bytes) == name.size
   if is_word { name } else { "\"{name.replace("\"", "\"\"")}\"" }
 }

@@ -88,7 +88,7 @@ test "a link is written as a line of the file, with quotes only where it needs t
 }
 
 test "any name on one line is read back as it was written" (text: Text, is_optional: Bool) {
-  name = text.replace("\n", "").lower_ascii()
+  name = names.decode_name(text.replace("\n", "").lower_ascii())
   table = TableName { parts: [name] }
   link = Link { from: Column { table, name }, to: Column { table, name: "{name}2" }, is_optional }
   expect parse(link.line()).links == [link]
