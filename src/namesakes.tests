@@ -1,6 +1,6 @@
 // A dump may create several tables of one name, and fill just one of them.
 import server/scenarios { CommandResult }
-import ./running { modes, slim }
+import ./running { modes, named, slim }
 
 const order_link = "orders.customer_id -> customers.id\n"
 
@@ -39,4 +39,87 @@ test "a second table of the same name doesn't give the order of the first's colu
       .replace("INSERT INTO customers VALUES (2, NULL);\n", "")
       .replace("INSERT INTO orders VALUES (1, 2);\n", ""),
   }
+}
+
+// `order` is what a CREATE TABLE says of the columns, which is "?" if the step leaves them unknown.
+table Step | order: Str | statement: Str {
+  create   | "id first" | "CREATE TABLE orders (id int, customer_id int)"
+  recased  | "id first" | "CREATE TABLE IF NOT EXISTS orders (`ID` bigint, Customer_Id int, KEY (id))"
+  swapped  | "id last"  | "CREATE TABLE orders (customer_id int, id int)"
+  wider    | "3 wide"   | "CREATE TABLE IF NOT EXISTS orders (id int, customer_id int, note text)"
+  like     | "?"        | "CREATE TABLE IF NOT EXISTS orders (LIKE drafts)"
+  alter    | "?"        | "ALTER TABLE orders MODIFY customer_id int FIRST"
+  drop     | ""         | "DROP TABLE IF EXISTS orders"
+  move     | ""         | "USE archive; USE shop"
+}
+
+// With items in the links, --as-dumped reads the orders ahead of the rest too.
+const item_links = "{order_link}items.order_id -> orders.id\n"
+
+const items = "INSERT INTO items (order_id) VALUES (1), (2);\n"
+
+test "the dump gives the order of the columns just if all that it has said agrees" with scenarios {
+  steps = [each(Step.create, Step.swapped), each(Step.all), each(Step.all)]
+  statements = steps.map(step => "{step.statement};\n")
+  dump = "INSERT INTO customers (id) VALUES (1);\n{statements.join("")}"
+    + "INSERT INTO orders VALUES (1, 2), (2, 1);\n{items}"
+
+  if_id_first = dump.replace("(1, 2), ", "").replace("(1), (2)", "(2)")
+  if_id_last = dump.replace(", (2, 1)", "").replace("(1), (2)", "(2)")
+  options = "--dialect mysql {each(modes)}"
+  if steps.all(step => step.order == "" or step.order == steps[0].order) {
+    stdout = if steps[0] == :create { if_id_first } else { if_id_last }
+    expect slim(options, item_links, dump) == CommandResult { stdout }
+  } else {
+    expect slim(options, item_links, dump) == unknown_order(5)
+    expect slim(options, "{item_links}orders (id, customer_id)", dump)
+      == CommandResult { stdout: if_id_first }
+  }
+}
+
+test "a CREATE TABLE among a table's rows counts from there on" with scenarios {
+  dump = """
+    INSERT INTO customers (id) VALUES (1);
+    CREATE TABLE orders (id int, customer_id int);
+    INSERT INTO orders VALUES (2, 1), (3, 2);
+    CREATE TABLE IF NOT EXISTS orders (customer_id int, id int);
+    {each("", "CREATE TABLE IF NOT EXISTS orders (id int, customer_id int);")}
+    INSERT INTO orders (id, customer_id) VALUES (1, 1);
+    {items}
+    """
+
+  mode = each(modes)
+  expect slim(mode, item_links, dump) == CommandResult { stdout: dump.replace(", (3, 2)", "") }
+  expect slim(mode, item_links, dump.replace("(id, customer_id)", "")) == unknown_order(6)
+}
+
+// Each makes the table that's filled and an empty one, whose keys go at FILLED and EMPTY.
+const twins: [Str] = [
+  "CREATE TABLE orders (c int FILLED); CREATE TABLE IF NOT EXISTS orders (c int EMPTY);",
+  "CREATE TABLE orders (c int EMPTY); DROP TABLE orders; CREATE TABLE orders (c int FILLED);",
+  "USE a; CREATE TABLE orders (c int EMPTY); USE b; CREATE TABLE IF NOT EXISTS orders (c int FILLED);",
+  "USE a; CREATE TABLE orders (c int FILLED); USE b; CREATE TABLE orders (c int EMPTY); USE a;",
+  "USE a; CREATE TABLE orders (c int); USE b; CREATE TABLE orders (c int); "
+    + "ALTER TABLE orders MODIFY c int EMPTY; USE a; ALTER TABLE orders MODIFY c int FILLED;",
+]
+
+test "a key gets a link from the dump just if it's declared on the table that's filled"
+    with scenarios {
+  key = "REFERENCES customers (id)"
+  (on_filled, on_empty) = each((key, ""), (key, key), ("", key))
+  schema = each(twins).replace("FILLED", on_filled).replace("EMPTY", on_empty)
+  dump = "{schema}\nINSERT INTO customers (id) VALUES (1);\nINSERT INTO orders VALUES (1), (2);\n"
+  expect slim("--as-dumped --dialect mysql", "", dump)
+    == if on_filled == key {
+      CommandResult {
+        stdout: dump.replace("(2)", "(NULL)"),
+        stderr: "orders.c -> customers.id optional\n",
+      }
+    } else {
+      CommandResult {
+        exit_code: 1,
+        stdout: dump,
+        stderr: named("orders.c refers to customers (id)"),
+      }
+    }
 }
