@@ -78,7 +78,10 @@
 - A row of the starting table whose key is NULL is sampled by its whole text.
 - An INSERT that leaves out a key or a reference is refused, since its default isn't known.
 - Once an ALTER TABLE has added, dropped or moved a column, the order of the columns has to come
-  from the INSERTs or the links file.
+  from the INSERTs or the links file, even after another CREATE TABLE of that name.
+- Two CREATE TABLEs of one name agree if their columns differ only in case or in type. One that
+  doesn't spell them all out, as with LIKE, agrees with none. Rows that come before the second are
+  read by the first.
 - A link to or from a table doesn't cover the rows of its heirs, just as a foreign key doesn't.
   Nor does `empty` reach them.
 - Rows keep their order, except that one that waited comes after its parent, or at its table's end.

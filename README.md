@@ -120,6 +120,9 @@ slim-dump: orders.customer_id can't be NULL, so its link can't be optional
 The dump has to be `INSERT … VALUES` statements, with one row or many. Without `--as-dumped`, parent
 tables have to come first. NOTES.md has the finer rules.
 
+Once two CREATE TABLEs of one name disagree on the columns or their order, neither gives the order,
+whatever came between them. It has to come from the INSERTs or the links file.
+
 It holds the kept keys, what the dump declares of its tables, one statement, and any rows that are
 waiting for a parent in their own table. A row whose parent there was dropped waits until that table
 ends. Keeping 1% of an 860 MB dump of six million rows took about 8 s and 13 MB.

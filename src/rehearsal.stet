@@ -39,8 +39,7 @@ fn rehearse_table<E>(
   table: Sighting,
   read: fn(Stretch, fn([u8]) fails Refusal) fails E,
 ) {
-  definition = Definition { table: name, columns: table.columns }
-  refusals.at_line(table.line, () => filter.tables.define(definition))
+  refusals.at_line(table.line, () => filter.tables.resume(name, table.order))
   rows = table.rows else panic("only a table that has rows is rehearsed")
   var statements = Statements.of(rows, filter.settings.dialect)
   read(rows, chunk => {

@@ -5,7 +5,6 @@ import sql
 import ./constraints { Constraints, ForeignKey }
 import ./cursor { Cursor, TableName }
 import ./declared
-import ./definitions { Definition }
 import ./hazards
 import ./inserts { RowText }
 import ./kept { is_complete }

@@ -3,6 +3,7 @@
 import sql
 import ./constraints { Constraints }
 import ./cursor { Cursor, TableName }
+import ./definitions { ColumnOrder }
 import ./hazards
 import ./inserts
 import ./partitions { Partition }
@@ -17,9 +18,9 @@ pub data Survey {
 }
 
 pub data Sighting {
-  line: Int,                    // Where the table is first named.
-  columns: List<Text>? = none,  // Their order when its rows begin.
-  rows: Stretch? = none,        // From its first INSERT to its last, with whatever is between.
+  line: Int,                     // Where the table is first named.
+  order: ColumnOrder = :unsaid,  // That of its columns when its rows begin.
+  rows: Stretch? = none,         // From its first INSERT to its last, with whatever is between.
 }
 
 pub type Surveyor { dialect: sql.Dialect, statements: Statements, survey: Survey = Survey {} }
@@ -61,7 +62,7 @@ fn Survey.note_insert(edit self, name: TableName, statement: Statement) {
 fn Survey.note_schema(edit self, cursor: Cursor, line: Int) {
   if schema.new_definition(cursor) is some(definition) {
     edit table = @tables.get_or_insert(definition.table, Sighting { line })
-    if table.rows is none { table.columns = definition.columns }
+    if table.rows is none { table.order = table.order.after(definition) }
   }
 
   @partitions.append(schema.new_partitions(cursor))

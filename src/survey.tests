@@ -20,7 +20,7 @@ test "a table's rows stretch from its first INSERT to its last" {
 
   found = survey_of(dump, chunk_size: each(1, 7, 1000)).tables.map((name, table) => {
     rows = table.rows.map(rows => copy dump[rows.start..rows.end])
-    (name.text(), table.line, table.columns?.join(" "), rows)
+    (name.text(), table.line, table.order.columns()?.join(" "), rows)
   })
 
   expect found == [

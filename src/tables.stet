@@ -1,6 +1,6 @@
 // Matches the dump's tables and columns with the description's, and checks that parents come first.
 import ./cursor { TableName }
-import ./definitions { Definition }
+import ./definitions { ColumnOrder, Definition }
 import ./links { Column, Description, Link }
 
 pub type TableId = index of Tables.tables
@@ -12,9 +12,9 @@ pub type Table {
   keys: List<Column>,            // Its columns that links end at.
   is_emptied: Bool,
   name_in_dump: TableName? = none,
-  // The order of the columns in the description, and in the dump's CREATE TABLE.
+  // The order of the columns in the description, and in the dump's CREATE TABLEs.
   described_columns: List<Text>?,
-  defined_columns: List<Text>? = none,
+  defined_order: ColumnOrder = :unsaid,
   has_rows: Bool = false,
   is_left_behind: Bool = false,  // Whether it had rows before a change of database or schema.
 }
@@ -218,7 +218,13 @@ pub fn Tables.has_rows(self, name: TableName) -> Bool {
 
 pub fn Tables.define(edit self, definition: Definition) {
   id = @find(definition.table) else return
-  @tables[id].defined_columns = definition.columns
+  @tables[id].defined_order = @tables[id].defined_order.after(definition)
+}
+
+// For a reading that starts in the middle of the dump, where this is what's known of the columns.
+pub fn Tables.resume(edit self, name: TableName, order: ColumnOrder) {
+  id = @find(name) else return
+  @tables[id].defined_order = order
 }
 
 // Notes a change of database or schema. The keys from before it mustn't stand in for later ones.
@@ -249,7 +255,8 @@ pub fn Tables.layout(self, id: TableId, listed: List<Text>?) -> Layout {
   // A row can't be read without a layout, so none of an emptied table's gets to be decided.
   proved require not @is_emptied(id)
   claim if succeeds {
-    (listed else @tables[id].defined_columns else @tables[id].described_columns) is some(columns)
+    defined = @tables[id].defined_order.columns()
+    (listed else defined else @tables[id].described_columns) is some(columns)
       and @is_layout_of(result, @tables[id].name, columns)
       and result.width == columns.size
       and match result.sample_at {
@@ -260,7 +267,7 @@ pub fn Tables.layout(self, id: TableId, listed: List<Text>?) -> Layout {
 
   table = @tables[id]
   columns = listed
-    else table.defined_columns
+    else table.defined_order.columns()
     else table.described_columns
     else fail Mismatch.unknown_columns(table.name)
   Layout {
