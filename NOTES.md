@@ -55,6 +55,9 @@
 - A key also gets no link from the dump, and so is named, if it ends at a column that I've linked as
   optional, or if its name for a table could mean several, or is written as `U&"…"`.
 - Nor does a key that's declared on `shop.orders` get one if the dump defines or fills `orders`.
+- Of several CREATE TABLEs of one name, a statement is about the last that came under the same USE,
+  `\connect` or search path, spelled the same, unless an IF NOT EXISTS made that one do nothing. A
+  key that's only on another than the filled one gets no link from the dump, and is named.
 - Two keys from one column to the same column share a link, which is required if either cascades.
   If one is to `users` and the other to `auth.users` in a dump that has `users`, both are named.
 - A table that a link from the dump starts from is a described table, with all the same refusals.

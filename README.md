@@ -150,7 +150,8 @@ reviews.customer_id -> customers.id optional
 ```
 
 A key that can't be given a link is named as above. Such are a key of several columns, one whose
-target column the dump doesn't give, and two that need different links from one column.
+target column the dump doesn't give, and two that need different links from one column. So is a key
+that's declared only on an empty table with the same name as a filled one.
 
 ## Limits
 Besides an `unchecked` or a mistaken `nocase`, these can give a wrong dump with exit code 0:
@@ -166,6 +167,8 @@ Besides an `unchecked` or a mistaken `nocase`, these can give a wrong dump with 
   for 'é', '007' for the integer 7, or 0x61 for 'a'.
 - CHECK constraints and domains aren't seen, so a column that only they keep from being NULL may be
   blanked. Nor is a PRIMARY KEY USING INDEX, or a NOT NULL under a name that's written as `U&"…"`.
+- Search paths aren't followed. A key to `users` is taken to mean the dump's table of that name,
+  whatever its schema.
 - A byte from A to Z counts as a letter even inside a character, as in Shift JIS. So two names that
   differ only in the case of such a byte may be taken for one.
 - If neither a foreign key nor a PRIMARY KEY lists the column that the key refers to, the link's

@@ -28,7 +28,7 @@ pub fn ForeignKey.text(self) -> Text {
 data PrimaryKey { table: TableName, columns: List<Text> }
 
 pub type Constraints {
-  references: Set<ForeignKey> = Set(),
+  pub references: Set<ForeignKey> = Set(),
   primary_keys: Set<PrimaryKey> = Set(),
   pub readonly not_null: NotNull = NotNull(),  // That includes the columns of primary keys.
   pub readonly misread_tables: Set<TableName> = Set(),  // U&"orders" passes for a table called u.

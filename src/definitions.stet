@@ -25,6 +25,13 @@ pub fn read_name(edit cursor: Cursor) -> TableName? {
   cursor.eat_table_name()
 }
 
+// For a CREATE TABLE.
+pub fn has_if_not_exists(take cursor: Cursor) -> Bool {
+  cursor.eat_keyword("create")
+  while cursor.eat_any(modifiers) {}
+  cursor.eat_keyword("table") and cursor.is_keyword("if")
+}
+
 fn read_columns(edit cursor: Cursor) -> List<Text>? {
   if not cursor.eat_symbol('(') { return none }
   var columns = List<Text>()

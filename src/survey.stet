@@ -6,6 +6,7 @@ import ./cursor { Cursor, TableName }
 import ./definitions { ColumnOrder }
 import ./hazards
 import ./inserts
+import ./namesakes { Namesakes }
 import ./partitions { Partition }
 import ./refusals
 import ./schema
@@ -13,7 +14,8 @@ import ./statements { Statement, Statements, Stretch }
 
 pub data Survey {
   tables: Map<TableName, Sighting> = Map(),  // Those that are defined or filled, by each spelling.
-  constraints: Constraints = Constraints(),
+  constraints: Constraints = Constraints(),  // In the end, without the keys of empty namesakes.
+  namesakes: Namesakes = Namesakes(),
   partitions: List<Partition> = [],
 }
 
@@ -36,6 +38,7 @@ pub fn Surveyor.add(edit self, chunk: [u8]) {
 
 pub fn Surveyor.finish(take self) -> Survey {
   _ = @statements.finish(statement => @survey.handle(statement, @dialect))
+  @survey.constraints.references.retain(key => not @survey.namesakes.is_on_another(key))
   take @survey
 }
 
@@ -56,6 +59,7 @@ fn Survey.note_insert(edit self, name: TableName, statement: Statement) {
     rows.extend_to(statement)
   } else {
     table.rows = Stretch(statement)
+    @namesakes.note_first_insert(name)
   }
 }
 
@@ -67,4 +71,5 @@ fn Survey.note_schema(edit self, cursor: Cursor, line: Int) {
 
   @partitions.append(schema.new_partitions(cursor))
   @constraints.read(cursor)
+  @namesakes.read(cursor)
 }

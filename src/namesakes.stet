@@ -1,0 +1,43 @@
+// A dump can create several tables of one name, as under two search paths, and fill just one of
+// them. This tells that one's foreign keys from the others'.
+import ./constraints { Constraints, ForeignKey }
+import ./cursor { Cursor, TableName }
+import ./definitions
+import ./places
+
+// A table is known by the number of its CREATE TABLE. That's none if the dump doesn't show which.
+pub type Namesakes {
+  place: List<u8> = [],  // The last statement that chose a database or a schema.
+  create_count: Int = 0,
+  created: Map<(TableName, List<u8>), Int> = Map(),  // What each name means in each place.
+  filled: Map<TableName, Int?> = Map(),
+  keys: Set<(ForeignKey, Int?)> = Set(),
+}
+
+pub fn Namesakes.new() -> Namesakes { Namesakes {} }
+
+// For any statement but an INSERT.
+pub fn Namesakes.read(edit self, statement: Cursor) {
+  if places.is_move(statement) { @place = statement.source }
+  created = definitions.read(statement).map(definition => @create(definition.table, statement))
+  var declared = Constraints()
+  declared.read(statement)
+  for key in declared.references { @keys.put((key, created else @meaning(key.table))) }
+}
+
+fn Namesakes.create(edit self, name: TableName, statement: Cursor) -> Int {
+  @create_count += 1
+  is_ignored = definitions.has_if_not_exists(statement) and @meaning(name) is not none
+  if not is_ignored { @created[(name, @place)] = @create_count }
+  @create_count
+}
+
+pub fn Namesakes.note_first_insert(edit self, name: TableName) { @filled[name] = @meaning(name) }
+
+// Whether it's only declared on other tables than the one that has the rows.
+pub fn Namesakes.is_on_another(self, key: ForeignKey) -> Bool {
+  some(some(filled)) = @filled.get(key.table) else return false
+  not (@keys.has((key, filled)) or @keys.has((key, none)))
+}
+
+fn Namesakes.meaning(self, name: TableName) -> Int? { @created.get((name, @place)) }
