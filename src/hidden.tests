@@ -37,3 +37,60 @@ test "a DELETE is refused by its table's name, even after a comment in a comment
   expect (outcome.exit_code, outcome.stdout) == (1, "")
   expect outcome.stderr.contains("rows of customers")
 }
+
+const comments: [Str] = [
+  "",
+  "/* a */",
+  "/**//* it's; /* b */",
+  "/*+ NO_ICP(orders) */",
+  "/*!40001 */",
+  "-- it's */ a\n",
+  "# /* a\n",
+]
+
+// Each space in these is inside a comment that MySQL runs. An underscore stands for another space.
+const routines: [Str] = [
+  "/*!50003_CREATE*/_/*!50003 TRIGGER_t_AFTER_INSERT_ON_customers_FOR_EACH_ROW BEGIN "
+    + "INSERT INTO orders_VALUES_(2,_'*/'); IF_NEW.id_>_9_THEN UPDATE orders_SET_c_=_2; END_IF; "
+    + "DELETE_FROM_customers; END */",
+  "/*!50003_CREATE*/_/*!50003_TRIGGER_t_BEFORE_DELETE_ON_customers_FOR_EACH_ROW DELETE FROM_orders */",
+  "/*!50106_CREATE*/_/*!50106_EVENT_e_ON_SCHEDULE_EVERY_1_DAY_DO BEGIN TRUNCATE orders; END */_",
+]
+
+const changes: [Str] = [
+  "/*!40000 DELETE FROM customers */",
+  "/*!40000 INSERT INTO orders_VALUES_(1,_2) */",
+  "/*!40000 */_INSERT_INTO_orders_VALUES_(1,_2)",
+  "/*!40000 /*!40000_UPDATE_orders_SET_c_=_2_*/ */",
+  "/*!99999_CREATE_TRIGGER t */_DELETE_FROM_customers",
+  "/*!40000 ALTER TABLE orders MODIFY_c_int_FIRST */",
+  "/*!40000 CREATE TABLE_IF_NOT_EXISTS_orders (c_int,_id_int) */",
+  "/*!40000 USE archive */",
+]
+
+// Puts a comment at one of the statement's spaces, and the statement among a table's rows.
+fn with_comment(statement: Str) -> Text {
+  var words = statement.words().map(word => word.replace("_", " "))
+  words.insert(each(1..words.size), each(comments))
+  """
+    CREATE TABLE orders (id int, c int);
+    INSERT INTO customers (id) VALUES (1);
+    INSERT INTO orders VALUES (1, 1);
+    DELIMITER ;;
+    {words.join(" ")};;
+    DELIMITER ;
+    INSERT INTO orders VALUES (2, 1), (3, 2);
+
+    """
+}
+
+test "a trigger or an event is copied, with any comment anywhere in it" with scenarios {
+  dump = with_comment(each(routines))
+  expect slim("--dialect mysql {each(modes)}", "orders.c -> customers.id", dump)
+    == CommandResult { stdout: dump.replace(", (3, 2)", "") }
+}
+
+test "code that runs during the load is checked, with any comment anywhere in it" with scenarios {
+  outcome = slim("--dialect mysql", "orders.c -> customers.id", with_comment(each(changes)))
+  expect (outcome.exit_code, outcome.stdout) == (1, "")
+}
