@@ -101,8 +101,8 @@
 - A DELETE, TRUNCATE, DROP TABLE or CREATE OR REPLACE TABLE of such a table is only refused after
   the described table's rows. So is an ALTER TABLE that drops a column or a partition, or converts a
   column with USING.
-- Those rules cover what's in a comment that MySQL runs, such as `/*!40000 … */`. An INSERT into a
-  described table can't have such a comment.
+- Those rules cover what's in a comment that MySQL runs, such as `/*!40000 … */`. So do the rules on
+  columns and on USE. An INSERT into a described table can't have such a comment.
 - A message shows a name's byte that isn't UTF-8 like `\xe7`, and a backslash before an x as `\x5c`.
 - An INSERT into a table whose name is written as `U&"…"` is refused, and so is a key to one.
 - Outside SQLite, square brackets count as a name after a comma, an operator, an opening parenthesis

@@ -57,6 +57,10 @@ pub fn Cursor.advance(edit self) {
     @start = @end
     (kind, size) = sql.first_token(@source[@start..], @dialect)
     @end = if size is some(closed) { @start + closed } else { @source.size }
+    if kind == :hint and code_comment_size(@source[@start..]) is some(whole) {
+      @end = @start + whole
+    }
+
     if kind is :space | :line_comment | :block_comment | :hint { continue }
     @kind = kind
     return
@@ -64,6 +68,24 @@ pub fn Cursor.advance(edit self) {
 
   @kind = none
   @start = @end
+}
+
+// MySQL runs the code in a comment such as /*!50003 … */. This gives the size of the one that
+// `text` starts with, whose code may have a */ in a string or a comment of its own.
+pub fn code_comment_size(text: [u8]) -> Size? {
+  claim if result is some(size) { size <= text.size }
+
+  var rest = try after_code_mark(text)
+  while not rest.is_empty() {
+    if rest.starts_with("*/") { return text.size - rest.size + 2 }
+    rest = rest[(try sql.first_token(rest, :mysql).1)..]
+  }
+
+  none
+}
+
+pub fn after_code_mark(text: [u8]) -> [u8]? {
+  text.strip_prefix("/*!") else text.strip_prefix("/*M!")
 }
 
 // Returns the current token if it's a symbol, such as a comma.

@@ -14,7 +14,7 @@ pub type Hazard =
   | bulk_load
   | changes_rows(TableName)
   | client_command
-  | code_in_comment
+  | code_in_comment(TableName)
   | mysql_quoting
   | sqlite_syntax
   | stray_backslash
@@ -24,7 +24,8 @@ pub fn Hazard.message(self) -> Text {
     :bulk_load => "rows have to be in INSERT statements, as from pg_dump --inserts"
     :changes_rows(name) => "this statement may change rows of {name.text()}, and isn't an INSERT"
     :client_command => "this command for the database's client may run SQL that can't be checked"
-    :code_in_comment => "MySQL runs a comment in this statement, which may change described rows"
+    :code_in_comment(name) =>
+      "MySQL runs a comment in this statement, which may change rows of {name.text()}"
     :mysql_quoting => "this looks like a MySQL dump, which needs --dialect mysql"
     :sqlite_syntax => "this looks like a SQLite dump, which needs --dialect sqlite"
     :stray_backslash => "a backslash is outside quotes, so --dialect may be wrong"
@@ -35,7 +36,8 @@ pub fn Hazard.message(self) -> Text {
 pub fn find_hidden(lead: [u8], cursor: Cursor, tables: Tables, partitions: Partitions) -> Hazard? {
   if find_misquoting(lead, cursor) is some(hazard) { return hazard }
   opened = try hidden.with_comments_opened(cursor.source, cursor.dialect)
-  find(Cursor(opened, cursor.dialect), tables, partitions).map(_ => Hazard.code_in_comment)
+  hazard = try find(Cursor(opened, cursor.dialect), tables, partitions)
+  if hazard is :changes_rows(name) { :code_in_comment(name) } else { hazard }
 }
 
 pub fn find_misquoting(lead: [u8], cursor: Cursor) -> Hazard? {

@@ -1,6 +1,6 @@
 // Finds SQL that a database would run, though it doesn't show at the start of a statement.
 import sql
-import ./cursor { Cursor }
+import ./cursor { Cursor, after_code_mark, code_comment_size }
 
 // A backslash outside quotes isn't SQL. Either the quotes were read by another dialect's rules, or
 // it's a client's command, which may end the statement and let another begin.
@@ -20,10 +20,15 @@ pub fn with_comments_opened(text: [u8], dialect: sql.Dialect) -> List<u8>? {
   if dialect != :mysql or not (text.contains("/*!") or text.contains("/*M!")) { return none }
   var opened = List<u8>(), rest = text, has_code = false
   while not rest.is_empty() {
-    size = sql.first_token(rest, dialect).1 else rest.size
+    size = code_comment_size(rest) else sql.first_token(rest, dialect).1 else rest.size
     code = code_in(rest[..size])
     has_code = has_code or code is not none
-    opened.extend(if code is some(inside) { concat([" ", inside, " "]) } else { rest[..size] })
+    if code is some(inside) {
+      opened.extend(concat([" ", with_comments_opened(inside, dialect) else inside, " "]))
+    } else {
+      opened.extend(rest[..size])
+    }
+
     rest = rest[size..]
   }
 
@@ -33,7 +38,7 @@ pub fn with_comments_opened(text: [u8], dialect: sql.Dialect) -> List<u8>? {
 const digits = ascii_set("0123456789")
 
 fn code_in(token: [u8]) -> [u8]? {
-  inside = try (token.strip_prefix("/*!") else token.strip_prefix("/*M!"))?.strip_suffix("*/")
+  inside = try after_code_mark(token)?.strip_suffix("*/")
 
   // mariadb-dump begins with a command for its client, under a version that no server has.
   if inside.starts_with("999999") { return none }

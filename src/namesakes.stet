@@ -3,6 +3,7 @@
 import ./constraints { Constraints, ForeignKey }
 import ./cursor { Cursor, TableName }
 import ./definitions
+import ./hidden
 import ./places
 
 // A table is known by the number of its CREATE TABLE. That's none if the dump doesn't show which.
@@ -19,7 +20,9 @@ pub fn Namesakes.new() -> Namesakes { Namesakes {} }
 // For any statement but an INSERT.
 pub fn Namesakes.read(edit self, statement: Cursor) {
   if places.is_move(statement) { @place = statement.source }
-  created = definitions.read(statement).map(definition => @create(definition.table, statement))
+  opened = hidden.with_comments_opened(statement.source, statement.dialect)
+  code = if opened is some(text) { Cursor(text, statement.dialect) } else { statement }
+  created = definitions.read(code).map(definition => @create(definition.table, code))
   var declared = Constraints()
   declared.read(statement)
   for key in declared.references { @keys.put((key, created else @meaning(key.table))) }

@@ -95,6 +95,7 @@ test "a CREATE TABLE among a table's rows counts from there on" with scenarios {
 
 // Each makes the table that's filled and an empty one, whose keys go at FILLED and EMPTY.
 const twins: [Str] = [
+  "CREATE TABLE orders (c int FILLED); CREATE TABLE /*!32312 IF NOT EXISTS*/ orders (c int EMPTY);",
   "CREATE TABLE orders (c int FILLED); CREATE TABLE IF NOT EXISTS orders (c int EMPTY);",
   "CREATE TABLE orders (c int EMPTY); DROP TABLE orders; CREATE TABLE orders (c int FILLED);",
   "USE a; CREATE TABLE orders (c int EMPTY); USE b; CREATE TABLE IF NOT EXISTS orders (c int FILLED);",
