@@ -3,10 +3,11 @@
 import ./cursor { TableName }
 import ./links { Description }
 
-// Each has its names under their `bare` name.
+// Each Map has its names under their `bare` name.
 pub type Spellings {
-  present: Map<Text, List<TableName>>,    // Those of the tables that the dump defines or fills.
-  in_dump: Map<Text, List<TableName>>,    // Those, and the names that it declares keys on.
+  present: Set<TableName>,                // The tables that the dump defines or fills.
+  schemaless: Set<Text>,                  // The `bare` names of those that have no schema.
+  in_dump: Map<Text, List<TableName>>,    // The present ones, and the names that keys are on.
   described: Map<Text, List<TableName>>,  // Those of --start, the user's links and `empty` lines.
   mentioned: Map<Text, List<TableName>>,  // Those of the user's nocase lines and lists of columns.
 }
@@ -19,7 +20,8 @@ pub fn Spellings.new(
 ) -> Spellings {
   nocase = description.nocase.keys().map(column => column.table)
   Spellings {
-    present: filed(present),
+    present: Set.of(present),
+    schemaless: Set.of(present.filter(name => not name.has_schema()).map(name => name.bare())),
     in_dump: filed(present + with_keys),
     described: filed(description.described_tables(start)),
     mentioned: filed(nocase + description.column_orders.keys()),
@@ -37,18 +39,19 @@ pub fn Spellings.may_mean(self, own: TableName, chosen: TableName) -> Bool {
 
 // Whether nobody can tell which table it is, as with auth.users in a dump that has users.
 pub fn Spellings.is_in_doubt(self, name: TableName) -> Bool {
-  name.has_schema() and matches(@present, name).any(table => not table.has_schema())
+  name.has_schema() and @schemaless.has(name.bare())
 }
 
 // Returns the user's name for the table if there is one, and otherwise the dump's shortest. Returns
 // none if `name` could mean several tables.
 pub fn Spellings.choose(self, name: TableName) -> TableName? {
+  found = matches(@in_dump, name)
+
   // A name without a schema means a table that the dump has, and not one that it only mentions.
-  if name.has_schema() and matches(@present, name).is_empty() {
+  if name.has_schema() and not found.any(table => @present.has(table)) {
     return matches(@described, name).first_where(own => own.has_schema()) else in_lower_case(name)
   }
 
-  found = matches(@in_dump, name)
   shortest = found.min_by(other => other.parts.size) else name
   if not fits_all(shortest, found) { return none }
   mentioned = matches(@mentioned, name).filter(own => own.parts.size <= shortest.parts.size)
