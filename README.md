@@ -212,6 +212,8 @@ src/values.stet, src/rows.stet, src/output.stet and src/slim.stet):
 **Only tested:**
 - Reading the links file, and cutting the SQL into statements and values where a database would.
 - Matching the dump's tables with the links', and reading the order of columns from the dump.
+- Keeping apart names that aren't UTF-8, and telling which table a foreign key is on or refers to.
+- Noticing a wrong `--dialect`, and finding the code in a comment that MySQL runs.
 - Telling whether a literal is NULL, and which number or text it stands for.
 - Sampling, and that each sampled or dependent row is read by its own table's links and passed on
   once to be decided.
