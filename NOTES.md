@@ -4,6 +4,9 @@
 - **What does a name without a schema mean if the dump has no such table,** as `--allow-missing`
   permits? The dump then gives it no schema, so a key to `auth.users` gets no link from the dump to
   my `users`, and is named. Writing `auth.users` myself settles it.
+- **Should a key that names no schema be doubted too?** A key to `users` is taken to mean the dump's
+  `public.users`. If a search path made it mean a table that isn't in the dump, rule 14 could be
+  broken, so README.md gives that as a limit.
 
 ## Rules that must always hold
 1. Every linked reference in my small dump points to a row that is also in it.
