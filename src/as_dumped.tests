@@ -1,25 +1,6 @@
 // These tests run the real main with --as-dumped. Of the keys 1 to 4, 1 and 4 are in the sample.
-import sql
-import server/scenarios { CommandResult, run_command }
-import ./main
-
-fn run(options: Str, links: Str, dump: Str) -> CommandResult {
-  var outcome = CommandResult {}
-  files = [("links", links.bytes), ("dump", dump.bytes)]
-  scenarios.run(main.main, autostart: false, files: files, () => {
-    outcome = run_command("-s customers.id -p 50 {options}", input: dump)
-  })
-
-  outcome
-}
-
-fn slim(links: Str, dump: Str, dialect: sql.Dialect = :postgres) -> CommandResult {
-  run("--as-dumped -l links --dialect {dialect.name} dump", links, dump)
-}
-
-fn failure(exit_code: u8, message: Str) -> CommandResult {
-  CommandResult { exit_code, stderr: "slim-dump: {message}\n" }
-}
+import server/scenarios { CommandResult }
+import ./running { failure, modes, run, slim, slim_as_dumped }
 
 const order_link = "orders.customer_id -> customers.id\n"
 
@@ -46,7 +27,7 @@ test "tables come in any order, even among each other, and can refer to each oth
     stdout.add("INSERT INTO {slimmed};\n")
   }
 
-  expect slim(links, dump) == CommandResult { stdout }
+  expect slim_as_dumped(dump, links) == CommandResult { stdout }
 }
 
 test "a parent's rows are read by the columns and the delimiter that they have" with scenarios {
@@ -61,7 +42,8 @@ test "a parent's rows are read by the columns and the delimiter that they have" 
     """
 
   stdout = dump.replace(", (2), (3)", "").replace(", (2, 1)", "").replace(", (4, 3)", "")
-  expect slim("{order_link}customers (rank, id)", dump, :mysql) == CommandResult { stdout }
+  expect slim_as_dumped(dump, "{order_link}customers (rank, id)", :mysql)
+    == CommandResult { stdout }
 }
 
 test "a circle of required links is refused before any output, with its tables" with scenarios {
@@ -78,7 +60,7 @@ test "a circle of required links is refused before any output, with its tables" 
     INSERT INTO items (id, order_id) VALUES (20, 10);
     """
 
-  expect slim(links, dump)
+  expect slim_as_dumped(dump, links)
     == failure(1, "a circle of required links needs an optional one: customers, items, orders")
 }
 
@@ -89,7 +71,7 @@ test "a circle with an empty table slims as it does without the option" with sce
     INSERT INTO customers (id, first_order) VALUES (1, NULL), (2, NULL), (4, 10);
     """
 
-  expect run("-l links {each("", "--as-dumped")} dump", links, dump)
+  expect slim(dump, links, each(modes))
     == CommandResult { stdout: dump.replace(", (2, NULL), (4, 10)", "") }
 }
 
@@ -116,12 +98,12 @@ test "the other refusals stay, with their lines" with scenarios {
     ),
   )
 
-  outcome = slim(links, "INSERT INTO orders (customer_id) VALUES (1);\n{row}\n{rest}")
+  outcome = slim_as_dumped("INSERT INTO orders (customer_id) VALUES (1);\n{row}\n{rest}", links)
   expect (outcome.exit_code, outcome.stderr) == (1, "slim-dump: line 3: {reason}\n")
 }
 
 test "the dump has to be a regular file" with scenarios {
   dump = "INSERT INTO customers (id) VALUES (1);"
-  expect run("--as-dumped -l links {each("", "-", ".")}", "", dump)
+  expect run("--as-dumped -l links -s customers.id -p 50 {each("", "-", ".")}", input: dump)
     == failure(2, "with --as-dumped, DUMP has to be a regular file")
 }

@@ -1,8 +1,8 @@
 // The foreign keys that a dump declares are checked against the links. These tests run the real
 // main. Of the keys 1 to 4, 1 and 4 are in the sample.
 import sql
-import server/scenarios { CommandResult, run_command }
-import ./main
+import server/scenarios { CommandResult }
+import ./running { failure, named, slim_stdin }
 
 data Case {
   links: Text,
@@ -16,11 +16,9 @@ data Case {
 fn Case.expect_unlinked(self, keys: [Text]) {
   var stdout = copy @dump
   for text in @dropped { stdout = stdout.replace(text, "") }
-  errors = keys.map(key => "slim-dump: {key}, but no link covers that foreign key\n")
-  scenarios.run(main.main, autostart: false, files: [("links", @links.bytes)], () => {
-    expect run_command("-l links -s {@start} -p 50 --dialect {@dialect.name}", input: @dump)
-      == CommandResult { exit_code: u8(min(keys.size, 1)), stdout, stderr: errors.join("") }
-  })
+  stderr = keys.map(key => named(key)).join("")
+  expect slim_stdin(@dump, @links, @dialect, @start)
+    == CommandResult { exit_code: min(keys.size, 1), stdout, stderr }
 }
 
 const order_link = "orders.customer_id -> customers.id\n"
@@ -266,25 +264,17 @@ test "what only looks like a foreign key needs no link" with scenarios {
 
 test "a foreign key that can't be read is refused" with scenarios {
   key = each("a int REFERENCES :target", "FOREIGN KEY (:column) REFERENCES customers")
-  scenarios.run(main.main, autostart: false, files: [("links", "")], () => {
-    expect run_command("-l links -s customers.id -p 50", input: "CREATE TABLE reviews ({key});")
-      == CommandResult {
-        exit_code: 1,
-        stderr: "slim-dump: line 1: a foreign key can't be read, so the links can't be checked "
-          + "against it\n",
-      }
-  })
+  expect slim_stdin("CREATE TABLE reviews ({key});", "")
+    == failure(1, "line 1: a foreign key can't be read, so the links can't be checked against it")
 }
 
 test "a missing table doesn't hide a key that has no link" with scenarios {
-  scenarios.run(main.main, autostart: false, files: [("links", "")], () => {
-    dump = "CREATE TABLE reviews (author int REFERENCES customers);"
-    expect run_command("-l links -s customers.id -p 50", input: dump).stderr == """
-      slim-dump: reviews.author refers to customers, but no link covers that foreign key
-      slim-dump: not in the dump: customers (if empty, pass --allow-missing)
+  dump = "CREATE TABLE reviews (author int REFERENCES customers);"
+  expect slim_stdin(dump, "").stderr == """
+    slim-dump: reviews.author refers to customers, but no link covers that foreign key
+    slim-dump: not in the dump: customers (if empty, pass --allow-missing)
 
-      """
-  })
+    """
 }
 
 test "a key of several columns is named, even if each column has a link" with scenarios {

@@ -3,7 +3,7 @@ import server/scenarios
 import ./running { modes, slim }
 
 fn expect_refused(options: Str, dump: Str) {
-  outcome = slim(options, "", dump)
+  outcome = slim(dump, "", options)
   expect (outcome.exit_code, outcome.stdout) == (1, "")
   expect outcome.stderr.ends_with(": this looks like a SQLite dump, which needs --dialect sqlite\n")
 }
@@ -25,7 +25,7 @@ test "SQLite's own dump is refused without its --dialect" with scenarios {
 
   whole = "PRAGMA foreign_keys=OFF;\nBEGIN TRANSACTION;\n{customers}{reviews}COMMIT;\n"
   expect_refused(each(modes), each(whole, reviews + customers))
-  expect slim("--as-dumped --dialect sqlite", "", whole).stdout
+  expect slim(whole, "", "--as-dumped --dialect sqlite").stdout
     == whole
       .replace("INSERT INTO customers VALUES(2);\n", "")
       .replace("INSERT INTO reviews VALUES(11,2);\n", "")
@@ -64,7 +64,7 @@ test "a name in brackets is refused wherever it stands, except in SQLite" with s
 
   dump.add(";\nCREATE TABLE customers (id int);\n")
   expect_refused(each("--as-dumped", "--dialect mysql"), dump)
-  expect slim("--dialect sqlite", "", dump).stdout == dump
+  expect slim(dump, "", "--dialect sqlite").stdout == dump
 }
 
 test "a PRAGMA is refused wherever it comes, and a bracket needs no space" with scenarios {
@@ -98,6 +98,6 @@ const lookalikes: [Str] = [
 
 test "arrays, and what else only looks like SQLite, are copied" with scenarios {
   dump = "CREATE TABLE customers (id int);\n{each(lookalikes)};\n"
-  outcome = slim("--dialect {each("postgres", "mysql")} {each(modes)}", "", dump)
+  outcome = slim(dump, "", "--dialect {each("postgres", "mysql")} {each(modes)}")
   expect (outcome.exit_code, outcome.stdout) == (0, dump)
 }

@@ -1,25 +1,9 @@
 // Tables that are marked `empty`. These tests run the real main. Of the keys 1 to 4, 1 and 4 are in
 // the sample.
-import server/scenarios { CommandResult, run_command }
-import ./main
+import server/scenarios { CommandResult }
+import ./running { modes, named, slim, without }
 
-fn slim(links: Str, dump: Str, options: Str = "") -> CommandResult {
-  var outcome = CommandResult {}
-  files = [("links", links.bytes), ("dump", dump.bytes)]
-  scenarios.run(main.main, autostart: false, files: files, () => {
-    outcome = run_command("--links links --start customers.id --percent 50 {options} dump")
-  })
-
-  outcome
-}
-
-const modes: [Str] = ["", "--as-dumped"]
 const customer = "INSERT INTO customers (id) VALUES (1);\n"
-
-// Leaves out each line that has one of the texts.
-fn without(dump: Str, texts: [Str]) -> Text {
-  dump.split('\n').filter(line => not texts.any(text => line.contains(text))).join("\n")
-}
 
 test "an emptied table loses its INSERTs, and keeps its other statements" with scenarios {
   dump = """
@@ -41,7 +25,7 @@ test "an emptied table loses its INSERTs, and keeps its other statements" with s
     """
 
   links = "orders.customer_id -> customers.id\naudit_log empty\n"
-  expect slim(links, dump, "--dialect sqlite {each(modes)}")
+  expect slim(dump, links, "--dialect sqlite {each(modes)}")
     == CommandResult { stdout: without(dump, ["'Bo'", "INTO audit_log VALUES", "(11,2)"]) }
 }
 
@@ -49,7 +33,7 @@ test "comments stay and blank lines go, as for any INSERT that loses its rows" w
   dump = "{customer}-- Log\nINSERT INTO log (id) VALUES (2);\n\n"
     + "INSERT INTO log (id) VALUES\n  (2),\n  (3) ON CONFLICT DO NOTHING; -- End\n"
 
-  expect slim(each("log empty", "log.id -> customers.id"), dump, each(modes))
+  expect slim(dump, each("log empty", "log.id -> customers.id"), each(modes))
     == CommandResult { stdout: "{customer}-- Log\n-- End\n" }
 }
 
@@ -57,7 +41,7 @@ test "an emptied table's values aren't read or counted" with scenarios {
   schema = "{customer}CREATE TABLE log (id int, what text);\n"
   row = each("VALUES (1)", "VALUES (DEFAULT, now())", "(what) VALUES ('in')")
   links = "log empty\nnotes.log_id -> log.id"
-  expect slim(links, "{schema}INSERT INTO log {row};\n", "--allow-missing {each(modes)}")
+  expect slim("{schema}INSERT INTO log {row};\n", links, "--allow-missing {each(modes)}")
     == CommandResult { stdout: schema }
 }
 
@@ -70,19 +54,19 @@ const three_inserts = """
 
 test "an emptied table has to be in the dump, unless it may be missing" with scenarios {
   mode = each(modes)
-  expect slim("audit_lgo empty\n", three_inserts, mode) == CommandResult {
+  expect slim(three_inserts, "audit_lgo empty\n", mode) == CommandResult {
     exit_code: 1,
     stdout: without(three_inserts, ["(2)"]),
     stderr: "slim-dump: not in the dump: audit_lgo (if empty, pass --allow-missing)\n",
   }
 
-  expect slim("audit_log empty\nsessions empty\n", three_inserts, "--allow-missing {mode}")
+  expect slim(three_inserts, "audit_log empty\nsessions empty\n", "--allow-missing {mode}")
     == CommandResult { stdout: customer }
 }
 
 test "the starting table can't be emptied, by any of its names" with scenarios {
   name = each("customers", "shop.customers")
-  expect slim("audit_log empty\n{name} empty\n", three_inserts, each(modes)) == CommandResult {
+  expect slim(three_inserts, "audit_log empty\n{name} empty\n", each(modes)) == CommandResult {
     exit_code: 2,
     stderr: "slim-dump: links: line 2: the starting table, {name}, can't be emptied\n",
   }
@@ -108,18 +92,16 @@ test "a row that refers to an emptied table is dropped or blanked" with scenario
     """
 
   stdout = without(log_with_children, ["(7)", "(8, 7)"]).replace("(7, 8)", "(NULL, NULL)")
-  expect slim("log empty\n{links}", log_with_children, each(modes)) == CommandResult { stdout }
-  expect slim("log empty", log_with_children, "--as-dumped")
+  expect slim(log_with_children, "log empty\n{links}", each(modes)) == CommandResult { stdout }
+  expect slim(log_with_children, "log empty", "--as-dumped")
     == CommandResult { stdout, stderr: links }
 }
 
 test "a foreign key to an emptied table needs a link" with scenarios {
-  stderr = ["details", "notes"].map(table => {
-    "slim-dump: public.{table}.log_id refers to public.log (id), "
-      + "but no link covers that foreign key\n"
-  })
+  stderr =
+    ["details", "notes"].map(table => named("public.{table}.log_id refers to public.log (id)"))
 
-  expect slim("log empty", log_with_children) == CommandResult {
+  expect slim(log_with_children, "log empty") == CommandResult {
     exit_code: 1,
     stdout: without(log_with_children, ["(7)"]),
     stderr: stderr.join(""),
@@ -160,14 +142,14 @@ test "an emptied table has a described table's refusals" with scenarios {
     ),
   )
 
-  outcome = slim("log empty", customer + rest, each(modes))
+  outcome = slim(customer + rest, "log empty", each(modes))
   expect (outcome.exit_code, outcome.stderr) == (1, "slim-dump: line 2: {reason}\n")
 }
 
 test "no spelling of an emptied table's name gets its rows into the output" with scenarios {
   in_links = each("LOG", "\"Log\"", "shop.log", "\"shop\".\"log\"")
   in_dump = each("log", "\"LOG\"", "Shop.Log", "live.shop.log")
-  outcome = slim("{in_links} empty", "{customer}INSERT INTO {in_dump} VALUES (1);\n", each(modes))
+  outcome = slim("{customer}INSERT INTO {in_dump} VALUES (1);\n", "{in_links} empty", each(modes))
   if in_links.has('.') and not in_dump.has('.') {
     expect outcome.exit_code == 1 and outcome.stderr.contains("the dump leaves out its schema")
   } else {
@@ -177,7 +159,7 @@ test "no spelling of an emptied table's name gets its rows into the output" with
 
 test "an empty line and a link have to spell their table alike" with scenarios {
   links = "log empty\nshop.log.id -> customers.id"
-  outcome = slim(links, "{customer}INSERT INTO shop.log (id) VALUES (1);\n", each(modes))
+  outcome = slim("{customer}INSERT INTO shop.log (id) VALUES (1);\n", links, each(modes))
   expect (outcome.exit_code, outcome.stderr)
     == (1, "slim-dump: line 2: shop.log and log both name this table\n")
 }
@@ -197,7 +179,7 @@ test "an emptied table's foreign keys need no links, and get none from the dump"
 
     """
 
-  expect slim("audit_log empty\n", dump, "--as-dumped") == CommandResult {
+  expect slim(dump, "audit_log empty\n", "--as-dumped") == CommandResult {
     stdout: without(dump, ["(11, 2, 1)", "INTO audit_log", "VALUES (2)"]),
     stderr: "addresses.customer_id -> customers.id\n",
   }
@@ -217,7 +199,7 @@ test "a log like mysqldump's comes before the customers that it refers to" with 
 
     """
 
-  expect slim("audit_log empty\n", dump, "--dialect mysql {each(modes)}")
+  expect slim(dump, "audit_log empty\n", "--dialect mysql {each(modes)}")
     == CommandResult { stdout: without(dump, ["INTO `audit_log`"]).replace("(2),", "") }
 }
 
@@ -229,7 +211,7 @@ test "the keys of an emptied table's partitions need no links either" with scena
 
     """
 
-  expect slim("log empty", "{schema}INSERT INTO log VALUES (2);\n", each(modes))
+  expect slim("{schema}INSERT INTO log VALUES (2);\n", "log empty", each(modes))
     == CommandResult { stdout: schema }
 }
 
@@ -241,10 +223,10 @@ test "a key that may be on a table with rows isn't excused" with scenarios {
   )
 
   dump = "{customer}{rest}ALTER TABLE {table} ADD FOREIGN KEY (who) REFERENCES customers (id);"
-  expect slim(links, dump) == CommandResult {
+  expect slim(dump, links) == CommandResult {
     exit_code: 1,
     stdout: dump,
-    stderr: "slim-dump: {table}.who refers to customers (id), but no link covers that foreign key\n",
+    stderr: named("{table}.who refers to customers (id)"),
   }
 }
 
@@ -268,7 +250,7 @@ test "links from an emptied table may stay, and its lines may be repeated" with 
 
     """
 
-  expect slim(links, dump, each(modes))
+  expect slim(dump, links, each(modes))
     == CommandResult { stdout: without(dump, ["INTO public.audit_log", "'Bo'", "web sessions"]) }
 }
 
@@ -276,13 +258,13 @@ test "a link from an emptied table asks nothing of its rows or its columns" with
   link = each("log.previous -> log.id", "log.who -> customers.id optional")
   schema = "CREATE TABLE log (id int, previous int, who int NOT NULL);\n"
   row = "INSERT INTO log VALUES (1, 2, 1);\n"
-  expect slim("{link}\nlog empty", schema + row + customer + row, each(modes))
+  expect slim(schema + row + customer + row, "{link}\nlog empty", each(modes))
     == CommandResult { stdout: schema + customer }
 }
 
 test "the table that such a link ends at is still a described one" with scenarios {
   links = "log empty\nlog.who -> users.name\nusers.name nocase"
-  expect slim(links, "{customer}INSERT INTO log VALUES ('a');\n", each(modes)) == CommandResult {
+  expect slim("{customer}INSERT INTO log VALUES ('a');\n", links, each(modes)) == CommandResult {
     exit_code: 1,
     stdout: customer,
     stderr: "slim-dump: not in the dump: users (if empty, pass --allow-missing)\n",
@@ -295,15 +277,15 @@ const circled_rows = "INSERT INTO customers (id, last_entry) VALUES (1, 7), (4, 
 
 test "required links make no circle through an emptied table" with scenarios {
   stdout = circled_rows.replace("(1, 7), ", "")
-  expect slim(log_circle, log_row + circled_rows, each(modes)) == CommandResult { stdout }
+  expect slim(log_row + circled_rows, log_circle, each(modes)) == CommandResult { stdout }
 
   orders = "CREATE TABLE orders (who int NOT NULL REFERENCES customers (id));\n"
-  expect slim(log_circle, orders + circled_rows + log_row, "--as-dumped")
+  expect slim(orders + circled_rows + log_row, log_circle, "--as-dumped")
     == CommandResult { stdout: orders + stdout, stderr: "orders.who -> customers.id\n" }
 }
 
 test "in a stream, an emptied table comes before those that refer to it" with scenarios {
-  outcome = slim(log_circle, circled_rows + log_row)
+  outcome = slim(circled_rows + log_row, log_circle)
   expect outcome.exit_code == 1
   expect outcome.stderr.contains("line 2: rows of log follow rows of customers")
 }

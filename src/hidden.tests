@@ -21,7 +21,7 @@ test "a trigger that has a comment in it is copied" with scenarios {
 
     """
 
-  expect slim("--dialect mysql {each(modes)}", "audit_log empty\n", dump) == CommandResult {
+  expect slim(dump, "audit_log empty\n", "--dialect mysql {each(modes)}") == CommandResult {
     stdout: dump.replace("INSERT INTO `audit_log` VALUES (1),(2);\n", "").replace(",(2)", ""),
   }
 }
@@ -33,7 +33,7 @@ test "a DELETE is refused by its table's name, even after a comment in a comment
 
     """
 
-  outcome = slim("--dialect mysql {each(modes)}", "", dump)
+  outcome = slim(dump, "", "--dialect mysql {each(modes)}")
   expect (outcome.exit_code, outcome.stdout) == (1, "")
   expect outcome.stderr.contains("rows of customers")
 }
@@ -86,11 +86,11 @@ fn with_comment(statement: Str) -> Text {
 
 test "a trigger or an event is copied, with any comment anywhere in it" with scenarios {
   dump = with_comment(each(routines))
-  expect slim("--dialect mysql {each(modes)}", "orders.c -> customers.id", dump)
+  expect slim(dump, "orders.c -> customers.id", "--dialect mysql {each(modes)}")
     == CommandResult { stdout: dump.replace(", (3, 2)", "") }
 }
 
 test "code that runs during the load is checked, with any comment anywhere in it" with scenarios {
-  outcome = slim("--dialect mysql", "orders.c -> customers.id", with_comment(each(changes)))
+  outcome = slim(with_comment(each(changes)), "orders.c -> customers.id", "--dialect mysql")
   expect (outcome.exit_code, outcome.stdout) == (1, "")
 }

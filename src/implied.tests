@@ -1,28 +1,10 @@
 // Links come from the dump's foreign keys. These tests run the real main. Of the keys 1 to 6, 1, 4
 // and 6 are in the sample.
-import sql
-import server/scenarios { CommandResult, run_command }
-import ./main
+import server/scenarios { CommandResult }
+import ./running { named, slim_as_dumped, without }
 
-fn slim(dump: Str, links: Str = "", dialect: sql.Dialect = :postgres) -> CommandResult {
-  var outcome = CommandResult {}
-  options = "--dialect {dialect.name} {if links.is_empty() { "" } else { "--links links" }}"
-  files = [("links", links.bytes), ("dump", dump.bytes)]
-  scenarios.run(main.main, autostart: false, files: files, () => {
-    outcome = run_command("--as-dumped --start customers.id --percent 50 {options} dump")
-  })
-
-  outcome
-}
-
-// Leaves out each line that has one of the texts.
-fn without(dump: Str, texts: [Str]) -> Text {
-  dump.split('\n').filter(line => not texts.any(text => line.contains(text))).join("\n")
-}
-
-fn lines(texts: [Text]) -> Text { texts.map(text => "{text}\n").join("") }
-
-fn named(key: Str) -> Text { "slim-dump: {key}, but no link covers that foreign key" }
+// Gives each text one line ending, which those from `named` already have.
+fn lines(texts: [Text]) -> Text { texts.map(text => "{text.trim_suffix("\n")}\n").join("") }
 
 test "a dump like pg_dump's needs no links file, and its links can be used as one" with scenarios {
   dump = """
@@ -67,8 +49,8 @@ test "a dump like pg_dump's needs no links file, and its links can be used as on
     "public.orders.customer_id -> customers.id",
   ])
 
-  expect slim(dump) == CommandResult { stdout, stderr }
-  expect slim(dump, stderr) == CommandResult { stdout }
+  expect slim_as_dumped(dump) == CommandResult { stdout, stderr }
+  expect slim_as_dumped(dump, stderr) == CommandResult { stdout }
 }
 
 test "a key that cascades is required, and one to a table that loses nothing has no link"
@@ -88,7 +70,7 @@ test "a key that cascades is required, and one to a table that loses nothing has
 
     """
 
-  expect slim(dump, dialect: :mysql) == CommandResult {
+  expect slim_as_dumped(dump, dialect: :mysql) == CommandResult {
     stdout: dump.replace("(31,2),", "").replace("(2),", "").replace("(2,7)", "(NULL,7)"),
     stderr: lines([
       "carts.customer_id -> customers.id",
@@ -115,7 +97,7 @@ test "a column that another link ends at is required, and rows still wait" with 
 
   (first, fourth) =
     ("INSERT INTO customers VALUES(1,4);\n", "INSERT INTO customers VALUES(4,NULL);\n")
-  expect slim(dump, dialect: :sqlite) == CommandResult {
+  expect slim_as_dumped(dump, dialect: :sqlite) == CommandResult {
     stdout: without(dump, ["VALUES(2)", "(2,NULL)"])
       .replace("(2,'b", "(NULL,'b")
       .replace("(6,2)", "(6,NULL)")
@@ -148,15 +130,16 @@ test "the links file comes first, and its nocase serves a link from the dump" wi
     """
 
   own = "reviews.customer_id -> customers.id\nevents.customer_id unchecked\n"
-  expect slim(dump, "{own}{each("", "public.")}customers.email nocase") == CommandResult {
+  expect slim_as_dumped(dump, "{own}{each("", "public.")}customers.email nocase") == CommandResult {
     stdout: without(dump, ["'bo@", "reviews VALUES (2)"]),
     stderr: "public.alerts.email -> customers.email\n",
   }
 
-  expect slim(dump, "{own}{each("customers.name", "a.customers.email")} nocase") == CommandResult {
-    exit_code: 2,
-    stderr: "slim-dump: links: line 3: no link ends at this nocase column\n",
-  }
+  expect slim_as_dumped(dump, "{own}{each("customers.name", "a.customers.email")} nocase")
+    == CommandResult {
+      exit_code: 2,
+      stderr: "slim-dump: links: line 3: no link ends at this nocase column\n",
+    }
 }
 
 test "a key of several columns gets no link, and is named after the whole dump" with scenarios {
@@ -174,11 +157,11 @@ test "a key of several columns gets no link, and is named after the whole dump" 
 
     """
 
-  expect slim(dump, "orders.customer_id -> customers.id\nlines.order_id -> orders.id")
+  expect slim_as_dumped(dump, "orders.customer_id -> customers.id\nlines.order_id -> orders.id")
     == CommandResult {
       exit_code: 1,
       stdout: without(dump, ["lines VALUES (11", "(11, 2)"]).replace("(2), ", ""),
-      stderr: lines([named("returns.order_id, returns.n refers to lines (order_id, n)")]),
+      stderr: named("returns.order_id, returns.n refers to lines (order_id, n)"),
     }
 }
 
@@ -194,7 +177,7 @@ test "a circle of required links from the dump is refused, with or without rows"
 
     """
 
-  expect slim(each(dump, without(dump, ["INSERT"]))) == CommandResult {
+  expect slim_as_dumped(each(dump, without(dump, ["INSERT"]))) == CommandResult {
     exit_code: 1,
     stderr: lines([
       "addresses.customer_id -> customers.id",
@@ -209,7 +192,7 @@ const customers = "CREATE TABLE customers (id int PRIMARY KEY, code int UNIQUE);
 // For a dump with no rows, which is copied whole.
 fn expect_messages(schema: Str, links: Str, messages: [Text]) {
   has_errors = messages.any(message => message.starts_with("slim-dump: "))
-  expect slim(customers + schema, links) == CommandResult {
+  expect slim_as_dumped(customers + schema, links) == CommandResult {
     exit_code: if has_errors { 1 } else { 0 },
     stdout: customers + schema,
     stderr: lines(messages),
@@ -268,7 +251,7 @@ test "two keys from one column share a link if just one has the dump's schema" w
     CREATE TABLE orders (buyer int REFERENCES customers REFERENCES public.Customers (ID));
     """
 
-  expect slim(dump)
+  expect slim_as_dumped(dump)
     == CommandResult { stdout: dump, stderr: "orders.buyer -> customers.id optional\n" }
 }
 
@@ -341,6 +324,6 @@ test "lines that leave out a schema serve tables that only the dump links" with 
   own = "\"gift cards\" (code, owner)\n\"gift cards\".code nocase\n"
   stdout = dump.replace(", ('cd', 2)", "").replace(", (2)", "").replace("'CD'", "NULL")
   stderr = lines([`"gift cards".owner -> customers.id`, `uses.card -> "gift cards".code optional`])
-  expect slim(dump, own) == CommandResult { stdout, stderr }
-  expect slim(dump, own + stderr) == CommandResult { stdout }
+  expect slim_as_dumped(dump, own) == CommandResult { stdout, stderr }
+  expect slim_as_dumped(dump, own + stderr) == CommandResult { stdout }
 }

@@ -1,5 +1,6 @@
 // These tests run the real main on a simulated machine.
 import server/scenarios { CommandResult, run_command, start_command }
+import ./running { failure, slim_stdin, with_files }
 
 const dump = """
   INSERT INTO customers (id) VALUES (1), (2), (3), (4);
@@ -14,18 +15,10 @@ const half = """
   """
 
 const shop = "--links links --start customers.id"
-
-fn with_tool(scene: fn()) {
-  files = [("dump", dump), ("links", "orders.customer_id -> customers.id"), ("bad", "\norders")]
-  scenarios.run(main, autostart: false, files: files.map(x => (x.0, x.1.bytes)), scene)
-}
-
-fn failure(exit_code: u8, message: Str) -> CommandResult {
-  CommandResult { exit_code, stderr: "slim-dump: {message}\n" }
-}
+const order_link = "orders.customer_id -> customers.id"
 
 test "the dump comes from a file or from standard input" with scenarios {
-  with_tool(() => {
+  with_files(dump, order_link, () => {
     expect run_command("{shop} -p 50 dump") == CommandResult { stdout: half }
     expect run_command("{shop} -p 50", input: dump) == CommandResult { stdout: half }
     expect run_command("{shop} -p 100 -", input: dump) == CommandResult { stdout: dump }
@@ -35,7 +28,7 @@ test "the dump comes from a file or from standard input" with scenarios {
 }
 
 test "a bad dump exits with 1, and a bad option or file with 2" with scenarios {
-  with_tool(() => {
+  with_files(dump, order_link, () => {
     expect run_command("{shop} -p 50", input: "INSERT")
       == failure(1, "line 1: the dump ends in this statement")
 
@@ -47,6 +40,7 @@ test "a bad dump exits with 1, and a bad option or file with 2" with scenarios {
       == failure(2, "--start: has to be like customers.id (see --help)")
 
     expect run_command("-s customers.id -p 1 dump") == failure(2, "--links is needed (see --help)")
+    scenarios.write_file("bad", "\norders")
     expect run_command("-l bad -s customers.id -p 1") == failure(
       2,
       "bad: line 2: expected `table.column -> table.column`, or `table (column, ...)`, "
@@ -56,7 +50,7 @@ test "a bad dump exits with 1, and a bad option or file with 2" with scenarios {
 }
 
 test "a described table has to be in the dump, since its name may be misspelled" with scenarios {
-  with_tool(() => {
+  with_files(dump, order_link, () => {
     expect run_command("{shop} -p 50", input: "")
       == failure(1, "not in the dump: customers, orders (if empty, pass --allow-missing)")
 
@@ -67,7 +61,7 @@ test "a described table has to be in the dump, since its name may be misspelled"
 }
 
 test "a reader that goes away ends the tool with 141" with scenarios {
-  with_tool(() => {
+  with_files(dump, order_link, () => {
     process = start_command("{shop} -p 50 dump")
     process.close_output()
     expect process.wait_for_exit(1m) == 141
@@ -97,17 +91,12 @@ test "nocase changes neither the sample nor other columns" with scenarios {
 
     """
 
-  scenarios.run(main, autostart: false, files: [("links", links.bytes)], () => {
-    expect run_command("-l links -s customers.name -p 50", input: input) == CommandResult { stdout }
-  })
+  expect slim_stdin(input, links, start: "customers.name") == CommandResult { stdout }
 }
 
 test "a nocase column that no link ends at exits with 2" with scenarios {
   links = "orders.customer_id -> customers.id\ncustomers.email nocase\n"
-  scenarios.run(main, autostart: false, files: [("links", links.bytes)], () => {
-    expect run_command("{shop} -p 50", input: dump)
-      == failure(2, "links: line 2: no link ends at this nocase column")
-  })
+  expect slim_stdin(dump, links) == failure(2, "links: line 2: no link ends at this nocase column")
 }
 
 // The rest run dumps that are laid out as pg_dump's and mysqldump's are. At 50%, customer 1 is in
@@ -179,26 +168,16 @@ const mysql = """
 
   """
 
-fn expect_slimmed(dialect: Str, input: Str, expected: Str) {
-  scenarios.run(main, autostart: false, files: [("links", description)], () => {
-    expect run_command("-l links -s customers.id -p 50 --dialect {dialect}", input: input)
-      == CommandResult { stdout: expected }
-  })
-}
-
 test "a dump like pg_dump's" with scenarios {
   expected = postgres
     .replace("'C:\\', 2)", "'C:\\', NULL)")
     .replace("INSERT INTO public.customers OVERRIDING SYSTEM VALUE VALUES (2, 'Bo', 1);\n", "")
     .replace(",\n\t('b', 2, NULL),\n\t('c', 1, 'b')", "")
 
-  expect_slimmed("postgres", postgres, expected)
+  expect slim_stdin(postgres, description) == CommandResult { stdout: expected }
 }
 
 test "a dump like mysqldump's" with scenarios {
-  expect_slimmed(
-    "mysql",
-    mysql,
-    mysql.replace("2),(2,0x0A,1)", "NULL)").replace("('b',2,NULL),", ""),
-  )
+  expected = mysql.replace("2),(2,0x0A,1)", "NULL)").replace("('b',2,NULL),", "")
+  expect slim_stdin(mysql, description, :mysql) == CommandResult { stdout: expected }
 }

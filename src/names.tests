@@ -1,22 +1,8 @@
 // Names that aren't UTF-8. These tests run the real main. Of the keys 1 to 4, 1 and 4 are in the
 // sample.
-import server/scenarios { start_command }
+import server/scenarios
 import ./cursor { Cursor }
-import ./main
-
-data Outcome { exit_code: Int? = 0, stdout: List<u8>, stderr: Text = "" }
-
-fn slim(options: Str, dump: [u8], links: Str = "") -> Outcome {
-  var outcome = Outcome { stdout: [] }
-  files = [("links", links.bytes), ("dump", dump)]
-  scenarios.run(main.main, autostart: false, files: files, () => {
-    process = start_command("--as-dumped --links links --start customers.id {options} dump")
-    exit_code = process.wait_for_exit(1m)
-    outcome = Outcome { exit_code, stdout: process.stdout_bytes(), stderr: process.stderr() }
-  })
-
-  outcome
-}
+import ./running { ByteResult, slim_bytes }
 
 // For ASCII and small Russian letters.
 fn windows_1251(text: Str) -> List<u8> {
@@ -35,7 +21,7 @@ test "a dump in Windows-1251 loses only the rows that depend on a dropped one" w
     """
 
   (percent, kept) = each((100, copy dump), (50, dump.replace(",(2)", "").replace(",(11, 2)", "")))
-  expect slim("--percent {percent}", windows_1251(dump)) == Outcome {
+  expect slim_bytes(windows_1251(dump), percent: percent) == ByteResult {
     stdout: windows_1251(kept),
     stderr: `e'\xe7\xe0\xea\xe0\xe7\xfb'.e'\xea\xeb\xe8\xe5\xed\xf2' -> customers.id` + "\n",
   }
@@ -73,17 +59,17 @@ test "tables and columns stay apart, whatever bytes they differ in" (one: [u8], 
     concat(["INSERT INTO ", a, " VALUES (3, 2);\nINSERT INTO ", b, " VALUES (2, 3);\n"]),
   ])
 
-  outcome = slim("--percent 50", dump)
+  outcome = slim_bytes(dump)
   kept = dump.replace(",(2)", "").replace("(3, 2)", "(3, NULL)").replace("(2, 3)", "(NULL, 3)")
   expect (outcome.exit_code, outcome.stdout) == (0, kept)
   expect Set.of(outcome.stderr.lines()).size == 2
 
   // The links file takes the printed links just if it can name their tables.
-  again = slim("--percent 50", dump, outcome.stderr)
+  again = slim_bytes(dump, outcome.stderr)
   if dump.utf8() is none {
     expect again.exit_code == 2
   } else {
-    expect again == Outcome { stdout: kept }
+    expect again == ByteResult { stdout: kept }
   }
 }
 
@@ -95,5 +81,5 @@ test "code in a string is refused just if it names the described table" with sce
     DO $$ BEGIN EXECUTE 'DELETE FROM {name}'; END $$;
     """
 
-  expect slim("--percent 50", windows_1251(dump)).exit_code == Int(name == "заказы")
+  expect slim_bytes(windows_1251(dump)).exit_code == Int(name == "заказы")
 }

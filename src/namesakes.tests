@@ -33,8 +33,8 @@ test "a second table of the same name doesn't give the order of the first's colu
     """
 
   mode = each(modes)
-  expect slim(mode, order_link, dump) == unknown_order(9)
-  expect slim(mode, "{order_link}orders (id, customer_id)\n", dump) == CommandResult {
+  expect slim(dump, order_link, mode) == unknown_order(9)
+  expect slim(dump, "{order_link}orders (id, customer_id)\n", mode) == CommandResult {
     stdout: dump
       .replace("INSERT INTO customers VALUES (2, NULL);\n", "")
       .replace("INSERT INTO orders VALUES (1, 2);\n", ""),
@@ -69,10 +69,10 @@ test "the dump gives the order of the columns just if all that it has said agree
   options = "--dialect mysql {each(modes)}"
   if steps.all(step => step.order == "" or step.order == steps[0].order) {
     stdout = if steps[0] == :create { if_id_first } else { if_id_last }
-    expect slim(options, item_links, dump) == CommandResult { stdout }
+    expect slim(dump, item_links, options) == CommandResult { stdout }
   } else {
-    expect slim(options, item_links, dump) == unknown_order(5)
-    expect slim(options, "{item_links}orders (id, customer_id)", dump)
+    expect slim(dump, item_links, options) == unknown_order(5)
+    expect slim(dump, "{item_links}orders (id, customer_id)", options)
       == CommandResult { stdout: if_id_first }
   }
 }
@@ -89,8 +89,8 @@ test "a CREATE TABLE among a table's rows counts from there on" with scenarios {
     """
 
   mode = each(modes)
-  expect slim(mode, item_links, dump) == CommandResult { stdout: dump.replace(", (3, 2)", "") }
-  expect slim(mode, item_links, dump.replace("(id, customer_id)", "")) == unknown_order(6)
+  expect slim(dump, item_links, mode) == CommandResult { stdout: dump.replace(", (3, 2)", "") }
+  expect slim(dump.replace("(id, customer_id)", ""), item_links, mode) == unknown_order(6)
 }
 
 // Each makes the table that's filled and an empty one, whose keys go at FILLED and EMPTY.
@@ -110,7 +110,7 @@ test "a key gets a link from the dump just if it's declared on the table that's 
   (on_filled, on_empty) = each((key, ""), (key, key), ("", key))
   schema = each(twins).replace("FILLED", on_filled).replace("EMPTY", on_empty)
   dump = "{schema}\nINSERT INTO customers (id) VALUES (1);\nINSERT INTO orders VALUES (1), (2);\n"
-  expect slim("--as-dumped --dialect mysql", "", dump)
+  expect slim(dump, "", "--as-dumped --dialect mysql")
     == if on_filled == key {
       CommandResult {
         stdout: dump.replace("(2)", "(NULL)"),

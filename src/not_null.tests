@@ -1,7 +1,7 @@
 // An optional link from a NOT NULL column is named. These tests run the real main.
 import sql
-import server/scenarios { CommandResult, run_command }
-import ./main
+import server/scenarios { CommandResult }
+import ./running { slim_stdin }
 
 const rows = """
   INSERT INTO customers (id) VALUES (1), (2);
@@ -9,19 +9,10 @@ const rows = """
 
   """
 
-fn slim(links: Str, dump: Str, dialect: sql.Dialect = :postgres) -> CommandResult {
-  var outcome = CommandResult {}
-  scenarios.run(main.main, autostart: false, files: [("links", links.bytes)], () => {
-    outcome = run_command("-l links -s customers.id -p 50 --dialect {dialect.name}", input: dump)
-  })
-
-  outcome
-}
-
 fn expect_named(is_named: Bool, only: sql.Dialect?, statements: Str) {
   dump = each("{statements};\n{rows}", "{rows}{statements};\n")
   error = "slim-dump: orders.buyer can't be NULL, so its link can't be optional\n"
-  expect slim("orders.buyer -> customers.id optional", dump, only else each(sql.Dialect.all))
+  expect slim_stdin(dump, "orders.buyer -> customers.id optional", only else each(sql.Dialect.all))
     == CommandResult {
       exit_code: if is_named { 1 } else { 0 },
       stdout: dump.replace("(1), (2);", "(1);").replace("(11, 2)", "(11, NULL)"),
@@ -106,7 +97,7 @@ test "each optional link is named, even if it blanks nothing or is unchecked" wi
 
     """
 
-  expect slim(links, dump) == CommandResult { exit_code: 1, stdout: dump, stderr }
+  expect slim_stdin(dump, links) == CommandResult { exit_code: 1, stdout: dump, stderr }
 }
 
 test "a column is only NOT NULL in its own schema" with scenarios {
@@ -116,5 +107,6 @@ test "a column is only NOT NULL in its own schema" with scenarios {
     CREATE TABLE shop.orders (buyer int);
     """
 
-  expect slim("shop.orders.buyer -> customers.id optional", dump) == CommandResult { stdout: dump }
+  expect slim_stdin(dump, "shop.orders.buyer -> customers.id optional")
+    == CommandResult { stdout: dump }
 }

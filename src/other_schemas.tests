@@ -19,7 +19,7 @@ test "a key to another schema's table needs no link, and gets none" with scenari
 
     """
 
-  expect slim("--as-dumped", "", dump, "users.id") == CommandResult {
+  expect slim(dump, "", "--as-dumped", "users.id") == CommandResult {
     stdout: dump
       .replace("INSERT INTO public.posts VALUES (21, 2);\n", "")
       .replace("INSERT INTO public.users VALUES (2);\n", ""),
@@ -36,7 +36,7 @@ test "a key with a schema is named if the dump gives its table none" with scenar
 
     """
 
-  expect slim("--dialect mysql {each(modes)}", "", dump, "users.id") == CommandResult {
+  expect slim(dump, "", "--dialect mysql {each(modes)}", "users.id") == CommandResult {
     exit_code: 1,
     stdout: dump,
     stderr: named("notes.author refers to auth.users (id)"),
@@ -86,7 +86,7 @@ test "a key drops or blanks just if it's known to refer to the slimmed table" wi
   found = match_of(in_dump, in_key)
   is_linked = found == :same and mode == "--as-dumped"
   is_named = found != :other and not is_linked
-  outcome = slim(mode, role.line, dump, role.start)
+  outcome = slim(dump, role.line, mode, role.start)
   expect outcome.stdout.cut_text("-- Notes\n").1 == if is_linked { orphan } else { note }
   expect outcome.exit_code == Int(is_named)
   expect outcome.stderr.contains("notes.author ->") == is_linked
@@ -95,7 +95,7 @@ test "a key drops or blanks just if it's known to refer to the slimmed table" wi
   expect outcome.stderr.ends_with(named("notes.author refers to {in_key.lower_ascii()} (id)"))
   target = if role == :implied { in_dump } else { "users" }
   (line, left) = each(("notes.author -> {target}.id", ""), ("notes.author unchecked", note))
-  mended = slim(mode, role.line + line, dump, role.start)
+  mended = slim(dump, role.line + line, mode, role.start)
   expect (mended.exit_code, mended.stdout.cut_text("-- Notes\n").1) == (0, left)
 }
 
@@ -110,7 +110,7 @@ test "a key drops a table's rows just if it's known to be declared on that table
     """
 
   found = match_of(in_dump, in_key)
-  outcome = slim("--as-dumped --allow-missing", each("", "users (id, boss)"), dump)
+  outcome = slim(dump, each("", "users (id, boss)"), "--as-dumped --allow-missing")
   expect outcome.stdout.contains("(2, 2)") == (found != :same)
   expect outcome.exit_code == Int(found == :unknown)
 }
@@ -123,13 +123,13 @@ test "a name for a table that isn't in the dump says nothing of its schema" with
 
     """
 
-  expect slim("--allow-missing {each(modes)}", "users empty", dump) == CommandResult {
+  expect slim(dump, "users empty", "--allow-missing {each(modes)}") == CommandResult {
     exit_code: 1,
     stdout: dump,
     stderr: named("notes.author refers to auth.users (id)"),
   }
 
-  expect slim("--allow-missing --as-dumped", "auth.users empty", dump) == CommandResult {
+  expect slim(dump, "auth.users empty", "--allow-missing --as-dumped") == CommandResult {
     stdout: dump.replace("INSERT INTO notes VALUES (2);\n", ""),
     stderr: "notes.author -> auth.users.id\n",
   }
@@ -141,7 +141,7 @@ test "a key that may be to another schema isn't covered by its column's other ke
     CREATE TABLE orders (buyer int REFERENCES customers REFERENCES crm.customers (id));
     """
 
-  outcome = slim("--as-dumped", "", dump)
+  outcome = slim(dump, "", "--as-dumped")
   expect outcome.exit_code == 1
   expect outcome.stderr.ends_with(named("orders.buyer refers to crm.customers (id)"))
 }
