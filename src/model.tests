@@ -1,6 +1,7 @@
 // Compares the filter's whole output with a slow model of the spec, on generated dumps.
 import random
 import sql
+import ./in_memory { output_of, settings_of }
 import ./links { Description }
 import ./sample { Percent }
 import ./slim { Settings, Slimmer }
@@ -311,8 +312,7 @@ fn expect_model(
   emptied: [Table] = [],
 ) {
   dump = Dump { schema, records: records.sorted_by(record => Int(record.table)), emptied }
-  start = links.parse_column("customers.id") else panic("it's a column")
-  settings = Settings { start, percent, seed, dialect: schema.dialect }
+  settings = settings_of(schema.dialect, percent: percent, seed: seed)
   description = links.parse(schema.description(emptied))
   var slimmer = Slimmer(description, settings), output = List<u8>()
   for chunk in dump.text().bytes.chunks(chunk_size) { output.extend(slimmer.add(chunk)) }
@@ -360,7 +360,7 @@ fn as_dumped(dump: Str, description: Description, settings: Settings, chunk_size
   })
 
   var slimmer = Slimmer(description, settings, promised)
-  (slimmer.add(dump) + slimmer.finish()).utf8_lossy()
+  output_of(edit slimmer, dump)
 }
 
 test "the output has the model's rows, in its order" (

@@ -5,6 +5,7 @@ import sql
 import server/db
 import server/test_db
 import ./implied
+import ./in_memory { output_of, settings_of }
 import ./links
 import ./slim { Settings, Slimmer, rehearse }
 import ./survey { Surveyor }
@@ -40,12 +41,12 @@ fn dump_of_shop(style: Style) -> Text {
     + if style.has_constraints_first { constraints + rows } else { rows + constraints }
 }
 
-// Also returns the columns whose foreign keys have no link.
-fn slim(dump: Str, description: Str) -> (Text, List<Text>) {
-  start = links.parse_column("shop.customers.id") else panic("it's a column")
-  var slimmer =
-    Slimmer(links.parse(description), Settings { start, percent: 60, seed: 0, dialect: :postgres })
-  output = (slimmer.add(dump) + slimmer.finish()).utf8_lossy()
+fn shop_settings() -> Settings { settings_of(start: "shop.customers.id", percent: 60) }
+
+// Returns the output, and the columns whose foreign keys have no link.
+fn stream(dump: Str, description: Str) -> (Text, List<Text>) {
+  var slimmer = Slimmer(links.parse(description), shop_settings())
+  output = output_of(edit slimmer, dump)
   (output, slimmer.unlinked_keys().map(key => "{key.table.text()}.{key.columns.join(", ")}"))
 }
 
@@ -65,7 +66,7 @@ test "a dump from Postgres loads back with its foreign keys, and has the right r
   style = each(Style.all)
   test_db.connect(connection => with db.Pool = db.new_pool(), db.Db = connection {
     run(shop_script + dump_script)
-    (slimmed, unlinked) = slim(dump_of_shop(style), text("select dump_links()"))
+    (slimmed, unlinked) = stream(dump_of_shop(style), text("select dump_links()"))
     expect unlinked == []
     load(slimmed)
     run(check_script)
@@ -82,7 +83,7 @@ test "a link that's left out is named, and Postgres refuses that dump" {
     run(shop_script + dump_script)
     var lines = text("select dump_links()").lines().map(line => copy line)
     link = lines.remove(left_out)
-    (slimmed, unlinked) = slim(dump_of_shop(:row_each), lines.join("\n"))
+    (slimmed, unlinked) = stream(dump_of_shop(:row_each), lines.join("\n"))
     expect unlinked == [link.cut_text(" -> ").0.replace("\"", "")]
     expect error_of_loading(slimmed) == "a link to another record doesn't allow this change"
   })
@@ -105,17 +106,16 @@ test "a dump with its children first gets Postgres's own links, and loads with t
     var surveyor = Surveyor(:postgres)
     surveyor.add(dump)
     survey = surveyor.finish()
-    start = links.parse_column("shop.customers.id") else panic("it's a column")
-    description = implied.complete(links.parse(""), survey, start.table)
+    settings = shop_settings()
+    description = implied.complete(links.parse(""), survey, settings.start.table)
     expect Set.of(description.links) == Set.of(links.parse(text("select dump_links()")).links)
 
-    settings = Settings { start, percent: 60, seed: 0, dialect: :postgres }
     promised = rehearse(description, settings, survey, true, (rows, handle) => {
       handle(dump.bytes[rows.start..rows.end])
     })
 
     var slimmer = Slimmer(description, settings, promised)
-    load((slimmer.add(dump) + slimmer.finish()).utf8_lossy())
+    load(output_of(edit slimmer, dump))
     run(check_script)
     expect db.all<Text>("select difference from differences") == []
     expect text(`select count(*) from shop."order notes"`) == "52"

@@ -1,16 +1,12 @@
 // However a dump is written, it's either slimmed rightly or refused. These tests go through the
 // ways of writing one. Customer 1 is in the sample, and customer 2 isn't.
 import sql
-import ./links
+import ./in_memory { filtered }
 import ./refusals { Refusal }
-import ./slim { Settings, Slimmer }
 
 // Returns none if the dump is refused.
 fn attempt(dump: Str, description: Str, dialect: sql.Dialect = :postgres) -> Text? {
-  start = links.parse_column("customers.id") else panic("it's a column")
-  var slimmer = Slimmer(links.parse(description), Settings { start, percent: 50, seed: 0, dialect })
-  output = (slimmer.add(dump) + slimmer.finish()) catch Refusal(_) { return none }
-  output.utf8_lossy()
+  filtered(dump, description, dialect) catch Refusal(_) { return none }
 }
 
 const customer = "INSERT INTO customers (id) VALUES (1);\n"

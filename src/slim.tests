@@ -1,29 +1,8 @@
-// Under the default settings here, customers 1 and 4 are in the sample, and 2 and 3 aren't.
-const shop = """
-  orders.customer_id -> customers.id
-  orders.gift_for -> customers.id optional
-  items.order_id -> orders.id
-  customers (id, name)
-  orders (id, customer_id, gift_for)
-  items (order_id, what)
-  """
-
-fn slimmer(description: Str, percent: Percent = 50, dialect: sql.Dialect = :postgres) -> Slimmer {
-  start = links.parse_column("customers.id") else panic("it's a column")
-  Slimmer(links.parse(description), Settings { start, percent, seed: 0, dialect })
-}
-
-fn slim(dump: Str, description: Str = shop, dialect: sql.Dialect = :postgres) -> Text {
-  var filter = slimmer(description, dialect: dialect)
-  (filter.add(dump) + filter.finish()).utf8_lossy()
-}
-
-fn refusal(dump: Str, description: Str = shop) -> Text {
-  slim(dump, description) catch Refusal(refused) { "{refused.line}: {refused.reason}" }
-}
+// Customers 1 and 4 are in the sample, and 2 and 3 aren't.
+import ./in_memory { filtered, new_slimmer, refusal, settings_of, shop }
 
 test "sampled customers keep their orders, and those keep their items" {
-  expect slim("""
+  expect filtered("""
     INSERT INTO customers VALUES (1, 'Ann'), (2, 'Bo'), (3, 'Cy'), (4, 'Di');
     INSERT INTO orders VALUES (10, 2, 1), (11, '1', 2), (12, 4, 1), (13, NULL, 99);
     INSERT INTO items (what, order_id) VALUES ('pen', 10);
@@ -37,7 +16,7 @@ test "sampled customers keep their orders, and those keep their items" {
 }
 
 test "comments, other statements and other tables are copied" {
-  expect slim("""
+  expect filtered("""
     BEGIN;
     -- Customers
     INSERT INTO customers VALUES (2, 'Bo');
@@ -62,12 +41,12 @@ test "comments, other statements and other tables are copied" {
 test "bytes that aren't UTF-8 are copied" (byte: u8) {
   if byte is '\'' | '\\' { return }  // These would need an escape.
   dump = concat(["INSERT INTO `customers` VALUES (1,'", [byte], "\\'');\r\n"])
-  var filter = slimmer(shop, dialect: :mysql)
+  var filter = new_slimmer(dialect: :mysql)
   expect filter.add(dump) + filter.finish() == dump
 }
 
 test "rows come out before the dump ends" {
-  var filter = slimmer(shop)
+  var filter = new_slimmer()
   row = "INSERT INTO customers VALUES (1, 'Ann');\n"
   expect filter.add("{row}INSERT INTO") == row.bytes
 }
@@ -91,10 +70,10 @@ test "a dump that can't be slimmed safely is refused" {
 const referrals = "customers.referrer -> customers.id optional\ncustomers (id, referrer)"
 
 test "a row that waited comes after its parent, with its own statement's head" {
-  expect slim("INSERT INTO customers VALUES (1, 4), (2, 1), (4, NULL);", referrals)
+  expect filtered("INSERT INTO customers VALUES (1, 4), (2, 1), (4, NULL);", referrals)
     == "INSERT INTO customers VALUES (4, NULL),(1, 4);"
 
-  expect slim(
+  expect filtered(
     """
       INSERT INTO customers (referrer, id) VALUES (4, 1);
       COMMIT;
@@ -112,7 +91,7 @@ test "a row that waited comes after its parent, with its own statement's head" {
 
 test "rows that wait to the end of their table go before what follows it" {
   after = each("", "-- End", "COMMIT;\n", "COMMIT;\n-- Log\nINSERT INTO log VALUES (1);\n")
-  expect slim("INSERT INTO customers VALUES (1, 2), (2, 1);\n{after}", referrals)
+  expect filtered("INSERT INTO customers VALUES (1, 2), (2, 1);\n{after}", referrals)
     == "INSERT INTO customers VALUES (1, NULL);\n{after}"
 }
 
@@ -131,10 +110,10 @@ test "a waiting row holds up at most a mebibyte of other statements, and then it
   waiting = "INSERT INTO customers VALUES (1, 4);\n"
   parent = "INSERT INTO customers VALUES (4, NULL);\n"
   most = "SELECT '{"x".repeat((1 << 20) - 11)}';\n"
-  expect slim(waiting + most + parent, referrals) == most + parent + waiting
+  expect filtered(waiting + most + parent, referrals) == most + parent + waiting
 
   too_much = " {most}"
-  var filter = slimmer(referrals)
+  var filter = new_slimmer(referrals)
   expect filter.add(waiting + too_much)
     == "INSERT INTO customers VALUES (1, NULL);\n{too_much}".bytes
   expect refusal(waiting + too_much + parent, referrals)
@@ -144,8 +123,9 @@ test "a waiting row holds up at most a mebibyte of other statements, and then it
 test "the order of the columns comes from CREATE TABLE, even if the description has it" {
   create = "CREATE TABLE IF NOT EXISTS \"Customers\" (rank, id);\n"
   dump = "{create}INSERT INTO Customers VALUES(1,2),(2,1);"
-  expect slim(dump, "", :sqlite) == "{create}INSERT INTO Customers VALUES(2,1);"
-  expect slim(dump, "customers (id, rank)", :sqlite) == "{create}INSERT INTO Customers VALUES(2,1);"
+  expect filtered(dump, "", :sqlite) == "{create}INSERT INTO Customers VALUES(2,1);"
+  expect filtered(dump, "customers (id, rank)", :sqlite)
+    == "{create}INSERT INTO Customers VALUES(2,1);"
   expect refusal("INSERT INTO customers VALUES (1);", "")
     == "1: the order of the columns of customers isn't known, so list them in the links file"
 }
@@ -191,7 +171,7 @@ test "statements that only look like those are copied" {
     ALTER TABLE staged RENAME TO log;
     """
 
-  expect slim(dump) == dump
+  expect filtered(dump) == dump
 }
 
 test "a table can be emptied before its rows, and others can be changed" {
@@ -203,7 +183,7 @@ test "a table can be emptied before its rows, and others can be changed" {
     UPDATE sqlite_sequence SET seq = 4 WHERE name = 'customers';
     """
 
-  expect slim(dump) == dump
+  expect filtered(dump) == dump
 }
 
 test "COPY, and a MySQL dump in another dialect, are refused" {
@@ -213,7 +193,7 @@ test "COPY, and a MySQL dump in another dialect, are refused" {
 
   dump = "/*!40101 SET NAMES utf8 */;\nINSERT INTO `customers` VALUES (1,'Ann');"
   expect refusal(dump) == "2: this looks like a MySQL dump, which needs --dialect mysql"
-  expect slim(dump, dialect: :mysql) == dump
+  expect filtered(dump, dialect: :mysql) == dump
 }
 
 test "a table that the links give a schema isn't copied whole where the dump leaves that out" {
@@ -247,7 +227,7 @@ test "an old order of columns in the links doesn't override the dump's" {
     INSERT INTO customers VALUES (1, 'Ann');
     """
 
-  expect slim("{opening}INSERT INTO orders VALUES (2, 1, NULL), (1, 2, NULL);")
+  expect filtered("{opening}INSERT INTO orders VALUES (2, 1, NULL), (1, 2, NULL);")
     == "{opening}INSERT INTO orders VALUES (1, 2, NULL);"
 }
 
@@ -303,7 +283,7 @@ test "a row isn't lost because its reference is quoted in another way than the k
     INSERT INTO orders (customer) VALUES ($$Ann$$);
     """
 
-  expect slim(dump, "orders.customer -> customers.name\ncustomers (id, name)") == dump
+  expect filtered(dump, "orders.customer -> customers.name\ncustomers (id, name)") == dump
 }
 
 test "in SQLite, a kept 7 doesn't stand in for a dropped '7'" {
@@ -313,7 +293,7 @@ test "in SQLite, a kept 7 doesn't stand in for a dropped '7'" {
     INSERT INTO items VALUES('7','pen');
     """
 
-  expect slim(dump, dialect: :sqlite) fails Refusal {
+  expect filtered(dump, dialect: :sqlite) fails Refusal {
     line: 2,
     reason: "a key column has numbers with and without quotes, which SQLite may keep apart",
   }
@@ -321,12 +301,12 @@ test "in SQLite, a kept 7 doesn't stand in for a dropped '7'" {
 
 test "rows whose key is NULL are sampled one by one, and not all alike" {
   rows = List.filled_by(1000, n => "INSERT INTO customers VALUES (NULL, 'name {n}');\n")
-  expect 450 <= slim(rows.join("")).lines().size <= 550
+  expect 450 <= filtered(rows.join("")).lines().size <= 550
 }
 
 test "BEGIN TRANSACTION doesn't name a table called transaction" {
   dump = "BEGIN TRANSACTION;\nINSERT INTO \"transaction\" (payer) VALUES (NULL);\nCOMMIT;\n"
-  expect slim(dump, "transaction.payer -> customers.id", :sqlite) == dump
+  expect filtered(dump, "transaction.payer -> customers.id", :sqlite) == dump
 }
 
 test "U&\"orders\" isn't taken for a table called u" {
@@ -349,7 +329,7 @@ test "a reference to a nocase column finds its row in any case, also in its own 
 
     """
 
-  expect slim(dump, description, :mysql) == """
+  expect filtered(dump, description, :mysql) == """
     INSERT INTO customers (id, email, referrer) VALUES (4, 'Di@x.org', NULL),(1, 'ann@x.org', 'DI@x.org');
     INSERT INTO orders (id, email) VALUES (10, 'ANN@x.org');
     INSERT INTO orders (id, email) VALUES (12, 'di@X.ORG');
@@ -358,9 +338,8 @@ test "a reference to a nocase column finds its row in any case, also in its own 
 }
 
 test "a run fails if a promised row never comes" {
-  start = links.parse_column("customers.id") else panic("it's a column")
-  settings = Settings { start, percent: 50, seed: 0, dialect: :postgres }
-  var filter = Slimmer(links.parse(shop), settings, Set.of([Key { column: 0, value: :integer(1) }]))
+  promised = Set.of([Key { column: 0, value: :integer(1) }])
+  var filter = Slimmer(links.parse(shop), settings_of(), promised)
   order = "INSERT INTO orders VALUES (10, 1, NULL);\n"
   expect filter.add("{order}INSERT INTO customers VALUES (4, 'Di');") == order.bytes
   expect filter.finish() fails Changed {}

@@ -1,6 +1,5 @@
+import ./in_memory { name }
 import ./links
-
-fn name(text: Str) -> TableName { TableName { parts: text.split('.').map(part => copy part) } }
 
 fn chosen(wanted: Str, in_dump: Str, lines: Str = "") -> Text? {
   spellings = Spellings(in_dump.words().map(name), links.parse(lines), name("customers"))

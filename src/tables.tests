@@ -1,3 +1,4 @@
+import ./in_memory { name }
 import ./links
 
 const shop = """
@@ -6,8 +7,6 @@ const shop = """
   items.order_id -> shop.sales.id
   customers (name, id)
   """
-
-fn name(text: Str) -> TableName { TableName { parts: text.split('.').map(part => copy part) } }
 
 fn tables_of(description: Str) -> Tables {
   Tables(links.parse(description), Column { table: name("customers"), name: "id" })
