@@ -1,7 +1,7 @@
 // However a dump is written, it's either slimmed rightly or refused. These tests go through the
 // ways of writing one. Customer 1 is in the sample, and customer 2 isn't.
 import sql
-import ./in_memory { filtered }
+import ./in_memory { filtered, refusal }
 import ./refusals { Refusal }
 
 // Returns none if the dump is refused.
@@ -28,6 +28,17 @@ test "no spelling of a described table's name gets its rows past the sieve" {
   order = "INSERT INTO {in_links} (customer_id) VALUES (1);"
   change = each("UPDATE {in_dump} SET customer_id = 2;", "DELETE FROM {in_dump};")
   expect attempt("{customer}{order}{change}", description) is none
+}
+
+test "a table that the links give a schema isn't copied whole where the dump leaves that out" {
+  dump = """
+    CREATE TABLE shop.orders (customer_id int);
+    INSERT INTO customers (id) VALUES (2);
+    INSERT INTO orders VALUES (2);
+    """
+
+  expect refusal(dump, "shop.orders.customer_id -> customers.id")
+    == "3: orders may or may not be shop.orders, since the dump leaves out its schema"
 }
 
 test "a table in another schema is copied whole" {
@@ -61,6 +72,20 @@ test "a described table's rows don't get past the sieve in a partition or its pa
   is_certain = in_links == in_dump and not partitions.contains("EXISTS {in_links} ")
   expect attempt(dump, "{in_links}.customer_id -> customers.id")
     == if is_certain { slimmed(dump) } else { none }
+}
+
+test "the partitions that pg_dump fills aren't copied whole" {
+  dump = """
+    CREATE TABLE public.orders (id int, customer_id int, gift_for int) PARTITION BY RANGE (id);
+    CREATE TABLE public.orders_1 (id int, customer_id int, gift_for int);
+    ALTER TABLE ONLY public.orders ATTACH PARTITION public.orders_1 FOR VALUES FROM (0) TO (99);
+    INSERT INTO public.customers VALUES (2, 'Bo');
+    INSERT INTO public.orders_1 VALUES (10, 2, NULL);
+    """
+
+  expect refusal(dump)
+    == "5: public.orders_1 shares its rows with public.orders, so the links and the INSERTs have "
+      + "to name the same one (try pg_dump --load-via-partition-root)"
 }
 
 test "a partition that shares no rows with a described table is copied whole" {
@@ -99,6 +124,18 @@ test "an heir's rows are sifted by its own links, or else refused if it has a de
   }
 }
 
+test "a table that inherits from a described one isn't copied whole" {
+  dump = """
+    CREATE TABLE public.orders (id int, customer_id int, gift_for int);
+    CREATE TABLE public.old_orders (CONSTRAINT old CHECK ((id < 99))) INHERITS (public.orders);
+    INSERT INTO public.customers VALUES (2, 'Bo');
+    INSERT INTO public.old_orders VALUES (10, 2, NULL);
+    """
+
+  expect refusal(dump)
+    == "4: public.old_orders inherits from public.orders, so it has to be in the links too"
+}
+
 // Each leaves orders with the columns (customer_id, id). It's plain if the CREATE TABLE has those.
 table Shape | dialect: sql.Dialect | is_plain: Bool | columns: Str                                        | alteration: Str {
   owned     | :postgres            | true           | "customer_id int, id int"                           | "OWNER TO first"
@@ -125,6 +162,16 @@ test "a reference is read from the column that the database will put it in" {
   if shape.is_plain {
     expect attempt(dump, "{link}orders (id, customer_id)", shape.dialect) == right
   }
+}
+
+test "an old order of columns in the links doesn't override the dump's" {
+  opening = """
+    CREATE TABLE orders (customer_id int, id int, gift_for int);
+    INSERT INTO customers VALUES (1, 'Ann');
+    """
+
+  expect filtered("{opening}INSERT INTO orders VALUES (2, 1, NULL), (1, 2, NULL);")
+    == "{opening}INSERT INTO orders VALUES (1, 2, NULL);"
 }
 
 // Each has rows, and orders_1 is a partition of orders.
@@ -173,6 +220,15 @@ test "a statement that changes rows is refused just if they may be a described t
   dump = "{filled_shop}{change.replace("THIS", name)};"
   expect attempt(dump, order_link, dialect)
     == if name is "log" | "old_orders" { dump } else { none }
+}
+
+test "a DO block can't bring in rows that weren't sifted" {
+  dump = """
+    INSERT INTO customers VALUES (2, 'Bo');
+    DO $$ BEGIN INSERT INTO orders VALUES (10, 2, NULL); END $$;
+    """
+
+  expect refusal(dump) == "2: this statement may change rows of orders, and isn't an INSERT"
 }
 
 test "a statement that nobody foresaw is refused if it names a described table" (number: u16) {
@@ -242,6 +298,18 @@ test "a change to a described table is refused wherever it hides" {
   expect attempt(dump, order_link, dialect) is none
 }
 
+test "a MySQL dump without its opening comments doesn't get past the default dialect" {
+  dump = """
+    INSERT INTO customers VALUES (2,'Bo');
+    INSERT INTO log VALUES ('it\\'s here :)');
+    INSERT INTO orders VALUES (10,2,NULL);
+    INSERT INTO log VALUES ('it\\'s gone');
+    COMMIT;
+    """
+
+  expect refusal(dump) == "2: a backslash is outside quotes, so --dialect may be wrong"
+}
+
 test "a described table's INSERT is refused if MySQL runs a comment in any part of it" {
   words = "INSERT INTO orders (customer_id) VALUES (1) , (2)".words().list()
   start = each(0..words.size)
@@ -287,6 +355,19 @@ test "a described table's rows are refused just if they're in two databases or s
   expect attempt(dump, order_link, dialect) == slimmed(dump)
 }
 
+test "one database's keys don't stand in for another's" {
+  dump = """
+    \\connect live
+    INSERT INTO customers VALUES (1, 'Ann');
+    \\connect test
+    INSERT INTO customers VALUES (2, 'Ann');
+    INSERT INTO orders (customer) VALUES ('Ann');
+    """
+
+  expect refusal(dump, "orders.customer -> customers.name\ncustomers (id, name)")
+    == "4: customers also had rows before a change of database or schema, so it may be two tables"
+}
+
 test "a row that waits is written before a change of database or schema" {
   (dialect, move) = each(moves)
   dump = "INSERT INTO customers (id, referrer) VALUES (1, 2);{move}"
@@ -325,6 +406,11 @@ test "a table can be called by any word in a dump's boilerplate" {
   expect attempt(dump, "{name}.customer_id -> customers.id", each(sql.Dialect.all)) == dump
 }
 
+test "BEGIN TRANSACTION doesn't name a table called transaction" {
+  dump = "BEGIN TRANSACTION;\nINSERT INTO \"transaction\" (payer) VALUES (NULL);\nCOMMIT;\n"
+  expect filtered(dump, "transaction.payer -> customers.id", :sqlite) == dump
+}
+
 test "a name with Unicode escapes hides neither a described table's rows nor a key to it" {
   name = each(`U&"orders"`, `u&"\006frders"`, `shop.U&"!006frders" UESCAPE '!'`)
   statement = each(
@@ -333,6 +419,33 @@ test "a name with Unicode escapes hides neither a described table's rows nor a k
   )
 
   expect attempt(customer + statement, order_link) is none
+}
+
+test "U&\"orders\" isn't taken for a table called u" {
+  expect refusal(`INSERT INTO U&"orders" VALUES (10, 2, NULL);`)
+    == "1: this isn't a simple INSERT: expected a table's name"
+}
+
+test "a row isn't lost because its reference is quoted in another way than the key" {
+  dump = """
+    INSERT INTO customers VALUES (1, 'Ann');
+    INSERT INTO orders (customer) VALUES ($$Ann$$);
+    """
+
+  expect filtered(dump, "orders.customer -> customers.name\ncustomers (id, name)") == dump
+}
+
+test "in SQLite, a kept 7 doesn't stand in for a dropped '7'" {
+  dump = """
+    INSERT INTO customers VALUES(1,'Ann'),(2,'Bo');
+    INSERT INTO orders VALUES(7,1,NULL),('7',2,NULL);
+    INSERT INTO items VALUES('7','pen');
+    """
+
+  expect filtered(dump, dialect: :sqlite) fails Refusal {
+    line: 2,
+    reason: "a key column has numbers with and without quotes, which SQLite may keep apart",
+  }
 }
 
 // Each literal has a name, which it shares with those that differ only in the case of A to Z.
@@ -358,6 +471,29 @@ test "nocase joins just the texts that differ in the case of A to Z" {
     "INSERT INTO customers (id, email) VALUES (1, {key.0});INSERT INTO orders (email) VALUES"
   expect attempt("{opening} ({reference.0});", description)
     == "{opening} ({if key.1 == reference.1 { reference.0 } else { "NULL" }});"
+}
+
+test "a reference to a nocase column finds its row in any case, also in its own table" {
+  description = """
+    customers.email nocase
+    customers.referrer -> customers.email optional
+    orders.email -> customers.email
+    """
+
+  dump = """
+    INSERT INTO customers (id, email, referrer) VALUES (1, 'ann@x.org', 'DI@x.org'), (2, 'bo@x.org', NULL), (4, 'Di@x.org', 'BO@x.org');
+    INSERT INTO orders (id, email) VALUES (10, 'ANN@x.org');
+    INSERT INTO orders (id, email) VALUES (11, 'Bo@x.org');
+    INSERT INTO orders (id, email) VALUES (12, 'di@X.ORG');
+
+    """
+
+  expect filtered(dump, description, :mysql) == """
+    INSERT INTO customers (id, email, referrer) VALUES (4, 'Di@x.org', NULL),(1, 'ann@x.org', 'DI@x.org');
+    INSERT INTO orders (id, email) VALUES (10, 'ANN@x.org');
+    INSERT INTO orders (id, email) VALUES (12, 'di@X.ORG');
+
+    """
 }
 
 test "a column's own reference isn't nocase just because the column is" {

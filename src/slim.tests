@@ -15,6 +15,11 @@ test "sampled customers keep their orders, and those keep their items" {
       """
 }
 
+test "rows whose key is NULL are sampled one by one, and not all alike" {
+  rows = List.filled_by(1000, n => "INSERT INTO customers VALUES (NULL, 'name {n}');\n")
+  expect 450 <= filtered(rows.join("")).lines().size <= 550
+}
+
 test "comments, other statements and other tables are copied" {
   expect filtered("""
     BEGIN;
@@ -194,147 +199,6 @@ test "COPY, and a MySQL dump in another dialect, are refused" {
   dump = "/*!40101 SET NAMES utf8 */;\nINSERT INTO `customers` VALUES (1,'Ann');"
   expect refusal(dump) == "2: this looks like a MySQL dump, which needs --dialect mysql"
   expect filtered(dump, dialect: :mysql) == dump
-}
-
-test "a table that the links give a schema isn't copied whole where the dump leaves that out" {
-  dump = """
-    CREATE TABLE shop.orders (customer_id int);
-    INSERT INTO customers (id) VALUES (2);
-    INSERT INTO orders VALUES (2);
-    """
-
-  expect refusal(dump, "shop.orders.customer_id -> customers.id")
-    == "3: orders may or may not be shop.orders, since the dump leaves out its schema"
-}
-
-test "the partitions that pg_dump fills aren't copied whole" {
-  dump = """
-    CREATE TABLE public.orders (id int, customer_id int, gift_for int) PARTITION BY RANGE (id);
-    CREATE TABLE public.orders_1 (id int, customer_id int, gift_for int);
-    ALTER TABLE ONLY public.orders ATTACH PARTITION public.orders_1 FOR VALUES FROM (0) TO (99);
-    INSERT INTO public.customers VALUES (2, 'Bo');
-    INSERT INTO public.orders_1 VALUES (10, 2, NULL);
-    """
-
-  expect refusal(dump)
-    == "5: public.orders_1 shares its rows with public.orders, so the links and the INSERTs have "
-      + "to name the same one (try pg_dump --load-via-partition-root)"
-}
-
-test "an old order of columns in the links doesn't override the dump's" {
-  opening = """
-    CREATE TABLE orders (customer_id int, id int, gift_for int);
-    INSERT INTO customers VALUES (1, 'Ann');
-    """
-
-  expect filtered("{opening}INSERT INTO orders VALUES (2, 1, NULL), (1, 2, NULL);")
-    == "{opening}INSERT INTO orders VALUES (1, 2, NULL);"
-}
-
-test "a table that inherits from a described one isn't copied whole" {
-  dump = """
-    CREATE TABLE public.orders (id int, customer_id int, gift_for int);
-    CREATE TABLE public.old_orders (CONSTRAINT old CHECK ((id < 99))) INHERITS (public.orders);
-    INSERT INTO public.customers VALUES (2, 'Bo');
-    INSERT INTO public.old_orders VALUES (10, 2, NULL);
-    """
-
-  expect refusal(dump)
-    == "4: public.old_orders inherits from public.orders, so it has to be in the links too"
-}
-
-test "a DO block can't bring in rows that weren't sifted" {
-  dump = """
-    INSERT INTO customers VALUES (2, 'Bo');
-    DO $$ BEGIN INSERT INTO orders VALUES (10, 2, NULL); END $$;
-    """
-
-  expect refusal(dump) == "2: this statement may change rows of orders, and isn't an INSERT"
-}
-
-test "a MySQL dump without its opening comments doesn't get past the default dialect" {
-  dump = """
-    INSERT INTO customers VALUES (2,'Bo');
-    INSERT INTO log VALUES ('it\\'s here :)');
-    INSERT INTO orders VALUES (10,2,NULL);
-    INSERT INTO log VALUES ('it\\'s gone');
-    COMMIT;
-    """
-
-  expect refusal(dump) == "2: a backslash is outside quotes, so --dialect may be wrong"
-}
-
-test "one database's keys don't stand in for another's" {
-  dump = """
-    \\connect live
-    INSERT INTO customers VALUES (1, 'Ann');
-    \\connect test
-    INSERT INTO customers VALUES (2, 'Ann');
-    INSERT INTO orders (customer) VALUES ('Ann');
-    """
-
-  expect refusal(dump, "orders.customer -> customers.name\ncustomers (id, name)")
-    == "4: customers also had rows before a change of database or schema, so it may be two tables"
-}
-
-test "a row isn't lost because its reference is quoted in another way than the key" {
-  dump = """
-    INSERT INTO customers VALUES (1, 'Ann');
-    INSERT INTO orders (customer) VALUES ($$Ann$$);
-    """
-
-  expect filtered(dump, "orders.customer -> customers.name\ncustomers (id, name)") == dump
-}
-
-test "in SQLite, a kept 7 doesn't stand in for a dropped '7'" {
-  dump = """
-    INSERT INTO customers VALUES(1,'Ann'),(2,'Bo');
-    INSERT INTO orders VALUES(7,1,NULL),('7',2,NULL);
-    INSERT INTO items VALUES('7','pen');
-    """
-
-  expect filtered(dump, dialect: :sqlite) fails Refusal {
-    line: 2,
-    reason: "a key column has numbers with and without quotes, which SQLite may keep apart",
-  }
-}
-
-test "rows whose key is NULL are sampled one by one, and not all alike" {
-  rows = List.filled_by(1000, n => "INSERT INTO customers VALUES (NULL, 'name {n}');\n")
-  expect 450 <= filtered(rows.join("")).lines().size <= 550
-}
-
-test "BEGIN TRANSACTION doesn't name a table called transaction" {
-  dump = "BEGIN TRANSACTION;\nINSERT INTO \"transaction\" (payer) VALUES (NULL);\nCOMMIT;\n"
-  expect filtered(dump, "transaction.payer -> customers.id", :sqlite) == dump
-}
-
-test "U&\"orders\" isn't taken for a table called u" {
-  expect refusal(`INSERT INTO U&"orders" VALUES (10, 2, NULL);`)
-    == "1: this isn't a simple INSERT: expected a table's name"
-}
-
-test "a reference to a nocase column finds its row in any case, also in its own table" {
-  description = """
-    customers.email nocase
-    customers.referrer -> customers.email optional
-    orders.email -> customers.email
-    """
-
-  dump = """
-    INSERT INTO customers (id, email, referrer) VALUES (1, 'ann@x.org', 'DI@x.org'), (2, 'bo@x.org', NULL), (4, 'Di@x.org', 'BO@x.org');
-    INSERT INTO orders (id, email) VALUES (10, 'ANN@x.org');
-    INSERT INTO orders (id, email) VALUES (11, 'Bo@x.org');
-    INSERT INTO orders (id, email) VALUES (12, 'di@X.ORG');
-
-    """
-
-  expect filtered(dump, description, :mysql) == """
-    INSERT INTO customers (id, email, referrer) VALUES (4, 'Di@x.org', NULL),(1, 'ann@x.org', 'DI@x.org');
-    INSERT INTO orders (id, email) VALUES (10, 'ANN@x.org');
-    INSERT INTO orders (id, email) VALUES (12, 'di@X.ORG');
-
-    """
 }
 
 test "a run fails if a promised row never comes" {
