@@ -2,15 +2,12 @@
 """Slims a real SQLite dump, loads the result, and has SQLite check it."""
 import os
 import random
-import shutil
 import sqlite3
 import subprocess
-import sys
 
-if not shutil.which("sqlite3"):
-    with open(os.environ["SKIP_FILE"], "w") as reason:
-        reason.write("sqlite3 isn't installed")
-    sys.exit()
+from sqlite_helpers import skip_without_sqlite3
+
+skip_without_sqlite3()
 
 SCHEMA = """
 CREATE TABLE "Customers" (

@@ -4,8 +4,9 @@ file. SQLite says what's declared and loads the result, which a plain model has 
 Then it does the same with some tables marked empty."""
 import os
 import random
-import sqlite3
 import subprocess
+
+from sqlite_helpers import load
 
 TABLES = ["countries", "customers", "items", "notes", "orders"]
 COLUMNS = ["id", "code", "a", "b"]
@@ -25,12 +26,6 @@ def draw_table(rng, table):
     return f"CREATE TABLE {table} ({', '.join(columns)});\n" + "".join(
         f"INSERT INTO {table} VALUES ({n}, {code}, {rng.randint(1, 9)}, {rng.randint(1, 8)});\n"
         for n, code in enumerate(rng.sample(range(1, 9), 8), 1))
-
-
-def load(dump):
-    database = sqlite3.connect(":memory:")
-    database.executescript(dump)
-    return database
 
 
 def rows_of(database):

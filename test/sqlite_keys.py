@@ -2,15 +2,12 @@
 """Has SQLite judge which keys are the same, for each pair of lookalikes in each type of column."""
 import itertools
 import os
-import shutil
 import sqlite3
 import subprocess
-import sys
 
-if not shutil.which("sqlite3"):
-    with open(os.environ["SKIP_FILE"], "w") as reason:
-        reason.write("sqlite3 isn't installed")
-    sys.exit()
+from sqlite_helpers import load, skip_without_sqlite3
+
+skip_without_sqlite3()
 
 KEYS = [7, "7", b"7", "07", 7.5, "7.5", 1e20, "7\n", "7\\n"]
 OPTIONS = "--links links --start customers.id --percent 50 --dialect sqlite".split()
@@ -48,8 +45,7 @@ for column_type in ["", "BLOB", "INT", "REAL", "TEXT"]:
             continue
         run = subprocess.run([os.environ["PROGRAM"], *OPTIONS], input=dump, capture_output=True)
         if run.returncode == 0:
-            small = sqlite3.connect(":memory:")
-            small.executescript(run.stdout.decode())
+            small = load(run.stdout.decode())
             assert small.execute("PRAGMA foreign_key_check").fetchall() == [], (column_type, pair)
             assert small.execute("SELECT customer FROM items").fetchall() == [(1,)], pair
 

@@ -2,8 +2,9 @@
 """Draws schemas and faulty links. SQLite says which keys there are, and whether they hold."""
 import os
 import random
-import sqlite3
 import subprocess
+
+from sqlite_helpers import load
 
 TABLES = ["countries", "customers", "orders", "items", "notes"]
 OPTIONS = "--links links --start customers.id --percent 50 --dialect sqlite".split()
@@ -22,12 +23,6 @@ def draw_table(rng, table):
     return f"CREATE TABLE {table} ({', '.join(items)});\n" + "".join(
         f"INSERT INTO {table} VALUES ({n}, {9 - n}, {rng.randint(1, 8)}, {rng.randint(1, 8)});\n"
         for n in range(1, 9))
-
-
-def load(dump):
-    database = sqlite3.connect(":memory:")
-    database.executescript(dump)
-    return database
 
 
 def keys_of(database):
