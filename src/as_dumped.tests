@@ -1,6 +1,6 @@
 // These tests run the real main with --as-dumped. Of the keys 1 to 4, 1 and 4 are in the sample.
 import server/scenarios { CommandResult }
-import ./running { failure, modes, run, slim, slim_as_dumped }
+import ./running { failure, modes, run, slim, slim_as_dumped, without }
 
 const order_link = "orders.customer_id -> customers.id\n"
 
@@ -106,4 +106,35 @@ test "the dump has to be a regular file" with scenarios {
   dump = "INSERT INTO customers (id) VALUES (1);"
   expect run("--as-dumped -l links -s customers.id -p 50 {each("", "-", ".")}", input: dump)
     == failure(2, "with --as-dumped, DUMP has to be a regular file")
+}
+
+test "rows that require the empty table of a circle are dropped" with scenarios {
+  dump = """
+    CREATE TABLE orders (id int, customer_id int);
+    INSERT INTO customers (id, first_order) VALUES (1, 10);
+    INSERT INTO customers (id, first_order) VALUES (2, NULL);
+    INSERT INTO customers (id, first_order) VALUES (4, NULL);
+
+    """
+
+  expect slim_as_dumped(dump, "{order_link}customers.first_order -> orders.id\n")
+    == CommandResult { stdout: without(dump, ["(1, 10)", "(2, NULL)"]) }
+}
+
+test "rows in a partition of a linked table are refused" with scenarios {
+  dump = """
+    CREATE TABLE public.customers (id integer NOT NULL);
+    CREATE TABLE public.orders (id integer, customer_id integer) PARTITION BY RANGE (id);
+    CREATE TABLE public.orders_1 (id integer, customer_id integer);
+    ALTER TABLE ONLY public.orders ATTACH PARTITION public.orders_1 FOR VALUES FROM (0) TO (100);
+    INSERT INTO public.customers VALUES (2);
+    INSERT INTO public.orders_1 VALUES (10, 2);
+
+    """
+
+  expect slim_as_dumped(dump, order_link) == failure(
+    1,
+    "line 6: public.orders_1 shares its rows with public.orders, so the links and the INSERTs have "
+      + "to name the same one (try pg_dump --load-via-partition-root)",
+  )
 }

@@ -1,6 +1,6 @@
 // MySQL runs the code in a comment such as /*!50003 … */, and that code can have comments too.
 import server/scenarios { CommandResult }
-import ./running { modes, slim }
+import ./running { modes, slim, slim_as_dumped }
 
 test "a trigger that has a comment in it is copied" with scenarios {
   dump = """
@@ -93,4 +93,20 @@ test "a trigger or an event is copied, with any comment anywhere in it" with sce
 test "code that runs during the load is checked, with any comment anywhere in it" with scenarios {
   outcome = slim(with_comment(each(changes)), "orders.c -> customers.id", "--dialect mysql")
   expect (outcome.exit_code, outcome.stdout) == (1, "")
+}
+
+test "a key and a NOT NULL in such comments give a required link" with scenarios {
+  dump = """
+    CREATE TABLE `orders` (`id` int, `customer_id` int /*!50000 NOT NULL */);
+    INSERT INTO `orders` VALUES (10,1),(11,2),(12,4);
+    CREATE TABLE `customers` (`id` int NOT NULL, PRIMARY KEY (`id`));
+    INSERT INTO `customers` VALUES (1),(2),(4);
+    /*!40000 ALTER TABLE `orders` ADD FOREIGN KEY (`customer_id`) REFERENCES `customers` (`id`) */;
+
+    """
+
+  expect slim_as_dumped(dump, dialect: :mysql) == CommandResult {
+    stdout: dump.replace("(11,2),", "").replace("(2),", ""),
+    stderr: "orders.customer_id -> customers.id\n",
+  }
 }

@@ -27,6 +27,18 @@ test "the dump comes from a file or from standard input" with scenarios {
   })
 }
 
+// A dump of these customers, with an order for each.
+fn shop_of(ids: [Int]) -> Text {
+  "INSERT INTO customers (id) VALUES {ids.map(id => "({id})").join(", ")};\n"
+    + ids.map(id => "INSERT INTO orders (id, customer_id) VALUES ({100 + id}, {id});\n").join("")
+}
+
+test "a seed and a fraction of a percent choose the same rows in every run" with scenarios {
+  all = shop_of(List.filled_by(12, at => at + 1))
+  expect running.run("{shop} --percent 37.5 --seed 7", links: order_link, input: all)
+    == CommandResult { stdout: shop_of([1, 5, 8, 11]) }
+}
+
 test "a bad dump exits with 1, and a bad option or file with 2" with scenarios {
   with_files(dump, order_link, () => {
     expect run_command("{shop} -p 50", input: "INSERT")

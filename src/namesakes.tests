@@ -124,3 +124,22 @@ test "a key gets a link from the dump just if it's declared on the table that's 
       }
     }
 }
+
+test "a key on an empty table in another database is named, and drops nothing" with scenarios {
+  dump = """
+    USE archive;
+    CREATE TABLE orders (id int, customer_id int REFERENCES customers (id));
+    USE shop;
+    CREATE TABLE customers (id int PRIMARY KEY);
+    CREATE TABLE orders (id int, customer_id int);
+    INSERT INTO customers VALUES (1),(2);
+    INSERT INTO orders VALUES (10,1),(11,2);
+
+    """
+
+  expect slim(dump, "", "--as-dumped --dialect mysql") == CommandResult {
+    exit_code: 1,
+    stdout: dump.replace(",(2)", ""),
+    stderr: named("orders.customer_id refers to customers (id)"),
+  }
+}

@@ -1,6 +1,6 @@
 // A foreign key may name a table in another schema, which the dump doesn't have.
 import server/scenarios { CommandResult }
-import ./running { modes, named, slim }
+import ./running { failure, modes, named, slim, slim_stdin }
 
 test "a key to another schema's table needs no link, and gets none" with scenarios {
   dump = """
@@ -144,4 +144,31 @@ test "a key that may be to another schema isn't covered by its column's other ke
   outcome = slim(dump, "", "--as-dumped")
   expect outcome.exit_code == 1
   expect outcome.stderr.ends_with(named("orders.buyer refers to crm.customers (id)"))
+}
+
+const shop_link = "shop.orders.customer_id -> customers.id\n"
+
+test "a link that has a schema is refused if the dump's table has none" with scenarios {
+  dump = """
+    INSERT INTO customers (id) VALUES (1), (2);
+    INSERT INTO orders (id, customer_id) VALUES (10, 1), (11, 2);
+
+    """
+
+  expect slim_stdin(dump, shop_link) == failure(
+    1,
+    "line 2: orders may or may not be shop.orders, since the dump leaves out its schema",
+  )
+}
+
+test "a link that has a schema leaves another schema's table alone" with scenarios {
+  dump = """
+    INSERT INTO shop.customers (id) VALUES (1), (2);
+    INSERT INTO archive.orders (id, customer_id) VALUES (8, 1), (9, 2);
+    INSERT INTO shop.orders (id, customer_id) VALUES (10, 1), (11, 2);
+
+    """
+
+  expect slim_stdin(dump, shop_link)
+    == CommandResult { stdout: dump.replace(", (2)", "").replace(", (11, 2)", "") }
 }

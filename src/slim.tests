@@ -100,6 +100,31 @@ test "rows that wait to the end of their table go before what follows it" {
     == "INSERT INTO customers VALUES (1, NULL);\n{after}"
 }
 
+test "rows in a cycle come last, after those that waited for a kept or a dropped row" {
+  dump = """
+    BEGIN;
+    INSERT INTO customers VALUES (1, 4);
+    INSERT INTO customers VALUES (2, NULL);
+    INSERT INTO customers VALUES (4, 1);
+    INSERT INTO customers VALUES (6, 2);
+    INSERT INTO customers VALUES (7, '9');
+    INSERT INTO customers VALUES (9, NULL);
+    COMMIT;
+
+    """
+
+  expect filtered(dump, referrals) == """
+    BEGIN;
+    INSERT INTO customers VALUES (9, NULL);
+    INSERT INTO customers VALUES (7, '9');
+    INSERT INTO customers VALUES (6, NULL);
+    INSERT INTO customers VALUES (1, 4);
+    INSERT INTO customers VALUES (4, 1);
+    COMMIT;
+
+    """
+}
+
 test "the rows of a table that refers to itself have to be together" {
   dump = """
     INSERT INTO customers VALUES (1, 4);
