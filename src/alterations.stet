@@ -1,6 +1,7 @@
 // Reads what an ALTER TABLE does, as far as that matters to the table's rows.
-import ./cursor { Cursor, TableName }
+import ./cursor { Cursor }
 import ./definitions
+import ./names { TableName }
 import ./partitions { Partition }
 
 pub data Alteration { table: TableName, actions: List<Action> }

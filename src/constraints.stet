@@ -1,9 +1,10 @@
 // Reads the foreign keys, primary keys and NOT NULLs that a CREATE TABLE or an ALTER TABLE
 // declares.
 import ./alterations
-import ./cursor { Cursor, TableName }
+import ./cursor { Cursor }
 import ./definitions
 import ./hidden
+import ./names { TableName }
 import ./not_null { NotNull }
 
 pub data ForeignKey {

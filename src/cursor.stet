@@ -1,7 +1,8 @@
 // Steps through the tokens of some SQL, skipping whitespace and comments. It works on bytes, since
 // a dump needn't be UTF-8.
 import sql
-import ./names { decode_name }
+import ./hidden { code_comment_size }
+import ./names { TableName, decode_name }
 
 pub type Cursor {
   pub readonly source: [u8],
@@ -20,26 +21,6 @@ pub spec fn Cursor.follows(self, earlier: Cursor) -> Bool {
   @source == earlier.source
     and ((@start == earlier.start and @end == earlier.end and @previous_end == earlier.previous_end)
       or earlier.end <= @previous_end)
-}
-
-// A table's name, such as public.orders, in parts that have no quotes.
-pub data TableName { parts: List<Text> } where parts.size > 0
-
-pub fn TableName.text(self) -> Text { @parts.join(".") }
-
-pub fn TableName.has_schema(self) -> Bool { @parts.size > 1 }
-
-// What it has in common with every name that it may be, and so can be filed under.
-pub fn TableName.bare(self) -> Text { @parts[@parts.size - 1].lower_ascii() }
-
-// Whether the two agree as far as the shorter goes, as orders and Shop.Orders do.
-pub fn TableName.may_be(self, other: TableName) -> Bool {
-  for back in 1..=min(@parts.size, other.parts.size) {
-    part = @parts[@parts.size - back]
-    if not part.equals_no_case_ascii(other.parts[other.parts.size - back]) { return false }
-  }
-
-  true
 }
 
 pub fn Cursor.new(source: [u8], dialect: sql.Dialect) -> Cursor {
@@ -68,24 +49,6 @@ pub fn Cursor.advance(edit self) {
 
   @kind = none
   @start = @end
-}
-
-// MySQL runs the code in a comment such as /*!50003 … */. This gives the size of the one that
-// `text` starts with, whose code may have a */ in a string or a comment of its own.
-pub fn code_comment_size(text: [u8]) -> Size? {
-  claim if result is some(size) { size <= text.size }
-
-  var rest = try after_code_mark(text)
-  while not rest.is_empty() {
-    if rest.starts_with("*/") { return text.size - rest.size + 2 }
-    rest = rest[(try sql.first_token(rest, :mysql).1)..]
-  }
-
-  none
-}
-
-pub fn after_code_mark(text: [u8]) -> [u8]? {
-  text.strip_prefix("/*!") else text.strip_prefix("/*M!")
 }
 
 // Returns the current token if it's a symbol, such as a comma.

@@ -1,7 +1,7 @@
 // Checks the links against the foreign keys that the dump declares.
 import ./constraints { Constraints, ForeignKey }
-import ./cursor { TableName }
 import ./links { Column, Description }
+import ./names { TableName }
 import ./partitions { Partitions }
 
 // Returns the keys that slimming may have broken and that aren't excused, in the dump's order.

@@ -1,5 +1,6 @@
 // Reads the order of a table's columns from its CREATE TABLE, for INSERTs that don't list them.
-import ./cursor { Cursor, TableName }
+import ./cursor { Cursor }
+import ./names { TableName }
 
 // `columns` is none if the statement doesn't spell them all out.
 pub data Definition { table: TableName, columns: List<Text>? }

@@ -2,10 +2,10 @@
 // mostly because they add, change or remove rows without an INSERT. A kind of statement that isn't
 // known to be harmless is taken to change every table that it names.
 import ./alterations { Alteration }
-import ./cursor { Cursor, TableName }
+import ./cursor { Cursor }
 import ./definitions
 import ./hidden
-import ./names { decode_name }
+import ./names { TableName, decode_name }
 import ./partitions { Partitions }
 import ./sqlite_signs
 import ./tables { Tables }
@@ -45,7 +45,19 @@ pub fn find_misquoting(lead: [u8], cursor: Cursor) -> Hazard? {
   // rules, its strings would end in the wrong places.
   if cursor.dialect != :mysql and lead.contains("/*!4") { return :mysql_quoting }
   if sqlite_signs.is_for_sqlite(cursor) { return :sqlite_syntax }
-  if hidden.has_stray_backslash(cursor) { :stray_backslash } else { none }
+  if has_stray_backslash(cursor) { :stray_backslash } else { none }
+}
+
+// A backslash outside quotes isn't SQL. Either the quotes were read by another dialect's rules, or
+// it's a client's command, which may end the statement and let another begin.
+fn has_stray_backslash(take cursor: Cursor) -> Bool {
+  if not cursor.source.has('\\') { return false }
+  while not cursor.is_at_end() {
+    cursor.advance()  // A command for psql starts with one.
+    if cursor.symbol() == '\\' { return true }
+  }
+
+  false
 }
 
 // Many dumps empty a table before they fill it, so to remove rows is only a hazard after that.

@@ -1,20 +1,23 @@
-// Finds SQL that a database would run, though it doesn't show at the start of a statement.
+// MySQL runs the code in a comment such as /*!50003 … */, unless it's older than that version. This
+// finds such comments, and takes their marks off.
 import sql
-import ./cursor { Cursor, after_code_mark, code_comment_size }
 
-// A backslash outside quotes isn't SQL. Either the quotes were read by another dialect's rules, or
-// it's a client's command, which may end the statement and let another begin.
-pub fn has_stray_backslash(take cursor: Cursor) -> Bool {
-  if not cursor.source.has('\\') { return false }
-  while not cursor.is_at_end() {
-    cursor.advance()  // A command for psql starts with one.
-    if cursor.symbol() == '\\' { return true }
+// Returns the size of the one that `text` starts with, whose code may have a */ in a string or in a
+// comment of its own.
+pub fn code_comment_size(text: [u8]) -> Size? {
+  claim if result is some(size) { size <= text.size }
+
+  var rest = try after_code_mark(text)
+  while not rest.is_empty() {
+    if rest.starts_with("*/") { return text.size - rest.size + 2 }
+    rest = rest[(try sql.first_token(rest, :mysql).1)..]
   }
 
-  false
+  none
 }
 
-// MySQL runs what's in a comment such as /*!40000 … */, unless it's older than that version.
+fn after_code_mark(text: [u8]) -> [u8]? { text.strip_prefix("/*!") else text.strip_prefix("/*M!") }
+
 // Returns the statement without those comments' marks, or none if it has no such comment.
 pub fn with_comments_opened(text: [u8], dialect: sql.Dialect) -> List<u8>? {
   if dialect != :mysql or not (text.contains("/*!") or text.contains("/*M!")) { return none }

@@ -2,9 +2,9 @@
 // here, and is named at the end like any other that lacks a link.
 import graph
 import ./constraints { ForeignKey }
-import ./cursor { TableName }
 import ./declared
 import ./links { Column, Description, Link }
+import ./names { TableName }
 import ./partitions { Partitions }
 import ./spellings { Spellings }
 import ./survey { Survey }

@@ -1,7 +1,7 @@
 // The helpers for tests that call the modules themselves, with no main and no files.
 import sql
-import ./cursor { TableName }
 import ./links
+import ./names { TableName }
 import ./refusals { Refusal }
 import ./sample { Percent }
 import ./slim { Settings, Slimmer }

@@ -1,6 +1,7 @@
 // Finds the rows and the values of an INSERT statement. It notes where they are and leaves their
 // text alone, so that they can be copied exactly.
-import ./cursor { Cursor, TableName }
+import ./cursor { Cursor }
+import ./names { TableName }
 
 // Where a value is in its row's text.
 pub data Span { start: Size, end: Size } where start <= end

@@ -8,8 +8,8 @@
 //     audit_log empty
 //
 // Its names are kept in lower case.
-import ./cursor { Cursor, TableName }
-import ./names
+import ./cursor { Cursor }
+import ./names { TableName }
 
 pub data Column { table: TableName, name: Text }
 pub data Link { from: Column, to: Column, is_optional: Bool }

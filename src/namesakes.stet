@@ -1,9 +1,10 @@
 // A dump can create several tables of one name, as under two search paths, and fill just one of
 // them. This tells that one's foreign keys from the others'.
 import ./constraints { Constraints, ForeignKey }
-import ./cursor { Cursor, TableName }
+import ./cursor { Cursor }
 import ./definitions
 import ./hidden
+import ./names { TableName }
 import ./places
 
 // A table is known by the number of its CREATE TABLE. That's none if the dump doesn't show which.

@@ -1,7 +1,8 @@
 // Knows which columns the dump declares NOT NULL, since those can't be blanked.
-import ./cursor { Cursor, TableName }
+import ./cursor { Cursor }
 import ./definitions
 import ./links { Column }
+import ./names { TableName }
 import ./partitions { Partitions }
 
 pub type NotNull {

@@ -1,8 +1,8 @@
 // Finds an order in which tables can be decided, whatever their order in the dump. An optional link
 // never drops a row, so only the required ones count.
 import graph
-import ./cursor { TableName }
 import ./links { Link }
+import ./names { TableName }
 
 // In each of these groups, every table requires the others.
 pub data Circles { groups: List<List<TableName>> }

@@ -1,8 +1,9 @@
 // A partition's rows are also its parent's, and so are those of an heir, which is a table that
 // INHERITS. So if the links name one of the two and the INSERTs name the other, rows of a described
 // table could be copied whole.
-import ./cursor { Cursor, TableName }
+import ./cursor { Cursor }
 import ./definitions
+import ./names { TableName }
 import ./tables { Tables }
 
 // A partitioned table has no rows of its own, but one that has heirs may.

@@ -3,13 +3,14 @@ part rehearsal
 
 import sql
 import ./constraints { Constraints, ForeignKey }
-import ./cursor { Cursor, TableName }
+import ./cursor { Cursor }
 import ./declared
 import ./hazards
 import ./inserts { RowText }
 import ./kept { is_complete }
 import ./key_quoting { KeyQuoting }
 import ./links { Column, Description, Link }
+import ./names { TableName }
 import ./order
 import ./output { Output, Piece, open_after, rows_among, text_of }
 import ./partitions { Partitions }

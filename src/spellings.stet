@@ -1,7 +1,7 @@
 // Chooses how links from the dump spell each table. The links and --start can have only one name
 // for a table, though the dump and the user may each have several, with and without its schema.
-import ./cursor { TableName }
 import ./links { Description }
+import ./names { TableName }
 
 // Each Map has its names under their `bare` name.
 pub type Spellings {

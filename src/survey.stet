@@ -2,10 +2,11 @@
 // are, without reading them, so it needs no links.
 import sql
 import ./constraints { Constraints }
-import ./cursor { Cursor, TableName }
+import ./cursor { Cursor }
 import ./definitions { ColumnOrder }
 import ./hazards
 import ./inserts
+import ./names { TableName }
 import ./namesakes { Namesakes }
 import ./partitions { Partition }
 import ./refusals

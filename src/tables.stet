@@ -1,7 +1,7 @@
 // Matches the dump's tables and columns with the description's, and checks that parents come first.
-import ./cursor { TableName }
 import ./definitions { ColumnOrder, Definition }
 import ./links { Column, Description, Link }
+import ./names { TableName }
 
 pub type TableId = index of Tables.tables
 
