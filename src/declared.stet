@@ -33,7 +33,7 @@ pub fn keys_in_use(
   description: Description,
 ) -> List<ForeignKey> {
   emptied = description.emptied.keys().flat_map(table => partitions.with_own_partitions(table))
-  constraints.foreign_keys().filter(key => not emptied.any(table => is_on(key, table)))
+  constraints.foreign_keys().filter(key => not emptied.any(table => table.covers(key.table)))
 }
 
 fn could_blank_part(key: ForeignKey, description: Description) -> Bool {
@@ -53,12 +53,7 @@ fn is_linked(key: ForeignKey, target: TableName, description: Description) -> Bo
 }
 
 pub fn has_column(key: ForeignKey, column: Column) -> Bool {
-  is_on(key, column.table) and has_name(key.columns, column.name)
-}
-
-// The links may leave out a table's schema, but the dump's `orders` needn't be their shop.orders.
-fn is_on(key: ForeignKey, table: TableName) -> Bool {
-  table.may_be(key.table) and table.parts.size <= key.table.parts.size
+  column.table.covers(key.table) and has_name(key.columns, column.name)
 }
 
 fn has_name(names: [Text], name: Str) -> Bool {

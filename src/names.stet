@@ -1,4 +1,9 @@
-// The names of tables and columns.
+// The names of tables and columns, and the rule for which table a name means. Case never matters
+// to that rule, and any name may leave out its schema. So there are two questions to ask:
+// - `may_be` says whether two names could be one table's. That's enough to refuse a dump, or to ask
+//   for a link.
+// - `covers` says whether a name is sure to apply to a table that the dump names. It takes that to
+//   follow one of the user's lines, or to excuse a key by it.
 
 // A table's name, such as public.orders, in parts that have no quotes.
 pub data TableName { parts: List<Text> } where parts.size > 0
@@ -18,6 +23,18 @@ pub fn TableName.may_be(self, other: TableName) -> Bool {
   }
 
   true
+}
+
+// Whether it's `other`, perhaps with its schema left out. So orders covers shop.orders, but
+// shop.orders doesn't cover orders, which may be in any schema.
+pub fn TableName.covers(self, other: TableName) -> Bool {
+  @parts.size <= other.parts.size and @may_be(other)
+}
+
+// Returns the one of these names that covers them all. If none does, they're of several tables.
+pub fn common_name(names: [TableName]) -> read TableName? {
+  shortest = try names.min_by(name => name.parts.size)
+  if names.all(name => shortest.covers(name)) { shortest } else { none }
 }
 
 // A table's or a column's name is kept as a text, though a dump needn't be UTF-8. A byte that isn't

@@ -1,8 +1,18 @@
-// Names that aren't UTF-8. These tests run the real main. Of the keys 1 to 4, 1 and 4 are in the
-// sample.
 import server/scenarios
 import ./cursor { Cursor }
+import ./in_memory
 import ./running { ByteResult, slim_bytes }
+
+test "a name covers those that only add to its front, and may be those that cover it" {
+  (short, long) = (in_memory.name("Orders"), in_memory.name("shop.orders"))
+  expect short.covers(short) and short.covers(long) and not long.covers(short)
+  expect short.may_be(long) and long.may_be(short)
+
+  other = in_memory.name(each("archive.orders", "orders.notes", "shop"))
+  expect not (long.may_be(other) or long.covers(other) or other.covers(long))
+}
+
+// The rest are about names that aren't UTF-8. Of the keys 1 to 4, 1 and 4 are in the sample.
 
 // For ASCII and small Russian letters.
 fn windows_1251(text: Str) -> List<u8> {

@@ -52,9 +52,8 @@ pub fn Spellings.choose(self, name: TableName) -> TableName? {
     return matches(@described, name).first_where(own => own.has_schema()) else in_lower_case(name)
   }
 
-  shortest = found.min_by(other => other.parts.size) else name
-  if not fits_all(shortest, found) { return none }
-  mentioned = matches(@mentioned, name).filter(own => own.parts.size <= shortest.parts.size)
+  shortest = if found.is_empty() { name } else { try names.common_name(found) }
+  mentioned = matches(@mentioned, name).filter(own => own.covers(shortest))
   (matches(@described, name) + mentioned).first_where(own => fits_all(own, found))
     else in_lower_case(shortest)
 }

@@ -181,9 +181,8 @@ fn Tables.search(edit self, name: TableName) -> TableId? {
     found = id
   }
 
-  // The description may leave out a table's schema, but if it has one then the dump has to too.
   edit table = @tables[try found]
-  if name.parts.size < table.name.parts.size { fail Mismatch.no_schema(table.name, name) }
+  if not table.name.covers(name) { fail Mismatch.no_schema(table.name, name) }
 
   // The keys of a.orders mustn't stand in for those of b.orders.
   match table.name_in_dump {
