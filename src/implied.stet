@@ -33,12 +33,13 @@ fn wish_of(key: ForeignKey, description: Description, spellings: Spellings) -> W
   [name] = key.columns else return none
   if description.links.any(link => declared.has_column(key, link.from)) { return none }
   if description.unchecked.any(column => declared.has_column(key, column)) { return none }
-  if spellings.is_in_doubt(key.table) { return none }
-  from = Column { table: try spellings.choose(key.table), name: name.lower_ascii() }
+  child = try spellings.choose(key.table)
+  if child.is_in_doubt { return none }
+  from = Column { table: child.table, name: name.lower_ascii() }
   if not declared.has_column(key, from) { return none }
   parent = try spellings.choose(key.target)
-  to = if spellings.is_in_doubt(key.target) { none } else { target_of(key, parent, description) }
-  Wish { from, parent, to, cascades: key.cascades }
+  to = if parent.is_in_doubt { none } else { target_of(key, parent.table, description) }
+  Wish { from, parent: parent.table, to, cascades: key.cascades }
 }
 
 fn target_of(key: ForeignKey, parent: TableName, description: Description) -> Column? {

@@ -2,17 +2,16 @@
 import ./cursor { Cursor }
 import ./definitions
 import ./links { Column }
+import ./name_map { NameMap }
 import ./names { TableName }
 import ./partitions { Partitions }
 
-pub type NotNull {
-  columns: Map<Text, Map<TableName, Set<Text>>> = Map(),  // By `bare` name, and then by table.
-}
+pub type NotNull { columns: NameMap<Set<Text>> = NameMap() }
 
 pub fn NotNull.new() -> NotNull { NotNull {} }
 
 pub fn NotNull.add(edit self, table: TableName, name: Str) {
-  @columns.get_or_insert(table.bare(), Map()).get_or_insert(table, Set()).add(name)
+  @columns.get_or_insert(table, Set()).add(name)
 }
 
 // A table that's LIKE another starts with the same rules.
@@ -28,13 +27,7 @@ pub fn NotNull.has(self, column: Column, partitions: Partitions) -> Bool {
 }
 
 fn NotNull.names_in(self, table: TableName) -> List<Text> {
-  tables = @columns.get(table.bare()) else return []
-  var found = List<Text>()
-  for other, names in tables {
-    if other.may_be(table) { found.append(names.keys()) }
-  }
-
-  found
+  @columns.matching(table).flat_map(entry => entry.value.keys())
 }
 
 const serial_types: [Str] = ["serial", "smallserial", "bigserial", "serial2", "serial4", "serial8"]

@@ -1,16 +1,21 @@
 // Chooses how links from the dump spell each table. The links and --start can have only one name
 // for a table, though the dump and the user may each have several, with and without its schema.
 import ./links { Description }
+import ./name_map { Entry, NameMap }
 import ./names { TableName }
 
-// Each Map has its names under their `bare` name.
-pub type Spellings {
-  present: Set<TableName>,                // The tables that the dump defines or fills.
-  schemaless: Set<Text>,                  // The `bare` names of those that have no schema.
-  in_dump: Map<Text, List<TableName>>,    // The present ones, and the names that keys are on.
-  described: Map<Text, List<TableName>>,  // Those of --start, the user's links and `empty` lines.
-  mentioned: Map<Text, List<TableName>>,  // Those of the user's nocase lines and lists of columns.
-}
+pub type Spellings { in_dump: NameMap<DumpUse>, own: NameMap<OwnUse> }
+
+type DumpUse =
+  | present   // The dump defines or fills it.
+  | has_keys  // The dump only declares keys on it.
+
+type OwnUse =
+  | described  // It's in --start, a link or an `empty` line.
+  | mentioned  // It's only in a nocase line or a list of columns.
+
+// `is_in_doubt` if nobody can tell which table it is, as with auth.users in a dump that has users.
+pub data Choice { table: TableName, is_in_doubt: Bool }
 
 pub fn Spellings.new(
   present: [TableName],
@@ -18,54 +23,58 @@ pub fn Spellings.new(
   start: TableName,
   with_keys: [TableName] = [],
 ) -> Spellings {
-  nocase = description.nocase.keys().map(column => column.table)
-  Spellings {
-    present: Set.of(present),
-    schemaless: Set.of(present.filter(name => not name.has_schema()).map(name => name.bare())),
-    in_dump: filed(present + with_keys),
-    described: filed(description.described_tables(start)),
-    mentioned: filed(nocase + description.column_orders.keys()),
-  }
-}
-
-fn filed(names: [TableName]) -> Map<Text, List<TableName>> {
-  Set.of(names).keys().group_by(name => name.bare())
+  var in_dump = NameMap<DumpUse>(), own = NameMap<OwnUse>()
+  for name in present { _ = in_dump.get_or_insert(name, :present) }
+  for name in with_keys { _ = in_dump.get_or_insert(name, :has_keys) }
+  for name in description.described_tables(start) { _ = own.get_or_insert(name, :described) }
+  for column, _ in description.nocase { _ = own.get_or_insert(column.table, :mentioned) }
+  for name, _ in description.column_orders { _ = own.get_or_insert(name, :mentioned) }
+  Spellings { in_dump, own }
 }
 
 // Whether a name of the user's may mean the table that's spelled as `chosen`.
 pub fn Spellings.may_mean(self, own: TableName, chosen: TableName) -> Bool {
-  own.may_be(chosen) and fits_all(own, matches(@in_dump, chosen))
-}
-
-// Whether nobody can tell which table it is, as with auth.users in a dump that has users.
-pub fn Spellings.is_in_doubt(self, name: TableName) -> Bool {
-  name.has_schema() and @schemaless.has(name.bare())
+  own.may_be(chosen) and may_be_all(own, @in_dump.matching(chosen))
 }
 
 // Returns the user's name for the table if there is one, and otherwise the dump's shortest. Returns
 // none if `name` could mean several tables.
-pub fn Spellings.choose(self, name: TableName) -> TableName? {
-  found = matches(@in_dump, name)
+pub fn Spellings.choose(self, name: TableName) -> Choice? {
+  found = @in_dump.matching(name)
 
   // A name without a schema means a table that the dump has, and not one that it only mentions.
-  if name.has_schema() and not found.any(table => @present.has(table)) {
-    return matches(@described, name).first_where(own => own.has_schema()) else in_lower_case(name)
+  if name.has_schema() and not found.any(other => other.value == :present) {
+    return Choice { table: @spell_absent(name), is_in_doubt: false }
   }
 
-  shortest = if found.is_empty() { name } else { try names.common_name(found) }
-  mentioned = matches(@mentioned, name).filter(own => own.covers(shortest))
-  (matches(@described, name) + mentioned).first_where(own => fits_all(own, found))
-    else in_lower_case(shortest)
+  shortest = if found.is_empty() {
+    copy name
+  } else {
+    try names.common_name(found.map(other => other.name))
+  }
+
+  own = @own.matching(name)
+    .first_where(own => {
+      (own.value == :described or own.name.covers(shortest)) and may_be_all(own.name, found)
+    })?.name
+
+  Choice {
+    table: own else in_lower_case(shortest),
+    is_in_doubt: name.has_schema()
+      and found.any(other => other.value == :present and not other.name.has_schema()),
+  }
+}
+
+// For a name with a schema, of a table that the dump doesn't have.
+fn Spellings.spell_absent(self, name: TableName) -> TableName {
+  @own.matching(name).first_where(own => own.value == :described and own.name.has_schema())?.name
+    else in_lower_case(name)
 }
 
 fn in_lower_case(name: TableName) -> TableName {
   TableName { parts: name.parts.map(part => part.lower_ascii()) }
 }
 
-fn matches(names: Map<Text, List<TableName>>, name: TableName) -> List<TableName> {
-  (names.get(name.bare()) else return []).filter(other => other.may_be(name))
-}
-
-fn fits_all(name: TableName, others: [TableName]) -> Bool {
-  others.all(other => name.may_be(other))
+fn may_be_all(name: TableName, others: [Entry<DumpUse>]) -> Bool {
+  others.all(other => name.may_be(other.name))
 }

@@ -3,7 +3,7 @@ import ./links
 
 fn chosen(wanted: Str, in_dump: Str, lines: Str = "") -> Text? {
   spellings = Spellings(in_dump.words().map(name), links.parse(lines), name("customers"))
-  spellings.choose(name(wanted))?.text()
+  spellings.choose(name(wanted))?.table.text()
 }
 
 test "a table is spelled as the user does" {
