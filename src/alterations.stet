@@ -76,9 +76,8 @@ fn changes_name(take cursor: Cursor) -> Bool {
 
 // Whether the rest of the action has one of the keywords.
 fn has_any(take cursor: Cursor, keywords: [Str]) -> Bool {
-  var action_end = copy cursor
-  action_end.skip_item()
-  while cursor.start < action_end.start {
+  end = cursor.item_end()
+  while cursor.start < end {
     if cursor.eat_any(keywords) { return true }
     cursor.advance()
   }

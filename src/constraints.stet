@@ -118,11 +118,11 @@ fn Constraints.read_items(edit self, table: TableName, take cursor: Cursor) {
 fn Constraints.read_item(edit self, table: TableName, take cursor: Cursor) {
   @read_like(table, cursor)
   if not_null.read_item(cursor) is some(column) { @not_null.add(table, column) }
-  var item_end = copy cursor, first = copy cursor
-  item_end.skip_item()
+  end = cursor.item_end()
   is_column = definitions.is_column(cursor)
+  var first = copy cursor
   var columns = first.eat_name().map(name => List.filled(1, name))
-  while cursor.start < item_end.start {
+  while cursor.start < end {
     if cursor.eat_keyword("foreign") {
       columns = read_key_columns(edit cursor)
     } else if cursor.eat_keyword("primary") {

@@ -138,3 +138,10 @@ pub fn Cursor.skip_item(edit self) {
     @advance()
   }
 }
+
+// Returns where `skip_item` would stop.
+pub fn Cursor.item_end(self) -> Size {
+  var ahead = copy self
+  ahead.skip_item()
+  ahead.start
+}

@@ -63,9 +63,8 @@ pub fn is_column(take cursor: Cursor) -> Bool {
 
 // SQLite's rows have no value for a generated column, whose definition has AS (…).
 fn is_generated(take cursor: Cursor) -> Bool {
-  var item_end = copy cursor
-  item_end.skip_item()
-  while cursor.start < item_end.start {
+  end = cursor.item_end()
+  while cursor.start < end {
     if cursor.is_keyword("as") {
       cursor.advance()
       if cursor.symbol() == '(' { return true }

@@ -35,14 +35,13 @@ const serial_types: [Str] = ["serial", "smallserial", "bigserial", "serial2", "s
 // Returns the column that this item of a table's definition makes NOT NULL. That's its own, unless
 // it's a constraint such as Postgres's NOT NULL id.
 pub fn read_item(take cursor: Cursor) -> Text? {
-  var item_end = copy cursor
-  item_end.skip_item()
+  end = cursor.item_end()
   column = if definitions.is_column(cursor) { cursor.eat_name() } else { none }
   if column is not none and cursor.dialect != :sqlite and cursor.eat_any(serial_types) {
     return column
   }
 
-  while cursor.start < item_end.start {
+  while cursor.start < end {
     if cursor.eat_symbol('(') or cursor.eat_symbol(',') {
       cursor.skip_item()  // It may be in a CHECK.
     } else if cursor.eat_keyword("is") {
