@@ -1,4 +1,4 @@
-// Reads the order of a table's columns from its CREATE TABLE, for INSERTs that don't list them.
+// Reads a CREATE TABLE's name and its columns, and tells a column's definition from a constraint's.
 import ./cursor { Cursor }
 import ./names { TableName }
 
@@ -75,25 +75,3 @@ fn is_generated(take cursor: Cursor) -> Bool {
 
   false
 }
-
-// What the dump has said so far about the order of the columns under one name.
-pub type ColumnOrder = unsaid | known(List<Text>) | unknown
-
-pub fn ColumnOrder.columns(self) -> List<Text>? {
-  if self is :known(columns) { columns } else { none }
-}
-
-// A later CREATE TABLE may be for another table of that name, or be ignored. So it can agree with
-// the order or put it in doubt, but never replace it or bring it back.
-pub fn ColumnOrder.after(self, definition: Definition) -> ColumnOrder {
-  claim self is :unsaid or result is :unknown or result == self
-
-  columns = definition.columns else return :unknown
-  match self {
-    :unsaid => :known(columns)
-    :known(earlier) if in_lower_case(earlier) == in_lower_case(columns) => self
-    else => :unknown
-  }
-}
-
-fn in_lower_case(columns: [Text]) -> List<Text> { columns.map(name => name.lower_ascii()) }

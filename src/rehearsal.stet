@@ -57,7 +57,7 @@ fn Filter.rehearse(edit self, statement: Statement, table: TableName) {
   refusals.at_line(statement.line, () => {
     var cursor = Cursor(statement.text, @settings.dialect)
     name = inserts.read_target(edit cursor) else {
-      if schema.new_definition(cursor) is some(definition) { @tables.define(definition) }
+      if schema.column_change(cursor) is some(change) { @tables.change_columns(change) }
       return
     }
 

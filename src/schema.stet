@@ -1,21 +1,26 @@
 // Reads what a CREATE TABLE or an ALTER TABLE does to columns and partitions.
 import ./alterations
+import ./column_order { ColumnChange }
 import ./cursor { Cursor }
-import ./definitions { Definition }
+import ./definitions
 import ./hidden
 import ./partitions { Partition }
 
 // Returns none if the statement leaves the order of every table's columns alone.
-pub fn new_definition(cursor: Cursor) -> Definition? {
-  if definition_in(cursor) is some(definition) { return definition }
+pub fn column_change(cursor: Cursor) -> ColumnChange? {
+  if column_change_in(cursor) is some(change) { return change }
   opened = try hidden.with_comments_opened(cursor.source, cursor.dialect)
-  definition_in(Cursor(opened, cursor.dialect))
+  column_change_in(Cursor(opened, cursor.dialect))
 }
 
-fn definition_in(cursor: Cursor) -> Definition? {
-  alteration = alterations.read(cursor) else return definitions.read(cursor)
+fn column_change_in(cursor: Cursor) -> ColumnChange? {
+  alteration = alterations.read(cursor) else {
+    definition = try definitions.read(cursor)
+    return ColumnChange { table: definition.table, columns: definition.columns }
+  }
+
   if not alteration.actions.any(action => action is :moves_columns | :drops_column) { return none }
-  Definition { table: alteration.table, columns: none }
+  ColumnChange { table: alteration.table, columns: none }
 }
 
 pub fn new_partitions(cursor: Cursor) -> List<Partition> {

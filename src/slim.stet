@@ -137,7 +137,7 @@ fn Filter.route(edit self, statement: Statement) {
 
   name = inserts.read_target(edit cursor) else {
     if hazards.find(cursor, @tables, @partitions) is some(hazard) { fail hazard }
-    if schema.new_definition(cursor) is some(definition) { @tables.define(definition) }
+    if schema.column_change(cursor) is some(change) { @tables.change_columns(change) }
     for partition in schema.new_partitions(cursor) { @partitions.add(partition, @tables) }
     @constraints.read(cursor)
     if places.is_move(cursor) { @move(statement) }

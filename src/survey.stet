@@ -1,9 +1,9 @@
 // The first reading of a dump file. It notes what the dump declares and where each table's rows
 // are, without reading them, so it needs no links.
 import sql
+import ./column_order { ColumnOrder }
 import ./constraints { Constraints }
 import ./cursor { Cursor }
-import ./definitions { ColumnOrder }
 import ./hazards
 import ./inserts
 import ./names { TableName }
@@ -65,9 +65,9 @@ fn Survey.note_insert(edit self, name: TableName, statement: Statement) {
 }
 
 fn Survey.note_schema(edit self, cursor: Cursor, line: Int) {
-  if schema.new_definition(cursor) is some(definition) {
-    edit table = @tables.get_or_insert(definition.table, Sighting { line })
-    if table.rows is none { table.order = table.order.after(definition) }
+  if schema.column_change(cursor) is some(change) {
+    edit table = @tables.get_or_insert(change.table, Sighting { line })
+    if table.rows is none { table.order = table.order.after(change) }
   }
 
   @partitions.append(schema.new_partitions(cursor))

@@ -1,5 +1,5 @@
 // Matches the dump's tables and columns with the description's, and checks that parents come first.
-import ./definitions { ColumnOrder, Definition }
+import ./column_order { ColumnChange, ColumnOrder }
 import ./links { Column, Description, Link }
 import ./names { TableName }
 
@@ -215,9 +215,9 @@ pub fn Tables.has_rows(self, name: TableName) -> Bool {
   @tables.any(table => table.has_rows and table.name.may_be(name))
 }
 
-pub fn Tables.define(edit self, definition: Definition) {
-  id = @find(definition.table) else return
-  @tables[id].defined_order = @tables[id].defined_order.after(definition)
+pub fn Tables.change_columns(edit self, change: ColumnChange) {
+  id = @find(change.table) else return
+  @tables[id].defined_order = @tables[id].defined_order.after(change)
 }
 
 // For a reading that starts in the middle of the dump, where this is what's known of the columns.
