@@ -2,12 +2,12 @@
 import ./cursor { Cursor }
 import ./definitions
 import ./names { TableName }
-import ./partitions { Partition }
+import ./subtables { Subtable }
 
 pub data Alteration { table: TableName, actions: List<Action> }
 
 pub type Action =
-  | joins(Partition)
+  | joins(Subtable)
   | moves_columns
   | drops_column
   | loses_values   // Rows that it has already may go, or be converted.
@@ -53,11 +53,11 @@ fn read_action(take cursor: Cursor, table: TableName) -> Action {
     "attach" => {
       cursor.eat_keyword("partition")
       child = cursor.eat_table_name() else return :harmless
-      :joins(Partition { table: child, parent: table, kind: :partition })
+      :joins(Subtable { table: child, parent: table, kind: :partition })
     }
     "inherit" => {
       parent = cursor.eat_table_name() else return :harmless
-      :joins(Partition { table, parent, kind: :heir })
+      :joins(Subtable { table, parent, kind: :heir })
     }
     else => :harmless
   }

@@ -2,21 +2,21 @@
 import ./constraints { Constraints, ForeignKey }
 import ./links { Column, Description }
 import ./names { TableName }
-import ./partitions { Partitions }
+import ./subtables { Subtables }
 
 // Returns the keys that slimming may have broken and that aren't excused, in the dump's order.
 // `in_dump` has the dump's name for each described table.
 pub fn unlinked_keys(
   constraints: Constraints,
-  partitions: Partitions,
+  subtables: Subtables,
   description: Description,
   start: TableName,
   in_dump: Map<TableName, TableName>,
 ) -> List<ForeignKey> {
   // Only these lose rows or values, and with them the tables that they share rows with.
   slimmed = Set.of(description.slimmed_tables(start)).map(own => (own, in_dump[own]))
-  sharers = slimmed.flat_map(((_, table)) => partitions.above_and_below(table))
-  keys_in_use(constraints, partitions, description).filter(key => {
+  sharers = slimmed.flat_map(((_, table)) => subtables.above_and_below(table))
+  keys_in_use(constraints, subtables, description).filter(key => {
     if description.unchecked.any(column => has_column(key, column)) { return false }
     could_blank_part(key, description)
       or sharers.any(table => table.may_be(key.target))
@@ -29,10 +29,10 @@ pub fn unlinked_keys(
 // Returns the foreign keys but for those of emptied tables, which have no rows to break them.
 pub fn keys_in_use(
   constraints: Constraints,
-  partitions: Partitions,
+  subtables: Subtables,
   description: Description,
 ) -> List<ForeignKey> {
-  emptied = description.emptied.keys().flat_map(table => partitions.with_own_partitions(table))
+  emptied = description.emptied.keys().flat_map(table => subtables.with_own_partitions(table))
   constraints.foreign_keys().filter(key => not emptied.any(table => table.covers(key.table)))
 }
 

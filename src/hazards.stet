@@ -6,8 +6,8 @@ import ./cursor { Cursor }
 import ./definitions
 import ./hidden
 import ./names { TableName, decode_name }
-import ./partitions { Partitions }
 import ./sqlite_signs
+import ./subtables { Subtables }
 import ./tables { Tables }
 
 pub type Hazard =
@@ -33,10 +33,10 @@ pub fn Hazard.message(self) -> Text {
 }
 
 // For any statement, since it may not be what it seems to be. `lead` is the comments before it.
-pub fn find_hidden(lead: [u8], cursor: Cursor, tables: Tables, partitions: Partitions) -> Hazard? {
+pub fn find_hidden(lead: [u8], cursor: Cursor, tables: Tables, subtables: Subtables) -> Hazard? {
   if find_misquoting(lead, cursor) is some(hazard) { return hazard }
   opened = try hidden.with_comments_opened(cursor.source, cursor.dialect)
-  hazard = try find(Cursor(opened, cursor.dialect), tables, partitions)
+  hazard = try find(Cursor(opened, cursor.dialect), tables, subtables)
   if hazard is :changes_rows(name) { :code_in_comment(name) } else { hazard }
 }
 
@@ -64,14 +64,14 @@ fn has_stray_backslash(take cursor: Cursor) -> Bool {
 type Risk = harmless | removes(List<TableName>) | changes(List<TableName>) | certain(Hazard)
 
 // For a statement that would be copied whole.
-pub fn find(take cursor: Cursor, tables: Tables, partitions: Partitions) -> Hazard? {
+pub fn find(take cursor: Cursor, tables: Tables, subtables: Subtables) -> Hazard? {
   match risk_of(cursor) {
     :harmless => none
     :certain(hazard) => hazard
     :removes(names) =>
-      :changes_rows(try partitions.with_sharers(names).first_where(name => tables.has_rows(name)))
+      :changes_rows(try subtables.with_sharers(names).first_where(name => tables.has_rows(name)))
     :changes(names) => :changes_rows(
-      try partitions.with_sharers(names).first_where(name => tables.is_described(name))
+      try subtables.with_sharers(names).first_where(name => tables.is_described(name))
     )
   }
 }

@@ -4,7 +4,7 @@ import ./definitions
 import ./links { Column }
 import ./name_map { NameMap }
 import ./names { TableName }
-import ./partitions { Partitions }
+import ./subtables { Subtables }
 
 pub type NotNull { columns: NameMap<Set<Text>> = NameMap() }
 
@@ -20,8 +20,8 @@ pub fn NotNull.add_like(edit self, table: TableName, model: TableName) {
 }
 
 // Whether a NULL there could be refused, by the table or by another that its rows belong to.
-pub fn NotNull.has(self, column: Column, partitions: Partitions) -> Bool {
-  partitions.with_rule_makers(column.table).any(table => {
+pub fn NotNull.has(self, column: Column, subtables: Subtables) -> Bool {
+  subtables.with_rule_makers(column.table).any(table => {
     @names_in(table).any(name => name.equals_no_case_ascii(column.name))
   })
 }

@@ -4,7 +4,7 @@ import ./column_order { ColumnChange }
 import ./cursor { Cursor }
 import ./definitions
 import ./hidden
-import ./partitions { Partition }
+import ./subtables { Subtable }
 
 // Returns none if the statement leaves the order of every table's columns alone.
 pub fn column_change(cursor: Cursor) -> ColumnChange? {
@@ -23,11 +23,7 @@ fn column_change_in(cursor: Cursor) -> ColumnChange? {
   ColumnChange { table: alteration.table, columns: none }
 }
 
-pub fn new_partitions(cursor: Cursor) -> List<Partition> {
-  alteration = alterations.read(cursor) else return partitions.read(cursor)
-  alteration.actions.filter_map(action => if action is :joins(partition) {
-    partition
-  } else {
-    none
-  })
+pub fn new_subtables(cursor: Cursor) -> List<Subtable> {
+  alteration = alterations.read(cursor) else return subtables.read(cursor)
+  alteration.actions.filter_map(action => if action is :joins(subtable) { subtable } else { none })
 }

@@ -13,7 +13,6 @@ import ./links { Column, Description, Link }
 import ./names { TableName }
 import ./order
 import ./output { Output, Piece, open_after, rows_among, text_of }
-import ./partitions { Partitions }
 import ./places
 import ./reading { read_row, value_at }
 import ./refusals { Changed, Refusal, WrongWidth }
@@ -22,6 +21,7 @@ import ./sample { Percent }
 import ./schema
 import ./sieve { Sieve }
 import ./statements { Statement, Statements, Stretch }
+import ./subtables { Subtables }
 import ./survey { Sighting, Survey }
 import ./tables { TableId, Tables }
 
@@ -37,7 +37,7 @@ type Filter {
   settings: Settings,
   tables: Tables,
   takes_any_order: Bool = false,
-  partitions: Partitions = Partitions(),
+  subtables: Subtables = Subtables(),
   constraints: Constraints = Constraints(),
   key_quoting: KeyQuoting = KeyQuoting(),
   sieve: Sieve = Sieve(),
@@ -115,14 +115,14 @@ pub fn Slimmer.missing_tables(self) -> List<TableName> { @filter.tables.missing(
 pub fn Slimmer.unlinked_keys(self) -> List<ForeignKey> {
   start = @filter.settings.start.table
   in_dump = @filter.tables.names_in_dump()
-  declared.unlinked_keys(@filter.constraints, @filter.partitions, @description, start, in_dump)
+  declared.unlinked_keys(@filter.constraints, @filter.subtables, @description, start, in_dump)
 }
 
 // Returns the optional links from columns that the dump has declared NOT NULL.
 pub fn Slimmer.unblankable_links(self) -> List<Link> {
   not_null = @filter.constraints.not_null
   @description.links_in_use()
-    .filter(link => link.is_optional and not_null.has(link.from, @filter.partitions))
+    .filter(link => link.is_optional and not_null.has(link.from, @filter.subtables))
 }
 
 fn Filter.handle(edit self, statement: Statement) {
@@ -131,20 +131,20 @@ fn Filter.handle(edit self, statement: Statement) {
 
 fn Filter.route(edit self, statement: Statement) {
   var cursor = Cursor(statement.text, @settings.dialect)
-  if hazards.find_hidden(statement.lead, cursor, @tables, @partitions) is some(hazard) {
+  if hazards.find_hidden(statement.lead, cursor, @tables, @subtables) is some(hazard) {
     fail hazard
   }
 
   name = inserts.read_target(edit cursor) else {
-    if hazards.find(cursor, @tables, @partitions) is some(hazard) { fail hazard }
+    if hazards.find(cursor, @tables, @subtables) is some(hazard) { fail hazard }
     if schema.column_change(cursor) is some(change) { @tables.change_columns(change) }
-    for partition in schema.new_partitions(cursor) { @partitions.add(partition, @tables) }
+    for subtable in schema.new_subtables(cursor) { @subtables.add(subtable, @tables) }
     @constraints.read(cursor)
     if places.is_move(cursor) { @move(statement) }
     return @copy_whole(statement)
   }
 
-  @partitions.note_insert(name, @tables)
+  @subtables.note_insert(name, @tables)
   table = @tables.find(name)
   if table != @current {
     @end_table()

@@ -8,16 +8,16 @@ import ./hazards
 import ./inserts
 import ./names { TableName }
 import ./namesakes { Namesakes }
-import ./partitions { Partition }
 import ./refusals
 import ./schema
 import ./statements { Statement, Statements, Stretch }
+import ./subtables { Subtable }
 
 pub data Survey {
   tables: Map<TableName, Sighting> = Map(),  // Those that are defined or filled, by each spelling.
   constraints: Constraints = Constraints(),  // In the end, without the keys of empty namesakes.
   namesakes: Namesakes = Namesakes(),
-  partitions: List<Partition> = [],
+  subtables: List<Subtable> = [],
 }
 
 pub data Sighting {
@@ -70,7 +70,7 @@ fn Survey.note_schema(edit self, cursor: Cursor, line: Int) {
     if table.rows is none { table.order = table.order.after(change) }
   }
 
-  @partitions.append(schema.new_partitions(cursor))
+  @subtables.append(schema.new_subtables(cursor))
   @constraints.read(cursor)
   @namesakes.read(cursor)
 }

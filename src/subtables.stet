@@ -1,6 +1,6 @@
-// A partition's rows are also its parent's, and so are those of an heir, which is a table that
-// INHERITS. So if the links name one of the two and the INSERTs name the other, rows of a described
-// table could be copied whole.
+// A subtable's rows are also its parent's. It's either a partition or an heir, which is a table
+// that INHERITS. So if the links name one of the two and the INSERTs name the other, rows of a
+// described table could be copied whole.
 import ./cursor { Cursor }
 import ./definitions
 import ./names { TableName }
@@ -9,7 +9,7 @@ import ./tables { Tables }
 // A partitioned table has no rows of its own, but one that has heirs may.
 pub type Kind = partition | heir
 
-pub data Partition { table: TableName, parent: TableName, kind: Kind }
+pub data Subtable { table: TableName, parent: TableName, kind: Kind }
 
 pub data SharedRows { filled: TableName, described: TableName, kind: Kind }
 
@@ -23,48 +23,48 @@ pub fn SharedRows.message(self) -> Text {
 }
 
 // Returns nothing unless the statement is a CREATE TABLE with PARTITION OF or INHERITS.
-pub fn read(take cursor: Cursor) -> List<Partition> {
+pub fn read(take cursor: Cursor) -> List<Subtable> {
   if not cursor.eat_keyword("create") { return [] }
   table = definitions.read_name(edit cursor) else return []
   if cursor.eat_keyword("partition") and cursor.eat_keyword("of") {
     parent = cursor.eat_table_name() else return []
-    return [Partition { table, parent, kind: :partition }]
+    return [Subtable { table, parent, kind: :partition }]
   }
 
   while cursor.eat_symbol('(') or cursor.eat_symbol(',') { cursor.skip_item() }
   if not (cursor.eat_symbol(')') and cursor.eat_keyword("inherits")) { return [] }
-  var found = List<Partition>()
+  var found = List<Subtable>()
   while cursor.eat_symbol('(') or cursor.eat_symbol(',') {
     parent = cursor.eat_table_name() else break
-    found.push(Partition { table: copy table, parent, kind: :heir })
+    found.push(Subtable { table: copy table, parent, kind: :heir })
   }
 
   found
 }
 
-pub type Partitions {
-  all: List<Partition> = [],
+pub type Subtables {
+  all: List<Subtable> = [],
   filled: Set<TableName> = Set(),  // The tables that INSERTs have named.
 }
 
-pub fn Partitions.new() -> Partitions { Partitions {} }
+pub fn Subtables.new() -> Subtables { Subtables {} }
 
-pub fn Partitions.of(all: [Partition]) -> Partitions { Partitions { all } }
+pub fn Subtables.of(all: [Subtable]) -> Subtables { Subtables { all } }
 
 // Either table may have rows already.
-pub fn Partitions.add(edit self, take partition: Partition, tables: Tables) {
-  kind = partition.kind
-  above = @line_from(partition.parent, :up, kind)
-  below = @line_from(partition.table, :down, kind)
+pub fn Subtables.add(edit self, take subtable: Subtable, tables: Tables) {
+  kind = subtable.kind
+  above = @line_from(subtable.parent, :up, kind)
+  below = @line_from(subtable.table, :down, kind)
   for filled in @filled {
     if below.any(name => name.may_be(filled)) { check(filled, above, :up, kind, tables) }
     if above.any(name => name.may_be(filled)) { check(filled, below, :down, kind, tables) }
   }
 
-  @all.push(partition)
+  @all.push(subtable)
 }
 
-pub fn Partitions.note_insert(edit self, name: TableName, tables: Tables) {
+pub fn Subtables.note_insert(edit self, name: TableName, tables: Tables) {
   if @filled.has(name) { return }
   @filled.add(name)
   for kind in Kind.all {
@@ -75,7 +75,7 @@ pub fn Partitions.note_insert(edit self, name: TableName, tables: Tables) {
 }
 
 // Returns the names, with those of the tables that they share rows with.
-pub fn Partitions.with_sharers(self, names: [TableName]) -> List<TableName> {
+pub fn Subtables.with_sharers(self, names: [TableName]) -> List<TableName> {
   var found = Set<TableName>()
   for name in Set.of(names) {
     for kind in Kind.all {
@@ -87,17 +87,17 @@ pub fn Partitions.with_sharers(self, names: [TableName]) -> List<TableName> {
 }
 
 // Returns the tables that it's a partition of and its own partitions, at any depth.
-pub fn Partitions.above_and_below(self, name: TableName) -> List<TableName> {
+pub fn Subtables.above_and_below(self, name: TableName) -> List<TableName> {
   Direction.all.flat_map(direction => copy @line_from(name, direction, :partition)[1..])
 }
 
 // Returns the table and its partitions, at any depth.
-pub fn Partitions.with_own_partitions(self, name: TableName) -> List<TableName> {
+pub fn Subtables.with_own_partitions(self, name: TableName) -> List<TableName> {
   @line_from(name, :down, :partition)
 }
 
 // Returns the table, and those whose NOT NULLs its rows have to meet too.
-pub fn Partitions.with_rule_makers(self, name: TableName) -> List<TableName> {
+pub fn Subtables.with_rule_makers(self, name: TableName) -> List<TableName> {
   @line_from(name, :up, :heir) + @above_and_below(name)
 }
 
@@ -111,7 +111,7 @@ fn check(filled: TableName, line: [TableName], direction: Direction, kind: Kind,
 type Direction = up | down
 
 // Returns `first`, and then the tables that it's a part of, or else those that are parts of it.
-fn Partitions.line_from(
+fn Subtables.line_from(
   self,
   first: TableName,
   direction: Direction,
@@ -120,11 +120,11 @@ fn Partitions.line_from(
   var line = Set<TableName>(), to_visit: List<TableName> = [first]
   while to_visit.pop() is some(name) {
     if not line.add(name) { continue }
-    for partition in @all {
-      if partition.kind != kind { continue }
+    for subtable in @all {
+      if subtable.kind != kind { continue }
       match direction {
-        :up => if partition.table.may_be(name) { to_visit.push(partition.parent) }
-        :down => if partition.parent.may_be(name) { to_visit.push(partition.table) }
+        :up => if subtable.table.may_be(name) { to_visit.push(subtable.parent) }
+        :down => if subtable.parent.may_be(name) { to_visit.push(subtable.table) }
       }
     }
   }
