@@ -6,7 +6,6 @@ import ./declared
 import ./links { Column, Description, Link }
 import ./names { TableName }
 import ./spellings { Spellings }
-import ./subtables { Subtables }
 import ./survey { Survey }
 
 // The link that a key would need if its parent lost rows. `to` is none if it couldn't have one.
@@ -16,7 +15,7 @@ data Wish { from: Column, parent: TableName, to: Column?, cascades: Bool }
 pub fn complete(description: Description, survey: Survey, start: TableName) -> Description {
   keys = survey.constraints.foreign_keys()
   spellings = Spellings(survey.tables.keys(), description, start, keys.map(key => key.table))
-  wishes = declared.keys_in_use(survey.constraints, Subtables.of(survey.subtables), description)
+  wishes = declared.keys_in_use(survey.constraints, survey.subtables, description)
     .filter(key => not survey.constraints.misread_tables.has(key.table))
     .filter_map(key => wish_of(key, description, spellings))
 
@@ -72,12 +71,11 @@ fn merged(group: [Wish]) -> Wish? {
 }
 
 fn links_for(wishes: [Wish], description: Description, survey: Survey) -> List<Link> {
-  subtables = Subtables.of(survey.subtables)
   targets = Set.of(description.links.map(link => link.to) + wishes.filter_map(wish => wish.to))
   wishes.map(wish => {
     is_required = wish.cascades
       or targets.has(wish.from)
-      or survey.constraints.not_null.has(wish.from, subtables)
+      or survey.constraints.not_null.has(wish.from, survey.subtables)
 
     to = wish.to else panic("a merged wish has a target")
     Link { from: wish.from, to, is_optional: not is_required }

@@ -3,7 +3,7 @@ import ./constraints { UnreadableKey }
 import ./hazards { Hazard }
 import ./inserts { Malformed }
 import ./key_quoting { MixedQuoting }
-import ./subtables { SharedRows }
+import ./shared_rows { SharedRows }
 import ./tables { Mismatch }
 import ./values { NotConstant }
 

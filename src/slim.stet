@@ -19,6 +19,7 @@ import ./refusals { Changed, Refusal, WrongWidth }
 import ./rows { Frame, Key }
 import ./sample { Percent }
 import ./schema
+import ./shared_rows { FilledTables }
 import ./sieve { Sieve }
 import ./statements { Statement, Statements, Stretch }
 import ./subtables { Subtables }
@@ -38,6 +39,7 @@ type Filter {
   tables: Tables,
   takes_any_order: Bool = false,
   subtables: Subtables = Subtables(),
+  filled: FilledTables = FilledTables(),
   constraints: Constraints = Constraints(),
   key_quoting: KeyQuoting = KeyQuoting(),
   sieve: Sieve = Sieve(),
@@ -138,13 +140,17 @@ fn Filter.route(edit self, statement: Statement) {
   name = inserts.read_target(edit cursor) else {
     if hazards.find(cursor, @tables, @subtables) is some(hazard) { fail hazard }
     if schema.column_change(cursor) is some(change) { @tables.change_columns(change) }
-    for subtable in schema.new_subtables(cursor) { @subtables.add(subtable, @tables) }
+    for subtable in schema.new_subtables(cursor) {
+      @filled.check_subtable(subtable, @subtables, @tables)
+      @subtables.add(subtable)
+    }
+
     @constraints.read(cursor)
     if places.is_move(cursor) { @move(statement) }
     return @copy_whole(statement)
   }
 
-  @subtables.note_insert(name, @tables)
+  @filled.add(name, @subtables, @tables)
   table = @tables.find(name)
   if table != @current {
     @end_table()

@@ -1,26 +1,13 @@
 // A subtable's rows are also its parent's. It's either a partition or an heir, which is a table
-// that INHERITS. So if the links name one of the two and the INSERTs name the other, rows of a
-// described table could be copied whole.
+// that INHERITS.
 import ./cursor { Cursor }
 import ./definitions
 import ./names { TableName }
-import ./tables { Tables }
 
 // A partitioned table has no rows of its own, but one that has heirs may.
 pub type Kind = partition | heir
 
 pub data Subtable { table: TableName, parent: TableName, kind: Kind }
-
-pub data SharedRows { filled: TableName, described: TableName, kind: Kind }
-
-pub fn SharedRows.message(self) -> Text {
-  match @kind {
-    :partition =>
-      "{@filled.text()} shares its rows with {@described.text()}, so the links and the INSERTs "
-        + "have to name the same one (try pg_dump --load-via-partition-root)"
-    :heir => "{@filled.text()} inherits from {@described.text()}, so it has to be in the links too"
-  }
-}
 
 // Returns nothing unless the statement is a CREATE TABLE with PARTITION OF or INHERITS.
 pub fn read(take cursor: Cursor) -> List<Subtable> {
@@ -42,37 +29,11 @@ pub fn read(take cursor: Cursor) -> List<Subtable> {
   found
 }
 
-pub type Subtables {
-  all: List<Subtable> = [],
-  filled: Set<TableName> = Set(),  // The tables that INSERTs have named.
-}
+pub type Subtables { all: List<Subtable> = [] }
 
 pub fn Subtables.new() -> Subtables { Subtables {} }
 
-pub fn Subtables.of(all: [Subtable]) -> Subtables { Subtables { all } }
-
-// Either table may have rows already.
-pub fn Subtables.add(edit self, take subtable: Subtable, tables: Tables) {
-  kind = subtable.kind
-  above = @line_from(subtable.parent, :up, kind)
-  below = @line_from(subtable.table, :down, kind)
-  for filled in @filled {
-    if below.any(name => name.may_be(filled)) { check(filled, above, :up, kind, tables) }
-    if above.any(name => name.may_be(filled)) { check(filled, below, :down, kind, tables) }
-  }
-
-  @all.push(subtable)
-}
-
-pub fn Subtables.note_insert(edit self, name: TableName, tables: Tables) {
-  if @filled.has(name) { return }
-  @filled.add(name)
-  for kind in Kind.all {
-    for direction in Direction.all {
-      check(name, @line_from(name, direction, kind)[1..], direction, kind, tables)
-    }
-  }
-}
+pub fn Subtables.add(edit self, take subtable: Subtable) { @all.push(subtable) }
 
 // Returns the names, with those of the tables that they share rows with.
 pub fn Subtables.with_sharers(self, names: [TableName]) -> List<TableName> {
@@ -101,17 +62,10 @@ pub fn Subtables.with_rule_makers(self, name: TableName) -> List<TableName> {
   @line_from(name, :up, :heir) + @above_and_below(name)
 }
 
-fn check(filled: TableName, line: [TableName], direction: Direction, kind: Kind, tables: Tables) {
-  // A table's own rows aren't its heirs', and a described heir's are sifted by its own links.
-  if kind == :heir and (direction == :down or tables.is_described(filled)) { return }
-  described = line.first_where(name => tables.is_described(name)) else return
-  fail SharedRows { filled, described, kind }
-}
-
-type Direction = up | down
+pub type Direction = up | down
 
 // Returns `first`, and then the tables that it's a part of, or else those that are parts of it.
-fn Subtables.line_from(
+pub fn Subtables.line_from(
   self,
   first: TableName,
   direction: Direction,

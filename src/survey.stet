@@ -11,13 +11,13 @@ import ./namesakes { Namesakes }
 import ./refusals
 import ./schema
 import ./statements { Statement, Statements, Stretch }
-import ./subtables { Subtable }
+import ./subtables { Subtables }
 
 pub data Survey {
   tables: Map<TableName, Sighting> = Map(),  // Those that are defined or filled, by each spelling.
   constraints: Constraints = Constraints(),  // In the end, without the keys of empty namesakes.
   namesakes: Namesakes = Namesakes(),
-  subtables: List<Subtable> = [],
+  subtables: Subtables = Subtables(),
 }
 
 pub data Sighting {
@@ -70,7 +70,7 @@ fn Survey.note_schema(edit self, cursor: Cursor, line: Int) {
     if table.rows is none { table.order = table.order.after(change) }
   }
 
-  @subtables.append(schema.new_subtables(cursor))
+  for subtable in schema.new_subtables(cursor) { @subtables.add(subtable) }
   @constraints.read(cursor)
   @namesakes.read(cursor)
 }
