@@ -3,7 +3,6 @@
 import ./alterations
 import ./cursor { Cursor }
 import ./definitions
-import ./hidden
 import ./names { TableName }
 import ./not_null { NotNull }
 
@@ -26,16 +25,40 @@ pub fn ForeignKey.text(self) -> Text {
   "{columns.join(", ")} refers to {@target.text()}{listed}{rule}"
 }
 
+// One thing that a statement declares.
+pub type Constraint =
+  | foreign_key(ForeignKey)
+  | primary_key(table: TableName, columns: List<Text>)
+  | not_null(table: TableName, column: Text)
+  | like(table: TableName, model: TableName)
+  | misread_name(TableName)  // U&"orders" passes for a table called u.
+  | unreadable_key
+
 data PrimaryKey { table: TableName, columns: List<Text> }
 
+// All that the dump has declared so far.
 pub type Constraints {
   pub references: Set<ForeignKey> = Set(),
   primary_keys: Set<PrimaryKey> = Set(),
   pub readonly not_null: NotNull = NotNull(),  // That includes the columns of primary keys.
-  pub readonly misread_tables: Set<TableName> = Set(),  // U&"orders" passes for a table called u.
+  pub readonly misread_tables: Set<TableName> = Set(),
 }
 
 pub fn Constraints.new() -> Constraints { Constraints {} }
+
+pub fn Constraints.add(edit self, take constraint: Constraint) {
+  match take constraint {
+    :foreign_key(key) => @references.put(key)
+    :primary_key(table, columns) => {
+      for column in columns { @not_null.add(table, column) }
+      @primary_keys.put(PrimaryKey { table, columns })
+    }
+    :not_null(table, column) => @not_null.add(table, column)
+    :like(table, model) => @not_null.add_like(table, model)
+    :misread_name(table) => @misread_tables.add(table)
+    :unreadable_key => fail UnreadableKey {}
+  }
+}
 
 // A key that lists no columns of its target gets those of the primary key, if that's known. If
 // there's more than one that it may mean, it's returned once for each.
@@ -55,37 +78,43 @@ pub fn Constraints.foreign_keys(self) -> List<ForeignKey> {
   keys.into_list()
 }
 
-// Notes what the statement declares, if anything.
-pub fn Constraints.read(edit self, statement: Cursor) {
-  opened = hidden.with_comments_opened(statement.source, statement.dialect)
-  @read_code(if opened is some(text) { Cursor(text, statement.dialect) } else { statement })
+// Returns what the statement declares, in its own order.
+pub fn read(take cursor: Cursor) -> List<Constraint> {
+  var found = List<Constraint>()
+  if cursor.eat_keyword("alter") {
+    read_alter(cursor, edit found)
+  } else if cursor.eat_keyword("create") {
+    if cursor.eat_keyword("schema") {
+      read_schema(cursor, edit found)
+    } else {
+      read_create(cursor, edit found)
+    }
+  }
+
+  found
 }
 
-fn Constraints.read_code(edit self, take cursor: Cursor) {
-  if cursor.eat_keyword("alter") { return @read_alter(cursor) }
-  if not cursor.eat_keyword("create") { return }
-  if not cursor.eat_keyword("schema") { return @read_create(cursor) }
-
-  // A CREATE SCHEMA can have tables inside it.
+// A CREATE SCHEMA can have tables inside it.
+fn read_schema(take cursor: Cursor, edit found: List<Constraint>) {
   while not cursor.is_at_end() {
-    if cursor.eat_keyword("create") { @read_create(cursor) } else { cursor.advance() }
+    if cursor.eat_keyword("create") { read_create(cursor, edit found) } else { cursor.advance() }
   }
 }
 
-fn Constraints.read_create(edit self, take cursor: Cursor) {
+fn read_create(take cursor: Cursor, edit found: List<Constraint>) {
   table = definitions.read_name(edit cursor) else return
-  if cursor.symbol() == '&' { @misread_tables.add(table) }
-  @read_like(table, cursor)
+  if cursor.symbol() == '&' { found.push(:misread_name(table)) }
+  read_like(table, cursor, edit found)
   while not (cursor.is_at_end() or cursor.is_keyword("as") or cursor.symbol() == '(') {
     cursor.advance()
   }
 
-  if cursor.eat_symbol('(') { @read_items(table, cursor) }
+  if cursor.eat_symbol('(') { read_items(table, cursor, edit found) }
 }
 
-fn Constraints.read_alter(edit self, take cursor: Cursor) {
+fn read_alter(take cursor: Cursor, edit found: List<Constraint>) {
   table = alterations.read_name(edit cursor) else return
-  if cursor.symbol() == '&' { @misread_tables.add(table) }
+  if cursor.symbol() == '&' { found.push(:misread_name(table)) }
   while not cursor.is_at_end() {
     changes = cursor.is_keyword("change")
     if cursor.eat_any(["add", "change", "modify"]) {
@@ -95,10 +124,15 @@ fn Constraints.read_alter(edit self, take cursor: Cursor) {
       }
 
       if changes { _ = cursor.eat_name() }  // That's the column's old name.
-      if cursor.eat_symbol('(') { @read_items(table, cursor) } else { @read_item(table, cursor) }
+      if cursor.eat_symbol('(') {
+        read_items(table, cursor, edit found)
+      } else {
+        read_item(table, cursor, edit found)
+      }
+
       cursor.skip_item()
     } else if cursor.eat_keyword("alter") {
-      if not_null.read_change(cursor) is some(column) { @not_null.add(table, column) }
+      if not_null.read_change(cursor) is some(column) { found.push(:not_null(table, column)) }
       cursor.skip_item()
     } else {
       cursor.advance()
@@ -106,18 +140,18 @@ fn Constraints.read_alter(edit self, take cursor: Cursor) {
   }
 }
 
-fn Constraints.read_items(edit self, table: TableName, take cursor: Cursor) {
+fn read_items(table: TableName, take cursor: Cursor, edit found: List<Constraint>) {
   loop {
-    @read_item(table, cursor)
+    read_item(table, cursor, edit found)
     cursor.skip_item()
     if not cursor.eat_symbol(',') { return }
   }
 }
 
 // Reads a column or a table's constraint. SQLite needs no comma before another constraint.
-fn Constraints.read_item(edit self, table: TableName, take cursor: Cursor) {
-  @read_like(table, cursor)
-  if not_null.read_item(cursor) is some(column) { @not_null.add(table, column) }
+fn read_item(table: TableName, take cursor: Cursor, edit found: List<Constraint>) {
+  read_like(table, cursor, edit found)
+  if not_null.read_item(cursor) is some(column) { found.push(:not_null(table, column)) }
   end = cursor.item_end()
   is_column = definitions.is_column(cursor)
   var first = copy cursor
@@ -127,24 +161,20 @@ fn Constraints.read_item(edit self, table: TableName, take cursor: Cursor) {
       columns = read_key_columns(edit cursor)
     } else if cursor.eat_keyword("primary") {
       if not is_column { columns = read_key_columns(edit cursor) }
-      if columns is some(names) { @add_primary_key(table, names) }
+      if columns is some(names) { found.push(:primary_key(table, names)) }
     } else if cursor.eat_keyword("references") {
-      @references.put(read_reference(table, columns, edit cursor) else fail UnreadableKey {})
+      key = read_reference(table, columns, edit cursor) else return found.push(:unreadable_key)
+      found.push(:foreign_key(key))
     } else if cursor.eat_table_name() is none {  // After a dot, a keyword is only a name.
       cursor.advance()
     }
   }
 }
 
-fn Constraints.read_like(edit self, table: TableName, take cursor: Cursor) {
+fn read_like(table: TableName, take cursor: Cursor, edit found: List<Constraint>) {
   if cursor.eat_keyword("like") and cursor.eat_table_name() is some(model) {
-    @not_null.add_like(table, model)
+    found.push(:like(table, model))
   }
-}
-
-fn Constraints.add_primary_key(edit self, table: TableName, columns: [Text]) {
-  @primary_keys.put(PrimaryKey { table, columns })
-  for column in columns { @not_null.add(table, column) }
 }
 
 const action_words: [Str] = [

@@ -14,6 +14,6 @@ test "a key cascades just if its own ON DELETE says so" {
 
   var constraints = Constraints()
   statement = "CREATE TABLE a (b int REFERENCES c {clauses} REFERENCES d ON DELETE CASCADE)"
-  constraints.read(Cursor(statement, each(sql.Dialect.all)))
+  for found in read(Cursor(statement, each(sql.Dialect.all))) { constraints.add(found) }
   expect constraints.foreign_keys().map(key => key.cascades) == [cascades, true]
 }

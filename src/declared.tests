@@ -268,6 +268,17 @@ test "a foreign key that can't be read is refused" with scenarios {
     == failure(1, "line 1: a foreign key can't be read, so the links can't be checked against it")
 }
 
+test "a statement's wrong name is reported before its key that can't be read" with scenarios {
+  expect slim_stdin(
+    "CREATE TABLE orders (a int REFERENCES :target);",
+    "shop.orders.a -> customers.id",
+  )
+    == failure(
+      1,
+      "line 1: orders may or may not be shop.orders, since the dump leaves out its schema",
+    )
+}
+
 test "a missing table doesn't hide a key that has no link" with scenarios {
   dump = "CREATE TABLE reviews (author int REFERENCES customers);"
   expect slim_stdin(dump, "").stderr == """

@@ -5,6 +5,8 @@ import ./names { TableName }
 // `columns` is none if the statement doesn't spell them all out.
 pub data Definition { table: TableName, columns: List<Text>? }
 
+pub data Creation { table: TableName, has_if_not_exists: Bool }
+
 const modifiers: [Str] = ["or", "replace", "global", "local", "unlogged", "temporary", "temp"]
 const constraints: [Str] = ["constraint", "primary", "foreign", "unique", "check", "not"]
 
@@ -18,19 +20,20 @@ pub fn read(take cursor: Cursor) -> Definition? {
   Definition { table, columns: read_columns(edit cursor) }
 }
 
-// Reads from after CREATE to the end of the table's name. Returns none if it isn't a table.
-pub fn read_name(edit cursor: Cursor) -> TableName? {
-  while cursor.eat_any(modifiers) {}
-  if not cursor.eat_keyword("table") { return none }
-  while cursor.eat_any(["if", "not", "exists"]) {}
-  cursor.eat_table_name()
+// The same, but only as far as the table's name.
+pub fn read_creation(take cursor: Cursor) -> Creation? {
+  if cursor.eat_keyword("create") { read_head(edit cursor) } else { none }
 }
 
-// For a CREATE TABLE.
-pub fn has_if_not_exists(take cursor: Cursor) -> Bool {
-  cursor.eat_keyword("create")
+// Reads from after CREATE to the end of the table's name. Returns none if it isn't a table.
+pub fn read_name(edit cursor: Cursor) -> TableName? { (try read_head(edit cursor)).table }
+
+fn read_head(edit cursor: Cursor) -> Creation? {
   while cursor.eat_any(modifiers) {}
-  cursor.eat_keyword("table") and cursor.is_keyword("if")
+  if not cursor.eat_keyword("table") { return none }
+  has_if_not_exists = cursor.is_keyword("if")
+  while cursor.eat_any(["if", "not", "exists"]) {}
+  Creation { table: try cursor.eat_table_name(), has_if_not_exists }
 }
 
 fn read_columns(edit cursor: Cursor) -> List<Text>? {

@@ -2,9 +2,9 @@
 // mostly because they add, change or remove rows without an INSERT. A kind of statement that isn't
 // known to be harmless is taken to change every table that it names.
 import ./alterations { Alteration }
+import ./code { Code }
 import ./cursor { Cursor }
 import ./definitions
-import ./hidden
 import ./names { TableName, decode_name }
 import ./sqlite_signs
 import ./subtables { Subtables }
@@ -33,10 +33,10 @@ pub fn Hazard.message(self) -> Text {
 }
 
 // For any statement, since it may not be what it seems to be. `lead` is the comments before it.
-pub fn find_hidden(lead: [u8], cursor: Cursor, tables: Tables, subtables: Subtables) -> Hazard? {
-  if find_misquoting(lead, cursor) is some(hazard) { return hazard }
-  opened = try hidden.with_comments_opened(cursor.source, cursor.dialect)
-  hazard = try find(Cursor(opened, cursor.dialect), tables, subtables)
+// This checks the opened text and `find` checks the plain one, since a server may run either.
+pub fn find_hidden(lead: [u8], code: Code, tables: Tables, subtables: Subtables) -> Hazard? {
+  if find_misquoting(lead, code.plain) is some(hazard) { return hazard }
+  hazard = try find(try code.opened(), tables, subtables)
   if hazard is :changes_rows(name) { :code_in_comment(name) } else { hazard }
 }
 
@@ -179,11 +179,11 @@ fn names_in_strings(take cursor: Cursor) -> List<TableName> {
   var names = List<TableName>()
   while not cursor.is_at_end() {
     if cursor.kind == :string or cursor.kind == :quoted_name {
-      code = cursor.token()[1..]
-      names.append(names_in(Cursor(code, cursor.dialect)))
+      inside = cursor.token()[1..]
+      names.append(names_in(Cursor(inside, cursor.dialect)))
 
       // The code may have strings of its own, to any depth, so each of its words counts too.
-      for word in code.split_where(byte => not is_in_word(byte)) {
+      for word in inside.split_where(byte => not is_in_word(byte)) {
         if not word.is_empty() { names.push(TableName { parts: [decode_name(word)] }) }
       }
     }

@@ -1,11 +1,9 @@
 // A dump can create several tables of one name, as under two search paths, and fill just one of
 // them. This tells that one's foreign keys from the others'.
-import ./constraints { Constraints, ForeignKey }
-import ./cursor { Cursor }
-import ./definitions
-import ./hidden
+import ./constraints { ForeignKey }
+import ./definitions { Creation }
 import ./names { TableName }
-import ./places
+import ./schema { Declarations }
 
 // A table is known by the number of its CREATE TABLE. That's none if the dump doesn't show which.
 pub type Namesakes {
@@ -18,21 +16,18 @@ pub type Namesakes {
 
 pub fn Namesakes.new() -> Namesakes { Namesakes {} }
 
-// For any statement but an INSERT.
-pub fn Namesakes.read(edit self, statement: Cursor) {
-  if places.is_move(statement) { @place = statement.source }
-  opened = hidden.with_comments_opened(statement.source, statement.dialect)
-  code = if opened is some(text) { Cursor(text, statement.dialect) } else { statement }
-  created = definitions.read(code).map(definition => @create(definition.table, code))
-  var declared = Constraints()
-  declared.read(statement)
-  for key in declared.references { @keys.put((key, created else @meaning(key.table))) }
+pub fn Namesakes.note(edit self, found: Declarations) {
+  if found.new_place is some(place) { @place = place }
+  created = found.creation.map(creation => @create(creation))
+  for constraint in found.constraints {
+    if constraint is :foreign_key(key) { @keys.put((key, created else @meaning(key.table))) }
+  }
 }
 
-fn Namesakes.create(edit self, name: TableName, statement: Cursor) -> Int {
+fn Namesakes.create(edit self, creation: Creation) -> Int {
   @create_count += 1
-  is_ignored = definitions.has_if_not_exists(statement) and @meaning(name) is not none
-  if not is_ignored { @created[(name, @place)] = @create_count }
+  is_ignored = creation.has_if_not_exists and @meaning(creation.table) is not none
+  if not is_ignored { @created[(creation.table, @place)] = @create_count }
   @create_count
 }
 

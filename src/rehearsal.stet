@@ -52,12 +52,14 @@ fn rehearse_table<E>(
   _ = filter.output.take_bytes()
 }
 
-// Other tables' rows are passed over, and hazards are left for the last reading to find.
+// Other tables' rows are passed over, and hazards are left for the last reading to find. Of what a
+// statement declares, only the order of columns is read, as it may be among many tables' rows.
 fn Filter.rehearse(edit self, statement: Statement, table: TableName) {
   refusals.at_line(statement.line, () => {
     var cursor = Cursor(statement.text, @settings.dialect)
     name = inserts.read_target(edit cursor) else {
-      if schema.column_change(cursor) is some(change) { @tables.change_columns(change) }
+      code = Code(statement.text, @settings.dialect)
+      if schema.column_change(code) is some(change) { @tables.change_columns(change) }
       return
     }
 

@@ -2,6 +2,7 @@
 part rehearsal
 
 import sql
+import ./code { Code }
 import ./constraints { Constraints, ForeignKey }
 import ./cursor { Cursor }
 import ./declared
@@ -13,12 +14,11 @@ import ./links { Column, Description, Link }
 import ./names { TableName }
 import ./order
 import ./output { Output, Piece, open_after, rows_among, text_of }
-import ./places
 import ./reading { read_row, value_at }
 import ./refusals { Changed, Refusal, WrongWidth }
 import ./rows { Frame, Key }
 import ./sample { Percent }
-import ./schema
+import ./schema { Declarations }
 import ./shared_rows { FilledTables }
 import ./sieve { Sieve }
 import ./statements { Statement, Statements, Stretch }
@@ -132,21 +132,13 @@ fn Filter.handle(edit self, statement: Statement) {
 }
 
 fn Filter.route(edit self, statement: Statement) {
-  var cursor = Cursor(statement.text, @settings.dialect)
-  if hazards.find_hidden(statement.lead, cursor, @tables, @subtables) is some(hazard) {
-    fail hazard
-  }
+  code = Code(statement.text, @settings.dialect)
+  if hazards.find_hidden(statement.lead, code, @tables, @subtables) is some(hazard) { fail hazard }
 
+  var cursor = code.plain
   name = inserts.read_target(edit cursor) else {
     if hazards.find(cursor, @tables, @subtables) is some(hazard) { fail hazard }
-    if schema.column_change(cursor) is some(change) { @tables.change_columns(change) }
-    for subtable in schema.new_subtables(cursor) {
-      @filled.check_subtable(subtable, @subtables, @tables)
-      @subtables.add(subtable)
-    }
-
-    @constraints.read(cursor)
-    if places.is_move(cursor) { @move(statement) }
+    @declare(schema.read(code))
     return @copy_whole(statement)
   }
 
@@ -162,9 +154,20 @@ fn Filter.route(edit self, statement: Statement) {
   @sift(id, statement, cursor)
 }
 
-fn Filter.move(edit self, statement: Statement) {
-  if statement.text == @last_move { return }
-  @last_move = statement.text
+fn Filter.declare(edit self, take found: Declarations) {
+  if found.column_change is some(change) { @tables.change_columns(change) }
+  for subtable in take found.subtables {
+    @filled.check_subtable(subtable, @subtables, @tables)
+    @subtables.add(subtable)
+  }
+
+  for constraint in take found.constraints { @constraints.add(constraint) }
+  if found.new_place is some(place) { @move(place) }
+}
+
+fn Filter.move(edit self, place: [u8]) {
+  if place == @last_move { return }
+  @last_move = place
   @end_table()
   @tables.leave_behind()
 }

@@ -1,6 +1,7 @@
 // The first reading of a dump file. It notes what the dump declares and where each table's rows
 // are, without reading them, so it needs no links.
 import sql
+import ./code { Code }
 import ./column_order { ColumnOrder }
 import ./constraints { Constraints }
 import ./cursor { Cursor }
@@ -9,7 +10,7 @@ import ./inserts
 import ./names { TableName }
 import ./namesakes { Namesakes }
 import ./refusals
-import ./schema
+import ./schema { Declarations }
 import ./statements { Statement, Statements, Stretch }
 import ./subtables { Subtables }
 
@@ -50,7 +51,7 @@ fn Survey.handle(edit self, statement: Statement, dialect: sql.Dialect) {
     if hazards.find_misquoting(statement.lead, cursor) is some(hazard) { fail hazard }
     if inserts.read_target(edit cursor) is some(name) { return @note_insert(name, statement) }
     if hazards.find_certain(cursor) is some(hazard) { fail hazard }
-    @note_schema(cursor, statement.line)
+    @declare(schema.read(Code(statement.text, dialect)), statement.line)
   })
 }
 
@@ -64,13 +65,13 @@ fn Survey.note_insert(edit self, name: TableName, statement: Statement) {
   }
 }
 
-fn Survey.note_schema(edit self, cursor: Cursor, line: Int) {
-  if schema.column_change(cursor) is some(change) {
+fn Survey.declare(edit self, take found: Declarations, line: Int) {
+  if found.column_change is some(change) {
     edit table = @tables.get_or_insert(change.table, Sighting { line })
     if table.rows is none { table.order = table.order.after(change) }
   }
 
-  for subtable in schema.new_subtables(cursor) { @subtables.add(subtable) }
-  @constraints.read(cursor)
-  @namesakes.read(cursor)
+  @namesakes.note(found)
+  for subtable in take found.subtables { @subtables.add(subtable) }
+  for constraint in take found.constraints { @constraints.add(constraint) }
 }
