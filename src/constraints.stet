@@ -38,7 +38,7 @@ data PrimaryKey { table: TableName, columns: List<Text> }
 
 // All that the dump has declared so far.
 pub type Constraints {
-  pub references: Set<ForeignKey> = Set(),
+  references: Set<ForeignKey> = Set(),
   primary_keys: Set<PrimaryKey> = Set(),
   pub readonly not_null: NotNull = NotNull(),  // That includes the columns of primary keys.
   pub readonly misread_tables: Set<TableName> = Set(),
@@ -48,7 +48,7 @@ pub fn Constraints.new() -> Constraints { Constraints {} }
 
 pub fn Constraints.add(edit self, take constraint: Constraint) {
   match take constraint {
-    :foreign_key(key) => @references.put(key)
+    :foreign_key(key) => @add_foreign_key(key)
     :primary_key(table, columns) => {
       for column in columns { @not_null.add(table, column) }
       @primary_keys.put(PrimaryKey { table, columns })
@@ -59,6 +59,8 @@ pub fn Constraints.add(edit self, take constraint: Constraint) {
     :unreadable_key => fail UnreadableKey {}
   }
 }
+
+pub fn Constraints.add_foreign_key(edit self, take key: ForeignKey) { @references.put(key) }
 
 // A key that lists no columns of its target gets those of the primary key, if that's known. If
 // there's more than one that it may mean, it's returned once for each.

@@ -16,6 +16,7 @@ pub type Namesakes {
 
 pub fn Namesakes.new() -> Namesakes { Namesakes {} }
 
+// Notes a statement's move, its CREATE TABLE and its foreign keys.
 pub fn Namesakes.note(edit self, found: Declarations) {
   if found.new_place is some(place) { @place = place }
   created = found.creation.map(creation => @create(creation))
@@ -33,8 +34,13 @@ fn Namesakes.create(edit self, creation: Creation) -> Int {
 
 pub fn Namesakes.note_first_insert(edit self, name: TableName) { @filled[name] = @meaning(name) }
 
+// Returns the keys in the dump's order, but for those that are only on an empty namesake.
+pub fn Namesakes.keys_of_filled(self) -> List<ForeignKey> {
+  @keys.filter_map(((key, _)) => if @is_on_another(key) { none } else { key })
+}
+
 // Whether it's only declared on other tables than the one that has the rows.
-pub fn Namesakes.is_on_another(self, key: ForeignKey) -> Bool {
+fn Namesakes.is_on_another(self, key: ForeignKey) -> Bool {
   some(some(filled)) = @filled.get(key.table) else return false
   not (@keys.has((key, filled)) or @keys.has((key, none)))
 }

@@ -16,8 +16,7 @@ import ./subtables { Subtables }
 
 pub data Survey {
   tables: Map<TableName, Sighting> = Map(),  // Those that are defined or filled, by each spelling.
-  constraints: Constraints = Constraints(),  // In the end, without the keys of empty namesakes.
-  namesakes: Namesakes = Namesakes(),
+  constraints: Constraints = Constraints(),  // Without the foreign keys of empty namesakes.
   subtables: Subtables = Subtables(),
 }
 
@@ -27,7 +26,10 @@ pub data Sighting {
   rows: Stretch? = none,         // From its first INSERT to its last, with whatever is between.
 }
 
-pub type Surveyor { dialect: sql.Dialect, statements: Statements, survey: Survey = Survey {} }
+pub type Surveyor { dialect: sql.Dialect, statements: Statements, notes: Notes = Notes {} }
+
+// The foreign keys stay in `namesakes` until the end, when it's known which tables were filled.
+type Notes { survey: Survey = Survey {}, namesakes: Namesakes = Namesakes() }
 
 pub fn Surveyor.new(dialect: sql.Dialect) -> Surveyor {
   Surveyor { dialect, statements: Statements(dialect) }
@@ -35,28 +37,29 @@ pub fn Surveyor.new(dialect: sql.Dialect) -> Surveyor {
 
 // Takes the next chunk of the dump.
 pub fn Surveyor.add(edit self, chunk: [u8]) {
-  @statements.add(chunk, statement => @survey.handle(statement, @dialect))
+  @statements.add(chunk, statement => @notes.handle(statement, @dialect))
 }
 
 pub fn Surveyor.finish(take self) -> Survey {
-  _ = @statements.finish(statement => @survey.handle(statement, @dialect))
-  @survey.constraints.references.retain(key => not @survey.namesakes.is_on_another(key))
-  take @survey
+  _ = @statements.finish(statement => @notes.handle(statement, @dialect))
+  var survey = take @notes.survey
+  for key in @notes.namesakes.keys_of_filled() { survey.constraints.add_foreign_key(key) }
+  survey
 }
 
-fn Survey.handle(edit self, statement: Statement, dialect: sql.Dialect) {
+fn Notes.handle(edit self, statement: Statement, dialect: sql.Dialect) {
   refusals.at_line(statement.line, () => {
     // After these hazards, the rest could be misread and refused for the wrong reason.
     var cursor = Cursor(statement.text, dialect)
     if hazards.find_misquoting(statement.lead, cursor) is some(hazard) { fail hazard }
-    if inserts.read_target(edit cursor) is some(name) { return @note_insert(name, statement) }
+    if inserts.read_target(edit cursor) is some(name) { return @add_insert(name, statement) }
     if hazards.find_certain(cursor) is some(hazard) { fail hazard }
     @declare(schema.read(Code(statement.text, dialect)), statement.line)
   })
 }
 
-fn Survey.note_insert(edit self, name: TableName, statement: Statement) {
-  edit table = @tables.get_or_insert(name, Sighting { line: statement.line })
+fn Notes.add_insert(edit self, name: TableName, statement: Statement) {
+  edit table = @survey.tables.get_or_insert(name, Sighting { line: statement.line })
   if edit table.rows is some(rows) {
     rows.extend_to(statement)
   } else {
@@ -65,13 +68,15 @@ fn Survey.note_insert(edit self, name: TableName, statement: Statement) {
   }
 }
 
-fn Survey.declare(edit self, take found: Declarations, line: Int) {
+fn Notes.declare(edit self, take found: Declarations, line: Int) {
   if found.column_change is some(change) {
-    edit table = @tables.get_or_insert(change.table, Sighting { line })
+    edit table = @survey.tables.get_or_insert(change.table, Sighting { line })
     if table.rows is none { table.order = table.order.after(change) }
   }
 
   @namesakes.note(found)
-  for subtable in take found.subtables { @subtables.add(subtable) }
-  for constraint in take found.constraints { @constraints.add(constraint) }
+  for subtable in take found.subtables { @survey.subtables.add(subtable) }
+  for constraint in take found.constraints {
+    if constraint is not :foreign_key(_) { @survey.constraints.add(constraint) }
+  }
 }
