@@ -24,7 +24,7 @@ import ./sieve { Sieve }
 import ./statements { Statement, Statements, Stretch }
 import ./subtables { Subtables }
 import ./survey { Sighting, Survey }
-import ./tables { TableId, Tables }
+import ./tables { TableId, TableOrder, Tables }
 
 pub data Settings { start: Column, percent: Percent, seed: u64, dialect: sql.Dialect }
 
@@ -37,7 +37,6 @@ pub type Slimmer { description: Description, statements: Statements, filter: Fil
 type Filter {
   settings: Settings,
   tables: Tables,
-  takes_any_order: Bool = false,
   subtables: Subtables = Subtables(),
   filled: FilledTables = FilledTables(),
   constraints: Constraints = Constraints(),
@@ -66,13 +65,13 @@ pub fn Slimmer.new(
 ) -> Slimmer {
   claim result.returned().is_empty()
 
+  table_order: TableOrder = if promised is none { :parents_first } else { :any_order }
   Slimmer {
     description,
     statements: Statements(settings.dialect),
     filter: Filter {
-      tables: Tables(description, settings.start),
+      tables: Tables(description, settings.start, table_order),
       settings,
-      takes_any_order: promised is not none,
       sieve: Sieve(promised else Set()),
     },
   }
@@ -146,7 +145,7 @@ fn Filter.route(edit self, statement: Statement) {
   table = @tables.find(name)
   if table != @current {
     @end_table()
-    if table is some(id) { @tables.begin_rows(id, @takes_any_order) }
+    if table is some(id) { @tables.begin_rows(id) }
     @current = table
   }
 

@@ -19,9 +19,13 @@ pub type Table {
   is_left_behind: Bool = false,  // Whether it had rows before a change of database or schema.
 }
 
+// Tables can come in any order if the keys that will be kept have been promised.
+pub type TableOrder = parents_first | any_order
+
 pub type Tables {
   tables: List<Table>,
   start: Column,
+  order: TableOrder,
   key_columns: Set<Column>,  // A Key's `column` is a position in this.
   nocase: List<Column>,
   found: Map<TableName, TableId?> = Map(),  // So that each INSERT doesn't search all the tables.
@@ -109,7 +113,11 @@ pub fn Mismatch.message(self) -> Text {
   }
 }
 
-pub fn Tables.new(description: Description, start: Column) -> Tables {
+pub fn Tables.new(
+  description: Description,
+  start: Column,
+  order: TableOrder = :parents_first,
+) -> Tables {
   claim result.links == description.links and result.start == start
   claim result.nocase == description.nocase.keys() and result.emptied == description.emptied.keys()
 
@@ -127,6 +135,7 @@ pub fn Tables.new(description: Description, start: Column) -> Tables {
   Tables {
     tables,
     start,
+    order,
     key_columns,
     nocase: description.nocase.keys(),
     links: proof_only(links),
@@ -234,7 +243,7 @@ pub fn Tables.leave_behind(edit self) {
 // Notes that a run of this table's rows begins. Rows that refer to it mustn't have been decided
 // yet, since the new rows could have been their parents, unless they had its keys as a promise
 // or were left out anyway.
-pub fn Tables.begin_rows(edit self, id: TableId, is_promised: Bool = false) {
+pub fn Tables.begin_rows(edit self, id: TableId) {
   parent = @tables[id].name
   if @tables[id].is_left_behind { fail Mismatch.two_places(parent) }
   for child in @tables {
@@ -242,7 +251,7 @@ pub fn Tables.begin_rows(edit self, id: TableId, is_promised: Bool = false) {
         and not child.is_emptied
         and child.links.any(link => link.to.table == parent) {
       if child.name == parent { fail Mismatch.split_table(parent) }
-      if not is_promised { fail Mismatch.parent_after_child(parent, child.name) }
+      if @order == :parents_first { fail Mismatch.parent_after_child(parent, child.name) }
     }
   }
 
