@@ -4,7 +4,8 @@ import ./links
 import ./names { TableName }
 import ./refusals { Refusal }
 import ./sample { Percent }
-import ./slim { Settings, Slimmer }
+import ./sifter { Settings }
+import ./slim { Slimmer }
 
 // Takes a name apart at its dots, and leaves its case alone.
 pub fn name(text: Str) -> TableName { TableName { parts: text.split('.').map(part => copy part) } }

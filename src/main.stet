@@ -8,8 +8,10 @@ import ./implied
 import ./links { BadLine, Description, EmptiedStart }
 import ./order { Circles }
 import ./refusals { Changed, Refusal }
+import ./rehearsal { rehearse }
 import ./sample { Percent }
-import ./slim { Settings, Slimmer }
+import ./sifter { Settings }
+import ./slim { Slimmer }
 import ./survey { Surveyor }
 
 // Cuts a dump of INSERT statements down to a sample of one table and the rows that depend on it.
@@ -91,7 +93,7 @@ fn slim_as_dumped(path: Path?, own: Description, settings: Settings) -> Slimmer 
   added = description.links[own.links.size..]
   for link in added { io.print_error(link.line()) }
 
-  promised = slim.rehearse(
+  promised = rehearse(
     description,
     settings,
     survey,

@@ -7,7 +7,9 @@ import server/test_db
 import ./implied
 import ./in_memory { output_of, settings_of }
 import ./links
-import ./slim { Settings, Slimmer, rehearse }
+import ./rehearsal { rehearse }
+import ./sifter { Settings }
+import ./slim { Slimmer }
 import ./survey { Surveyor }
 
 const shop_script: Str = embed "postgres/shop.sql"

@@ -1,6 +1,20 @@
-// The second reading of a dump file. It puts the rows of each parent table through the filter, in
-// an order that suits the links, to learn which keys will be kept. What it writes is thrown away.
-part of slim
+// The second reading of a dump file. It sifts the rows of each parent table, in an order that suits
+// the links, to learn which keys will be kept. The rows themselves are thrown away.
+import ./code { Code }
+import ./cursor { Cursor }
+import ./inserts
+import ./links { Description }
+import ./names { TableName }
+import ./order
+import ./refusals { Refusal }
+import ./rows { Key }
+import ./schema
+import ./sifter { Settings, Sifter }
+import ./statements { Statement, Statements, Stretch }
+import ./survey { Sighting, Survey }
+import ./tables { Tables }
+
+type Rehearsal { tables: Tables, sifter: Sifter }
 
 // Returns the keys that can be promised. `read` passes on the chunks of one stretch of the dump.
 pub fn rehearse<E>(
@@ -10,15 +24,12 @@ pub fn rehearse<E>(
   has_links_from_dump: Bool,
   read: fn(Stretch, fn([u8]) fails Refusal) fails E,
 ) -> Set<Key> {
-  var filter = Filter { tables: Tables(description, settings.start), settings }
-  var filled = Map<TableName, TableName>()  // From the links' name for a table to the dump's.
-  for name, table in survey.tables {
-    refusals.at_line(table.line, () => {
-      if filter.tables.find(name) is some(id) and table.rows is not none {
-        filled[filter.tables.name(id)] = name
-      }
-    })
+  var rehearsal = Rehearsal {
+    tables: Tables(description, settings.start),
+    sifter: Sifter(settings),
   }
+
+  filled = rehearsal.find_filled(survey)
 
   // The user's own circle can be slimmed without --as-dumped if one of its tables is empty, and
   // then it has to be here too.
@@ -27,42 +38,56 @@ pub fn rehearse<E>(
   for parent in order.parents_in_order(in_force) {
     if description.emptied.has(parent) { continue }
     name = filled.get(parent) else continue
-    rehearse_table(edit filter, name, survey.tables[name], read)
+    rehearsal.read_table(name, survey.tables[name], read)
   }
 
-  (take filter.sieve).into_keys()
+  (take rehearsal.sifter.sieve).into_keys()
 }
 
-fn rehearse_table<E>(
-  edit filter: Filter,
+// Returns the dump's name for each described table that has rows, by the links' name for it.
+fn Rehearsal.find_filled(edit self, survey: Survey) -> Map<TableName, TableName> {
+  var filled = Map<TableName, TableName>()
+  for name, table in survey.tables {
+    refusals.at_line(table.line, () => {
+      if @tables.find(name) is some(id) and table.rows is not none {
+        filled[@tables.name(id)] = name
+      }
+    })
+  }
+
+  filled
+}
+
+fn Rehearsal.read_table<E>(
+  edit self,
   name: TableName,
   table: Sighting,
   read: fn(Stretch, fn([u8]) fails Refusal) fails E,
 ) {
-  refusals.at_line(table.line, () => filter.tables.resume(name, table.order))
+  refusals.at_line(table.line, () => @tables.resume(name, table.order))
   rows = table.rows else panic("only a table that has rows is rehearsed")
-  var statements = Statements.of(rows, filter.settings.dialect)
-  read(rows, chunk => {
-    statements.add(chunk, statement => filter.rehearse(statement, name))
-    _ = filter.output.take_bytes()
-  })
-
-  _ = statements.finish(statement => filter.rehearse(statement, name))
-  filter.end_table()
-  _ = filter.output.take_bytes()
+  var statements = Statements.of(rows, @sifter.settings.dialect)
+  read(rows, chunk => statements.add(chunk, statement => @handle(statement, name)))
+  _ = statements.finish(statement => @handle(statement, name))
+  @sifter.sieve.end_table()
+  _ = @sifter.sieve.take_ready()
 }
 
 // Other tables' rows are passed over, and hazards are left for the last reading to find. Of what a
 // statement declares, only the order of columns is read, as it may be among many tables' rows.
-fn Filter.rehearse(edit self, statement: Statement, table: TableName) {
+fn Rehearsal.handle(edit self, statement: Statement, table: TableName) {
   refusals.at_line(statement.line, () => {
-    var cursor = Cursor(statement.text, @settings.dialect)
+    var cursor = Cursor(statement.text, @sifter.settings.dialect)
     name = inserts.read_target(edit cursor) else {
-      code = Code(statement.text, @settings.dialect)
+      code = Code(statement.text, cursor.dialect)
       if schema.column_change(code) is some(change) { @tables.change_columns(change) }
       return
     }
 
-    if name == table and @tables.find(name) is some(id) { @sift(id, statement, cursor) }
+    // An emptied table is never rehearsed, but `sift` needs that to be proved.
+    if name == table and @tables.find(name) is some(id) and not @tables.is_emptied(id) {
+      @sifter.sift(statement, cursor, @tables, id)
+      _ = @sifter.sieve.take_ready()
+    }
   })
 }

@@ -1,32 +1,22 @@
 // The whole filter, from the dump's bytes to the output's. It uses no files.
-part rehearsal
-
-import sql
 import ./code { Code }
 import ./constraints { Constraints, ForeignKey }
 import ./cursor { Cursor }
 import ./declared
 import ./hazards
-import ./inserts { RowText }
+import ./inserts
 import ./kept { is_complete }
-import ./key_quoting { KeyQuoting }
-import ./links { Column, Description, Link }
+import ./links { Description, Link }
 import ./names { TableName }
-import ./order
 import ./output { Output, Piece, open_after, rows_among, text_of }
-import ./reading { read_row, value_at }
-import ./refusals { Changed, Refusal, WrongWidth }
-import ./rows { Frame, Key }
-import ./sample { Percent }
+import ./refusals { Changed }
+import ./rows { Key }
 import ./schema { Declarations }
 import ./shared_rows { FilledTables }
-import ./sieve { Sieve }
-import ./statements { Statement, Statements, Stretch }
+import ./sifter { Settings, Sifter }
+import ./statements { Statement, Statements }
 import ./subtables { Subtables }
-import ./survey { Sighting, Survey }
 import ./tables { TableId, TableOrder, Tables }
-
-pub data Settings { start: Column, percent: Percent, seed: u64, dialect: sql.Dialect }
 
 // After this much of other statements, the rows that are waiting are taken to be their table's
 // last. Otherwise all the rest of the dump could be held, such as pg_dump's large objects.
@@ -35,23 +25,20 @@ const max_held_bytes = 1 << 20
 pub type Slimmer { description: Description, statements: Statements, filter: Filter }
 
 type Filter {
-  settings: Settings,
   tables: Tables,
   subtables: Subtables = Subtables(),
   filled: FilledTables = FilledTables(),
   constraints: Constraints = Constraints(),
-  key_quoting: KeyQuoting = KeyQuoting(),
-  sieve: Sieve = Sieve(),
+  sifter: Sifter,
   output: Output = Output(),
   current: TableId? = none,  // The described table whose rows are being read.
-  insert_count: Int = 0,
   last_move: List<u8> = [],  // The last statement that chose a database or a schema.
   // Statements that came while rows were waiting. If those were the last of their table, they
   // have to go before such a statement, which may be a COMMIT or add a constraint.
   held: List<u8> = [],
 }
   // A row is written only if the sieve has let it through, and then just once.
-  claim rows_among(@output.pieces) == @sieve.gate.kept.taken
+  claim rows_among(@output.pieces) == @sifter.sieve.gate.kept.taken
   claim every method { @output.taken == old @output.taken }
 
 // All the bytes that `add` and `finish` have returned.
@@ -71,8 +58,7 @@ pub fn Slimmer.new(
     statements: Statements(settings.dialect),
     filter: Filter {
       tables: Tables(description, settings.start, table_order),
-      settings,
-      sieve: Sieve(promised else Set()),
+      sifter: Sifter(settings, promised else Set()),
     },
   }
 }
@@ -94,8 +80,8 @@ pub fn Slimmer.finish(edit self) -> List<u8> {
     pieces = @filter.output.pieces
     @returned() == text_of(pieces)
       and open_after(pieces) is none
-      and rows_among(pieces) == @filter.sieve.gate.kept.output()
-      and not @filter.sieve.has_waiting_rows()
+      and rows_among(pieces) == @filter.sifter.sieve.gate.kept.output()
+      and not @filter.sifter.sieve.has_waiting_rows()
   }
 
   // No row that was written refers to one that wasn't.
@@ -103,7 +89,7 @@ pub fn Slimmer.finish(edit self) -> List<u8> {
 
   rest = @statements.finish(statement => @filter.handle(statement))
   @filter.end_table()
-  if not @filter.sieve.gate.kept.keys.are_promises_kept() { fail Changed {} }
+  if not @filter.sifter.sieve.gate.kept.keys.are_promises_kept() { fail Changed {} }
   @filter.output.add_text(rest)
   @filter.output.take_bytes()
 }
@@ -114,7 +100,7 @@ pub fn Slimmer.missing_tables(self) -> List<TableName> { @filter.tables.missing(
 
 // Returns the foreign keys that the dump has declared, and that need a link but have none.
 pub fn Slimmer.unlinked_keys(self) -> List<ForeignKey> {
-  start = @filter.settings.start.table
+  start = @filter.sifter.settings.start.table
   in_dump = @filter.tables.names_in_dump()
   declared.unlinked_keys(@filter.constraints, @filter.subtables, @description, start, in_dump)
 }
@@ -131,7 +117,7 @@ fn Filter.handle(edit self, statement: Statement) {
 }
 
 fn Filter.route(edit self, statement: Statement) {
-  code = Code(statement.text, @settings.dialect)
+  code = Code(statement.text, @sifter.settings.dialect)
   if hazards.find_hidden(statement.lead, code, @tables, @subtables) is some(hazard) { fail hazard }
 
   var cursor = code.plain
@@ -173,21 +159,21 @@ fn Filter.move(edit self, place: [u8]) {
 
 fn Filter.copy_whole(edit self, statement: Statement) {
   for part in [statement.lead, statement.text, statement.ending] {
-    if @sieve.has_waiting_rows() { @held.extend(part) } else { @output.add_text(part) }
+    if @sifter.sieve.has_waiting_rows() { @held.extend(part) } else { @output.add_text(part) }
   }
 
   if @held.size > max_held_bytes { @end_table() }
 }
 
 fn Filter.end_table(edit self) {
-  @sieve.end_table()
+  @sifter.sieve.end_table()
   @current = none
   @write_ready_rows()
   @write_held()
 }
 
 fn Filter.write_ready_rows(edit self) {
-  for row in @sieve.take_ready() { @output.add_row(row) }
+  for row in @sifter.sieve.take_ready() { @output.add_row(row) }
   @output.end_statement()
 }
 
@@ -209,40 +195,12 @@ fn Filter.sift(edit self, table: TableId, statement: Statement, take cursor: Cur
 
     @output.pieces == old @output.pieces + [:copied(old @held)] + comments
       and @held.is_empty()
-      and identical(@sieve, old @sieve)
+      and identical(@sifter.sieve, old @sifter.sieve)
   }
 
   @write_held()
-
-  // Comments stay even if their statement goes, but blank lines go with it.
-  has_comments = not statement.lead.trim().is_empty()
-  if has_comments { @output.add_text(statement.lead) }
+  if statement.has_comments() { @output.add_text(statement.lead) }
   if @tables.is_emptied(table) { return inserts.skip_rows(cursor) }
-
-  insert = inserts.read_rows(cursor)
-  layout = @tables.layout(table, insert.columns)
-  @insert_count += 1
-  frame = Frozen.of(Frame {
-    number: @insert_count,
-    head: if has_comments { copy insert.head } else { statement.lead + insert.head },
-    tail: insert.tail + statement.ending,
-  })
-
-  for text in insert.rows {
-    if text.values.size != layout.width {
-      fail WrongWidth { values: text.values.size, columns: layout.width }
-    }
-
-    if @settings.dialect == :sqlite { @key_quoting.check(text, layout) }
-    if layout.sample_at is some(position) and not @is_sampled(text, position) { continue }
-    @sieve.offer(read_row(text, layout, frame, @settings.dialect))
-  }
-
+  @sifter.sift(statement, cursor, @tables, table)
   @write_ready_rows()
-}
-
-// A row whose key is NULL is sampled by its whole text.
-fn Filter.is_sampled(self, row: RowText, position: Size) -> Bool {
-  key = value_at(row, position, @settings.dialect) else :spelled(row.text)
-  sample.is_sampled(key, @settings.percent, @settings.seed)
 }

@@ -31,6 +31,8 @@ pub fn Stretch.new(first: Statement) -> Stretch {
 
 pub fn Stretch.extend_to(edit self, last: Statement) { @end = last.end() }
 
+pub fn Statement.has_comments(self) -> Bool { not @lead.trim().is_empty() }
+
 fn Statement.end(self) -> Size { @offset + @text.size + @ending.size }
 
 pub type Statements {
