@@ -1,9 +1,8 @@
 // The whole filter, from the dump's bytes to the output's. It uses no files.
-import ./code { Code }
-import ./constraints { Constraints, ForeignKey }
+import ./catalog { Catalog }
+import ./constraints { ForeignKey }
 import ./cursor { Cursor }
 import ./declared
-import ./hazards
 import ./inserts
 import ./kept { is_complete }
 import ./links { Description, Link }
@@ -11,11 +10,8 @@ import ./names { TableName }
 import ./output { Output, Piece, open_after, rows_among, text_of }
 import ./refusals { Changed }
 import ./rows { Key }
-import ./schema { Declarations }
-import ./shared_rows { FilledTables }
 import ./sifter { Settings, Sifter }
 import ./statements { Statement, Statements }
-import ./subtables { Subtables }
 import ./tables { TableId, TableOrder, Tables }
 
 // After this much of other statements, the rows that are waiting are taken to be their table's
@@ -25,14 +21,10 @@ const max_held_bytes = 1 << 20
 pub type Slimmer { description: Description, statements: Statements, filter: Filter }
 
 type Filter {
-  tables: Tables,
-  subtables: Subtables = Subtables(),
-  filled: FilledTables = FilledTables(),
-  constraints: Constraints = Constraints(),
+  catalog: Catalog,
   sifter: Sifter,
   output: Output = Output(),
   current: TableId? = none,  // The described table whose rows are being read.
-  last_move: List<u8> = [],  // The last statement that chose a database or a schema.
   // Statements that came while rows were waiting. If those were the last of their table, they
   // have to go before such a statement, which may be a COMMIT or add a constraint.
   held: List<u8> = [],
@@ -57,7 +49,7 @@ pub fn Slimmer.new(
     description,
     statements: Statements(settings.dialect),
     filter: Filter {
-      tables: Tables(description, settings.start, table_order),
+      catalog: Catalog(settings.dialect, Tables(description, settings.start, table_order)),
       sifter: Sifter(settings, promised else Set()),
     },
   }
@@ -96,20 +88,22 @@ pub fn Slimmer.finish(edit self) -> List<u8> {
 
 // Returns the described tables that the dump hasn't had. Each is empty or else misspelled, and then
 // the real table has been copied whole, with all its references.
-pub fn Slimmer.missing_tables(self) -> List<TableName> { @filter.tables.missing() }
+pub fn Slimmer.missing_tables(self) -> List<TableName> { @filter.catalog.tables.missing() }
 
 // Returns the foreign keys that the dump has declared, and that need a link but have none.
 pub fn Slimmer.unlinked_keys(self) -> List<ForeignKey> {
   start = @filter.sifter.settings.start.table
-  in_dump = @filter.tables.names_in_dump()
-  declared.unlinked_keys(@filter.constraints, @filter.subtables, @description, start, in_dump)
+  catalog = @filter.catalog
+  in_dump = catalog.tables.names_in_dump()
+  declared.unlinked_keys(catalog.constraints, catalog.subtables, @description, start, in_dump)
 }
 
 // Returns the optional links from columns that the dump has declared NOT NULL.
 pub fn Slimmer.unblankable_links(self) -> List<Link> {
-  not_null = @filter.constraints.not_null
-  @description.links_in_use()
-    .filter(link => link.is_optional and not_null.has(link.from, @filter.subtables))
+  catalog = @filter.catalog
+  @description.links_in_use().filter(
+    link => link.is_optional and catalog.constraints.not_null.has(link.from, catalog.subtables)
+  )
 }
 
 fn Filter.handle(edit self, statement: Statement) {
@@ -117,44 +111,24 @@ fn Filter.handle(edit self, statement: Statement) {
 }
 
 fn Filter.route(edit self, statement: Statement) {
-  code = Code(statement.text, @sifter.settings.dialect)
-  if hazards.find_hidden(statement.lead, code, @tables, @subtables) is some(hazard) { fail hazard }
-
-  var cursor = code.plain
-  name = inserts.read_target(edit cursor) else {
-    if hazards.find(cursor, @tables, @subtables) is some(hazard) { fail hazard }
-    @declare(schema.read(code))
-    return @copy_whole(statement)
+  match @catalog.note(statement) {
+    :insert(table, cursor) => {
+      if table != @current { @begin_table(table) }
+      if table is some(id) { @sift(id, statement, cursor) } else { @copy_whole(statement) }
+    }
+    :move => {
+      @end_table()
+      @copy_whole(statement)
+    }
+    :other => @copy_whole(statement)
   }
-
-  @filled.add(name, @subtables, @tables)
-  table = @tables.find(name)
-  if table != @current {
-    @end_table()
-    if table is some(id) { @tables.begin_rows(id) }
-    @current = table
-  }
-
-  id = table else return @copy_whole(statement)
-  @sift(id, statement, cursor)
 }
 
-fn Filter.declare(edit self, take found: Declarations) {
-  if found.column_change is some(change) { @tables.change_columns(change) }
-  for subtable in take found.subtables {
-    @filled.check_subtable(subtable, @subtables, @tables)
-    @subtables.add(subtable)
-  }
-
-  for constraint in take found.constraints { @constraints.add(constraint) }
-  if found.new_place is some(place) { @move(place) }
-}
-
-fn Filter.move(edit self, place: [u8]) {
-  if place == @last_move { return }
-  @last_move = place
+// `table` is none for one that's copied whole.
+fn Filter.begin_table(edit self, table: TableId?) {
   @end_table()
-  @tables.leave_behind()
+  if table is some(id) { @catalog.begin_rows(id) }
+  @current = table
 }
 
 fn Filter.copy_whole(edit self, statement: Statement) {
@@ -186,7 +160,7 @@ fn Filter.write_held(edit self) {
 fn Filter.sift(edit self, table: TableId, statement: Statement, take cursor: Cursor) {
   // An emptied table's INSERT adds only the comments before it to the output, after the statements
   // that were held. No row or key of it is kept, and none waits.
-  claim if (old @tables).is_emptied(table) {
+  claim if (old @catalog.tables).is_emptied(table) {
     comments: List<Piece> = if statement.lead.trim().is_empty() {
       []
     } else {
@@ -200,7 +174,7 @@ fn Filter.sift(edit self, table: TableId, statement: Statement, take cursor: Cur
 
   @write_held()
   if statement.has_comments() { @output.add_text(statement.lead) }
-  if @tables.is_emptied(table) { return inserts.skip_rows(cursor) }
-  @sifter.sift(statement, cursor, @tables, table)
+  if @catalog.tables.is_emptied(table) { return inserts.skip_rows(cursor) }
+  @sifter.sift(statement, cursor, @catalog.tables, table)
   @write_ready_rows()
 }
