@@ -12,7 +12,7 @@ import ./survey { Survey }
 data Wish { from: Column, parent: TableName, to: Column?, cascades: Bool }
 
 // Returns the description with the dump's links after its own.
-pub fn complete(description: Description, survey: Survey, start: TableName) -> Description {
+pub fn complete(take description: Description, survey: Survey, start: TableName) -> Description {
   keys = survey.constraints.foreign_keys()
   spellings = Spellings(survey.tables.keys(), description, start, keys.map(key => key.table))
   wishes = declared.keys_in_use(survey.constraints, survey.subtables, description)
@@ -23,9 +23,13 @@ pub fn complete(description: Description, survey: Survey, start: TableName) -> D
   slimmed = description.slimmed_tables(start)
   by_column = needed(wishes, slimmed).group_by(wish => wish.from)
   agreed = by_column.values().filter_map(group => merged(group))
-  description.with_links(links_for(needed(agreed, slimmed), description, survey), (own, column) => {
+  description.add_from_dump(links_for(needed(agreed, slimmed), description, survey))
+  description.respell_nocase((own, column) => {
     own.name == column.name and spellings.may_mean(own.table, column.table)
   })
+
+  description.check_nocase()
+  description
 }
 
 fn wish_of(key: ForeignKey, description: Description, spellings: Spellings) -> Wish? {

@@ -16,6 +16,7 @@ pub data Link { from: Column, to: Column, is_optional: Bool }
 
 pub type Description {
   pub readonly links: List<Link> = [],
+  pub readonly links_from_dump: List<Link> = [],  // These are in `links` too.
   pub readonly column_orders: Map<TableName, List<Text>> = Map(),
   pub readonly unchecked: Set<Column> = Set(),        // Their foreign keys need no links.
   pub readonly nocase: Map<Column, Int> = Map(),      // Each has the number of its line.
@@ -66,9 +67,13 @@ pub fn parse_column(text: Str) -> Column? {
   if cursor.is_at_end() { column } else { none }
 }
 
-pub fn parse(text: Str) -> Description { parse_lines(text).with_links([], (_, _) => false) }
+pub fn parse(text: Str) -> Description {
+  description = parse_lines(text)
+  description.check_nocase()
+  description
+}
 
-// The same, but leaves the nocase lines for `with_links` to check.
+// The same, but doesn't check the nocase lines, since links from the dump may yet serve them.
 pub fn parse_lines(text: Str) -> Description {
   var description = Description {}
   lower = text.trim_prefix("\u{feff}").lower_ascii()
@@ -81,28 +86,35 @@ pub fn parse_lines(text: Str) -> Description {
   description
 }
 
-// Adds links that don't contradict the lines. `may_mean` says whether the column of a nocase line
-// is the one that such a link ends at. Some link has to end at each.
-pub fn Description.with_links(
-  take self,
-  more: [Link],
-  may_mean: fn(Column, Column) -> Bool,
-) -> Description {
-  claim if succeeds { result.links == old @links + more }
+// Adds links that don't contradict the lines.
+pub fn Description.add_from_dump(edit self, more: [Link]) {
+  claim @links == old @links + more and @links_from_dump == old @links_from_dump + more
 
   for link in more {
     @add_link(link) catch _ { panic("the caller has ruled that out") }
   }
 
+  @links_from_dump.extend(more)
+}
+
+// A link from the dump may spell a table in another way than a nocase line does. This gives the
+// line that spelling too. `may_mean` says whether the line's column is the one that a link ends at.
+pub fn Description.respell_nocase(edit self, may_mean: fn(Column, Column) -> Bool) {
   for column, line in replace(edit @nocase, Map()) {
-    served =
-      @links.filter(link => link.to == column) + more.filter(link => may_mean(column, link.to))
-    if served.is_empty() { fail BadLine { line, mistake: :unused_nocase } }
+    served = @links_from_dump.filter(link => may_mean(column, link.to))
+    if served.is_empty() or @has_link_to(column) { @nocase.put(column, line) }
     for link in served { @nocase.put(link.to, line) }
   }
-
-  self
 }
+
+// Fails if there's a nocase column that no link ends at.
+pub fn Description.check_nocase(self) {
+  for column, line in @nocase {
+    if not @has_link_to(column) { fail BadLine { line, mistake: :unused_nocase } }
+  }
+}
+
+fn Description.has_link_to(self, column: Column) -> Bool { @links.any(link => link.to == column) }
 
 // Fails if an `empty` line may mean the starting table.
 pub fn Description.check_start(self, start: TableName) {

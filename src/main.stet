@@ -90,16 +90,9 @@ fn slim_as_dumped(path: Path?, own: Description, settings: Settings) -> Slimmer 
   survey = surveyor.finish()
 
   description = implied.complete(own, survey, settings.start.table)
-  added = description.links[own.links.size..]
-  for link in added { io.print_error(link.line()) }
+  for link in description.links_from_dump { io.print_error(link.line()) }
 
-  promised = rehearse(
-    description,
-    settings,
-    survey,
-    not added.is_empty(),
-    (rows, handle) => file.read(rows, handle),
-  )
+  promised = rehearse(description, settings, survey, (rows, handle) => file.read(rows, handle))
   var slimmer = Slimmer(description, settings, promised)
   io.with_stdout(write => {
     file.read_all(chunk => write(slimmer.add(chunk)))

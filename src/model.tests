@@ -357,7 +357,7 @@ fn Dump.with_tables_moved(self, text: Str, seed: u64) -> Text {
 fn as_dumped(dump: Str, description: Description, settings: Settings, chunk_size: Size) -> Text {
   var surveyor = Surveyor(settings.dialect)
   for chunk in dump.bytes.chunks(chunk_size) { surveyor.add(chunk) }
-  promised = rehearse(description, settings, surveyor.finish(), false, (rows, handle) => {
+  promised = rehearse(description, settings, surveyor.finish(), (rows, handle) => {
     for chunk in dump.bytes[rows.start..rows.end].chunks(chunk_size) { handle(chunk) }
   })
 

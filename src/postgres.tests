@@ -112,7 +112,7 @@ test "a dump with its children first gets Postgres's own links, and loads with t
     description = implied.complete(links.parse(""), survey, settings.start.table)
     expect Set.of(description.links) == Set.of(links.parse(text("select dump_links()")).links)
 
-    promised = rehearse(description, settings, survey, true, (rows, handle) => {
+    promised = rehearse(description, settings, survey, (rows, handle) => {
       handle(dump.bytes[rows.start..rows.end])
     })
 

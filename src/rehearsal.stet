@@ -21,7 +21,6 @@ pub fn rehearse<E>(
   description: Description,
   settings: Settings,
   survey: Survey,
-  has_links_from_dump: Bool,
   read: fn(Stretch, fn([u8]) fails Refusal) fails E,
 ) -> Set<Key> {
   var rehearsal = Rehearsal {
@@ -33,8 +32,8 @@ pub fn rehearse<E>(
 
   // The user's own circle can be slimmed without --as-dumped if one of its tables is empty, and
   // then it has to be here too.
-  in_force =
-    description.links_in_use().filter(link => has_links_from_dump or filled.has(link.from.table))
+  var in_force = description.links_in_use()
+  if description.links_from_dump.is_empty() { in_force.retain(link => filled.has(link.from.table)) }
   for parent in order.parents_in_order(in_force) {
     if description.emptied.has(parent) { continue }
     name = filled.get(parent) else continue
