@@ -1,6 +1,7 @@
 // The helpers for tests that call the modules themselves, with no main and no files.
 import sql
-import ./links
+import ./as_dumped
+import ./links { Description, Link }
 import ./names { TableName }
 import ./refusals { Refusal }
 import ./sample { Percent }
@@ -46,4 +47,25 @@ pub fn filtered(dump: Str, description: Str = shop, dialect: sql.Dialect = :post
 // Returns the line and the reason, or else the output if the dump isn't refused.
 pub fn refusal(dump: Str, description: Str = shop) -> Text {
   filtered(dump, description) catch Refusal(refused) { "{refused.line}: {refused.reason}" }
+}
+
+// Slims it by the steps of --as-dumped. Returns the output, and the links that came from the dump.
+pub fn filtered_as_dumped(
+  dump: Str,
+  own: Description,
+  settings: Settings,
+  chunk_size: Size,
+) -> (Text, List<Link>) {
+  var added = List<Link>()
+  var slimmer = as_dumped.prepare(
+    own,
+    settings,
+    (part, handle) => {
+      bytes = if part is :rows(rows) { dump.bytes[rows.start..rows.end] } else { dump.bytes }
+      for chunk in bytes.chunks(chunk_size) { handle(chunk) }
+    },
+    link => added.push(link),
+  )
+
+  (output_of(edit slimmer, dump), added)
 }

@@ -3,16 +3,14 @@ import cli
 import io
 import sql
 import system
+import ./as_dumped
 import ./dump_file { DumpFile, NotRegular }
-import ./implied
 import ./links { BadLine, Description, EmptiedStart }
 import ./order { Circles }
 import ./refusals { Changed, Refusal }
-import ./rehearsal { rehearse }
 import ./sample { Percent }
 import ./sifter { Settings }
 import ./slim { Slimmer }
-import ./survey { Surveyor }
 
 // Cuts a dump of INSERT statements down to a sample of one table and the rows that depend on it.
 data Options {
@@ -85,15 +83,17 @@ fn slim_stream(path: Path?, description: Description, settings: Settings) -> Sli
 }
 
 fn slim_as_dumped(path: Path?, own: Description, settings: Settings) -> Slimmer {
-  var file = DumpFile(path), surveyor = Surveyor(settings.dialect)
-  file.read_all(chunk => surveyor.add(chunk))
-  survey = surveyor.finish()
+  var file = DumpFile(path)
+  var slimmer = as_dumped.prepare(
+    own,
+    settings,
+    (part, handle) => match part {
+      :whole => file.read_all(handle)
+      :rows(stretch) => file.read(stretch, handle)
+    },
+    link => io.print_error(link.line()),
+  )
 
-  description = implied.complete(own, survey, settings.start.table)
-  for link in description.links_from_dump { io.print_error(link.line()) }
-
-  promised = rehearse(description, settings, survey, (rows, handle) => file.read(rows, handle))
-  var slimmer = Slimmer(description, settings, promised)
   io.with_stdout(write => {
     file.read_all(chunk => write(slimmer.add(chunk)))
     write(slimmer.finish())

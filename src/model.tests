@@ -1,13 +1,10 @@
 // Compares the filter's whole output with a slow model of the spec, on generated dumps.
 import random
 import sql
-import ./in_memory { output_of, settings_of }
-import ./links { Description }
-import ./rehearsal { rehearse }
+import ./in_memory { filtered_as_dumped, settings_of }
+import ./links
 import ./sample { Percent }
-import ./sifter { Settings }
 import ./slim { Slimmer }
-import ./survey { Surveyor }
 import ./values
 
 // With so few ids, rows often refer to each other, form cycles and share a key.
@@ -339,9 +336,9 @@ fn expect_model(
   }
 
   // Read as a file, it gives the same bytes, and with its tables moved it gives the same tables.
-  expect as_dumped(dump.text(), description, settings, chunk_size) == output.utf8_lossy()
+  expect filtered_as_dumped(dump.text(), description, settings, chunk_size).0 == output.utf8_lossy()
   moved = dump.with_tables_moved(dump.text(), seed)
-  expect as_dumped(moved, description, settings, chunk_size)
+  expect filtered_as_dumped(moved, description, settings, chunk_size).0
     == dump.with_tables_moved(output.utf8_lossy(), seed)
 }
 
@@ -352,17 +349,6 @@ fn Dump.with_tables_moved(self, text: Str, seed: u64) -> Text {
   inserts = text.trim_prefix(@opening()).split_text(";\n").list()
   moved = tables.flat_map(table => inserts.filter(insert => insert.contains(table)))
   @opening() + moved.map(insert => "{insert};\n").join("") + "COMMIT;\n"
-}
-
-fn as_dumped(dump: Str, description: Description, settings: Settings, chunk_size: Size) -> Text {
-  var surveyor = Surveyor(settings.dialect)
-  for chunk in dump.bytes.chunks(chunk_size) { surveyor.add(chunk) }
-  promised = rehearse(description, settings, surveyor.finish(), (rows, handle) => {
-    for chunk in dump.bytes[rows.start..rows.end].chunks(chunk_size) { handle(chunk) }
-  })
-
-  var slimmer = Slimmer(description, settings, promised)
-  output_of(edit slimmer, dump)
 }
 
 test "the output has the model's rows, in its order" (

@@ -4,13 +4,10 @@ import fake_net
 import sql
 import server/db
 import server/test_db
-import ./implied
-import ./in_memory { output_of, settings_of }
+import ./in_memory { filtered_as_dumped, output_of, settings_of }
 import ./links
-import ./rehearsal { rehearse }
 import ./sifter { Settings }
 import ./slim { Slimmer }
-import ./survey { Surveyor }
 
 const shop_script: Str = embed "postgres/shop.sql"
 const dump_script: Str = embed "postgres/dump.sql"
@@ -105,19 +102,9 @@ test "a dump with its children first gets Postgres's own links, and loads with t
       + children_first(text("select dump_rows(7, false)"))
       + text("select dump_constraints()")
 
-    var surveyor = Surveyor(:postgres)
-    surveyor.add(dump)
-    survey = surveyor.finish()
-    settings = shop_settings()
-    description = implied.complete(links.parse(""), survey, settings.start.table)
-    expect Set.of(description.links) == Set.of(links.parse(text("select dump_links()")).links)
-
-    promised = rehearse(description, settings, survey, (rows, handle) => {
-      handle(dump.bytes[rows.start..rows.end])
-    })
-
-    var slimmer = Slimmer(description, settings, promised)
-    load(output_of(edit slimmer, dump))
+    (slimmed, added) = filtered_as_dumped(dump, links.parse(""), shop_settings(), dump.size)
+    expect Set.of(added) == Set.of(links.parse(text("select dump_links()")).links)
+    load(slimmed)
     run(check_script)
     expect db.all<Text>("select difference from differences") == []
     expect text(`select count(*) from shop."order notes"`) == "52"
