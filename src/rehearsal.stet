@@ -1,6 +1,5 @@
 // The second reading of a dump file. It sifts the rows of each parent table, in an order that suits
 // the links, to learn which keys will be kept. The rows themselves are thrown away.
-import ./code { Code }
 import ./cursor { Cursor }
 import ./inserts
 import ./links { Description }
@@ -8,7 +7,6 @@ import ./names { TableName }
 import ./order
 import ./refusals { Refusal }
 import ./rows { Key }
-import ./schema
 import ./sifter { Settings, Sifter }
 import ./statements { Statement, Statements, Stretch }
 import ./survey { Sighting, Survey }
@@ -66,25 +64,24 @@ fn Rehearsal.read_table<E>(
   refusals.at_line(table.line, () => @tables.resume(name, table.order))
   rows = table.rows else panic("only a table that has rows is rehearsed")
   var statements = Statements.of(rows, @sifter.settings.dialect)
-  read(rows, chunk => statements.add(chunk, statement => @handle(statement, name)))
-  _ = statements.finish(statement => @handle(statement, name))
+  read(rows, chunk => statements.add(chunk, statement => @handle(statement, name, table)))
+  _ = statements.finish(statement => @handle(statement, name, table))
   @sifter.sieve.end_table()
   _ = @sifter.sieve.take_ready()
 }
 
-// Other tables' rows are passed over, and hazards are left for the last reading to find. Of what a
-// statement declares, only the order of columns is read, as it may be among many tables' rows.
-fn Rehearsal.handle(edit self, statement: Statement, table: TableName) {
+// All but this table's INSERTs are passed over. The survey has read what the other statements
+// declare, and hazards are left for the last reading to find.
+fn Rehearsal.handle(edit self, statement: Statement, name: TableName, table: Sighting) {
   refusals.at_line(statement.line, () => {
     var cursor = Cursor(statement.text, @sifter.settings.dialect)
-    name = inserts.read_target(edit cursor) else {
-      code = Code(statement.text, cursor.dialect)
-      if schema.column_change(code) is some(change) { @tables.change_columns(change) }
-      return
+    if inserts.read_target(edit cursor) != name { return }
+    if table.later_orders.last_where(later => later.offset < statement.offset) is some(later) {
+      @tables.resume(name, later.order)
     }
 
     // An emptied table is never rehearsed, but `sift` needs that to be proved.
-    if name == table and @tables.find(name) is some(id) and not @tables.is_emptied(id) {
+    if @tables.find(name) is some(id) and not @tables.is_emptied(id) {
       @sifter.sift(statement, cursor, @tables, id)
       _ = @sifter.sieve.take_ready()
     }

@@ -40,7 +40,7 @@ pub fn read(code: Code) -> Declarations {
 // The plain text comes first, since a column that's only in a comment may not be there. Rows that
 // do have it are then too wide, and are refused. The opened text is for a statement that says
 // nothing of columns without its comments, such as one that's all inside one.
-pub fn column_change(code: Code) -> ColumnChange? {
+fn column_change(code: Code) -> ColumnChange? {
   column_change_in(code.plain) else column_change_in(try code.opened())
 }
 

@@ -2,7 +2,7 @@
 // are, without reading them, so it needs no links.
 import sql
 import ./code { Code }
-import ./column_order { ColumnOrder }
+import ./column_order { ColumnChange, ColumnOrder }
 import ./constraints { Constraints }
 import ./cursor { Cursor }
 import ./hazards
@@ -24,6 +24,18 @@ pub data Sighting {
   line: Int,                     // Where the table is first named.
   order: ColumnOrder = :unsaid,  // That of its columns when its rows begin.
   rows: Stretch? = none,         // From its first INSERT to its last, with whatever is between.
+  later_orders: List<LaterOrder> = [],
+}
+
+// An order of columns that takes over after a table's rows have begun, from this offset in the
+// dump.
+pub data LaterOrder { offset: Size, order: ColumnOrder }
+
+fn Sighting.change_columns(edit self, change: ColumnChange, offset: Size) {
+  latest = @later_orders.last()?.order else @order
+  order = latest.after(change)
+  if order == latest { return }
+  if @rows is none { @order = order } else { @later_orders.push(LaterOrder { offset, order }) }
 }
 
 pub type Surveyor { dialect: sql.Dialect, statements: Statements, notes: Notes = Notes {} }
@@ -54,7 +66,7 @@ fn Notes.handle(edit self, statement: Statement, dialect: sql.Dialect) {
     if hazards.find_misquoting(statement.lead, cursor) is some(hazard) { fail hazard }
     if inserts.read_target(edit cursor) is some(name) { return @add_insert(name, statement) }
     if hazards.find_certain(cursor) is some(hazard) { fail hazard }
-    @declare(schema.read(Code(statement.text, dialect)), statement.line)
+    @declare(schema.read(Code(statement.text, dialect)), statement)
   })
 }
 
@@ -68,10 +80,10 @@ fn Notes.add_insert(edit self, name: TableName, statement: Statement) {
   }
 }
 
-fn Notes.declare(edit self, take found: Declarations, line: Int) {
+fn Notes.declare(edit self, take found: Declarations, statement: Statement) {
   if found.column_change is some(change) {
-    edit table = @survey.tables.get_or_insert(change.table, Sighting { line })
-    if table.rows is none { table.order = table.order.after(change) }
+    edit table = @survey.tables.get_or_insert(change.table, Sighting { line: statement.line })
+    table.change_columns(change, statement.offset)
   }
 
   @namesakes.note(found)

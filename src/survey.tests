@@ -30,6 +30,17 @@ test "a table's rows stretch from its first INSERT to its last" {
   ]
 }
 
+test "an order of columns that changes among a table's rows is noted once, with its place" {
+  row = "INSERT INTO a (x) VALUES (1);\n"
+  (create, alter) = ("CREATE TABLE a (x int);\n", "ALTER TABLE a ADD y int;\n")
+  table = survey_of(row + create + create + alter + create + row).tables.values()[0]
+  expect table.order == :unsaid
+  expect table.later_orders == [
+    LaterOrder { offset: row.size, order: :known(["x"]) },
+    LaterOrder { offset: row.size + 2 * create.size, order: :unknown },
+  ]
+}
+
 test "a dump that would be misread is refused for its real fault" {
   expect survey_of("\nCOPY a FROM stdin;\nO'Hara\n\\.\n") fails Refusal {
     line: 2,
