@@ -153,8 +153,8 @@ fn read_items(table: TableName, take cursor: Cursor, edit found: List<Constraint
 // Reads a column or a table's constraint. SQLite needs no comma before another constraint.
 fn read_item(table: TableName, take cursor: Cursor, edit found: List<Constraint>) {
   read_like(table, cursor, edit found)
-  if not_null.read_item(cursor) is some(column) { found.push(:not_null(table, column)) }
   end = cursor.item_end()
+  if not_null.read_item(cursor, end) is some(column) { found.push(:not_null(table, column)) }
   is_column = definitions.is_column(cursor)
   var first = copy cursor
   var columns = first.eat_name().map(name => List.filled(1, name))

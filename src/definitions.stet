@@ -3,9 +3,7 @@ import ./cursor { Cursor }
 import ./names { TableName }
 
 // `columns` is none if the statement doesn't spell them all out.
-pub data Definition { table: TableName, columns: List<Text>? }
-
-pub data Creation { table: TableName, has_if_not_exists: Bool }
+pub data Definition { table: TableName, has_if_not_exists: Bool, columns: List<Text>? }
 
 const modifiers: [Str] = ["or", "replace", "global", "local", "unlogged", "temporary", "temp"]
 const constraints: [Str] = ["constraint", "primary", "foreign", "unique", "check", "not"]
@@ -16,24 +14,20 @@ const mysql_indexes: [Str] = ["key", "index", "fulltext", "spatial"]
 // Returns none if the statement isn't a CREATE TABLE.
 pub fn read(take cursor: Cursor) -> Definition? {
   if not cursor.eat_keyword("create") { return none }
-  table = try read_name(edit cursor)
-  Definition { table, columns: read_columns(edit cursor) }
-}
-
-// The same, but only as far as the table's name.
-pub fn read_creation(take cursor: Cursor) -> Creation? {
-  if cursor.eat_keyword("create") { read_head(edit cursor) } else { none }
+  (table, has_if_not_exists) = try read_head(edit cursor)
+  Definition { table, has_if_not_exists, columns: read_columns(edit cursor) }
 }
 
 // Reads from after CREATE to the end of the table's name. Returns none if it isn't a table.
-pub fn read_name(edit cursor: Cursor) -> TableName? { (try read_head(edit cursor)).table }
+pub fn read_name(edit cursor: Cursor) -> TableName? { (try read_head(edit cursor)).0 }
 
-fn read_head(edit cursor: Cursor) -> Creation? {
+// The same, and also returns whether it has IF NOT EXISTS.
+fn read_head(edit cursor: Cursor) -> (TableName, Bool)? {
   while cursor.eat_any(modifiers) {}
   if not cursor.eat_keyword("table") { return none }
   has_if_not_exists = cursor.is_keyword("if")
   while cursor.eat_any(["if", "not", "exists"]) {}
-  Creation { table: try cursor.eat_table_name(), has_if_not_exists }
+  (try cursor.eat_table_name(), has_if_not_exists)
 }
 
 fn read_columns(edit cursor: Cursor) -> List<Text>? {

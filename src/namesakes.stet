@@ -1,9 +1,8 @@
 // A dump can create several tables of one name, as under two search paths, and fill just one of
 // them. This tells that one's foreign keys from the others'.
 import ./constraints { ForeignKey }
-import ./definitions { Creation }
 import ./names { TableName }
-import ./schema { Declarations }
+import ./schema { Creation, Declarations }
 
 // A table is known by the number of its CREATE TABLE. That's none if the dump doesn't show which.
 pub type Namesakes {

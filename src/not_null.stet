@@ -33,9 +33,8 @@ fn NotNull.names_in(self, table: TableName) -> List<Text> {
 const serial_types: [Str] = ["serial", "smallserial", "bigserial", "serial2", "serial4", "serial8"]
 
 // Returns the column that this item of a table's definition makes NOT NULL. That's its own, unless
-// it's a constraint such as Postgres's NOT NULL id.
-pub fn read_item(take cursor: Cursor) -> Text? {
-  end = cursor.item_end()
+// it's a constraint such as Postgres's NOT NULL id. `end` is where the item ends.
+pub fn read_item(take cursor: Cursor, end: Size) -> Text? {
   column = if definitions.is_column(cursor) { cursor.eat_name() } else { none }
   if column is not none and cursor.dialect != :sqlite and cursor.eat_any(serial_types) {
     return column

@@ -1,60 +1,76 @@
 // Reads all that a statement declares, if it isn't an INSERT. It chooses which readers to run, and
 // whether each is given the statement's plain text or its opened one (see code.stet).
-import ./alterations
+import ./alterations { Alteration }
 import ./code { Code }
 import ./column_order { ColumnChange }
 import ./constraints { Constraint }
 import ./cursor { Cursor }
-import ./definitions { Creation }
+import ./definitions { Definition }
+import ./names { TableName }
 import ./places
 import ./subtables { Subtable }
 
 pub data Declarations {
-  creation: Creation?,
-  column_change: ColumnChange?,
-  subtables: List<Subtable>,
-  constraints: List<Constraint>,
-  new_place: List<u8>?,  // The statement's text, if it chooses a database or a schema.
+  creation: Creation? = none,
+  column_change: ColumnChange? = none,
+  subtables: List<Subtable> = [],
+  constraints: List<Constraint> = [],
+  new_place: List<u8>? = none,  // The statement's text, if it chooses a database or a schema.
 }
+
+pub data Creation { table: TableName, has_if_not_exists: Bool }
 
 pub fn read(code: Code) -> Declarations {
-  (plain, opened) = (code.plain, code.opened())
-
-  // The opened text has the plain one's constraints and perhaps more, and it's safer to heed one
-  // that the server skips than to miss one. A table's creation is read along with its keys.
-  fullest = opened else plain
-
-  // A move counts if either text has one, since it's only a reason to trust a name less.
-  is_move = places.is_move(plain) or (opened is some(cursor) and places.is_move(cursor))
+  plain = all_but_constraints(code.plain)
+  cursor = code.opened()
+    else return Declarations { ..plain, constraints: constraints.read(code.plain) }
+  opened = all_but_constraints(cursor)
+  is_move = plain.new_place is not none or opened.new_place is not none
   Declarations {
-    creation: definitions.read_creation(fullest),
-    column_change: column_change(code),
-    subtables: subtables_in(plain),  // Only Postgres declares them, and it runs no comments.
-    constraints: constraints.read(fullest),
-    new_place: if is_move { plain.source } else { none },
+    // It's safer to heed a constraint that the server skips than to miss one. The table that
+    // they're on is read from the same text.
+    constraints: constraints.read(cursor),
+    creation: opened.creation,
+
+    // A column that's only in a comment may not be there, so the plain text comes first. Rows that
+    // do have it are then too wide, and are refused. But the whole statement may be in a comment.
+    column_change: plain.column_change else opened.column_change,
+
+    // Only Postgres declares these, and it runs no comments.
+    subtables: plain.subtables,
+
+    // Either text will do, since a move is only a reason to trust a name less.
+    new_place: if is_move { code.plain.source } else { none },
   }
 }
 
-// Returns none if the statement leaves the order of every table's columns alone.
-//
-// The plain text comes first, since a column that's only in a comment may not be there. Rows that
-// do have it are then too wide, and are refused. The opened text is for a statement that says
-// nothing of columns without its comments, such as one that's all inside one.
-fn column_change(code: Code) -> ColumnChange? {
-  column_change_in(code.plain) else column_change_in(try code.opened())
+fn all_but_constraints(cursor: Cursor) -> Declarations {
+  if alterations.read(cursor) is some(alteration) { return of_alter(alteration) }
+  if definitions.read(cursor) is some(definition) { return of_create(definition, cursor) }
+  Declarations { new_place: if places.is_move(cursor) { cursor.source } else { none } }
 }
 
-fn column_change_in(cursor: Cursor) -> ColumnChange? {
-  alteration = alterations.read(cursor) else {
-    definition = try definitions.read(cursor)
-    return ColumnChange { table: definition.table, columns: definition.columns }
+fn of_create(take definition: Definition, statement: Cursor) -> Declarations {
+  Definition { table, has_if_not_exists, columns } = take definition
+  Declarations {
+    creation: Creation { table: copy table, has_if_not_exists },
+    column_change: ColumnChange { table, columns },
+    subtables: subtables.read(statement),
+  }
+}
+
+fn of_alter(take alteration: Alteration) -> Declarations {
+  var found = Declarations {}
+  for action in take alteration.actions {
+    match take action {
+      :moves_columns | :drops_column => found.column_change = ColumnChange {
+        table: alteration.table,
+        columns: none,
+      }
+      :joins(subtable) => found.subtables.push(subtable)
+      :loses_values | :replaces_rows | :harmless => {}
+    }
   }
 
-  if not alteration.actions.any(action => action is :moves_columns | :drops_column) { return none }
-  ColumnChange { table: alteration.table, columns: none }
-}
-
-fn subtables_in(cursor: Cursor) -> List<Subtable> {
-  alteration = alterations.read(cursor) else return subtables.read(cursor)
-  alteration.actions.filter_map(action => if action is :joins(subtable) { subtable } else { none })
+  found
 }
