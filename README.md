@@ -1,55 +1,106 @@
 # slim-dump
 
-Cuts a streaming database dump down to a sample of customers and the rows that depend on them,
-leaving no reference pointing at a missing row.
+slim-dump makes a small copy of a database for developers to work with. It reads a dump of INSERT
+statements from Postgres, MySQL or SQLite, keeps a sample of one table, such as the customers, and
+drops the rows that depend on the rest. No reference in the small dump points at a missing row, so
+it loads with its foreign keys. [Limits](#limits) gives the exceptions.
 
-## Try it
-Build it with `stet build -o tmp/slim-dump`, and then:
+## Slimming a dump file
+These commands build the program, write a tiny dump and keep about half of its customers:
 
 ```sh
-cat > tmp/shop.links <<'END'
-customers.referrer -> customers.id optional
-orders.customer_id -> customers.id
+stet build -o tmp/slim-dump
+
+cat > tmp/shop.sql <<'END'
+CREATE TABLE customers (id int PRIMARY KEY, name text);
+CREATE TABLE orders (id int PRIMARY KEY, buyer int NOT NULL REFERENCES customers);
+CREATE TABLE reviews (author int REFERENCES customers, stars int);
+INSERT INTO customers VALUES (1, 'Ann'), (2, 'Bo'), (4, 'Di');
+INSERT INTO orders VALUES (10, 1), (11, 2);
+INSERT INTO reviews VALUES (2, 5), (4, 3);
 END
 
-tmp/slim-dump --links tmp/shop.links --start customers.id --percent 50 <<'END'
-INSERT INTO customers (id, name, referrer) VALUES (1, 'O''Hara', 4), (2, 'Bo', 1), (4, 'Di', 2);
-INSERT INTO orders (id, customer_id) VALUES (10, 1);
-INSERT INTO orders (id, customer_id) VALUES (11, 2);
-END
+tmp/slim-dump --as-dumped --start customers.id --percent 50 tmp/shop.sql > tmp/small.sql
 ```
 
-Bo isn't in the sample, so order 11 is dropped and Di's referrer is blanked. O'Hara refers
-forward, and so waits for Di:
+With `--as-dumped`, the program takes the dump as it is, and turns its foreign keys into *links*. A
+link says which column refers to which. Each is printed on standard error:
+
+```text
+orders.buyer -> customers.id
+reviews.author -> customers.id optional
+```
+
+Bo isn't in the sample. An order requires its buyer, so order 11 is dropped. A review's author is
+optional, so that reference is *blanked*, which means that it becomes NULL. All the rest is copied
+exactly, and tmp/small.sql has this:
 
 ```sql
-INSERT INTO customers (id, name, referrer) VALUES (4, 'Di', NULL),(1, 'O''Hara', 4);
-INSERT INTO orders (id, customer_id) VALUES (10, 1);
+CREATE TABLE customers (id int PRIMARY KEY, name text);
+CREATE TABLE orders (id int PRIMARY KEY, buyer int NOT NULL REFERENCES customers);
+CREATE TABLE reviews (author int REFERENCES customers, stars int);
+INSERT INTO customers VALUES (1, 'Ann'), (4, 'Di');
+INSERT INTO orders VALUES (10, 1);
+INSERT INTO reviews VALUES (NULL, 5), (4, 3);
 ```
 
-A dump file that declares its foreign keys needs no links file, and no order of tables:
+The program exits with 1 if the dump can't be slimmed safely, and with 2 for a bad option, links
+file or path. It writes its output as it goes, so **don't use the output of a run that failed**.
 
-```sh
-tmp/slim-dump --as-dumped --start customers.id --percent 5 shop.sql
-```
+## Getting a dump
+The rows have to be in `INSERT … VALUES` statements, with one row or many in each. These commands
+write such a dump of a database called shop. Pass slim-dump the matching `--dialect`, since each
+database quotes in its own way.
+
+| Database | Command | Dialect |
+|-|-|-|
+| Postgres | `pg_dump --inserts --load-via-partition-root shop > shop.sql` | `postgres` |
+| MySQL or MariaDB | `mysqldump shop > shop.sql` | `mysql` |
+| SQLite | `sqlite3 shop.db .dump > shop.sql` | `sqlite` |
+
+Without `--inserts`, pg_dump writes COPY statements, which are refused. Its other option puts a
+partitioned table's rows under that table's own name, since the links have to name a table as the
+INSERTs do.
 
 ## Options
 `slim-dump [options] [DUMP]` reads DUMP or standard input, and writes to standard output.
 
-| Option | |
+| Option | Meaning |
 |-|-|
-| `-l`, `--links FILE` | Which columns refer to which tables. It's needed without `--as-dumped`. |
-| `-s`, `--start TABLE.KEY` | The table to sample, and the column whose hash chooses its rows. |
-| `-p`, `--percent N` | About how much of it to keep, such as 0.5. A larger sample includes a smaller one. |
-| `--seed N` | Gives another sample. The same seed always chooses the same keys. |
-| `--dialect NAME` | `postgres` (the default), `mysql` or `sqlite`, whose quoting differs. |
-| `--allow-missing` | Accepts a described table that has no CREATE TABLE or INSERT in the dump. |
-| `--as-dumped` | Takes the tables in any order, and links from the dump. See below. |
+| `-s`, `--start TABLE.KEY` | This is the table to sample, and the column whose hash chooses its rows. |
+| `-p`, `--percent N` | About this much of it is kept, such as 0.5. A larger sample includes a smaller one. |
+| `--as-dumped` | The tables may come in any order, and links are taken from the dump. |
+| `-l`, `--links FILE` | This file has your own links. It's needed without `--as-dumped`. |
+| `--dialect NAME` | This is `postgres` (the default), `mysql` or `sqlite`. |
+| `--seed N` | Another seed gives another sample. The same seed always chooses the same keys. |
+| `--allow-missing` | A table in the links or in `--start` may have no CREATE TABLE or INSERT in the dump. |
 
-It exits with 1 if the dump can't be slimmed safely, and with 2 for a bad option, links file or
-path. Output is written as it goes, so **don't use the output of a run that failed**.
+## How `--as-dumped` works
+DUMP has to be a regular file, and not standard input or a pipe. It's read once for what it
+declares, then each parent table's rows are read for their keys, and then it's all read again to be
+slimmed. If it changes meanwhile, the exit code is 1. Nothing is written to disk, and no more rows
+are held than when [streaming](#streaming-a-dump). That takes two or three times as long, or more if
+a parent table has other tables' rows among its own.
+
+Tables may come in any order, which the output keeps, but one that refers to itself still needs its
+rows together. They may refer to each other if each circle has an optional link. A circle of
+required links is refused before any output, unless it goes through an emptied table.
+
+Each foreign key that [needs a link](#the-dumps-own-foreign-keys) is given one, unless your links
+file has a link from its column or marks it `unchecked`. The new links count too, so orders bring in
+their items. A link is required if the dump declares its column NOT NULL or part of the primary key,
+if the key is ON DELETE CASCADE, or if another link ends at its column. Otherwise it's optional. The
+lines that are printed can be used in a links file.
+
+Some keys can't be given a link, and the run then names them and exits with 1. That happens to a key
+of several columns, to one whose target column the dump doesn't give, and to two that need different
+links from one column. It also happens to a key that's declared only on an empty table with the same
+name as a filled one.
 
 ## The links file
+A links file gives the references that the dump doesn't declare, overrides the links that it would
+give, and can empty whole tables. It has these kinds of line:
+
 ```text
 # If the customer is dropped, so is the order.
 orders.customer_id -> customers.id
@@ -77,9 +128,11 @@ Names ignore case, can be in double quotes, and can have a schema, as in `shop.o
 without a schema, here or in `--start`, means the table that the dump has. A table that's neither in
 a link nor `empty` is copied whole, as are comments and statements such as CREATE INDEX.
 
-The links have to name a partitioned table as the INSERTs do, so dump it with
-`pg_dump --load-via-partition-root`. A table that INHERITS from a described one needs links of its
-own, or its own `empty`.
+A table that INHERITS from the starting table, or from one that's in a link or `empty`, needs links
+of its own or its own `empty`.
+
+Once two CREATE TABLEs of one name disagree on the columns or their order, neither gives the order,
+whatever came between them. It has to come from the INSERTs or the links file.
 
 The links file is UTF-8, so it can't name a table or a column whose name in the dump isn't, and nor
 can `--start`. `--as-dumped` still links those, and prints such a name with its bytes spelled out,
@@ -88,8 +141,8 @@ as in `e'\xea\xee\xe4'`. The links file doesn't accept that line.
 ### Emptied tables
 The `empty` line is all that its table needs: no order of columns, and no links from it. Any such
 links may stay, and it may come before the tables that it refers to. A row that refers to it is
-dropped, or blanked if the link is optional. Otherwise it's a described table, so it has to be in
-the dump unless you pass `--allow-missing`. Emptying the starting table gives exit code 2.
+dropped, or blanked if the link is optional. Like a table in a link, it has to be in the dump unless
+you pass `--allow-missing`. Emptying the starting table gives exit code 2.
 
 ### The dump's own foreign keys
 A foreign key in a CREATE TABLE or an ALTER TABLE needs a link if it refers to the starting table,
@@ -109,79 +162,97 @@ If the dump has `public.users`, a key to `auth.users` needs no link and gets non
 No links can cover a key of several columns. If one needs a link, it's named in the same way, unless
 one of its columns is `unchecked`.
 
-So is each optional link from a column that the dump declares NOT NULL or part of the primary key,
+An optional link is also named if the dump declares its column NOT NULL or part of the primary key,
 unless its table is emptied:
 
 ```text
 slim-dump: orders.customer_id can't be NULL, so its link can't be optional
 ```
 
-## The dump
-The dump has to be `INSERT … VALUES` statements, with one row or many. Without `--as-dumped`, parent
-tables have to come first. NOTES.md has the finer rules.
+## Streaming a dump
+Without `--as-dumped`, the dump is read just once, so it can come from a pipe. All the links then
+have to be in a links file, and each table has to come before the others that refer to it.
 
-Once two CREATE TABLEs of one name disagree on the columns or their order, neither gives the order,
-whatever came between them. It has to come from the INSERTs or the links file.
-
-It holds the kept keys, what the dump declares of its tables, one statement, and any rows that are
-waiting for a parent in their own table. A row whose parent there was dropped waits until that table
-ends. Keeping 1% of an 860 MB dump of six million rows took about 8 s and 13 MB.
-
-## With `--as-dumped`
-DUMP has to be a regular file, and not standard input or a pipe. It's read once for what it
-declares, then each parent table's rows are read for their keys, and then it's all read again to be
-slimmed. If it changes meanwhile, the exit code is 1. Nothing is written to disk, and no more rows
-are held. That takes two or three times as long as streaming, or more if a parent table has other
-tables' rows among its own.
-
-Tables may come in any order, which the output keeps, but one that refers to itself still needs its
-rows together. They may refer to each other if each circle has an optional link. A circle of
-required links is refused before any output, unless it goes through an emptied table.
-
-Each foreign key that needs a link is given one, unless the links file has a link from its column or
-marks it `unchecked`. Those count as links too, so orders bring in their items. A link is required
-if the dump declares its column NOT NULL or part of the primary key, if the key is ON DELETE
-CASCADE, or if another link ends at its column. Otherwise it's optional. Each is written on standard
-error as a line for the links file:
-
-```text
+```sh
+cat > tmp/shop.links <<'END'
+customers.referrer -> customers.id optional
 orders.customer_id -> customers.id
-reviews.customer_id -> customers.id optional
+END
+
+tmp/slim-dump --links tmp/shop.links --start customers.id --percent 50 <<'END'
+INSERT INTO customers (id, name, referrer) VALUES (1, 'O''Hara', 4), (2, 'Bo', 1), (4, 'Di', 2);
+INSERT INTO orders (id, customer_id) VALUES (10, 1);
+INSERT INTO orders (id, customer_id) VALUES (11, 2);
+END
 ```
 
-A key that can't be given a link is named as above. Such are a key of several columns, one whose
-target column the dump doesn't give, and two that need different links from one column. So is a key
-that's declared only on an empty table with the same name as a filled one.
+Bo isn't in the sample, so order 11 is dropped and Di's referrer is blanked. O'Hara refers
+forward, and so waits for Di:
+
+```sql
+INSERT INTO customers (id, name, referrer) VALUES (4, 'Di', NULL),(1, 'O''Hara', 4);
+INSERT INTO orders (id, customer_id) VALUES (10, 1);
+```
+
+The program holds the kept keys, what the dump declares of its tables, one statement, and any rows
+that are waiting for a parent in their own table. A row whose parent there was dropped waits until
+that table ends. Keeping 1% of an 860 MB dump of six million rows took about 8 s and 13 MB.
 
 ## Limits
-Besides an `unchecked` or a mistaken `nocase`, these can give a wrong dump with exit code 0:
-- A wrong `--dialect` isn't always noticed. Outside `sqlite`, a dump is refused if it has a PRAGMA,
-  or a table or a column in [brackets] in a CREATE TABLE, an ALTER TABLE or an INSERT. Outside
-  `mysql`, so is one with mysqldump's opening comments. A dump with no such sign may be misread.
-- A reference that's neither linked nor declared can't be seen, so it may point at a dropped row.
-- Code that writes rows or adds keys during the load isn't checked. Functions, triggers, rules and
-  views are copied, as are SQL that's built in a variable and an INSERT into a view.
+An `unchecked` or a mistaken `nocase` can give a wrong dump with exit code 0, and so can the limits
+in these four lists. NOTES.md has the finer rules on what's accepted and what's refused.
+
+**Some references aren't seen.**
+- A reference that's neither linked nor declared may point at a dropped row.
+- If a dump is cut short before its foreign keys, `--as-dumped` copies its dependent tables whole.
+- SQLite's full-text index keeps the words of dropped rows.
+- If neither a foreign key nor a PRIMARY KEY lists the column that the key refers to, the link's
+  column is taken on trust.
+- Search paths aren't followed. A key to `users` is taken to mean the dump's table of that name,
+  whatever its schema.
+
+**Blanking can give a dump that won't load.** A required link avoids that.
+- The column may be a partition key, be under UNIQUE NULLS NOT DISTINCT or a unique index on an
+  expression, or feed a NOT NULL generated column.
+- CHECK constraints and domains aren't seen, so a column that only they keep from being NULL may be
+  blanked. Nor is a PRIMARY KEY USING INDEX, or a NOT NULL under a name that's written as `U&"…"`.
+
+**What the database does during the load isn't followed.**
+- Code that writes rows or adds keys isn't checked. Functions, triggers, rules and views are copied,
+  as are SQL that's built in a variable and an INSERT into a view.
+- A row that waits can be moved past a statement that changes what it does, such as BEGIN, ADD
+  COLUMN or SET TIME ZONE.
+- A row that a later REPLACE overwrote can come back.
 - A NULL key is no key. If the database would number that row itself, the rows that refer to the
   number are dropped.
 - Apart from `nocase`, no type or collation is followed. A row is dropped or blanked if it has 'É'
   for 'é', '007' for the integer 7, or 0x61 for 'a'.
-- CHECK constraints and domains aren't seen, so a column that only they keep from being NULL may be
-  blanked. Nor is a PRIMARY KEY USING INDEX, or a NOT NULL under a name that's written as `U&"…"`.
-- Search paths aren't followed. A key to `users` is taken to mean the dump's table of that name,
-  whatever its schema.
+
+**Some mistakes in options and names go unnoticed.**
+- A wrong `--dialect` isn't always noticed. Outside `sqlite`, a dump is refused if it has a PRAGMA,
+  or a table or a column in [brackets] in a CREATE TABLE, an ALTER TABLE or an INSERT. Outside
+  `mysql`, so is one with mysqldump's opening comments. A dump with no such sign may be misread.
+- `--allow-missing` excuses a misspelled `--start`, and then nothing is sampled.
+- With `--as-dumped`, a table that INHERITS from an emptied one keeps rows if it has its own foreign
+  key, and the dump isn't refused.
 - A byte from A to Z counts as a letter even inside a character, as in Shift JIS. So two names that
   differ only in the case of such a byte may be taken for one.
-- If neither a foreign key nor a PRIMARY KEY lists the column that the key refers to, the link's
-  column is taken on trust.
 
-## What's proved, and what's tested
+Time grows with the square of the schema's size. A dump of 50,000 tables took about 40 s with
+`--as-dumped`.
+
+## What's proved, and what's only tested
+The heart of the program is proved: once the rows have been read, the right ones are kept, blanked
+and written. Understanding the SQL and the links file is only tested.
+
 The proofs don't show that your small dump loads. In them, a reference is a value in a linked
 column, as the program read it. If a link, a table or an order of columns is mistaken, they all
 still hold and the dump can be wrong. They're about runs that finish, and don't rule out a panic,
 which exits with 101.
 
-**Proved of deciding rows** (src/keys.stet, src/kept.stet, src/gate.stet, src/orphans.stet and
-src/sieve.stet):
+### Proved of deciding rows
+These claims are in src/keys.stet, src/kept.stet, src/gate.stet, src/orphans.stet and
+src/sieve.stet.
 - Every reference in a kept row is blanked or points to a kept row, and a required one is never
   blanked. That includes rows that refer to each other in a cycle.
 - A row whose parents have all been kept is kept at once, unchanged. As it arrives, a row is dropped
@@ -194,8 +265,9 @@ With `--as-dumped`, an earlier reading of the file works out which parents will 
 rules count those as kept already. That each is then written is checked in every run, which fails if
 one isn't. That the earlier reading misses none is only tested.
 
-**Proved of reading and writing rows** (src/inserts.stet, src/tables.stet, src/reading.stet,
-src/values.stet, src/rows.stet, src/output.stet and src/slim.stet):
+### Proved of reading and writing rows
+These claims are in src/inserts.stet, src/tables.stet, src/reading.stet, src/values.stet,
+src/rows.stet, src/output.stet and src/slim.stet.
 - Cutting an INSERT into rows loses none of its text, and a row's values don't overlap.
 - Given a row's table and its order of columns, its keys and references are just those that the
   links name, apart from NULLs. Only the starting table has a column to sample by, and it's the one
@@ -209,33 +281,38 @@ src/values.stet, src/rows.stet, src/output.stet and src/slim.stet):
   refers to one that isn't written. That no row of a slimmed table is among the copied text is only
   tested.
 
-**Only tested:**
-- Reading the links file, and cutting the SQL into statements and values where a database would.
-- Matching the dump's tables with the links', and reading the order of columns from the dump.
-- Keeping apart names that aren't UTF-8, and telling which table a foreign key is on or refers to.
-- Noticing a wrong `--dialect`, and finding the code in a comment that MySQL runs.
-- Telling whether a literal is NULL, and which number or text it stands for.
-- Sampling, and that each sampled or dependent row is read by its own table's links and passed on
-  once to be decided.
-- Telling where a table's rows end.
-- Reading the dump's foreign keys, and telling which lack a link, or need none by `unchecked` or
-  `empty`.
-- Reading which columns are NOT NULL, and naming the optional links from them.
-- With `--as-dumped`: which links come from the dump, and that neither the order of tables nor the
-  option changes which rows are kept.
-- Refusing unsafe dumps, such as one whose parent tables don't come first, one with a circle of
-  required links, or a file that changes.
-- The order of rows that waited, and that each row is written under its own `INSERT INTO …`.
-- That the copied text is just the dump's comments, other statements and other tables.
-- Printing the output, and the exit codes.
-- Memory and time, which test/memory.py, test/large.py and test/as_dumped.py measure.
+### Only tested
+- **Reading the input.** Tests check that the links file is read rightly, that the SQL is cut into
+  statements and values where a database would cut it, and that each literal is read as NULL or as
+  the number or text that it stands for. They also cover names that aren't UTF-8, and the code in a
+  comment that MySQL runs.
+- **Understanding the schema.** Tests check that the dump's tables are matched with the links', and
+  that the order of columns, the NOT NULLs and the foreign keys are read from the dump, with the
+  tables that each key is on and refers to.
+- **Checking and finding links.** Tests check which keys lack a link or need none by `unchecked` or
+  `empty`, which optional links are named, and which links `--as-dumped` takes from the dump.
+- **Choosing rows.** Tests check the sample, where a table's rows end, and that each sampled or
+  dependent row is read by its own table's links and passed on once to be decided. They also check
+  that neither `--as-dumped` nor the order of tables changes which rows are kept.
+- **Refusing unsafe dumps.** Tests try a wrong `--dialect`, parent tables that don't come first, a
+  circle of required links and a file that changes, among others.
+- **Writing the output.** Tests check the order of rows that waited, that each row is under its own
+  `INSERT INTO …`, and that the copied text is just the dump's comments, other statements and other
+  tables. They also cover printing it, and the exit codes.
+- **Memory and time.** The scripts test/memory.py, test/large.py and test/as_dumped.py measure them.
+
+### How it's tested
+`stet prove` checks the proofs, and `stet test --scripts` runs all the tests.
 
 The tests compare whole outputs, and their order, with a slow model, in each dialect and with
-several kinds of key and orders of columns. Slimmed dumps are loaded into a real SQLite and a real
-Postgres, with their foreign keys. That Postgres writes its dump by a query, and not by pg_dump. The
-samples of pg_dump's and mysqldump's layout were written by hand, and nothing is loaded into MySQL.
-SQLite also judges which lookalike keys are the same, in each type of column. And for drawn
-schemas with faulty links, it says which keys should be named and whether the rest hold.
-With `--as-dumped`, each of the model's dumps is run again in its own order and in another. Drawn
-schemas with circles are slimmed in several orders with no links file, and loaded into SQLite. Both
-the model's dumps and those schemas are also slimmed with some tables emptied.
+several kinds of key and orders of columns. Each of the model's dumps is run again by the steps of
+`--as-dumped`, in its own order and in another, and some are run with tables emptied.
+
+Slimmed dumps are loaded into a real SQLite and a real Postgres, with their foreign keys. That
+Postgres writes its dump by a query, and not by pg_dump. The samples of pg_dump's and mysqldump's
+layout were written by hand, and nothing is loaded into MySQL.
+
+SQLite also judges which lookalike keys are the same, in each type of column. For random schemas
+with faulty links, it says which keys should be named and whether the rest hold. Random schemas with
+circles are slimmed in several orders with no links of the user's, with and without emptied tables,
+and loaded into SQLite.

@@ -16,7 +16,7 @@ pub fn unlinked_keys(
   // Only these lose rows or values, and with them the tables that they share rows with.
   slimmed = Set.of(description.slimmed_tables(start)).map(own => (own, in_dump[own]))
   sharers = slimmed.flat_map(((_, table)) => subtables.above_and_below(table))
-  keys_in_use(constraints, subtables, description).filter(key => {
+  keys_in_use(constraints.foreign_keys(), subtables, description).filter(key => {
     if description.unchecked.any(column => has_column(key, column)) { return false }
     could_blank_part(key, description)
       or sharers.any(table => table.may_be(key.target))
@@ -28,12 +28,12 @@ pub fn unlinked_keys(
 
 // Returns the foreign keys but for those of emptied tables, which have no rows to break them.
 pub fn keys_in_use(
-  constraints: Constraints,
+  keys: [ForeignKey],
   subtables: Subtables,
   description: Description,
 ) -> List<ForeignKey> {
   emptied = description.emptied.keys().flat_map(table => subtables.with_own_partitions(table))
-  constraints.foreign_keys().filter(key => not emptied.any(table => table.covers(key.table)))
+  keys.filter(key => not emptied.any(table => table.covers(key.table)))
 }
 
 fn could_blank_part(key: ForeignKey, description: Description) -> Bool {

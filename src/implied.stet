@@ -15,7 +15,7 @@ data Wish { from: Column, parent: TableName, to: Column?, cascades: Bool }
 pub fn complete(take description: Description, survey: Survey, start: TableName) -> Description {
   keys = survey.constraints.foreign_keys()
   spellings = Spellings(survey.tables.keys(), description, start, keys.map(key => key.table))
-  wishes = declared.keys_in_use(survey.constraints, survey.subtables, description)
+  wishes = declared.keys_in_use(keys, survey.subtables, description)
     .filter(key => not survey.constraints.misread_tables.has(key.table))
     .filter_map(key => wish_of(key, description, spellings))
 
