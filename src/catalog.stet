@@ -6,6 +6,7 @@ import ./constraints { Constraints }
 import ./cursor { Cursor }
 import ./hazards
 import ./inserts
+import ./names { TableName }
 import ./schema { Declarations }
 import ./shared_rows { FilledTables }
 import ./statements { Statement }
@@ -19,7 +20,10 @@ pub type Catalog {
   pub readonly constraints: Constraints = Constraints(),
   filled: FilledTables = FilledTables(),
   place: List<u8> = [],  // The last statement that chose a database or a schema.
+  last_insert: Target? = none,
 }
+
+data Target { name: TableName, table: TableId? }
 
 pub type StatementKind =
   // `table` is none if it isn't described, and `cursor` is just past its name.
@@ -37,17 +41,22 @@ pub fn Catalog.note(edit self, statement: Statement) -> StatementKind {
   code = Code(statement.text, @dialect)
   if hazards.find_hidden(statement.lead, code, @tables, @subtables) is some(hazard) { fail hazard }
   var cursor = code.plain
-  if inserts.read_target(edit cursor) is some(name) {
-    @filled.add(name, @subtables, @tables)
-    return :insert(@tables.find(name), cursor)
-  }
-
+  if inserts.read_target(edit cursor) is some(name) { return :insert(@note_insert(name), cursor) }
   if hazards.find(cursor, @tables, @subtables) is some(hazard) { fail hazard }
   @declare(schema.read(code))
 }
 
 // Notes that a run of this table's INSERTs begins.
 pub fn Catalog.begin_rows(edit self, table: TableId) { @tables.begin_rows(table) }
+
+fn Catalog.note_insert(edit self, take name: TableName) -> TableId? {
+  // Most INSERTs are into the same table as the one before, which spares them two lookups.
+  if @last_insert is some(last) and last.name == name { return last.table }
+  @filled.add(name, @subtables, @tables)
+  table = @tables.find(name)
+  @last_insert = Target { name, table }
+  table
+}
 
 fn Catalog.declare(edit self, take found: Declarations) -> StatementKind {
   if found.column_change is some(change) { @tables.change_columns(change) }

@@ -39,8 +39,7 @@ const modifiers: [Str] = [
 // Reads a statement as far as the table that it inserts into. Returns none if it isn't an INSERT.
 pub fn read_target(edit cursor: Cursor) -> TableName? {
   if not cursor.eat_any(["insert", "replace"]) { return none }
-  while cursor.eat_any(modifiers) {}
-  cursor.eat_keyword("into")
+  while not cursor.eat_keyword("into") and cursor.eat_any(modifiers) {}
   cursor.eat_plain_table_name() else fail Malformed.no_table
 }
 
