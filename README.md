@@ -238,12 +238,12 @@ in these four lists. NOTES.md has the finer rules on what's accepted and what's 
 - A byte from A to Z counts as a letter even inside a character, as in Shift JIS. So two names that
   differ only in the case of such a byte may be taken for one.
 
-Time grows with the square of the schema's size. A dump of 50,000 tables took about 40 s with
+Time grows with the square of the schema's size. A dump of 50,000 tables took about 30 s with
 `--as-dumped`.
 
 ## What's proved, and what's only tested
-The heart of the program is proved: once the rows have been read, the right ones are kept, blanked
-and written. Understanding the SQL and the links file is only tested.
+The proofs cover what happens to a row once it has been read and sampled: whether it's kept, what's
+blanked in it, and how it's written. Understanding the SQL and the links file is only tested.
 
 The proofs don't show that your small dump loads. In them, a reference is a value in a linked
 column, as the program read it. If a link, a table or an order of columns is mistaken, they all
